@@ -1,14 +1,11 @@
 // The vocabulary.
 import ../../src/vocabulary
-import ./layout { Layout }
+import ./layout { Heading, Shell }
 
-view VocabularyScreen() at "/" in Layout {
+view VocabularyScreen() at "/" in Shell {
   live words = await Server.vocabulary.list()
 
-  <header>
-    <h1>"Vocabulary"</h1>
-    <button on.click={Server.sign_out("/")}>"Sign out"</button>
-  </header>
+  <Heading title="Vocabulary" about="The words that phrases are built from."/>
   if @words.is_empty() { <p class="empty">"There are no words yet."</p> }
   <ul class="list">
     for listed in @words { <li>{listed.word.text}</li> }
