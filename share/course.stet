@@ -17,6 +17,6 @@ pub table Kind | label: Str {
   place        | "place"
 }
 
-pub data Word { text: Welsh, meaning: Meaning, kind: Kind }
+pub data Word { text: Welsh, meaning: Meaning, kind: Kind = :masculine }
 
 pub Word is Json

@@ -19,6 +19,8 @@ h2 { font-size: 1.4rem }
 .porch { padding-top: 10vh }
 .masthead { padding-block: 1rem; border-top: 4px solid var(--dragon); border-bottom: 3px double var(--foreground); text-align: center }
 .masthead .name { color: var(--foreground); font-size: 4rem; font-weight: 700; line-height: 1.2 }
+.welsh { font-size: 1.15rem }
+.fields { display: grid; grid-template-columns: repeat(auto-fit, minmax(9rem, 1fr)); gap: 1rem }
 .short-form { max-width: 28rem }
 
 .sign-in { width: 100%; max-width: 24rem; margin-inline: auto }

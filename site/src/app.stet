@@ -4,10 +4,12 @@ import calls { CallError }
 import site
 import ./layout { Porch }
 import ./account_screen
-import ./vocabulary_screen
 import ./people_screen
+import ./practice_screen
 import ./reset_screens
 import ./sign_in { SignInForm }
+import ./vocabulary_screen
+import ./word_screens
 
 // The page's settings, which an ordinary app leaves as they are.
 const config = site.Config {}
