@@ -1,0 +1,105 @@
+// Puts a trigger and a word together, and works out the right answer.
+import json { Json }
+import unicode
+import ./alphabet { Letter }
+import ./course { Trigger, Word }
+
+// A trigger or a word, as it was when a phrase was made from it.
+pub data Part { id: Text, text: Text, meaning: Text }
+
+// Why the answer is what it is.
+pub type Basis = changed(to: Text) | unchanged | exception
+
+// A phrase has its own copy of all that it needs, so later changes to the course can't reach it.
+// Written out, it's `lead` and then `answer`.
+pub data Phrase {
+  trigger: Part,
+  word: Part,
+  letter: Letter,
+  lead: Text,
+  answer: Text,
+  basis: Basis,
+}
+
+pub Part is Json
+pub Basis is Json
+pub Phrase is Json
+
+data Wording { lead: Text, answer: Text, basis: Basis }
+
+// Returns none if the trigger doesn't go before this word. Listing an exception says that it does.
+pub fn build(trigger_id: Str, trigger: Trigger, word_id: Str, word: Word) -> Phrase? {
+  // A listed exception beats the trigger's letter changes.
+  spec listed = word.exceptions.first_where(it => it.trigger_id == trigger_id)
+  claim if result is some(phrase) and listed is some(exception) { phrase.answer == exception.form }
+  claim if result is some(phrase) and listed is none and word.never_mutates {
+    phrase.answer == word.text
+  }
+
+  // A word is left alone unless the trigger changes its own first letter.
+  claim if result is some(phrase) { phrase.letter == alphabet.first_letter(word.text) }
+  claim if result is some(phrase)
+      and listed is none
+      and trigger.changes.all(it => it.from != phrase.letter) {
+    phrase.answer == word.text
+  }
+
+  has_exception = word.exceptions.any(it => it.trigger_id == trigger_id)
+  if not trigger.kinds.has(word.kind) and not has_exception { return none }
+
+  letter = try alphabet.first_letter(word.text)
+  Wording { lead, answer, basis } = wording(trigger_id, trigger, word, letter)
+  Phrase {
+    trigger: Part { id: trigger_id, text: trigger.text, meaning: trigger.meaning },
+    word: Part { id: word_id, text: word.text, meaning: word.meaning },
+    letter,
+    lead,
+    answer,
+    basis,
+  }
+}
+
+// The most particular rule wins.
+fn wording(trigger_id: Str, trigger: Trigger, word: Word, letter: Letter) -> Wording {
+  if word.exceptions.first_where(it => it.trigger_id == trigger_id) is some(exception) {
+    return Wording {
+      lead: exception.lead else trigger.text,
+      answer: exception.form,
+      basis: :exception,
+    }
+  }
+
+  change = trigger.changes.first_where(it => it.from == letter)
+    else return Wording { lead: trigger.text, answer: word.text, basis: :unchanged }
+  lead = change.lead else trigger.text
+
+  // Such a change only respells the trigger, as in "yr ysgol".
+  if change.to == letter.name {
+    return Wording { lead, answer: word.text, basis: :unchanged }
+  }
+
+  if word.never_mutates {
+    return Wording { lead: trigger.text, answer: word.text, basis: :exception }
+  }
+
+  Wording { lead, answer: respell(word.text, letter, change.to), basis: :changed(change.to) }
+}
+
+fn respell(word: Str, letter: Letter, beginning: Str) -> Text {
+  (first, rest) = alphabet.cut_first_letter(word)
+  small = unicode.lower(first)
+
+  // A letter that only gains something in front keeps its accent, as in "hŵyr".
+  respelt = if beginning.strip_suffix(letter.name) is some(added) {
+    "{added}{small}{rest}"
+  } else {
+    "{beginning}{rest}"
+  }
+
+  if small == first { respelt } else { capitalized(respelt) }
+}
+
+fn capitalized(word: Str) -> Text {
+  initial = word.first_chars(1)
+  "{unicode.upper(initial)}{word.trim_prefix(initial)}"
+}

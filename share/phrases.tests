@@ -1,0 +1,85 @@
+// The expected phrases here are the grammar book's, written out by hand.
+import ./course { Exception, LetterChange, Welsh }
+import ./patterns { Pattern }
+
+fn trigger_with(changes: List<LetterChange>) -> Trigger {
+  Trigger { text: "t", meaning: "trigger", kinds: [:masculine], changes }
+}
+
+fn noun(text: Welsh) -> Word { Word { text, meaning: "word" } }
+
+fn answers(pattern: Pattern, words: Str) -> Text {
+  trigger = trigger_with(pattern.changes())
+  words.words().list().map(text => build("t", trigger, "w", noun(text))?.answer else "?").join(" ")
+}
+
+const mutable = "pen tad cath brawd desg gardd mam llyfr rhaw"
+
+test "the soft, nasal and aspirate mutations" {
+  expect answers(:soft, mutable) == "ben dad gath frawd ddesg ardd fam lyfr raw"
+  expect answers(:limited_soft, mutable) == "ben dad gath frawd ddesg ardd fam llyfr rhaw"
+  expect answers(:nasal, mutable) == "mhen nhad nghath mrawd nesg ngardd mam llyfr rhaw"
+  expect answers(each(:aspirate, :aspirate_and_h), mutable)
+    == "phen thad chath brawd desg gardd mam llyfr rhaw"
+  expect answers(each(:h_only, :no_mutation), mutable) == mutable
+}
+
+test "a change to c, d, p or t never touches ch, dd, ph or th" {
+  expect answers(each(Pattern.all), "chwaer ddoe pharo theatr") == "chwaer ddoe pharo theatr"
+}
+
+test "a change to l, r, f or n never touches ll, rh, ff or ng" {
+  trigger = trigger_with([Letter.l, :r, :f, :n].map(from => LetterChange { from, to: "x" }))
+  word = noun(each("llaw", "rhaw", "ffair", "ngwas"))
+  expect build("t", trigger, "w", word)?.answer == word.text
+  expect build("t", trigger, "w", noun("lamp"))?.answer == "xamp"
+}
+
+test "capitals and accents survive" {
+  expect answers(:soft, "Llanelli Gwynedd Dolgellau gŵr") == "Lanelli Wynedd Ddolgellau ŵr"
+  expect answers(:nasal, "Caerdydd tŷ") == "Nghaerdydd nhŷ"
+  expect answers(each(:h_only, :aspirate_and_h), "afal ŵyr Iaith") == "hafal hŵyr Hiaith"
+}
+
+test "an exception beats the pattern, but only after its own trigger" {
+  word = Word {
+    ..noun("pen"),
+    exceptions: [Exception { trigger_id: "t", form: "pennau", lead: "tt" }],
+  }
+
+  soft = trigger_with(Pattern.soft.changes())
+  expect build("t", soft, "w", word)
+    is some(Phrase { lead: "tt", answer: "pennau", basis: :exception, .. })
+  expect build("other", soft, "w", word)
+    is some(Phrase { lead: "t", answer: "ben", basis: :changed("b"), .. })
+}
+
+test "a word that never mutates is an exception only where it would have changed" {
+  word = Word { ..noun("gêm"), never_mutates: true }
+  expect build("t", trigger_with(Pattern.soft.changes()), "w", word)
+    is some(Phrase { answer: "gêm", basis: :exception, .. })
+  expect build("t", trigger_with(Pattern.aspirate.changes()), "w", word)?.basis == :unchanged
+}
+
+test "a letter change can respell the trigger too" {
+  yn = trigger_with([
+    LetterChange { from: :c, to: "ngh", lead: "yng" },
+    LetterChange { from: :m, to: "m", lead: "ym" },
+  ])
+  expect build("t", yn, "w", noun("Conwy")) is some(Phrase { lead: "yng", answer: "Nghonwy", .. })
+  expect build("t", yn, "w", noun("Môn"))
+    is some(Phrase { lead: "ym", answer: "Môn", basis: :unchanged, .. })
+}
+
+test "a trigger only goes before its own kinds of word, unless an exception pairs them" {
+  (trigger, verb) = (trigger_with([]), Word { ..noun("canu"), kind: :verb })
+  expect build("t", trigger, "w", verb) is none
+  paired = Word { ..verb, exceptions: [Exception { trigger_id: "t", form: "ganu" }] }
+  expect build("t", trigger, "w", paired)?.answer == "ganu"
+}
+
+test "each pattern is known by its changes" {
+  pattern = each(Pattern.all)
+  expect patterns.name_of(pattern.changes().reversed()) == pattern.label
+  expect patterns.name_of(Pattern.nasal.changes()[1..]) == "Its own changes"
+}
