@@ -13,6 +13,7 @@ test "each route keeps users apart" with scenarios {
   access_test.run(play, set_up_users, [
     :shared("/_calls/account/join"),
     :shared("/_calls/reset/*"),
+    :shared("/_calls/triggers/list /_calls/triggers/one"),
     :shared("/_calls/vocabulary/list /_calls/vocabulary/one"),
   ])
 }
@@ -51,6 +52,7 @@ fn set_up_users(name: Str) -> Customer {
     staff: [copy admin, copy clerk],  // They may see every user's data.
     staff_only: [
       "/_calls/people/*",
+      "/_calls/triggers/* except /_calls/triggers/list /_calls/triggers/one",
       "/_calls/vocabulary/* except /_calls/vocabulary/list /_calls/vocabulary/one",
     ],
     refused: [(signed_out, "/_calls/account/my_name"), (clerk, only_for_admins)],

@@ -1,16 +1,16 @@
-// The words that phrases are built from. A mutation that takes `Staff` is only for editors.
+// The words that phrases are built from. An export that takes `Staff` is only for editors.
 import calls { Edit, Seen }
 import server/backend { Staff, Tx, User }
 import ../share/alphabet
-import ../share/course { Word }
+import ../share/course { Exception, Word }
 import ./access
 import ./spelling
 import ./state { State }
 
 pub data ListedWord { key id: Text, word: Word }
 
-export query list(user: User, db: State) -> List<ListedWord> {
-  access.words(db, user).map((id, word) => ListedWord { id, word })
+export query list(_user: User, db: State) -> List<ListedWord> {
+  access.words(db).map((id, word) => ListedWord { id, word })
 }
 
 export query one(_user: User, db: State, id: Text) -> ListedWord {
@@ -44,13 +44,14 @@ fn checked(db: State, id: Str, typed: Word) -> Word {
     ..typed,
     text: spelling.welsh(typed.text),
     meaning: spelling.meaning(typed.meaning),
+    exceptions: typed.exceptions.map(exception => checked_exception(db, exception)),
   }
 
   if alphabet.first_letter(word.text) is none {
     fail calls.invalid("Begin the word with a letter of the Welsh alphabet.", field: "text")
   }
 
-  is_listed = db.words.all().to_map().any((other_id, other) => {
+  is_listed = access.words(db).any((other_id, other) => {
     other_id != id
       and spelling.is_same(other.text, word.text)
       and spelling.is_same(other.meaning, word.meaning)
@@ -61,4 +62,18 @@ fn checked(db: State, id: Str, typed: Word) -> Word {
   }
 
   word
+}
+
+fn checked_exception(db: State, typed: Exception) -> Exception {
+  if not db.triggers.has(typed.trigger_id) {
+    fail calls.invalid(
+      "One of those exceptions is for a trigger that has been removed. Remove it too."
+    )
+  }
+
+  Exception {
+    ..typed,
+    form: spelling.welsh(typed.form),
+    lead: typed.lead.map(lead => spelling.welsh(lead)),
+  }
 }
