@@ -1,10 +1,11 @@
 import json
-import server/scenarios { TestClient }
+import test_tabs { css }
+import server/scenarios { TestClient, becomes_true }
 import ../share/course { Exception, Kinds, Meaning, Welsh, Word }
 import ../share/patterns { Pattern }
 import ./account { joined, signed_in }
 import ./main { play }
-import ./vocabulary
+import ./vocabulary { add_word }
 
 with scenarios
 
@@ -68,5 +69,55 @@ test "a removed trigger takes its exceptions with it, and can't be given another
     expect editor.send(Server.vocabulary.one(id)).word.exceptions.map(it => it.trigger_id) == [fy]
     expect editor.send(Server.vocabulary.add(Word { ..golf, meaning: "golfing" })) fails e
       and e.message.starts_with("One of those exceptions is for a trigger that has been removed.")
+  })
+}
+
+test "an editor builds a trigger from a pattern, and sees it at work before saving" with test_tabs {
+  play(() => {
+    editor = signed_in("admin")
+    _ = (add_word(editor, "Conwy", "Conwy", :place), add_word(editor, "Môn", "Anglesey", :place))
+    _ = add_word(editor, "pen", "head")
+    tab = editor.open_tab("/triggers")
+    tab.click("Add a trigger")
+    tab.type("Welsh", "yn")
+    tab.type("English", "in")
+    tab.click("Add trigger")
+    expect tab.is_visible("Tick at least one kind of word.")
+
+    tab.click("places")
+    tab.click("Start from a pattern")
+    tab.click("Nasal")
+    tab.type("Trigger before c", "yng")
+    tab.click("Add a letter")
+    tab.click("m")
+    tab.type("m becomes", "m")
+    tab.type("Trigger before m", "ym")
+    expect tab.texts(css(".phrases .welsh")) == ["yng Nghonwy", "ym Môn"]
+
+    tab.click("Add trigger")
+    expect tab.texts(css(".pattern")) == ["Nasal"]
+    expect tab.texts(css(".changes li"))
+      == ["b → m", "c → ngh (yng)", "d → n", "g → ng", "m (ym)", "p → mh", "t → nh"]
+  })
+}
+
+test "a volunteer's crib sheet follows the editor's changes" with test_tabs {
+  play(() => {
+    editor = signed_in("admin")
+    id = add_trigger(editor, "a", "and", :aspirate)
+    (desk, nia) = (editor.open_tab("/triggers"), joined("nia").open_tab("/triggers/{id}"))
+    expect not nia.is_visible("Save") and not nia.is_visible("Remove this trigger")
+
+    desk.click("a (and)")
+    desk.click("Remove p")
+    desk.type("t becomes", "")
+    desk.click("Save")
+    expect becomes_true(15s, () => nia.texts(css(".changes li")) == ["c → ch", "t drops"])
+
+    desk.click("a (and)")
+    desk.click("Remove this trigger")
+    desk.click("Remove")
+    expect desk.is_visible("There are no triggers yet.")
+    expect becomes_true(15s, () => nia.is_visible("That trigger has been removed."))
   })
 }

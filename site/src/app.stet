@@ -8,6 +8,8 @@ import ./people_screen
 import ./practice_screen
 import ./reset_screens
 import ./sign_in { SignInForm }
+import ./trigger_screens
+import ./triggers_screen
 import ./vocabulary_screen
 import ./word_screens
 

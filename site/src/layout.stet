@@ -44,6 +44,7 @@ pub view Shell(children: view()) in Layout {
       <a class="brand" href="/" lang="cy">"Treiglo"</a>
       <nav>
         <NavLink section=""><Icon name={icons.pencil_line}/>"Practise"</NavLink>
+        <NavLink section="triggers"><Icon name={icons.zap}/>"Triggers"</NavLink>
         <NavLink section="vocabulary"><Icon name={icons.book_open}/>"Vocabulary"</NavLink>
       </nav>
       <div class="row"><AccountMenu name={@name} is_editor={@is_editor}/></div>
