@@ -33,6 +33,8 @@ pub type Kinds = List<Kind> where 1 <= it.size <= Kind.all.size, "Tick at least 
 
 pub data Trigger { text: Welsh, meaning: Meaning, kinds: Kinds, changes: LetterChanges = [] }
 
+pub fn Trigger.label(self) -> Text { "{@text} ({@meaning})" }
+
 // The form that a word takes after one trigger, whatever that trigger's letter changes say.
 pub data Exception { key trigger_id: Text, form: Welsh, lead: Welsh? = none }
 

@@ -27,6 +27,7 @@ h2 { font-size: 1.4rem }
 .fields { display: grid; grid-template-columns: repeat(auto-fit, minmax(9rem, 1fr)); gap: 1rem }
 .form-line { display: grid; grid-template-columns: var(--label-width, 3.5rem) 1fr 1fr 2.4rem; gap: .5rem; align-items: center }
 .form-line input { width: 100%; min-width: 0 }
+.exceptions { --label-width: 6rem }
 .short-form { max-width: 28rem }
 
 /* Welsh words and letter changes */

@@ -3,6 +3,7 @@ import server/scenarios { TestClient, anonymous }
 import ../share/course { Kind, Meaning, Welsh }
 import ./account { joined, signed_in }
 import ./main { play }
+import ./triggers { add_trigger }
 
 with scenarios
 
@@ -47,7 +48,7 @@ test "an editor adds a word, corrects it and removes it" with test_tabs {
     tab.click("llaw")
     tab.type("English", "hand")
     tab.click("Save")
-    expect tab.texts(css("tbody td")) == ["llaw", "hand", "feminine noun", "ll"]
+    expect tab.texts(css("tbody td")) == ["llaw", "hand", "feminine noun", "ll", ""]
 
     tab.click("llaw")
     tab.click("Remove this word")
@@ -101,5 +102,25 @@ test "an editor whose screen is out of date can't overwrite or remove another's 
     expect editor.send(Server.vocabulary.remove(Seen.of(stale))) fails e
       and e.code == "changed_elsewhere"
     expect editor.send(Server.vocabulary.one(id)).word.meaning == "hound"
+  })
+}
+
+test "an editor lists exceptions, and sees them beat the patterns" with test_tabs {
+  play(() => {
+    editor = signed_in("admin")
+    _ = (add_trigger(editor, "dy", "your", :soft), add_trigger(editor, "fy", "my", :nasal))
+    id = add_word(editor, "golff", "golf")
+    tab = editor.open_tab("/vocabulary/{id}")
+    expect tab.texts(css(".phrases .welsh")) == ["dy olff", "fy ngolff"]
+    tab.click("This word never mutates")
+    expect tab.texts(css(".phrases .welsh")) == ["dy golff", "fy golff"]
+    tab.click("Add an exception")
+    tab.click("After fy (my)")
+    tab.type("Word after fy (my)", "ngolff")
+    tab.click("Save")
+
+    expect tab.is_visible("ngolff, never mutates")
+    volunteers_tab = joined("nia").open_tab("/vocabulary/{id}")
+    expect volunteers_tab.texts(css(".phrases .welsh")) == ["dy golff", "fy ngolff"]
   })
 }

@@ -25,11 +25,7 @@ view TriggerCard(listed: ListedTrigger) {
   live trigger = listed.trigger
 
   <li>
-    <a
-      class="card trigger"
-      href="/triggers/{listed.id}"
-      aria-label="{@trigger.text} ({@trigger.meaning})"
-    >
+    <a class="card trigger" href="/triggers/{listed.id}" aria-label={@trigger.label()}>
       <h2><span lang="cy">{@trigger.text}</span> <small>" {@trigger.meaning}"</small></h2>
       <p class="pattern">{patterns.name_of(@trigger.changes)}</p>
       <LetterChanges changes={@trigger.changes}/>

@@ -3,11 +3,12 @@ import fields
 import icons { Icon }
 import extra/data_table { DataTable }
 import ../../share/alphabet
+import ../../share/course { Word }
 import ../../src/account
 import ../../src/vocabulary { ListedWord }
 import ./layout { Heading, Shell }
 
-data WordRow { id: Text, text: Text, meaning: Text, kind: Text, letter: Text }
+data WordRow { id: Text, text: Text, meaning: Text, kind: Text, letter: Text, exceptions: Text }
 
 WordRow is fields.Fields
 
@@ -19,7 +20,14 @@ fn WordRow.new(listed: ListedWord) -> WordRow {
     meaning: word.meaning,
     kind: word.kind.label,
     letter: alphabet.first_letter(word.text)?.name else "",
+    exceptions: describe_exceptions(word),
   }
+}
+
+fn describe_exceptions(word: Word) -> Text {
+  var notes = word.exceptions.map(exception => Text(exception.form))
+  if word.never_mutates { notes.push("never mutates") }
+  notes.join(", ")
 }
 
 view VocabularyScreen() at "/vocabulary" in Shell {
@@ -30,6 +38,7 @@ view VocabularyScreen() at "/vocabulary" in Shell {
     data_table.column("meaning", "English"),
     data_table.column("kind", "Kind", filter: true),
     data_table.column("letter", "First letter", filter: true),
+    data_table.column("exceptions", "Exceptions"),
   ]
   live rows = @words.map(listed => WordRow(listed))
   live table = data_table.table(@rows, row => row.id, @columns, default_sort: "letter,text")

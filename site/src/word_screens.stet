@@ -5,9 +5,12 @@ import router
 import widgets/dialog
 import widgets/toasts
 import ../../share/course { Word }
+import ../../share/phrases
 import ../../src/account
+import ../../src/triggers
 import ../../src/vocabulary { ListedWord }
 import ./layout { Heading, Shell }
+import ./welsh { PhraseList }
 import ./word_fields { WordFields }
 
 // The form stays open after each word, since an editor usually adds several.
@@ -15,23 +18,26 @@ view NewWordScreen() at "/vocabulary/new" in Shell {
   var draft = Draft<Word>.blank()
 
   <Heading title="Add a word" about="Enter it as a dictionary lists it, with no mutation."/>
-  <form
-    class="card"
-    edits={edit @draft}
-    key={1}
-    on.submit={
-      _ = await Server.vocabulary.add(form)
-      toasts.show("Added “{@draft.text.text().trim()}”.", kind: :success)
-      form.reset()
-      Window.focus("welsh")
-    }
-  >
-    <WordFields word={edit @draft}/>
-    <footer>
-      <button class="primary">"Add word"</button>
-      <button type="button" on.click={router.push("/vocabulary")}>"Done"</button>
-    </footer>
-  </form>
+  <div class="with-aside">
+    <form
+      class="card"
+      edits={edit @draft}
+      key={1}
+      on.submit={
+        _ = await Server.vocabulary.add(form)
+        toasts.show("Added “{@draft.text.text().trim()}”.", kind: :success)
+        form.reset()
+        Window.focus("welsh")
+      }
+    >
+      <WordFields word={edit @draft}/>
+      <footer>
+        <button class="primary">"Add word"</button>
+        <button type="button" on.click={router.push("/vocabulary")}>"Done"</button>
+      </footer>
+    </form>
+    <PhrasesWith word={@draft.value()}/>
+  </div>
 }
 
 view WordScreen(id: Text) at "/vocabulary/{id}" in Shell {
@@ -41,27 +47,49 @@ view WordScreen(id: Text) at "/vocabulary/{id}" in Shell {
   <Heading title={@listed.word.text} about="{@listed.word.meaning} · {@listed.word.kind.label}">
     if @is_editor { <RemoveButton listed={@listed}/> }
   </Heading>
-  if @is_editor { <WordEditor listed={@listed}/> }
+  if @is_editor { <WordEditor listed={@listed}/> } else { <PhrasesWith word={@listed.word}/> }
 }
 
 view WordEditor(listed: ListedWord) {
   var draft = Draft.of(listed.word)
 
-  <form
-    class="card"
-    edits={edit @draft}
-    key={listed.id}
-    on.submit={
-      await Server.vocabulary.update(listed.id, form)
-      router.push("/vocabulary")
+  <div class="with-aside">
+    <form
+      class="card"
+      edits={edit @draft}
+      key={listed.id}
+      on.submit={
+        await Server.vocabulary.update(listed.id, form)
+        router.push("/vocabulary")
+      }
+    >
+      <WordFields word={edit @draft}/>
+      <footer>
+        <button class="primary">"Save"</button>
+        <button type="button" on.click={router.push("/vocabulary")}>"Cancel"</button>
+      </footer>
+    </form>
+    <PhrasesWith word={@draft.value()}/>
+  </div>
+}
+
+// `word` is none while its form is unfinished.
+view PhrasesWith(word: Word?) {
+  live loaded = Server.triggers.list()
+  live shown =
+    (@loaded else []).filter_map(listed => phrases.build(listed.id, listed.trigger, "", try word))
+
+  <PhraseList
+    title="In the drill"
+    phrases={@shown}
+    empty={
+      if word is none {
+        "Fill in the form to see its phrases."
+      } else {
+        "No trigger goes before it yet."
+      }
     }
-  >
-    <WordFields word={edit @draft}/>
-    <footer>
-      <button class="primary">"Save"</button>
-      <button type="button" on.click={router.push("/vocabulary")}>"Cancel"</button>
-    </footer>
-  </form>
+  />
 }
 
 view RemoveButton(listed: ListedWord) {
