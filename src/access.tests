@@ -52,6 +52,7 @@ fn set_up_users(name: Str) -> Customer {
     staff: [copy admin, copy clerk],  // They may see every user's data.
     staff_only: [
       "/_calls/people/*",
+      "/_calls/starter_set/*",
       "/_calls/triggers/* except /_calls/triggers/list /_calls/triggers/one",
       "/_calls/vocabulary/* except /_calls/vocabulary/list /_calls/vocabulary/one",
     ],

@@ -7,6 +7,7 @@ import ./triggers
 import ./vocabulary
 import ./people
 import ./reset
+import ./starter_set
 import ./state { database }
 
 // To keep one user from filling the server, add `calls_per_tenant` (`stet doc OVERLOAD`).
@@ -19,6 +20,7 @@ pub fn config() -> http.Config {
 // A file's add_routes serves its queries and mutations.
 pub fn add(edit router: backend.Router) {
   account.add_routes(edit router)
+  starter_set.add_routes(edit router)
   triggers.add_routes(edit router)
   vocabulary.add_routes(edit router)
   people.add_routes(edit router)

@@ -3,6 +3,7 @@ import icons { Icon }
 import ../../share/patterns
 import ../../src/account
 import ../../src/triggers { ListedTrigger }
+import ./empty_course { EmptyCourse }
 import ./layout { Heading, Shell }
 import ./welsh { LetterChanges }
 
@@ -15,7 +16,7 @@ view TriggersScreen() at "/triggers" in Shell {
       <a class="button primary" href="/triggers/new"><Icon name={icons.plus}/>"Add a trigger"</a>
     }
   </Heading>
-  if @all.is_empty() { <p class="empty">"There are no triggers yet."</p> }
+  if @all.is_empty() { <EmptyCourse message="There are no triggers yet."/> }
   <ul class="cards">
     for listed in @all { <TriggerCard listed={listed}/> }
   </ul>

@@ -1,0 +1,42 @@
+import test_tabs { css }
+import server/scenarios
+import ../share/phrases
+import ./account { joined, signed_in }
+import ./main { play }
+
+fn phrases_with(text: Str) -> Text {
+  word = words().first_where(it => it.text == text) else panic("that isn't in the set")
+  built = triggers().filter_map(trigger => phrases.build(trigger.text, trigger, text, word))
+  built.map(phrase => "{phrase.lead} {phrase.answer}").join(", ")
+}
+
+test "the starter set makes good Welsh" {
+  expect phrases_with("gardd")
+    == "dy ardd, fy ngardd, ei ardd, ei gardd, ein gardd, yr ardd, tair gardd, a gardd, heb ardd"
+  expect phrases_with("enw")
+    == "dy enw, fy enw, ei enw, ei henw, ein henw, dau enw, tri enw, ac enw, heb enw"
+  expect phrases_with("Caerdydd") == "a Chaerdydd, yng Nghaerdydd, i Gaerdydd, o Gaerdydd"
+  expect phrases_with("Manceinion") == "a Manceinion, ym Manceinion, i Fanceinion, o Fanceinion"
+  expect phrases_with("Birmingham") == "a Birmingham, yn Birmingham, i Birmingham, o Birmingham"
+  expect phrases_with("llawn") == "rhy lawn, mor llawn, neu lawn"
+  expect phrases_with("gwlad").contains(", y wlad,")
+}
+
+test "only an editor loads the starter set, and only into an empty course"
+    with scenarios, test_tabs {
+  play(() => {
+    (editor, nia) = (signed_in("admin"), joined("nia"))
+    expect not nia.open_tab("/triggers").is_visible("Load the starter set")
+    expect nia.send(Server.starter_set.load()) fails e and e.kind is :forbidden
+
+    tab = editor.open_tab("/triggers")
+    tab.click("Load the starter set")
+    expect tab.count(css(".trigger")) == 17
+    expect editor.send(Server.starter_set.load()) fails e
+      and e.message.contains("can only be loaded")
+
+    tab.click("Vocabulary")
+    tab.click("blwyddyn")
+    expect tab.texts(css(".phrases .welsh")).has("tair blynedd")
+  })
+}
