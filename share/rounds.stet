@@ -1,0 +1,115 @@
+// A round is one phrase and its follow-ups. Comparing their marks shows what caused a slip.
+import json { Json }
+import ./phrases { Phrase }
+
+// `typed` is empty if she said that she didn't know.
+pub data Mark { phrase: Phrase, typed: Text, is_right: Bool, at: Moment }
+
+pub Mark is Json
+
+// `asking` is the phrase that's waiting for an answer, and is none once the round is over.
+pub data Round { marks: List<Mark> = [], asking: Phrase? = none } where is_chain(marks, asking)
+
+// Each phrase after the first comes after a slip, and contrasts with it.
+fn is_chain(marks: [Mark], asking: Phrase?) -> Bool {
+  for i in 1..marks.size {
+    if not may_follow(marks[i - 1], marks[i].phrase) { return false }
+  }
+
+  if marks.last() is some(last) and asking is some(next) { may_follow(last, next) } else { true }
+}
+
+fn may_follow(mark: Mark, next: Phrase) -> Bool {
+  not mark.is_right and (next.trigger == mark.phrase.trigger) != (next.word == mark.phrase.word)
+}
+
+pub type Side = trigger | word
+
+pub Side is Json
+
+// Which half of the slip a follow-up has replaced.
+pub fn swapped(slip: Phrase, next: Phrase) -> Side {
+  if next.trigger.id == slip.trigger.id { :word } else { :trigger }
+}
+
+// How much a follow-up can tell. A weak one is only asked if there's no other, and blames nothing.
+pub type Strength = weak | fair | strong
+
+pub fn strength(slip: Phrase, next: Phrase) -> Strength {
+  match swapped(slip, next) {
+    :word => strength_of_new_word(slip.basis, next.basis, next.letter == slip.letter)
+    :trigger => strength_of_new_trigger(slip.basis, next.basis, next.answer == slip.answer)
+  }
+}
+
+// Leaving a word alone doesn't show that she knows the trigger, so the new word has to change.
+table strength_of_new_word(
+  slip: phrases.Basis,
+  next: phrases.Basis,
+  has_same_letter: Bool,
+) -> Strength {
+  _          | :exception  | _     => :weak
+  :exception | _           | true  => :strong
+  :exception | :changed(_) | false => :fair
+  _          | :changed(_) | false => :strong
+  _          | _           | _     => :weak
+}
+
+// The best new trigger asks for the very change that she has just missed.
+table strength_of_new_trigger(
+  slip: phrases.Basis,
+  next: phrases.Basis,
+  has_same_answer: Bool,
+) -> Strength {
+  :changed(_) | :changed(_) | true  => :strong
+  :changed(_) | :changed(_) | false => :fair
+  :unchanged  | :changed(_) | _     => :strong
+  :unchanged  | :unchanged  | _     => :fair
+  _           | _           | _     => :weak
+}
+
+// What a round's first slip came from. `both` is its trigger and its first letter.
+pub type Cause = trigger | letter | both | exception | unclear
+
+pub Cause is Json
+
+// Returns none if there was no slip.
+pub fn cause(marks: [Mark]) -> Cause? {
+  claim (result is none) == (marks.is_empty() or marks[0].is_right)
+
+  // One slip alone never blames a trigger or a letter, and an exception never blames its letter.
+  claim if marks.size == 1 { result is none | some(:unclear) | some(:exception) }
+  claim if marks.size > 0 and marks[0].phrase.basis is :exception {
+    result != :letter and result != :both
+  }
+
+  first = try marks.first()
+  if first.is_right { return none }
+
+  is_exception = first.phrase.basis is :exception
+  if marks.size == 1 or has_weak_step(marks) {
+    return if is_exception { :exception } else { :unclear }
+  }
+
+  (previous, last) = (marks[marks.size - 2], marks[marks.size - 1])
+  deduce(is_exception, swapped(previous.phrase, last.phrase), last.is_right, marks.size > 2)
+}
+
+fn has_weak_step(marks: [Mark]) -> Bool {
+  for i in 1..marks.size {
+    if strength(marks[i - 1].phrase, marks[i].phrase) is :weak { return true }
+  }
+
+  false
+}
+
+// If swapping one half put her right, that half was the cause. If it didn't, the other half was.
+table deduce(is_exception: Bool, last_swap: Side, is_right: Bool, has_tried_both: Bool) -> Cause {
+  _     | :trigger | true  | _     => :trigger
+  true  | :word    | true  | _     => :exception
+  false | :word    | true  | _     => :letter
+  true  | _        | false | _     => :unclear
+  false | _        | false | true  => :both
+  false | :word    | false | false => :trigger
+  false | :trigger | false | false => :letter
+}

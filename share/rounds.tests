@@ -1,0 +1,61 @@
+import ./course { Trigger, Word }
+import ./patterns { Pattern }
+
+table pattern_of(trigger: Str) -> Pattern {
+  "fy" => :nasal
+  "a"  => :aspirate
+  else => :soft
+}
+
+// Makes a phrase from its unmutated words, as in "dy cath". Each one's id is its text.
+pub fn phrase(words: Str) -> Phrase {
+  (text, some(noun)) = words.cut(' ') else panic("a phrase has two words")
+  trigger = Trigger {
+    text,
+    meaning: text,
+    kinds: [:masculine],
+    changes: pattern_of(text).changes(),
+  }
+
+  word = Word { text: noun, meaning: noun, never_mutates: noun == "gêm" }
+  phrases.build(text, trigger, noun, word) else panic("those don't go together")
+}
+
+// Reads marks such as "-dy cath, +dy pen", in which a minus is a slip.
+pub fn marks_of(text: Str, at: Moment = Moment.epoch()) -> List<Mark> {
+  text.split_text(", ")
+    .map(one => Mark { phrase: phrase(one[1..]), typed: "", is_right: one.starts_with("+"), at })
+}
+
+test "the half whose swap puts her right is the cause" {
+  expect cause(marks_of("+dy cath")) is none and cause([]) is none
+  expect cause(marks_of("-dy cath, +ei cath")) == :trigger
+  expect cause(marks_of("-dy cath, +dy pen")) == :letter
+  expect cause(marks_of("-dy cath, -dy pen, +ei pen")) == :trigger
+  expect cause(marks_of("-dy cath, -ei cath, +ei pen")) == :letter
+}
+
+test "if she never gets it right, what stayed the same is blamed, or else both halves" {
+  expect cause(marks_of("-dy cath, -dy pen")) == :trigger
+  expect cause(marks_of("-dy cath, -ei cath")) == :letter
+  expect cause(marks_of("-dy cath, -ei cath, -ei pen")) == :both
+}
+
+test "a follow-up that tests nothing blames nothing" {
+  follow_up = each("", ", +dy afal", ", +dy chwaer", ", +dy ci", ", -dy ci", ", -dy gêm")
+  expect cause(marks_of("-dy cath{follow_up}")) == :unclear
+  expect cause(marks_of("-dy llaw, +fy llaw")) == :unclear
+}
+
+test "a slip on an exception is the exception's, unless she misses the usual pattern too" {
+  expect cause(marks_of(each("-dy gêm", "-dy gêm, +dy gardd", "-dy gêm, +ei gêm"))) == :exception
+  expect cause(marks_of("-dy gêm, -dy gardd, +ei gardd")) == :trigger
+  expect cause(marks_of("-dy gêm, -dy gardd, -ei gardd")) == :unclear
+}
+
+test "a round can't hold a follow-up that changes both halves, or neither" {
+  expect is_chain(marks_of("-dy cath"), phrase(each("dy pen", "fy cath")))
+  expect not is_chain(marks_of("-dy cath"), phrase(each("fy pen", "dy cath")))
+  expect not is_chain(marks_of("-dy cath, -dy pen, +fy cath"), none)
+  expect not is_chain(marks_of("+dy cath"), phrase("dy pen"))
+}
