@@ -50,6 +50,8 @@ pub data Word {
   exceptions: Exceptions = [],
 }
 
+pub data Course { triggers: Map<Text, Trigger>, words: Map<Text, Word> }  // by id
+
 pub LetterChange is Json
 pub Trigger is Json
 pub Exception is Json

@@ -2,7 +2,7 @@
 import json { Json }
 import unicode
 import ./alphabet { Letter }
-import ./course { Trigger, Word }
+import ./course { Course, Trigger, Word }
 
 // A trigger or a word, as it was when a phrase was made from it.
 pub data Part { id: Text, text: Text, meaning: Text }
@@ -57,6 +57,18 @@ pub fn build(trigger_id: Str, trigger: Trigger, word_id: Str, word: Word) -> Phr
     answer,
     basis,
   }
+}
+
+pub fn find(course: Course, trigger_id: Str, word_id: Str) -> Phrase? {
+  build(trigger_id, try course.triggers.get(trigger_id), word_id, try course.words.get(word_id))
+}
+
+pub fn with_trigger(course: Course, trigger_id: Str) -> List<Phrase> {
+  course.words.keys().filter_map(word_id => find(course, trigger_id, word_id))
+}
+
+pub fn with_word(course: Course, word_id: Str) -> List<Phrase> {
+  course.triggers.keys().filter_map(trigger_id => find(course, trigger_id, word_id))
 }
 
 // The most particular rule wins.

@@ -1,0 +1,45 @@
+// Chooses the phrase that comes after a slip.
+import random { Rng }
+import ../share/course { Course }
+import ../share/phrases { Phrase }
+import ../share/rounds { Mark }
+
+// Returns the next phrase of a round that has these marks, or none if the round is over.
+pub fn after(marks: [Mark], course: Course, edit rng: Rng) -> Phrase? {
+  // A follow-up comes only after a slip, and changes either its trigger or its word, never both.
+  claim if result is some(next) {
+    marks.last() is some(slip)
+      and not slip.is_right
+      and (next.trigger.id == slip.phrase.trigger.id) != (next.word.id == slip.phrase.word.id)
+  }
+
+  // She's never kept in a round for more than three phrases.
+  claim if marks.size >= 3 { result is none }
+
+  last = try marks.last()
+  if last.is_right { return none }
+
+  slip = last.phrase
+  candidates = match marks.size {
+    1 => with_other_words(slip, course) + with_other_triggers(slip, course)
+    2 if rounds.swapped(marks[0].phrase, slip) is :trigger => with_other_words(slip, course)
+    2 => with_other_triggers(slip, course)
+    else => return none
+  }
+
+  most_telling(slip, candidates, edit rng)
+}
+
+fn with_other_words(slip: Phrase, course: Course) -> List<Phrase> {
+  phrases.with_trigger(course, slip.trigger.id).filter(next => next.word.id != slip.word.id)
+}
+
+fn with_other_triggers(slip: Phrase, course: Course) -> List<Phrase> {
+  phrases.with_word(course, slip.word.id).filter(next => next.trigger.id != slip.trigger.id)
+}
+
+fn most_telling(slip: Phrase, candidates: [Phrase], edit rng: Rng) -> Phrase? {
+  best = try candidates.map(next => Int(rounds.strength(slip, next))).max()
+  strongest = candidates.filter(next => Int(rounds.strength(slip, next)) == best)
+  strongest[rng.below(strongest.size)]
+}

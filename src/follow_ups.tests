@@ -1,0 +1,79 @@
+// These tests put made-up learners through the starter set. Each has one gap in her knowledge, and
+// every slip that she makes has to be traced to it.
+import ../share/alphabet { Letter }
+import ../share/course { Trigger, Word }
+import ../share/patterns { Pattern }
+import ../share/rounds { Cause, Round, marks_of }
+import ./starter_set
+
+pub fn starter_course() -> Course {
+  Course {
+    triggers: Map.of(starter_set.triggers(), trigger => (trigger.label(), copy trigger)),
+    words: Map.of(starter_set.words(), word => (Text(word.text), copy word)),
+  }
+}
+
+// The causes that are found for her slips, when she's asked each phrase that isn't an exception.
+fn causes_found(seed: Int, slips_on: fn(Phrase) -> Bool) -> Set<Cause> {
+  course = starter_course()
+  var rng = random.new(seed), found = Set<Cause>()
+  for first in course.triggers.keys().flat_map(id => phrases.with_trigger(course, id)) {
+    if first.basis is :exception { continue }
+    var round = Round { asking: first }
+    while round.asking is some(phrase) {
+      marks = round.marks
+        + [Mark { phrase, typed: "", is_right: not slips_on(phrase), at: Moment.epoch() }]
+      round = Round { asking: after(marks, course, edit rng), marks }
+    }
+
+    if rounds.cause(round.marks) is some(cause) { found.add(cause) }
+  }
+
+  found
+}
+
+test "a learner who doesn't know one trigger is always told that it's the trigger" {
+  id = each(starter_course().triggers.keys())
+  expect causes_found(each(1, 2), phrase => phrase.trigger.id == id) == Set.of([Cause.trigger])
+}
+
+test "a learner who never changes one letter is always told that it's the letter" {
+  letter = each(Letter.p, :t, :c, :b, :d, :g, :m, :ll, :rh, :a)
+  found =
+    causes_found(each(1, 2), phrase => phrase.letter == letter and phrase.basis is :changed(_))
+  expect found == Set.of([Cause.letter])
+}
+
+test "a learner who takes ch for c is always told that it's the letter" {
+  triggers = starter_course().triggers
+  found = causes_found(1, phrase => {
+    phrase.letter == :ch
+      and triggers.get(phrase.trigger.id)?.changes.any(it => it.from == :c) == true
+  })
+
+  expect found == Set.of([Cause.letter])
+}
+
+// What follows a slip on "dy cath", in a course that has only these triggers and words.
+fn follow_up_among(triggers: [Str], words: [Str]) -> Text? {
+  course = Course {
+    triggers: Map.of(
+      triggers,
+      text => (
+        Text(text),
+        Trigger { text, meaning: text, kinds: [:masculine], changes: Pattern.soft.changes() },
+      ),
+    ),
+    words: Map.of(words, text => (Text(text), Word { text, meaning: text })),
+  }
+
+  var rng = random.new(1)
+  after(marks_of("-dy cath"), course, edit rng).map(next => "{next.lead} {next.answer}")
+}
+
+test "a small course gives the best follow-up that it has" {
+  expect follow_up_among(["dy"], ["afal", "cath", "ci", "pen"]) == "dy ben"
+  expect follow_up_among(["dy", "ei"], ["afal", "cath", "ci"]) == "ei gath"
+  expect follow_up_among(["dy"], ["cath", "ci"]) == "dy gi"
+  expect follow_up_among(["dy"], ["cath"]) is none
+}
