@@ -60,6 +60,10 @@ pub fn build(trigger_id: Str, trigger: Trigger, word_id: Str, word: Word) -> Phr
 }
 
 pub fn find(course: Course, trigger_id: Str, word_id: Str) -> Phrase? {
+  claim if result is some(phrase) {
+    phrase.trigger.id == trigger_id and phrase.word.id == word_id
+  }
+
   build(trigger_id, try course.triggers.get(trigger_id), word_id, try course.words.get(word_id))
 }
 

@@ -31,14 +31,24 @@ pub fn after(marks: [Mark], course: Course, edit rng: Rng) -> Phrase? {
 }
 
 fn with_other_words(slip: Phrase, course: Course) -> List<Phrase> {
+  claim every next in result {
+    next.trigger.id == slip.trigger.id and next.word.id != slip.word.id
+  }
+
   phrases.with_trigger(course, slip.trigger.id).filter(next => next.word.id != slip.word.id)
 }
 
 fn with_other_triggers(slip: Phrase, course: Course) -> List<Phrase> {
+  claim every next in result {
+    next.word.id == slip.word.id and next.trigger.id != slip.trigger.id
+  }
+
   phrases.with_word(course, slip.word.id).filter(next => next.trigger.id != slip.trigger.id)
 }
 
 fn most_telling(slip: Phrase, candidates: [Phrase], edit rng: Rng) -> Phrase? {
+  claim if result is some(next) { candidates.has(next) } else { candidates.is_empty() }
+
   best = try candidates.map(next => Int(rounds.strength(slip, next))).max()
   strongest = candidates.filter(next => Int(rounds.strength(slip, next)) == best)
   strongest[rng.below(strongest.size)]
