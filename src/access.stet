@@ -1,11 +1,17 @@
 // Who may see what. Queries and mutations get their rows from these functions, and don't test the
 // user themselves.
 import calls
-import ../share/course { Trigger, Word }
+import server/backend { User }
+import server/private_rows { Private }
+import ../share/course { Course, Trigger, Word }
+import ../share/rounds { Round }
+import ./roles { Role }
 import ./state { State }
 
 // ## The course
 // Everyone who is signed in may read it.
+
+pub fn course(db: State) -> Course { Course { triggers: triggers(db), words: words(db) } }
 
 pub fn triggers(db: State) -> Map<Text, Trigger> { db.triggers.all().to_map() }
 
@@ -17,4 +23,35 @@ pub fn trigger(db: State, id: Str) -> Trigger {
 
 pub fn word(db: State, id: Str) -> Word {
   db.words.get(id) else fail calls.not_found("That word isn't in the vocabulary any more.")
+}
+
+// ## Marks
+// A volunteer sees her own, and an editor sees everyone's.
+
+fn may_see(user: User, volunteer_id: Str) -> Bool {
+  user.id == volunteer_id or user.role >= Role.editor.rank()
+}
+
+pub fn open(user: User, stored: Private<Round>) -> Round? {
+  claim (result is not none) == (stored.owner == user.id or user.role >= Role.editor.rank())
+
+  if not may_see(user, stored.owner) { return none }
+  stored.read(private_rows.read_as(stored.owner))
+}
+
+pub fn round(db: State, user: User, volunteer_id: Str, number: Int) -> Round {
+  if db.rounds.get((volunteer_id, number)) is some(stored) and open(user, stored) is some(found) {
+    return found
+  }
+
+  fail calls.not_found("You haven't been asked that phrase.")
+}
+
+// The user's own newest round, and its number.
+pub fn latest_round(db: State, user: User) -> (Int, Round)? {
+  for row in db.rounds.all().under(user.id).reversed().limit(1) {
+    return (row.key().1, try open(user, row.value()))
+  }
+
+  none
 }

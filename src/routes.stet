@@ -6,6 +6,7 @@ import ./account_mail
 import ./triggers
 import ./vocabulary
 import ./people
+import ./practice
 import ./reset
 import ./starter_set
 import ./state { database }
@@ -24,6 +25,7 @@ pub fn add(edit router: backend.Router) {
   triggers.add_routes(edit router)
   vocabulary.add_routes(edit router)
   people.add_routes(edit router)
+  practice.add_routes(edit router)
   reset.add_routes(edit router)
   backend.add_sign_out(edit router, database)
   router.background(() => account_mail.send_codes(database))

@@ -1,9 +1,11 @@
 // What the server saves, and the rules that it follows. Rows are held in memory, and each change is
 // synced to a log on disk before the reply is sent.
 import server/members
+import server/private_rows { Private }
 import server/saved_state
 import server/store
 import ../share/course { Trigger, Word }
+import ../share/rounds { Round }
 import ./roles { Role }
 
 // A form shows the message that follows each `where`.
@@ -23,6 +25,8 @@ pub type State {
   pub names: store.Table<Text, UserName> = store.Table(),
   pub triggers: store.Table<Text, Trigger> = store.Table(),                         // by id
   pub words: store.Table<Text, Word, store.InMemory, WordIndexes> = store.Table(),  // by id
+  // By the volunteer's id and the round's number, which counts from 1.
+  pub rounds: store.Table<(Text, Int), Private<Round>> = store.Table(),
 }
 
 pub State is store.Tables
@@ -49,7 +53,7 @@ pub State is saved_state.Stored {
   // nothing is saved. To add a rule, copy one of these, and test it in state.tests.
   fn rules(before: State, after: State, edit tx: saved_state.Tx) {
     // A new table won't compile until it's listed here. Give it a rule, or write `name: _`.
-    State { names, triggers, words } = after
+    State { names, triggers, words, rounds } = after
 
     only_own_name = names.all_changes(before.names, (member_id, _, _) => member_id == tx.user_id)
     tx.guard_rule(
@@ -64,6 +68,27 @@ pub State is saved_state.Stored {
       is_course_unchanged or tx.role >= Role.editor.rank(),
     )
     proved require kept_course
+
+    only_her_own = rounds.all_changes(before.rounds, (key, _, new_round) => {
+      key.0 == tx.user_id and new_round?.owner == tx.user_id
+    })
+
+    kept_owners = tx.keeps_rule("nobody earns a mark in someone else's name", only_her_own)
+    proved require kept_owners
+
+    only_grow = rounds.all_changes(
+      before.rounds,
+      (_, old_round, new_round) => keeps_marks(inside(old_round), inside(new_round)),
+    )
+    kept_marks = tx.keeps_rule("a mark is never changed or removed", only_grow)
+    proved require kept_marks
+
+    only_asked = rounds.all_changes(
+      before.rounds,
+      (_, old_round, new_round) => marks_only_what_was_asked(inside(old_round), inside(new_round)),
+    )
+    kept_asked = tx.keeps_rule("a new mark is for the one phrase that was being asked", only_asked)
+    proved require kept_asked
   }
 
   fn invariants(before: State, after: State, edit checks: saved_state.Checks) {
@@ -79,4 +104,19 @@ pub State is saved_state.Stored {
 
     checks.guard_rule("an exception's trigger exists", names_real_triggers and leaves_none_behind)
   }
+}
+
+// A round that isn't there counts as an empty one.
+fn inside(stored: Private<Round>?) -> Round {
+  row = stored else return Round {}
+  row.read(private_rows.read_as(row.owner)) else Round {}
+}
+
+fn keeps_marks(before: Round, after: Round) -> Bool {
+  after.marks.size >= before.marks.size and after.marks[..before.marks.size] == before.marks
+}
+
+fn marks_only_what_was_asked(before: Round, after: Round) -> Bool {
+  added = after.marks.size - before.marks.size
+  added <= 0 or (added == 1 and before.asking == after.marks[before.marks.size].phrase)
 }

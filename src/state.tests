@@ -1,15 +1,21 @@
 // These tests break each rule in `State.rules` on purpose. The mutations never do, so nothing else
 // would notice if a rule were weakened or removed.
 import ../share/course { Exception }
+import ../share/rounds { marks_of, phrase }
 
 const your = Trigger { text: "dy", meaning: "your", kinds: [:feminine] }
 
-// Returns whether the rules let `user_id` make this edit, starting from a State that has one
-// trigger and one word.
+// Returns whether the rules let `user_id` make this edit. The State begins with one trigger and one
+// word, and Nia has slipped on "dy cath" and is being asked "dy pen".
 fn is_allowed(user_id: Str, role: Int = 0, make_edit: fn(edit State)) -> Bool {
   var before = State {}
   before.words.insert("cat", Word { text: "cath", meaning: "cat", kind: :feminine })
   before.triggers.insert("dy", your)
+  before.rounds.insert(("nia", 1), Private("nia", Round {
+    marks: marks_of("-dy cath"),
+    asking: phrase("dy pen"),
+  }))
+
   var after = copy before, tx = saved_state.fake_tx(user_id, Moment.epoch(), role)
   make_edit(edit after)
   saved_state.run_rules(before, after, edit tx)
@@ -46,4 +52,40 @@ test "an exception's trigger exists" {
     add_exception(edit current, "dy")
     current.triggers.remove("dy")
   })
+}
+
+fn set_marks(edit current: State, number: Int, marks: Str, owner: Str = "nia") {
+  current.rounds.put(("nia", number), Private(owner, Round { marks: marks_of(marks) }))
+}
+
+test "nobody earns a mark in someone else's name" {
+  marks = "-dy cath, +dy pen"
+  expect is_allowed("nia", current => set_marks(edit current, 1, marks))
+  expect not is_allowed("nia", current => set_marks(edit current, 1, marks, owner: "bo"))
+  expect not is_allowed(
+    "bo",
+    Role.admin.rank(),
+    current => set_marks(edit current, 1, marks, owner: each("nia", "bo")),
+  )
+}
+
+test "a mark is never changed or removed, even by an admin who earned it" {
+  admin = Role.admin.rank()
+  expect not is_allowed(
+    "nia",
+    admin,
+    current => set_marks(edit current, 1, each("+dy cath", "-fy cath")),
+  )
+  expect not is_allowed(
+    "nia",
+    admin,
+    current => current.rounds.put(("nia", 1), Private("nia", Round {})),
+  )
+  expect not is_allowed("nia", admin, current => current.rounds.remove(("nia", 1)))
+}
+
+test "a new mark is for the one phrase that was being asked" {
+  expect not is_allowed("nia", current => set_marks(edit current, 1, "-dy cath, +dy mam"))
+  expect not is_allowed("nia", current => set_marks(edit current, 1, "-dy cath, -dy pen, +ei pen"))
+  expect not is_allowed("nia", current => set_marks(edit current, 2, "+dy pen"))
 }

@@ -1,0 +1,117 @@
+// The drill. The server chooses each phrase and marks each answer, and the page only shows them.
+import calls
+import random { Rng }
+import server/backend { Tx, User }
+import server/private_rows { Private }
+import ../share/course { Course }
+import ../share/phrases { Part, Phrase }
+import ../share/rounds { Mark, Round, Side }
+import ./access
+import ./follow_ups
+import ./marking
+import ./openers
+import ./spelling
+import ./state { State }
+
+pub type Answer = Text where it.char_count() <= 130, "That's too long to be the answer."
+
+// Names one question, so that a late or repeated answer can't be taken for the next one's.
+pub data Turn { round: Int, step: Int }
+
+pub data Slip { lead: Text, word: Text, typed: Text }
+
+// No right answer is sent until the round is over, since it would often give away the follow-up's.
+pub data Question {
+  turn: Turn,
+  trigger: Part,
+  word: Part,
+  lead: Text,
+  slips: List<Slip>,
+  swapped: Side?,
+}
+
+// A question is `withdrawn` if an editor changes it before it's answered.
+pub type Stage = no_phrases | ready | asking(Question) | over(List<Mark>) | withdrawn(List<Mark>)
+
+export query stage(user: User, db: State) -> Stage {
+  course = access.course(db)
+  (number, round) = access.latest_round(db, user) else (0, Round {})
+  if round.asking is some(phrase) and is_current(phrase, course) {
+    return :asking(question(number, round.marks, phrase))
+  }
+
+  if course.triggers.all((id, _) => phrases.with_trigger(course, id).is_empty()) {
+    return :no_phrases
+  }
+
+  if round.asking is not none { return :withdrawn(round.marks) }
+  if round.marks.is_empty() { :ready } else { :over(round.marks) }
+}
+
+fn is_current(phrase: Phrase, course: Course) -> Bool {
+  phrases.find(course, phrase.trigger.id, phrase.word.id) == phrase
+}
+
+fn question(round: Int, marks: [Mark], phrase: Phrase) -> Question {
+  Question {
+    turn: Turn { round, step: marks.size },
+    trigger: phrase.trigger,
+    word: phrase.word,
+    lead: phrase.lead,
+    slips: marks.map(it => Slip {
+      lead: it.phrase.lead,
+      word: it.phrase.word.text,
+      typed: it.typed,
+    }),
+    swapped: marks.last().map(slip => rounds.swapped(slip.phrase, phrase)),
+  }
+}
+
+// Begins a round, unless a question is already waiting.
+export mutation start(user: User, edit db: State, edit tx: Tx) {
+  course = access.course(db)
+  (number, latest) = access.latest_round(db, user) else (0, Round {})
+  if latest.asking is some(phrase) {
+    if is_current(phrase, course) { return }
+    save(edit db, tx, number, Round { marks: access.round(db, user, tx.user_id, number).marks })
+  }
+
+  var rng = generator(tx)
+  opener = openers.choose(course, edit rng)
+    else fail calls.invalid("There are no phrases to practise yet.")
+  db.rounds.insert((tx.user_id, number + 1), Private(tx.user_id, Round { asking: opener }))
+}
+
+// An empty answer says that she doesn't know.
+export mutation answer(user: User, edit db: State, edit tx: Tx, turn: Turn, typed: Answer) {
+  (course, round) = (access.course(db), access.round(db, user, tx.user_id, turn.round))
+  phrase = waiting_phrase(round, turn, course)
+  verdict = marking.judge(phrase, typed)
+  if verdict is :misspelt {
+    fail calls.invalid(
+      "Only the start of “{phrase.word.text}” can change, so check how you've spelt the rest.",
+      field: "typed",
+    )
+  }
+
+  marks = round.marks
+    + [Mark { phrase, typed: spelling.tidy(typed), is_right: verdict is :right, at: tx.now }]
+  var rng = generator(tx)
+  save(edit db, tx, turn.round, Round { asking: follow_ups.after(marks, course, edit rng), marks })
+}
+
+fn waiting_phrase(round: Round, turn: Turn, course: Course) -> Phrase {
+  if round.asking is some(phrase) and round.marks.size == turn.step {
+    if is_current(phrase, course) { return phrase }
+    fail calls.invalid("The editor has just changed that phrase, so your answer wasn't marked.")
+  }
+
+  fail calls.invalid("You've already moved on from that phrase, perhaps on another screen.")
+}
+
+fn save(edit db: State, tx: Tx, number: Int, take round: Round) {
+  db.rounds.put((tx.user_id, number), Private(tx.user_id, round))
+}
+
+// The next phrase is no secret, so the time makes a good enough seed.
+fn generator(tx: Tx) -> Rng { random.new(tx.now.ms()) }
