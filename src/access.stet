@@ -35,11 +35,17 @@ fn may_see(user: User, volunteer_id: Str) -> Bool {
 pub fn open(user: User, stored: Private<Round>) -> Round? {
   claim (result is not none) == (stored.owner == user.id or user.role >= Role.editor.rank())
 
+  claim if result is some(round) { identical(round, state.inside(stored)) }
+
   if not may_see(user, stored.owner) { return none }
   stored.read(private_rows.read_as(stored.owner))
 }
 
 pub fn round(db: State, user: User, volunteer_id: Str, number: Int) -> Round {
+  claim if succeeds {
+    identical(result, state.inside(db.rounds.row((volunteer_id, number))))
+  }
+
   if db.rounds.get((volunteer_id, number)) is some(stored) and open(user, stored) is some(found) {
     return found
   }

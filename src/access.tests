@@ -4,13 +4,15 @@ import server/two_worlds
 import ./account { joined, signed_in }
 import ./main { play }
 import ./people { invited }
+import ./practice { reply }
+import ./starter_set
 
 // This fails if a user can see or change what's another's, or use what's only for staff. It finds
 // each export by itself, so keep it when you replace the example. If the app is meant to share
 // something, list that here.
 test "each route keeps users apart" with scenarios {
   set_time_limit(5m)
-  access_test.run(play, set_up_users, [
+  access_test.run(play_with_course, set_up_users, [
     :shared("/_calls/account/join"),
     :shared("/_calls/reset/*"),
     :shared("/_calls/triggers/list /_calls/triggers/one"),
@@ -40,6 +42,13 @@ const only_for_admins = """
   /_calls/people/set_disabled
   """
 
+fn play_with_course(scene: fn()) {
+  play(() => {
+    expect signed_in("admin").post_call(Server.starter_set.load()).status() == 200
+    scene()
+  })
+}
+
 // This is called for each of two users, on one server. If the test can't make an export work, it
 // prints a line to add here, and a release waits for that.
 fn set_up_users(name: Str) -> Customer {
@@ -47,6 +56,8 @@ fn set_up_users(name: Str) -> Customer {
   expect signed_out.post("/_calls/sign_out", "").status() == 204
   ((clerk, _), (leaver, leaver_id)) =
     (invited("clerk-{name}", :editor), invited("left-{name}", :editor))
+  reply(user, "")
+
   Customer {
     people: [user],
     staff: [copy admin, copy clerk],  // They may see every user's data.

@@ -94,13 +94,23 @@ export mutation answer(user: User, edit db: State, edit tx: Tx, turn: Turn, type
     )
   }
 
-  marks = round.marks
-    + [Mark { phrase, typed: spelling.tidy(typed), is_right: verdict is :right, at: tx.now }]
+  mark = Mark { phrase, typed: spelling.tidy(typed), is_right: verdict is :right, at: tx.now }
   var rng = generator(tx)
-  save(edit db, tx, turn.round, Round { asking: follow_ups.after(marks, course, edit rng), marks })
+  save(edit db, tx, turn.round, with_mark(round, mark, course, edit rng))
+}
+
+fn with_mark(round: Round, take mark: Mark, course: Course, edit rng: Rng) -> Round {
+  claim state.keeps_marks(round, result)
+  claim if round.asking == mark.phrase { state.marks_only_what_was_asked(round, result) }
+
+  var marks = round.marks
+  marks.push(mark)
+  Round { asking: follow_ups.after(marks, course, edit rng), marks }
 }
 
 fn waiting_phrase(round: Round, turn: Turn, course: Course) -> Phrase {
+  claim if succeeds { round.asking == result }
+
   if round.asking is some(phrase) and round.marks.size == turn.step {
     if is_current(phrase, course) { return phrase }
     fail calls.invalid("The editor has just changed that phrase, so your answer wasn't marked.")
@@ -110,6 +120,13 @@ fn waiting_phrase(round: Round, turn: Turn, course: Course) -> Phrase {
 }
 
 fn save(edit db: State, tx: Tx, number: Int, take round: Round) {
+  proved require state.keeps_marks(state.inside(db.rounds.row((tx.user_id, number))), round)
+  claim identical(state.inside(db.rounds.row((tx.user_id, number))), old round)
+  claim state.keeps_marks(
+    state.inside(old db.rounds.row((tx.user_id, number))),
+    state.inside(db.rounds.row((tx.user_id, number))),
+  )
+
   db.rounds.put((tx.user_id, number), Private(tx.user_id, round))
 }
 

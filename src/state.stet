@@ -107,16 +107,16 @@ pub State is saved_state.Stored {
 }
 
 // A round that isn't there counts as an empty one.
-fn inside(stored: Private<Round>?) -> Round {
+pub fn inside(stored: Private<Round>?) -> Round {
   row = stored else return Round {}
   row.read(private_rows.read_as(row.owner)) else Round {}
 }
 
-fn keeps_marks(before: Round, after: Round) -> Bool {
+pub fn keeps_marks(before: Round, after: Round) -> Bool {
   after.marks.size >= before.marks.size and after.marks[..before.marks.size] == before.marks
 }
 
-fn marks_only_what_was_asked(before: Round, after: Round) -> Bool {
+pub fn marks_only_what_was_asked(before: Round, after: Round) -> Bool {
   added = after.marks.size - before.marks.size
   added <= 0 or (added == 1 and before.asking == after.marks[before.marks.size].phrase)
 }
