@@ -43,6 +43,42 @@ h2 { font-size: 1.4rem }
 .trigger .pattern { color: var(--primary-text); font-weight: 600 }
 .trigger.card > small { margin-top: auto }
 
+/* Triggers are blue and words and their letters are amber, wherever a cause is shown. */
+.of-trigger { --ink: light-dark(#27509b, #a5c1f5); --wash: light-dark(#e7eefb, #1d2940) }
+.of-word, .of-letter { --ink: light-dark(#85500a, #f0c27a); --wash: light-dark(#fcf0d8, #382a12) }
+.of-both { --ink: light-dark(#713a8f, #d9b3ee); --wash: light-dark(#f3e9f9, #30203a) }
+.of-exception, .of-unclear { --ink: var(--foreground); --wash: var(--muted) }
+
+/* The drill */
+.drill.card { display: flex; flex-direction: column; align-items: center; justify-content: center; gap: 1.25rem; min-height: 28rem; padding: 1.75rem clamp(.75rem, 3vw, 2.5rem); text-align: center }
+.drill .row { justify-content: center }
+.drill button { min-height: 2.75rem }
+.drill button.primary { padding-inline: 1.75rem }
+.drill form { width: 100% }
+.earlier { margin-top: -.9rem }
+.verdict { font-size: 3rem }
+.halves { display: flex; align-items: center; gap: .75rem; max-width: 100% }
+.half { display: grid; min-width: 7rem; padding: .6rem 1.1rem; border: 2px solid transparent; border-radius: .75rem; background: var(--wash); color: var(--ink); overflow-wrap: anywhere }
+.half.swapped { border-color: var(--ink) }
+.half small { color: inherit; font-size: .7rem; letter-spacing: .08em; text-transform: uppercase }
+.half b { font-size: 1.8rem; line-height: 1.3 }
+.gap { display: flex; flex-wrap: wrap; align-items: baseline; justify-content: center; gap: .25rem .75rem; margin-block: .5rem }
+.gap > [lang] { font-size: clamp(1.8rem, 5vw, 2.6rem) }
+.gap > :not([lang]) { flex-basis: 100% }
+.gap input { width: 7em; height: auto; padding: 0 .3em; border-width: 0 0 3px; border-color: var(--primary); border-radius: 0; background: none; box-shadow: none }
+.gap input:focus { outline: 0; background: var(--muted) }
+.finding { width: 100%; padding: 1rem; border-radius: .75rem; background: var(--wash) }
+.finding h2 { color: var(--ink); font-size: 1.7rem }
+.marks { width: 100%; max-width: 34rem; padding: 0; list-style: none; text-align: start }
+.marks li { display: flex; align-items: center; gap: .75rem; margin: 0; padding-block: .5rem }
+.marks li + li { border-top: 1px solid var(--border) }
+.marks li > div { display: grid; flex: 1 }
+.marks svg { flex: none; color: var(--primary-text) }
+.marks .slip svg { color: var(--dragon) }
+.marks small, .marks .given { color: var(--muted-foreground) }
+.marks .given { max-width: 40%; overflow-wrap: anywhere }
+.drill .marks .welsh { font-size: 1.6rem }
+
 /* Signing in */
 .sign-in { width: 100%; max-width: 24rem; margin-inline: auto }
 .signed-out { visibility: hidden }

@@ -1,6 +1,7 @@
-// These scenes call the server directly, as anyone could.
+// The first scenes call the server directly, as anyone could, and the rest use the page.
 import tasks
-import server/scenarios { TestClient, anonymous, kill }
+import test_tabs { BrowserTab, css }
+import server/scenarios { TestClient, anonymous, becomes_true, kill, wait }
 import ./account { joined, signed_in }
 import ./main { play }
 import ./triggers { add_trigger, change_trigger }
@@ -122,5 +123,96 @@ test "a change to another part of the course leaves her question alone" {
     waiting = asked(nia)
     _ = add_word(editor, "llyfr", "book")
     expect asked(nia) == waiting
+  })
+}
+
+// ## Through the page
+
+fn halves(tab: BrowserTab) -> (Text, Text) {
+  [trigger, word] = tab.texts(css(".half b")) else panic("no question is showing")
+  (trigger, word)
+}
+
+fn check(tab: BrowserTab, typed: Str) {
+  tab.type("Your answer", typed)
+  tab.click("Check")
+}
+
+test "a misspelling is sent back unmarked, and the right answer is praised" with test_tabs {
+  play(() => {
+    editor = signed_in("admin")
+    _ = (add_trigger(editor, "dy", "your", :soft), add_word(editor, "llyfr", "book"))
+    tab = joined("nia").open_tab("/")
+    tab.click("Start practising")
+    expect halves(tab) == ("dy", "llyfr") and tab.is_focused("Your answer")
+
+    check(tab, "lyvr")
+    expect tab.has_text(css("form"), "Only the start of “llyfr” can change")
+    check(tab, "lyfr")
+    expect tab.is_visible("Cywir!") and tab.texts(css(".marks .welsh")) == ["dy lyfr"]
+    expect tab.is_visible("After dy (your), ll becomes l.") and tab.is_focused("Next phrase")
+  })
+}
+
+test "a new word shows whether a slip was the letter's or the trigger's" with test_tabs {
+  play(() => {
+    (_, tab) = (two_phrases(), joined("nia").open_tab("/"))
+    tab.click("Start practising")
+    (_, first) = halves(tab)
+    check(tab, first)
+    (trigger, second) = halves(tab)
+    expect trigger == "dy" and second != first and tab.value("Your answer") == ""
+    expect tab.is_visible("Not quite. Try the same trigger with another word.")
+
+    if each(true, false) {
+      check(tab, softened(second))
+      expect tab.is_visible("It's the letter {first.first_chars(1)}")
+      expect tab.texts(css(".given")) == ["Wrote {first}", "Right"]
+    } else {
+      tab.click("I don't know")
+      expect tab.is_visible("It's the trigger “dy” (your)")
+      expect tab.texts(css(".given")) == ["Wrote {first}", "No answer"]
+    }
+
+    expect tab.texts(css(".marks .welsh")) == ["dy {softened(first)}", "dy {softened(second)}"]
+  })
+}
+
+test "a new trigger that puts her right blames the first one" with test_tabs {
+  play(() => {
+    editor = signed_in("admin")
+    _ = (add_trigger(editor, "dy", "-", :soft), add_trigger(editor, "ei", "-", :soft))
+    _ = add_word(editor, "ci", "dog")
+    tab = joined("nia").open_tab("/")
+    tab.click("Start practising")
+    (first, _) = halves(tab)
+    tab.click("No change")
+    expect tab.is_visible("Not quite. Try the same word after another trigger.")
+    check(tab, "gi")
+    expect tab.is_visible("It's the trigger “{first}” (-)")
+  })
+}
+
+test "an answer earns one mark, whatever the network does" with test_tabs {
+  play(() => {
+    (_, nia) = (two_phrases(), joined("nia"))
+    tab = nia.open_tab("/")
+    tab.click("Start practising")
+    tab.set_network(each(:lost_request(1), :lost_reply(1), :repeat(5s)))
+    tab.click("No change")
+    wait(45s)
+    expect asked(nia).slips.size == 1 and tab.count(css(".earlier")) == 1
+  })
+}
+
+test "her screen says so when the editor changes her question" with test_tabs {
+  play(() => {
+    ((editor, dy), tab) = (two_phrases(), joined("nia").open_tab("/"))
+    tab.click("Start practising")
+    change_trigger(editor, dy, trigger => trigger.changes.clear())
+    expect becomes_true(15s, () => tab.has_text(css(".drill"), "so it won't be marked"))
+    tab.click("Next phrase")
+    tab.click("No change")
+    expect tab.is_visible("Cywir!")
   })
 }

@@ -1,6 +1,51 @@
 // The drill.
+import ../../share/rounds { Mark }
+import ../../src/practice
+import ./empty_course { EmptyCourse }
 import ./layout { Heading, Shell }
+import ./question_card { QuestionCard }
+import ./review { Finding, MarkList }
 
 view PracticeScreen() at "/" in Shell {
-  <Heading title="Practise" about="There's nothing to practise yet."/>
+  live stage = await Server.practice.stage()
+
+  <Heading title="Practise" about="Put the word after the trigger, and mutate it if it needs it."/>
+  <div class="card drill" aria-live="polite">
+    match @stage {
+      :no_phrases => <EmptyCourse message="There are no phrases to practise yet."/>
+      :ready => <Introduction/>
+      :asking(question) => <QuestionCard
+        key={"{question.turn.round}.{question.turn.step}"}
+        question={question}
+      />
+      :over(marks) => <Outcome marks={marks}/>
+      :withdrawn(marks) => <Withdrawal marks={marks}/>
+    }
+    if @stage is not (:no_phrases | :asking(_)) {
+      <button class="primary" autofocus on.click={await Server.practice.start()}>
+        if @stage is :ready { "Start practising" } else { "Next phrase" }
+      </button>
+    }
+  </div>
+}
+
+view Introduction() {
+  <h2 class="verdict" lang="cy">"Barod?"</h2>
+  <p class="muted">
+    "If you slip, you'll get a phrase with just one half swapped. How you do on that shows whether the trigger or the first letter caught you out."
+  </p>
+}
+
+view Outcome(marks: [Mark]) {
+  if rounds.cause(marks) is none {
+    <h2 class="verdict success" lang="cy">"Cywir!"</h2>
+  } else {
+    <Finding marks={marks}/>
+  }
+  <MarkList marks={marks}/>
+}
+
+view Withdrawal(marks: [Mark]) {
+  <p class="alert">"The editor has just changed that phrase, so it won't be marked."</p>
+  <MarkList marks={marks}/>
 }

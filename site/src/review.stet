@@ -1,0 +1,66 @@
+// Explains a round once it's over.
+import icons { Icon }
+import ../../share/phrases { Phrase }
+import ../../share/rounds { Cause, Mark }
+import ./welsh { PhraseText }
+
+pub view Finding(marks: [Mark]) {
+  cause = rounds.cause(marks) else return
+
+  <div class="finding of-{cause.name}">
+    <h2>{headline(cause, marks[0].phrase)}</h2>
+    <p>{evidence(cause, marks.any(mark => mark.is_right))}</p>
+  </div>
+}
+
+pub fn headline(cause: Cause, slip: Phrase) -> Text {
+  trigger = "“{slip.trigger.text}” ({slip.trigger.meaning})"
+  match cause {
+    :trigger => "It's the trigger {trigger}"
+    :letter => "It's the letter {slip.letter.name}"
+    :both => "It's both {trigger} and the letter {slip.letter.name}"
+    :exception => "“{slip.word.text}” is an exception"
+    :unclear => "No clear cause this time"
+  }
+}
+
+table evidence(cause: Cause, ended_right: Bool) -> Str {
+  :trigger   | true  => "You got the same word right after another trigger."
+  :trigger   | false => "You slipped after it with two different letters."
+  :letter    | true  => "You got the same trigger right with another first letter."
+  :letter    | false => "You slipped on it after two different triggers."
+  :both      | _     => "Neither a new trigger nor a new word helped, so look over these three."
+  :exception | _     => "It doesn't follow the pattern here, so it's one to learn by heart."
+  :unclear   | _     => "These phrases can't tell the trigger and the letter apart."
+}
+
+pub view MarkList(marks: [Mark]) {
+  <ol class="marks">
+    for i, mark in marks key i {
+      <li class.slip={not mark.is_right}>
+        <Icon name={if mark.is_right { icons.check } else { icons.x }}/>
+        <div><PhraseText phrase={mark.phrase}/> <small>{reason(mark.phrase)}</small></div>
+        <span class="given">
+          if mark.is_right {
+            "Right"
+          } else if mark.typed.is_empty() {
+            "No answer"
+          } else {
+            "Wrote " <s lang="cy">{mark.typed}</s>
+          }
+        </span>
+      </li>
+    }
+  </ol>
+}
+
+fn reason(phrase: Phrase) -> Text {
+  (after, letter) = ("After {phrase.trigger.text} ({phrase.trigger.meaning})", phrase.letter.name)
+  match phrase.basis {
+    :changed("") => "{after}, {letter} drops."
+    :changed(to) => "{after}, {letter} becomes {to}."
+    :unchanged if phrase.letter.is_pair() => "{after}, the single letter {letter} doesn't change."
+    :unchanged => "{after}, {letter} doesn't change."
+    :exception => "{after}, {phrase.word.text} is an exception."
+  }
+}
