@@ -54,9 +54,9 @@ test "a learner who takes ch for c is always told that it's the letter" {
   expect found == Set.of([Cause.letter])
 }
 
-// What follows a slip on "dy cath", in a course that has only these triggers and words.
-fn follow_up_among(triggers: [Str], words: [Str]) -> Text? {
-  course = Course {
+// Each trigger's id, and each word's, is its text.
+pub fn soft_course(triggers: [Str], words: [Str]) -> Course {
+  Course {
     triggers: Map.of(
       triggers,
       text => (
@@ -66,7 +66,11 @@ fn follow_up_among(triggers: [Str], words: [Str]) -> Text? {
     ),
     words: Map.of(words, text => (Text(text), Word { text, meaning: text })),
   }
+}
 
+// What follows a slip on "dy cath", in a course that has only these triggers and words.
+fn follow_up_among(triggers: [Str], words: [Str]) -> Text? {
+  course = soft_course(triggers, words)
   var rng = random.new(1)
   after(marks_of("-dy cath"), course, edit rng).map(next => "{next.lead} {next.answer}")
 }

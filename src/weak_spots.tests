@@ -1,0 +1,49 @@
+import ../share/rounds { marks_of, phrase }
+import ./follow_ups { soft_course }
+
+fn weak_after(
+  played: [Str],
+  triggers: [Str] = ["dy", "ei"],
+  words: [Str] = ["afal", "cath", "pen"],
+) -> List<Text> {
+  history = played.map(marks => Round { marks: marks_of(marks) })
+  find(history, soft_course(triggers, words))
+    .map(it => "{it.topic.label()}: {it.slips} slipped, {it.right_since} right")
+}
+
+const slip_on_dy = "-dy cath, +ei cath"
+const slip_on_c = "-dy cath, +dy pen"
+
+test "only what a slip was traced to is weak, and the worst comes first" {
+  expect weak_after([]) == [] and weak_after(["+dy cath", "-dy cath", "-dy gêm, +dy gardd"]) == []
+  expect weak_after([slip_on_dy, slip_on_c, slip_on_c])
+    == ["c: 2 slipped, 0 right", "dy (dy): 1 slipped, 0 right"]
+  expect weak_after(["-dy cath, -dy pen, -ei pen"])
+    == ["dy (dy): 1 slipped, 0 right", "c: 1 slipped, 0 right"]
+}
+
+test "three right answers clear a weak spot, and another slip starts the count again" {
+  expect weak_after([slip_on_dy, "+dy pen", "+dy mam"]) == ["dy (dy): 1 slipped, 2 right"]
+  expect weak_after([slip_on_dy, "+dy pen", "+dy mam", "+dy tad"]) == []
+  expect weak_after([slip_on_dy, "+dy pen", "+dy mam", slip_on_dy])
+    == ["dy (dy): 2 slipped, 0 right"]
+}
+
+test "a phrase that didn't test the weak spot doesn't help to clear it" {
+  expect weak_after([slip_on_dy, each("+ei pen", "+dy afal", "+dy gêm")])
+    == ["dy (dy): 1 slipped, 0 right"]
+  expect weak_after([slip_on_c, "+dy chwaer"]) == ["c: 1 slipped, 0 right"]
+}
+
+test "if she mutated what she shouldn't have, leaving it alone counts" {
+  expect weak_after(["-dy afal, +dy pen", "+ei afal"]) == ["a: 1 slipped, 1 right"]
+}
+
+test "what the course no longer has isn't listed" {
+  expect weak_after([slip_on_dy], triggers: ["ei"]) == []
+  expect weak_after([slip_on_c], words: ["chwaer", "pen"]) == []
+}
+
+test "a round that's still going on blames nothing" {
+  expect blamed(Round { marks: marks_of("-dy cath, -dy pen"), asking: phrase("ei pen") }) == []
+}
