@@ -79,6 +79,13 @@ h2 { font-size: 1.4rem }
 .marks .given { max-width: 40%; overflow-wrap: anywhere }
 .drill .marks .welsh { font-size: 1.6rem }
 
+/* Weak spots */
+.topic { display: inline-block; min-width: 1.9rem; padding: .1rem .55rem; border-radius: var(--radius); background: var(--wash); color: var(--ink); font: 700 1.05rem/1.4 var(--font-heading); text-align: center }
+.spots { display: grid; grid-template-columns: repeat(auto-fill, minmax(15rem, 1fr)); gap: .5rem; padding: 0; list-style: none }
+.spots li { display: flex; align-items: center; justify-content: space-between; gap: .5rem; margin: 0; padding: .6rem .75rem; border: 1px solid var(--border); border-radius: var(--radius); background: var(--card) }
+.spots li > div { display: grid; justify-items: start; gap: .25rem }
+.spots small { color: var(--muted-foreground) }
+
 /* Signing in */
 .sign-in { width: 100%; max-width: 24rem; margin-inline: auto }
 .signed-out { visibility: hidden }

@@ -53,6 +53,15 @@ pub fn round(db: State, user: User, volunteer_id: Str, number: Int) -> Round {
   fail calls.not_found("You haven't been asked that phrase.")
 }
 
+// A volunteer's rounds, oldest first. A stranger can't tell whether she exists.
+pub fn history(db: State, user: User, volunteer_id: Str) -> List<Round> {
+  if not may_see(user, volunteer_id) {
+    fail calls.forbidden("Only an editor can see someone else's marks.")
+  }
+
+  db.rounds.all().under(volunteer_id).values().filter_map(stored => open(user, stored))
+}
+
 // The user's own newest round, and its number.
 pub fn latest_round(db: State, user: User) -> (Int, Round)? {
   for row in db.rounds.all().under(user.id).reversed().limit(1) {

@@ -6,12 +6,14 @@ import server/private_rows { Private }
 import ../share/course { Course }
 import ../share/phrases { Part, Phrase }
 import ../share/rounds { Mark, Round, Side }
+import ../share/topics { Topic }
 import ./access
 import ./follow_ups
 import ./marking
 import ./openers
 import ./spelling
 import ./state { State }
+import ./weak_spots { WeakSpot }
 
 pub type Answer = Text where it.char_count() <= 130, "That's too long to be the answer."
 
@@ -67,18 +69,25 @@ fn question(round: Int, marks: [Mark], phrase: Phrase) -> Question {
   }
 }
 
-// Begins a round, unless a question is already waiting.
-export mutation start(user: User, edit db: State, edit tx: Tx) {
+export query my_weak_spots(user: User, db: State) -> List<WeakSpot> {
+  weak_spots.find(access.history(db, user, user.id), access.course(db))
+}
+
+// Begins a round, unless a question is already waiting. A new focus replaces an opening question,
+// but never a follow-up.
+// allow(mass-assignment): the focus is only compared.
+export mutation start(user: User, edit db: State, edit tx: Tx, focus: Topic?) {
   course = access.course(db)
   (number, latest) = access.latest_round(db, user) else (0, Round {})
   if latest.asking is some(phrase) {
-    if is_current(phrase, course) { return }
+    is_wanted = not latest.marks.is_empty() or focus?.covers(phrase) != false
+    if is_wanted and is_current(phrase, course) { return }
     save(edit db, tx, number, Round { marks: access.round(db, user, tx.user_id, number).marks })
   }
 
   var rng = generator(tx)
-  opener = openers.choose(course, edit rng)
-    else fail calls.invalid("There are no phrases to practise yet.")
+  opener = openers.choose(course, access.history(db, user, user.id), focus, edit rng)
+    else fail calls.invalid("There are no phrases to practise that with.")
   db.rounds.insert((tx.user_id, number + 1), Private(tx.user_id, Round { asking: opener }))
 }
 

@@ -19,7 +19,7 @@ pub fn two_phrases() -> (TestClient, Text) {
 
 // Returns the question that's waiting, and starts a round if there's none.
 pub fn asked(volunteer: TestClient) -> Question {
-  volunteer.send(Server.practice.start())
+  volunteer.send(Server.practice.start(none))
   :asking(waiting) = volunteer.send(Server.practice.stage()) else panic("nothing was asked")
   waiting
 }
@@ -55,7 +55,7 @@ test "nothing can be started until a trigger and a word go together" {
     (editor, nia) = (signed_in("admin"), joined("nia"))
     _ = (add_trigger(editor, "dy", "your", :soft), add_word(editor, "canu", "singing", :verb))
     expect nia.send(Server.practice.stage()) is :no_phrases
-    expect nia.send(Server.practice.start()) fails e
+    expect nia.send(Server.practice.start(none)) fails e
       and e.message.starts_with("There are no phrases")
   })
 }
@@ -123,6 +123,22 @@ test "a change to another part of the course leaves her question alone" {
     waiting = asked(nia)
     _ = add_word(editor, "llyfr", "book")
     expect asked(nia) == waiting
+  })
+}
+
+test "a new focus replaces an opening question, but can't dodge a follow-up" {
+  play(() => {
+    (_, nia) = (two_phrases(), joined("nia"))
+    nia.send(Server.practice.start(:letter(:p)))
+    replaced = asked(nia)
+    nia.send(Server.practice.start(:letter(:c)))
+    expect replaced.word.text == "pen" and asked(nia).word.text == "ci"
+    expect nia.send(Server.practice.answer(replaced.turn, "ben")) fails e
+      and e.message.contains("already moved on")
+
+    reply(nia, "")
+    nia.send(Server.practice.start(:letter(:c)))
+    expect asked(nia).word.text == "pen" and asked(nia).slips.size == 1
   })
 }
 
@@ -214,5 +230,27 @@ test "her screen says so when the editor changes her question" with test_tabs {
     tab.click("Next phrase")
     tab.click("No change")
     expect tab.is_visible("Cywir!")
+  })
+}
+
+test "she practises a weak letter by itself until it clears" with test_tabs {
+  play(() => {
+    (_, nia) = (two_phrases(), joined("nia"))
+    nia.send(Server.practice.start(:letter(:c)))
+    tab = nia.open_tab("/")
+    check(tab, "ci")
+    check(tab, "ben")
+    expect tab.texts(css(".spots .topic")) == ["c"]
+
+    tab.click("Practise c")
+    for left in [3, 2, 1] {
+      expect tab.texts(css(".spots small")) == ["1 slip · {left} right to clear"]
+      check(tab, "gi")
+      tab.click("Next phrase")
+    }
+
+    expect tab.count(css(".spots li")) == 0 and tab.texts(css(".focus .topic")) == ["c"]
+    tab.click("Back to a mix")
+    expect tab.count(css(".focus")) == 0
   })
 }

@@ -1,17 +1,31 @@
 // The drill.
 import ../../share/rounds { Mark }
-import ../../src/practice
+import ../../src/practice { Stage }
 import ./empty_course { EmptyCourse }
 import ./layout { Heading, Shell }
 import ./question_card { QuestionCard }
 import ./review { Finding, MarkList }
+import ./weak_spot_list { FocusBanner, WeakSpotList }
 
 view PracticeScreen() at "/" in Shell {
   live stage = await Server.practice.stage()
+  live spots = await Server.practice.my_weak_spots()
 
-  <Heading title="Practise" about="Put the word after the trigger, and mutate it if it needs it."/>
+  <Heading title="Practise" about="Put the word after the trigger, and mutate it if it needs it.">
+    <FocusBanner/>
+  </Heading>
+  <div class="with-aside">
+    <Drill stage={@stage}/>
+    <aside class="stack">
+      <h2>"Your weak spots"</h2>
+      <WeakSpotList spots={@spots} is_mine={true}/>
+    </aside>
+  </div>
+}
+
+view Drill(stage: Stage) {
   <div class="card drill" aria-live="polite">
-    match @stage {
+    match stage {
       :no_phrases => <EmptyCourse message="There are no phrases to practise yet."/>
       :ready => <Introduction/>
       :asking(question) => <QuestionCard
@@ -21,9 +35,13 @@ view PracticeScreen() at "/" in Shell {
       :over(marks) => <Outcome marks={marks}/>
       :withdrawn(marks) => <Withdrawal marks={marks}/>
     }
-    if @stage is not (:no_phrases | :asking(_)) {
-      <button class="primary" autofocus on.click={await Server.practice.start()}>
-        if @stage is :ready { "Start practising" } else { "Next phrase" }
+    if stage is not (:no_phrases | :asking(_)) {
+      <button
+        class="primary"
+        autofocus
+        on.click={await Server.practice.start(weak_spot_list.focus)}
+      >
+        if stage is :ready { "Start practising" } else { "Next phrase" }
       </button>
     }
   </div>

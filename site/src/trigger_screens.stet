@@ -5,13 +5,14 @@ import router
 import widgets/dialog
 import ../../share/alphabet { Letter }
 import ../../share/course { Trigger }
-import ../../share/phrases { Phrase }
+import ../../share/phrases { Part, Phrase }
 import ../../src/account
 import ../../src/triggers { ListedTrigger }
 import ../../src/vocabulary { ListedWord }
 import ./layout { Heading, Shell }
 import ./trigger_fields { TriggerFields }
 import ./welsh { LetterChanges, PhraseList }
+import ./weak_spot_list { PractiseButton }
 
 view NewTriggerScreen() at "/triggers/new" in Shell {
   var draft = Draft<Trigger>.blank()
@@ -42,6 +43,9 @@ view TriggerScreen(id: Text) at "/triggers/{id}" in Shell {
   live is_editor = await Server.account.is_editor()
 
   <Heading title={@listed.trigger.text} about={@listed.trigger.meaning}>
+    <PractiseButton
+      topic={:trigger(Part { id, text: @listed.trigger.text, meaning: @listed.trigger.meaning })}
+    />
     if @is_editor { <RemoveButton listed={@listed}/> }
   </Heading>
   if @is_editor {
