@@ -53,7 +53,7 @@ pub fn round(db: State, user: User, volunteer_id: Str, number: Int) -> Round {
   fail calls.not_found("You haven't been asked that phrase.")
 }
 
-// A volunteer's rounds, oldest first. A stranger can't tell whether she exists.
+// A volunteer's rounds, oldest first.
 pub fn history(db: State, user: User, volunteer_id: Str) -> List<Round> {
   if not may_see(user, volunteer_id) {
     fail calls.forbidden("Only an editor can see someone else's marks.")

@@ -7,6 +7,7 @@ import ./triggers
 import ./vocabulary
 import ./people
 import ./practice
+import ./progress
 import ./reset
 import ./starter_set
 import ./state { database }
@@ -26,6 +27,7 @@ pub fn add(edit router: backend.Router) {
   vocabulary.add_routes(edit router)
   people.add_routes(edit router)
   practice.add_routes(edit router)
+  progress.add_routes(edit router)
   reset.add_routes(edit router)
   backend.add_sign_out(edit router, database)
   router.background(() => account_mail.send_codes(database))

@@ -1,0 +1,15 @@
+// How far back a report looks.
+import json { Json }
+
+pub table Period | label: Str     | length: Duration? {
+  all_time       | "All time"     | none
+  month          | "Last 30 days" | 720h
+  week           | "Last 7 days"  | 168h
+}
+
+pub Period is Json
+
+pub fn Period.includes(self, at: Moment, now: Moment) -> Bool {
+  length = @length else return true
+  now - at <= length
+}

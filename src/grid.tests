@@ -1,0 +1,25 @@
+import ../share/rounds { marks_of }
+
+fn written(scores: Scores) -> Text {
+  (scores.letters + [scores.exceptions, scores.total]).map(it => "{it.right}/{it.asked}").join(" ")
+}
+
+test "each mark counts under its trigger and its letter, with ch apart from c" {
+  grid = tally(marks_of("+fy pen, -dy cath, +dy ci, +dy chwaer, -fy cath, -dy gêm, +dy car"))
+  expect grid.letters == [:c, :ch, :p]
+  expect grid.rows.map(row => "{row.trigger.text} {written(row.scores)}")
+    == ["dy 2/3 1/1 0/0 0/1 3/5", "fy 0/1 0/0 1/1 0/0 1/2"]
+  expect written(grid.overall) == "2/4 1/1 1/1 0/1 4/7"
+}
+
+test "a trigger keeps its row if its English is changed, but not if its Welsh is" {
+  var marks = marks_of("+dy cath, +dy cath, -dy cath")
+  marks[1].phrase.trigger.meaning = "thy"
+  marks[2].phrase.trigger.text = "fy"
+  expect tally(marks).rows.map(row => (Topic.trigger(row.trigger).label(), row.scores.total.asked))
+    == [("dy (thy)", 2), ("fy (dy)", 1)]
+}
+
+test "no marks make an empty grid" {
+  expect tally([]).rows.is_empty() and written(tally([]).overall) == "0/0 0/0"
+}
