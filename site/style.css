@@ -86,6 +86,23 @@ h2 { font-size: 1.4rem }
 .spots li > div { display: grid; justify-items: start; gap: .25rem }
 .spots small { color: var(--muted-foreground) }
 
+/* The grid */
+.heat :is(th, td) { height: auto; padding: 2px; border: 0; text-align: center }
+.heat th { padding-block: .4rem; color: var(--foreground); font: 700 1rem var(--font-heading) }
+.heat :is(th, td):first-child { padding-inline: .5rem; font-family: var(--font-heading); font-size: 1.05rem; text-align: start }
+.heat :is(th, td):nth-child(2) { padding-inline-end: .6rem }
+.heat tr:has(.totals) td { padding-top: .6rem; font-weight: 700 }
+.score { display: block; min-width: 2.3rem; padding: .35rem .25rem; border-radius: 4px; font-size: .8rem; font-variant-numeric: tabular-nums }
+.score.weak { background: light-dark(#b4232a, #a8323a); color: #fff; font-weight: 700 }
+.score.shaky { background: light-dark(#f6cfc4, #5a332c); color: light-dark(#6b2014, #fbdcd3) }
+.score.solid { background: light-dark(#dcecdf, #1d3828); color: light-dark(#17502f, #b9e2c6) }
+.score.untried { color: var(--muted-foreground) }
+.legend { font-size: .85rem }
+.legend .score { padding-inline: .6rem }
+.slips { grid-template-columns: repeat(auto-fill, minmax(min(22rem, 100%), 1fr)) }
+.slips > li { margin: 0 }
+.slips h3 { color: var(--ink); font-size: 1.15rem }
+
 /* Signing in */
 .sign-in { width: 100%; max-width: 24rem; margin-inline: auto }
 .signed-out { visibility: hidden }

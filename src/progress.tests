@@ -1,4 +1,5 @@
-import server/scenarios { TestClient, kill }
+import test_tabs { BrowserTab, css }
+import server/scenarios { TestClient, kill, wait }
 import ../share/alphabet { Letter }
 import ../share/patterns { Pattern }
 import ./account { joined }
@@ -45,5 +46,52 @@ test "nothing that the editor does later alters her marks, and nor does a restar
     later = nia.send(Server.progress.mine(:all_time))
     expect later.report == earned.report and later.latest_slips == earned.latest_slips
     expect later.report.grid.overall.total.asked == 8
+  })
+}
+
+fn grid_in(tab: BrowserTab) -> Text {
+  tab.texts(css(".heat th, .heat td")).filter(it => it != "").join(" ")
+}
+
+test "she sees her figures, her grid, her weak spots and her slips" with test_tabs {
+  play(() => {
+    (_, tab) = (two_phrases(), nia_after_practice().open_tab("/grid"))
+    expect tab.texts(css(".stats dd")) == ["8", "50%", "1", "2"]
+    expect grid_in(tab) == "Trigger All c p dy (your) 4/8 1/4 3/4 All triggers 4/8 1/4 3/4"
+    expect tab.texts(css(".heat .weak")) == ["1/4", "1/4"]
+    expect tab.texts(css(".heat .topic")) == ["c", "dy (your)"]
+    expect tab.texts(css(".spots .topic")) == ["c", "dy (your)"]
+    expect tab.texts(css(".spots small"))
+      == ["2 slips · 3 right to clear", "1 slip · 2 right to clear"]
+    expect tab.texts(css(".slips h3"))
+      == ["It's the trigger “dy” (your)", "It's the letter c", "It's the letter c"]
+  })
+}
+
+test "a period leaves out older marks, and an exception has its own column" with test_tabs {
+  play(() => {
+    ((editor, _), nia) = (two_phrases(), nia_after_practice())
+    wait(169h)
+    expect nia.send(Server.progress.mine(:week)).report.grid.rows.is_empty()
+    change_word(editor, editor.send(Server.vocabulary.list())[0].id, ci => {
+      ci.never_mutates = true
+    })
+
+    practise(nia, :c, ["ci"])
+
+    tab = nia.open_tab("/grid")
+    tab.click("Last 7 days")
+    expect tab.texts(css(".stats dd")) == ["1", "100%", "0", "0"]
+    tab.click("Last 30 days")
+    expect grid_in(tab).starts_with("Trigger All c p Exceptions dy (your) 5/9 1/4 3/4 1/1")
+  })
+}
+
+test "a newcomer's grid is empty, whatever others have done" with test_tabs {
+  play(() => {
+    _ = (two_phrases(), nia_after_practice())
+    tab = joined("mair").open_tab("/grid")
+    expect tab.is_visible("No phrases were answered in this period.")
+    expect tab.count(css(".spots li, .slips li")) == 0
   })
 }

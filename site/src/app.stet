@@ -6,6 +6,7 @@ import ./layout { Porch }
 import ./account_screen
 import ./people_screen
 import ./practice_screen
+import ./progress_screens
 import ./reset_screens
 import ./sign_in { SignInForm }
 import ./trigger_screens

@@ -44,6 +44,7 @@ pub view Shell(children: view()) in Layout {
       <a class="brand" href="/" lang="cy">"Treiglo"</a>
       <nav>
         <NavLink section=""><Icon name={icons.pencil_line}/>"Practise"</NavLink>
+        <NavLink section="grid"><Icon name={icons.layout_grid}/>"My grid"</NavLink>
         <NavLink section="triggers"><Icon name={icons.zap}/>"Triggers"</NavLink>
         <NavLink section="vocabulary"><Icon name={icons.book_open}/>"Vocabulary"</NavLink>
       </nav>

@@ -1,0 +1,91 @@
+// The grid of triggers and first letters.
+import fields
+import extra/data_table { Column }
+import ../../share/scores { Level, Score }
+import ../../share/topics { Topic }
+import ../../src/grid { Grid, Scores }
+
+// `position` is the row's place in the grid, and is none for the totals.
+data Line { label: Text, position: Int? }
+
+Line is fields.Fields
+
+fn lines_of(grid: Grid) -> List<Line> {
+  triggers = List.filled_by(grid.rows.size, i => Line {
+    label: Topic.trigger(grid.rows[i].trigger).label(),
+    position: i,
+  })
+
+  triggers + [Line { label: "All triggers", position: none }]
+}
+
+fn columns_of(grid: Grid) -> List<Column> {
+  var columns: List<Column> = [
+    data_table.column("label", "Trigger", sortable: false),
+    score_column("total", "All"),
+  ]
+  for letter in grid.letters { columns.push(score_column(letter.name, letter.name)) }
+  if grid.overall.exceptions.asked > 0 { columns.push(score_column("exceptions", "Exceptions")) }
+  columns
+}
+
+fn score_column(field: Str, label: Str) -> Column {
+  data_table.column(field, label, has_data: false)
+}
+
+fn score_in(grid: Grid, scores: Scores, field: Str) -> Score {
+  if grid.letters.find_where(letter => letter.name == field) is some(i) { return scores.letters[i] }
+  if field == "total" { scores.total } else { scores.exceptions }
+}
+
+// The headings of the topics in `weak` are picked out.
+pub view GridTable(grid: Grid, weak: [Topic]) {
+  live lines = lines_of(grid)
+  live columns = columns_of(grid)
+  live table =
+    data_table.table(@lines, line => "{line.position else -1}", @columns, is_paged: false)
+  live weak_keys = weak.map(topic => topic.key())
+
+  <data_table.Table
+    table={@table}
+    label="Right answers by trigger and first letter"
+    cards={false}
+    class="heat pin-first"
+  >
+    view header(_index, column) {
+      <th scope="col">
+        <span class="of-letter" class.topic={@weak_keys.has(column.field)}>{column.label}</span>
+      </th>
+    }
+    view cell(line, field) {
+      <Cell grid={grid} line={line} field={field} weak_keys={@weak_keys}/>
+    }
+  </data_table.Table>
+  <p class="row legend">
+    for level in Level.all { <span class="score {level.name}">{level.label}</span> }
+    <span class="muted">
+      "Each square is right answers out of those asked. A tinted heading is a weak spot."
+    </span>
+  </p>
+}
+
+view Cell(grid: Grid, line: Line, field: Str, weak_keys: [Text]) {
+  row = grid.rows.get(line.position else -1)
+
+  if field == "label" {
+    is_weak = row is some(found) and weak_keys.has(Topic.trigger(found.trigger).key())
+    <span class="of-trigger" class.topic={is_weak} class.totals={row is none}>{line.label}</span>
+  } else {
+    score = score_in(grid, row?.scores else grid.overall, field)
+    if score.level() is some(level) {
+      <span
+        class="score {level.name}"
+        data-tip="{line.label}, {field}: {score.right} right out of {score.asked}"
+      >
+        "{score.right}/{score.asked}"
+      </span>
+    } else {
+      <span class="score untried" aria-hidden="true">"·"</span>
+    }
+  }
+}

@@ -1,0 +1,49 @@
+// One volunteer's weak spots, grid and latest slips.
+import widgets/relative_time { RelativeTime }
+import ../../share/periods { Period }
+import ../../share/rounds { Mark }
+import ../../src/progress { Progress }
+import ./layout { Heading, Shell }
+import ./report_view { ReportView }
+import ./review { MarkList }
+import ./weak_spot_list { WeakSpotList }
+
+view MyGridScreen(edit period: Period = :all_time) at "/grid" in Shell {
+  live mine = await Server.progress.mine(@period)
+
+  <Heading title="My grid" about="Only you and the editors can see this."/>
+  <ProgressView shown={@mine} period={edit @period} is_mine={true}/>
+}
+
+view ProgressView(shown: Progress, edit period: Period, is_mine: Bool) {
+  <section>
+    <h2>"Weak spots"</h2>
+    <WeakSpotList spots={shown.weak_spots} is_mine={is_mine}/>
+  </section>
+  <section>
+    <h2>"Triggers and letters"</h2>
+    <ReportView
+      report={shown.report}
+      weak={shown.weak_spots.map(spot => spot.topic)}
+      period={edit @period}
+    />
+  </section>
+  if not shown.latest_slips.is_empty() {
+    <section>
+      <h2>"Latest slips"</h2>
+      <ul class="cards slips">
+        for i, marks in shown.latest_slips key i { <SlipCard marks={marks}/> }
+      </ul>
+    </section>
+  }
+}
+
+view SlipCard(marks: [Mark]) {
+  cause = rounds.cause(marks) else return
+
+  <li class="card of-{cause.name}">
+    <h3>{review.headline(cause, marks[0].phrase)}</h3>
+    <small class="muted"><RelativeTime at={marks[0].at} is_past={true}/></small>
+    <MarkList marks={marks}/>
+  </li>
+}

@@ -1,0 +1,33 @@
+// The figures and the grid for a period.
+import widgets/tabs
+import ../../share/periods { Period }
+import ../../share/topics { Topic }
+import ../../src/progress { Report }
+import ./grid_table { GridTable }
+
+pub view ReportView(report: Report, weak: [Topic], edit period: Period) {
+  live total = report.grid.overall.total
+
+  <tabs.Tabs
+    id="period"
+    aria-label="Period"
+    items={Period.all}
+    selected={@period}
+    on.select={@period = value}
+  >
+    view label(choice) { {choice.label} }
+  </tabs.Tabs>
+  <tabs.Panel id="period" class="stack">
+    if @total.percent() is some(percent) {
+      <dl class="stats">
+        <div><dt>"Phrases answered"</dt><dd>{@total.asked.with_commas()}</dd></div>
+        <div><dt>"Right"</dt><dd>"{percent}%"</dd></div>
+        <div><dt>"Slips from a trigger"</dt><dd>{report.trigger_slips.with_commas()}</dd></div>
+        <div><dt>"Slips from a letter"</dt><dd>{report.letter_slips.with_commas()}</dd></div>
+      </dl>
+      <GridTable grid={report.grid} weak={weak}/>
+    } else {
+      <p class="empty">"No phrases were answered in this period."</p>
+    }
+  </tabs.Panel>
+}
