@@ -28,9 +28,11 @@ pub fn word(db: State, id: Str) -> Word {
 // ## Marks
 // A volunteer sees her own, and an editor sees everyone's.
 
-fn may_see(user: User, volunteer_id: Str) -> Bool {
-  user.id == volunteer_id or user.role >= Role.editor.rank()
-}
+const not_yours = "Only an editor can see someone else's marks."
+
+fn is_editor(user: User) -> Bool { user.role >= Role.editor.rank() }
+
+fn may_see(user: User, volunteer_id: Str) -> Bool { user.id == volunteer_id or is_editor(user) }
 
 pub fn open(user: User, stored: Private<Round>) -> Round? {
   claim (result is not none) == (stored.owner == user.id or user.role >= Role.editor.rank())
@@ -55,9 +57,7 @@ pub fn round(db: State, user: User, volunteer_id: Str, number: Int) -> Round {
 
 // A volunteer's rounds, oldest first.
 pub fn history(db: State, user: User, volunteer_id: Str) -> List<Round> {
-  if not may_see(user, volunteer_id) {
-    fail calls.forbidden("Only an editor can see someone else's marks.")
-  }
+  if not may_see(user, volunteer_id) { fail calls.forbidden(not_yours) }
 
   db.rounds.all().under(volunteer_id).values().filter_map(stored => open(user, stored))
 }
@@ -69,4 +69,10 @@ pub fn latest_round(db: State, user: User) -> (Int, Round)? {
   }
 
   none
+}
+
+// Everyone's name, by id. Editors practise too, so they're among them.
+pub fn team(db: State, user: User) -> Map<Text, state.UserName> {
+  if not is_editor(user) { fail calls.forbidden(not_yours) }
+  db.names.all().to_map()
 }

@@ -4,12 +4,11 @@ import server/two_worlds
 import ./account { joined, signed_in }
 import ./main { play }
 import ./people { invited }
-import ./practice { reply }
+import ./practice { asked, reply, two_phrases }
 import ./starter_set
 
-// This fails if a user can see or change what's another's, or use what's only for staff. It finds
-// each export by itself, so keep it when you replace the example. If the app is meant to share
-// something, list that here.
+// This fails if a user can see or change what's another's, or use what's only for editors. It finds
+// each export by itself, so only what's meant to be shared is listed.
 test "each route keeps users apart" with scenarios {
   set_time_limit(5m)
   access_test.run(play_with_course, set_up_users, [
@@ -20,9 +19,8 @@ test "each route keeps users apart" with scenarios {
   ])
 }
 
-// The test above lets a `:shared` route send anything. This one plays a scene twice, changing only
-// a secret, and fails if any route then sends an outsider something different. Copy it for each
-// thing that your app hides, such as a private title or a bid.
+// The next two tests play a scene twice, changing only a secret, and fail if any route then sends
+// an outsider something different.
 test "only an editor can tell what a member's email address is" with scenarios {
   set_time_limit(5m)
   two_worlds.run(play, worlds => {
@@ -32,6 +30,22 @@ test "only an editor can tell what a member's email address is" with scenarios {
       outsiders: [bo, anonymous()],
       () => admin.post_call(Server.people.invite("Ann", "ann@example.com", :volunteer)),
       () => admin.post_call(Server.people.invite("Ann", "amy@example.com", :volunteer)),
+    )
+  })
+}
+
+test "a volunteer can't tell whether another's answer was right" with scenarios {
+  set_time_limit(5m)
+  two_worlds.run(play, worlds => {
+    (_, nia, mair) = (two_phrases(), joined("nia"), joined("mair"))
+    reply(mair, "")
+    nia.send(Server.practice.start(:letter(:c)))
+    turn = asked(nia).turn
+    _ = worlds.secretly_either(
+      owner: nia,
+      outsiders: [mair, anonymous()],
+      () => nia.post_call(Server.practice.answer(turn, "gi")),
+      () => nia.post_call(Server.practice.answer(turn, "ci")),
     )
   })
 }
@@ -64,6 +78,7 @@ fn set_up_users(name: Str) -> Customer {
     staff_only: [
       "/_calls/people/*",
       "/_calls/starter_set/*",
+      "/_calls/team/*",
       "/_calls/triggers/* except /_calls/triggers/list /_calls/triggers/one",
       "/_calls/vocabulary/* except /_calls/vocabulary/list /_calls/vocabulary/one",
     ],

@@ -24,7 +24,7 @@ export query mine(user: User, db: State, now: Now, period: Period) -> Progress {
   progress_of(db, user, user.id, period, now)
 }
 
-fn progress_of(db: State, user: User, id: Str, period: Period, now: Moment) -> Progress {
+pub fn progress_of(db: State, user: User, id: Str, period: Period, now: Moment) -> Progress {
   history = access.history(db, user, id)
   slips = history.filter(round => round.asking is none and rounds.cause(round.marks) is not none)
   Progress {
@@ -36,7 +36,7 @@ fn progress_of(db: State, user: User, id: Str, period: Period, now: Moment) -> P
 }
 
 // A round belongs to the period in which its first phrase was answered.
-fn report_on(history: [Round], period: Period, now: Moment) -> Report {
+pub fn report_on(history: [Round], period: Period, now: Moment) -> Report {
   within =
     history.filter(round => round.marks.first() is some(mark) and period.includes(mark.at, now))
   blamed = within.flat_map(weak_spots.blamed)

@@ -11,13 +11,13 @@ import ./vocabulary { change_word, remove_word }
 with scenarios
 
 // Plays a round that opens with this letter.
-fn practise(volunteer: TestClient, letter: Letter, answers: [Str]) {
+pub fn practise(volunteer: TestClient, letter: Letter, answers: [Str]) {
   volunteer.send(Server.practice.start(:letter(letter)))
   for typed in answers { reply(volunteer, typed) }
 }
 
 // She ends with 1 of 4 right on c and 3 of 4 on p. Two slips are traced to c, and one to "dy".
-fn nia_after_practice() -> TestClient {
+pub fn nia_after_practice() -> TestClient {
   nia = joined("nia")
   practise(nia, :c, ["gi"])
   practise(nia, :c, ["ci", "ben"])
@@ -49,7 +49,7 @@ test "nothing that the editor does later alters her marks, and nor does a restar
   })
 }
 
-fn grid_in(tab: BrowserTab) -> Text {
+pub fn grid_in(tab: BrowserTab) -> Text {
   tab.texts(css(".heat th, .heat td")).filter(it => it != "").join(" ")
 }
 

@@ -3,6 +3,7 @@ import server/backend
 import server/http
 import ./account
 import ./account_mail
+import ./team
 import ./triggers
 import ./vocabulary
 import ./people
@@ -23,6 +24,7 @@ pub fn config() -> http.Config {
 pub fn add(edit router: backend.Router) {
   account.add_routes(edit router)
   starter_set.add_routes(edit router)
+  team.add_routes(edit router)
   triggers.add_routes(edit router)
   vocabulary.add_routes(edit router)
   people.add_routes(edit router)

@@ -9,6 +9,7 @@ import ./practice_screen
 import ./progress_screens
 import ./reset_screens
 import ./sign_in { SignInForm }
+import ./team_screen
 import ./trigger_screens
 import ./triggers_screen
 import ./vocabulary_screen

@@ -5,6 +5,8 @@ import ../../share/scores { Level, Score }
 import ../../share/topics { Topic }
 import ../../src/grid { Grid, Scores }
 
+const one_page = data_table.Query { page_size: 1_000 }
+
 // `position` is the row's place in the grid, and is none for the totals.
 data Line { label: Text, position: Int? }
 
@@ -42,8 +44,7 @@ fn score_in(grid: Grid, scores: Scores, field: Str) -> Score {
 pub view GridTable(grid: Grid, weak: [Topic]) {
   live lines = lines_of(grid)
   live columns = columns_of(grid)
-  live table =
-    data_table.table(@lines, line => "{line.position else -1}", @columns, is_paged: false)
+  live table = data_table.table(@lines, line => "{line.position else -1}", @columns, one_page)
   live weak_keys = weak.map(topic => topic.key())
 
   <data_table.Table

@@ -45,6 +45,9 @@ pub view Shell(children: view()) in Layout {
       <nav>
         <NavLink section=""><Icon name={icons.pencil_line}/>"Practise"</NavLink>
         <NavLink section="grid"><Icon name={icons.layout_grid}/>"My grid"</NavLink>
+        if @is_editor {
+          <NavLink section="team"><Icon name={icons.users}/>"Team"</NavLink>
+        }
         <NavLink section="triggers"><Icon name={icons.zap}/>"Triggers"</NavLink>
         <NavLink section="vocabulary"><Icon name={icons.book_open}/>"Vocabulary"</NavLink>
       </nav>

@@ -3,6 +3,7 @@ import widgets/relative_time { RelativeTime }
 import ../../share/periods { Period }
 import ../../share/rounds { Mark }
 import ../../src/progress { Progress }
+import ../../src/team
 import ./layout { Heading, Shell }
 import ./report_view { ReportView }
 import ./review { MarkList }
@@ -13,6 +14,13 @@ view MyGridScreen(edit period: Period = :all_time) at "/grid" in Shell {
 
   <Heading title="My grid" about="Only you and the editors can see this."/>
   <ProgressView shown={@mine} period={edit @period} is_mine={true}/>
+}
+
+view VolunteerScreen(id: Text, edit period: Period = :all_time) at "/team/{id}" in Shell {
+  live hers = await Server.team.volunteer(id, @period)
+
+  <Heading title="{@hers.name}'s grid" about="Only {@hers.name} and the editors can see this."/>
+  <ProgressView shown={@hers} period={edit @period} is_mine={false}/>
 }
 
 view ProgressView(shown: Progress, edit period: Period, is_mine: Bool) {

@@ -1,0 +1,52 @@
+import test_tabs { css }
+import server/scenarios { anonymous, becomes_true, wait }
+import ./account { joined }
+import ./main { play }
+import ./people { invited }
+import ./practice { two_phrases }
+import ./progress { grid_in, nia_after_practice, practise }
+
+with scenarios
+
+test "an editor sees everyone's progress, together and one at a time" with test_tabs {
+  play(() => {
+    _ = (two_phrases(), nia_after_practice())
+    wait(2h)
+    ((eleri, _), mair) = (invited("eleri", :editor), joined("mair"))
+    tab = eleri.open_tab("/")
+    tab.click("Team")
+    practise(mair, :c, ["ci", "ben"])
+    expect becomes_true(15s, () => tab.texts(css(".stats dd")) == ["10", "50%", "1", "3"])
+
+    expect tab.texts(css(".volunteers td:nth-child(1)")) == ["Admin", "eleri", "mair", "nia"]
+    expect tab.texts(css(".volunteers td:nth-child(3)")) == ["0", "0", "2", "8"]
+    expect tab.texts(css(".volunteers td:nth-child(4)")) == ["", "", "50%", "50%"]
+    expect tab.texts(css(".volunteers td:nth-child(5)")).last() == "2 hours ago"
+    expect tab.texts(css(".volunteers .topic")) == ["c", "c", "dy (your)"]
+    expect tab.texts(css(".spots .topic, .spots small")) == ["c", "mair, nia"]
+    expect grid_in(tab).starts_with("Trigger All c p dy (your) 5/10 1/5 4/5")
+
+    practise(mair, :p, ["ben"])
+    expect becomes_true(15s, () => tab.texts(css(".volunteers td:nth-child(4)"))[2] == "66%")
+
+    tab.click("nia")
+    expect tab.is_visible("nia's grid") and not tab.is_visible("Practise c")
+    expect grid_in(tab).starts_with("Trigger All c p dy (your) 4/8 1/4 3/4")
+  })
+}
+
+test "a volunteer, or an editor who has stepped down, sees nobody else's marks" with test_tabs {
+  play(() => {
+    ((admin, _), (_, nia_id)) = (two_phrases(), invited("nia"))
+    (mair, mair_id) = invited("mair", each(:volunteer, :editor))
+    admin.send(Server.people.set_role(mair_id, :volunteer))
+
+    expect not mair.open_tab("/").is_visible("Team")
+    for path in ["/team", "/team/{nia_id}", "/team/nobody"] {
+      expect mair.open_tab(path).is_visible("Only an editor can see someone else's marks.")
+    }
+
+    expect mair.send(Server.team.volunteer(nia_id, :all_time)) fails e and e.kind is :forbidden
+    expect anonymous().send(Server.team.overview(:all_time)) fails e and e.kind is :signed_out
+  })
+}
