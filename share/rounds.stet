@@ -68,7 +68,7 @@ table strength_of_new_trigger(
   _           | _           | _     => :weak
 }
 
-// What a round's first slip came from. `both` is its trigger and its first letter.
+// What a round's slips came from. `both` is the trigger and the first letter of its `suspect`.
 pub type Cause = trigger | letter | both | exception | unclear
 
 pub Cause is Json
@@ -93,6 +93,14 @@ pub fn cause(marks: [Mark]) -> Cause? {
 
   (previous, last) = (marks[marks.size - 2], marks[marks.size - 1])
   deduce(is_exception, swapped(previous.phrase, last.phrase), last.is_right, marks.size > 2)
+}
+
+// The slip whose trigger or letter a cause points at. Of three phrases that's the middle one, since
+// each of its halves has been tried twice.
+pub fn suspect(marks: [Mark]) -> Phrase {
+  require not marks.is_empty()
+
+  marks[if marks.size > 2 { 1 } else { 0 }].phrase
 }
 
 fn has_weak_step(marks: [Mark]) -> Bool {

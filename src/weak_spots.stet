@@ -36,7 +36,7 @@ fn from_history(history: [Round]) -> List<WeakSpot> {
       spots[topic.key()] = WeakSpot {
         topic,
         slips,
-        needs_mutation: first.phrase.basis is :changed(_),
+        needs_mutation: rounds.suspect(round.marks).basis is :changed(_),
       }
     }
   }
@@ -56,7 +56,7 @@ fn credit(edit spots: Map<Text, WeakSpot>, phrase: Phrase) {
 pub fn blamed(round: Round) -> List<Topic> {
   if round.asking is not none { return [] }
   cause = rounds.cause(round.marks) else return []
-  slip = round.marks[0].phrase
+  slip = rounds.suspect(round.marks)
   match cause {
     :trigger => [:trigger(slip.trigger)]
     :letter => [:letter(slip.letter)]

@@ -18,8 +18,13 @@ test "only what a slip was traced to is weak, and the worst comes first" {
   expect weak_after([]) == [] and weak_after(["+dy cath", "-dy cath", "-dy gêm, +dy gardd"]) == []
   expect weak_after([slip_on_dy, slip_on_c, slip_on_c])
     == ["c: 2 slipped, 0 right", "dy (dy): 1 slipped, 0 right"]
+}
+
+test "three slips blame the trigger and the letter that she missed twice each" {
   expect weak_after(["-dy cath, -dy pen, -ei pen"])
-    == ["dy (dy): 1 slipped, 0 right", "c: 1 slipped, 0 right"]
+    == ["dy (dy): 1 slipped, 0 right", "p: 1 slipped, 0 right"]
+  expect weak_after(["-dy cath, -ei cath, -ei pen"])
+    == ["ei (ei): 1 slipped, 0 right", "c: 1 slipped, 0 right"]
 }
 
 test "three right answers clear a weak spot, and another slip starts the count again" {

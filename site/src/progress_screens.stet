@@ -50,7 +50,7 @@ view SlipCard(marks: [Mark]) {
   cause = rounds.cause(marks) else return
 
   <li class="card of-{cause.name}">
-    <h3>{review.headline(cause, marks[0].phrase)}</h3>
+    <h3>{review.headline(cause, rounds.suspect(marks))}</h3>
     <small class="muted"><RelativeTime at={marks[0].at} is_past={true}/></small>
     <MarkList marks={marks}/>
   </li>

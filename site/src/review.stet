@@ -8,7 +8,7 @@ pub view Finding(marks: [Mark]) {
   cause = rounds.cause(marks) else return
 
   <div class="finding of-{cause.name}">
-    <h2>{headline(cause, marks[0].phrase)}</h2>
+    <h2>{headline(cause, rounds.suspect(marks))}</h2>
     <p>{evidence(cause, marks.any(mark => mark.is_right))}</p>
   </div>
 }
@@ -29,7 +29,7 @@ table evidence(cause: Cause, ended_right: Bool) -> Str {
   :trigger   | false => "You slipped after it with two different letters."
   :letter    | true  => "You got the same trigger right with another first letter."
   :letter    | false => "You slipped on it after two different triggers."
-  :both      | _     => "Neither a new trigger nor a new word helped, so look over these three."
+  :both      | _     => "You slipped twice after that trigger, and twice on that letter."
   :exception | _     => "It doesn't follow the pattern here, so it's one to learn by heart."
   :unclear   | _     => "These phrases can't tell the trigger and the letter apart."
 }
