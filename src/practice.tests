@@ -254,3 +254,12 @@ test "she practises a weak letter by itself until it clears" with test_tabs {
     expect tab.count(css(".focus")) == 0
   })
 }
+
+test "a double click doesn't answer the follow-up too" with test_tabs {
+  play(() => {
+    (_, tab) = (two_phrases(), joined("nia").open_tab("/"))
+    tab.click("Start practising")
+    tab.double_click(each("No change", "I don't know"))
+    expect tab.count(css(".earlier")) == 1
+  })
+}
