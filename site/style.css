@@ -11,8 +11,8 @@
 }
 
 h1 { font-size: 2.1rem }
-h2 { font-size: 1.4rem }
-[lang=cy] { font-family: var(--font-heading) }
+h2 { font-size: 1.5rem }
+h2, h3, .gap input, [lang=cy]:not(input, small) { font-family: var(--font-heading) }
 
 .shell > header { border-top: 4px solid var(--dragon) }
 .brand { font-size: 1.6rem; font-weight: 700 }
@@ -27,20 +27,24 @@ h2 { font-size: 1.4rem }
 .fields { display: grid; grid-template-columns: repeat(auto-fit, minmax(9rem, 1fr)); gap: 1rem }
 .form-line { display: grid; grid-template-columns: var(--label-width, 3.5rem) 1fr 1fr 2.4rem; gap: .5rem; align-items: center }
 .form-line input { width: 100%; min-width: 0 }
+.kinds { column-gap: 1.5rem }
 .exceptions { --label-width: 6rem }
 .short-form { max-width: 28rem }
 
 /* Welsh words and letter changes */
 .welsh { font-size: 1.2rem }
-.welsh mark { padding: 0; background: none; color: var(--dragon); font-weight: 700 }
+.welsh mark { padding: 0; background: none; color: var(--primary-text); font-weight: 700; text-decoration: underline 2px; text-underline-offset: .2em }
 .changes { display: flex; flex-wrap: wrap; gap: .3rem; padding: 0; list-style: none }
 .changes li { margin: 0; padding: .1rem .5rem; border-radius: var(--radius); background: var(--muted); white-space: nowrap }
-.changes b { color: var(--dragon) }
+.changes b { color: var(--primary-text) }
+.phrases { max-width: 36rem }
+.phrases li { align-items: baseline }
 .trigger.card { display: flex; flex-direction: column; gap: .6rem; height: 100%; color: inherit; text-decoration: none }
 .trigger.card:hover { border-color: var(--primary) }
+.trigger.card > * { margin: 0 }
 .trigger h2 { font-size: 1.9rem }
-.trigger h2 small { color: var(--muted-foreground); font: 1rem var(--font-sans) }
-.trigger .pattern { color: var(--primary-text); font-weight: 600 }
+.trigger h2 small { margin-inline-start: .25rem; color: var(--muted-foreground); font: 1rem var(--font-sans) }
+.trigger .pattern { font-weight: 600 }
 .trigger.card > small { margin-top: auto }
 
 /* Triggers are blue and words and their letters are amber, wherever a cause is shown. */
@@ -51,11 +55,12 @@ h2 { font-size: 1.4rem }
 
 /* The drill */
 .drill.card { display: flex; flex-direction: column; align-items: center; justify-content: center; gap: 1.25rem; min-height: 28rem; padding: 1.75rem clamp(.75rem, 3vw, 2.5rem); text-align: center }
+.drill.card > * { margin-block: 0 }
 .drill .row { justify-content: center }
 .drill button { min-height: 2.75rem }
 .drill button.primary { padding-inline: 1.75rem }
 .drill form { width: 100% }
-.earlier { margin-top: -.9rem }
+.drill.card > .earlier { margin-top: -.9rem }
 .verdict { font-size: 3rem }
 .halves { display: flex; align-items: center; gap: .75rem; max-width: 100% }
 .half { display: grid; min-width: 7rem; padding: .6rem 1.1rem; border: 2px solid transparent; border-radius: .75rem; background: var(--wash); color: var(--ink); overflow-wrap: anywhere }
@@ -81,6 +86,7 @@ h2 { font-size: 1.4rem }
 
 /* Weak spots */
 .topic { display: inline-block; min-width: 1.9rem; padding: .1rem .55rem; border-radius: var(--radius); background: var(--wash); color: var(--ink); font: 700 1.05rem/1.4 var(--font-heading); text-align: center }
+.topics { display: flex; flex-wrap: wrap; gap: .3rem }
 .spots { display: grid; grid-template-columns: repeat(auto-fill, minmax(15rem, 1fr)); gap: .5rem; padding: 0; list-style: none }
 .spots li { display: flex; align-items: center; justify-content: space-between; gap: .5rem; margin: 0; padding: .6rem .75rem; border: 1px solid var(--border); border-radius: var(--radius); background: var(--card) }
 .spots li > div { display: grid; justify-items: start; gap: .25rem }
@@ -100,8 +106,9 @@ h2 { font-size: 1.4rem }
 .legend { font-size: .85rem }
 .legend .score { padding-inline: .6rem }
 .slips { grid-template-columns: repeat(auto-fill, minmax(min(22rem, 100%), 1fr)) }
-.slips > li { margin: 0 }
-.slips h3 { color: var(--ink); font-size: 1.15rem }
+.slips > li { margin: 0; padding-bottom: .6rem }
+.slips > li > * { margin: 0 }
+.slips h3 { color: var(--ink); font-size: 1.25rem }
 
 /* Signing in */
 .sign-in { width: 100%; max-width: 24rem; margin-inline: auto }

@@ -1,8 +1,7 @@
-// The page. Each screen is a view with an address. To add one, write it in a file of its own and
-// import that file here.
+// The page. Each screen is a view with an address.
 import calls { CallError }
 import site
-import ./layout { Porch }
+import ./layout { FrontPage, Layout }
 import ./account_screen
 import ./people_screen
 import ./practice_screen
@@ -20,12 +19,14 @@ const config = site.Config {}
 
 // This takes a screen's place if there's no such address, or if a query that the screen awaits is
 // refused.
-view ErrorPage(error: CallError) at else in Porch {
-  // If a session has just ended, the layout is already offering a sign-in.
-  if error.kind is :signed_out and not Server.session_ended {
-    <SignInForm/>
-  } else {
-    <h1>{error.message}</h1>
-    <a href="/">"Back to the start"</a>
-  }
+view ErrorPage(error: CallError) at else in Layout {
+  <FrontPage>
+    // If a session has just ended, the layout is already offering a sign-in.
+    if error.kind is :signed_out and not Server.session_ended {
+      <SignInForm/>
+    } else {
+      <h1>{error.message}</h1>
+      <a href="/">"Back to the drill"</a>
+    }
+  </FrontPage>
 }

@@ -22,7 +22,9 @@ pub view Layout(children: view()) {
 }
 
 // Goes around the screens that a visitor can see.
-pub view Porch(children: view()) in Layout {
+pub view Porch(children: view()) in Layout { <FrontPage>children()</FrontPage> }
+
+pub view FrontPage(children: view()) {
   <main class="flow narrow porch">
     <hgroup class="masthead">
       <p class="name" lang="cy">"Treiglo"</p>

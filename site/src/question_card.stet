@@ -57,6 +57,9 @@ pub view QuestionCard(question: Question) {
       </button>
     </div>
   </form>
+  if question.swapped is not none {
+    <small class="muted">"You'll see the right answers when this round is over."</small>
+  }
 }
 
 view Half(part: Part, side: Literal, is_new: Bool) {

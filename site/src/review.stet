@@ -38,7 +38,6 @@ pub view MarkList(marks: [Mark]) {
   <ol class="marks">
     for i, mark in marks key i {
       <li class.slip={not mark.is_right}>
-        <Icon name={if mark.is_right { icons.check } else { icons.x }}/>
         <div><PhraseText phrase={mark.phrase}/> <small>{reason(mark.phrase)}</small></div>
         <span class="given">
           if mark.is_right {
@@ -49,6 +48,7 @@ pub view MarkList(marks: [Mark]) {
             "Wrote " <s lang="cy">{mark.typed}</s>
           }
         </span>
+        <Icon name={if mark.is_right { icons.check } else { icons.x }}/>
       </li>
     }
   </ol>

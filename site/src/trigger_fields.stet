@@ -17,7 +17,7 @@ pub view TriggerFields(edit trigger: Draft<Trigger>) {
   </div>
   <fieldset>
     <legend>"It goes before"</legend>
-    <div class="row">
+    <div class="row kinds">
       for kind in Kind.all {
         <label>
           <input type="checkbox" value={kind.name} checked={edit @trigger.kinds}/>"{kind.label}s"
@@ -49,7 +49,7 @@ pub view TriggerFields(edit trigger: Draft<Trigger>) {
       <div class="form-line muted" aria-hidden="true">
         <small>"Letter"</small>
         <small>"Becomes"</small>
-        <small>"Trigger becomes, as in yng"</small>
+        <small>"Trigger becomes (as yn → yng)"</small>
       </div>
     }
     for i, change in @trigger.changes {

@@ -1,5 +1,6 @@
 // Every trigger, with its letter changes. Volunteers use this as their crib sheet.
 import icons { Icon }
+import ../../share/course { Kind }
 import ../../share/patterns
 import ../../src/account
 import ../../src/triggers { ListedTrigger }
@@ -30,7 +31,12 @@ view TriggerCard(listed: ListedTrigger) {
       <h2><span lang="cy">{@trigger.text}</span> <small>" {@trigger.meaning}"</small></h2>
       <p class="pattern">{patterns.name_of(@trigger.changes)}</p>
       <LetterChanges changes={@trigger.changes}/>
-      <small class="muted">"Before {@trigger.kinds.map(kind => "{kind.label}s").join(", ")}"</small>
+      <small class="muted">"Before {describe(@trigger.kinds)}"</small>
     </a>
   </li>
+}
+
+fn describe(kinds: [Kind]) -> Text {
+  listed = Kind.all.filter(kind => kinds.has(kind)).map(kind => "{kind.label}s").join(", ")
+  listed.replace("masculine nouns, feminine nouns", "nouns")
 }
