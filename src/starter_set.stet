@@ -1,14 +1,16 @@
-// A course to begin with, which an editor can load into an empty one and then make her own.
+// A course to begin with, which an editor can load and then make her own.
 import calls
 import server/backend { Staff, Tx }
 import ../share/alphabet { Letter }
 import ../share/course { Exception, Kind, Kinds, LetterChange, Meaning, Trigger, Welsh, Word }
 import ../share/patterns { Pattern }
+import ./spelling
 import ./state { State }
 
+// Any words that she has already entered stay as they are.
 export mutation load(_editor: Staff, edit db: State, edit tx: Tx) {
-  if db.triggers.size() > 0 or db.words.size() > 0 {
-    fail calls.invalid("The starter set can only be loaded while there are no triggers or words.")
+  if db.triggers.size() > 0 {
+    fail calls.invalid("The starter set can only be loaded while there are no triggers.")
   }
 
   var ids_by_text = Map<Text, Text>()
@@ -18,7 +20,9 @@ export mutation load(_editor: Staff, edit db: State, edit tx: Tx) {
     db.triggers.insert(id, trigger)
   }
 
+  entered = db.words.all().values()
   for word in words() {
+    if entered.any(it => spelling.is_same(it.text, word.text)) { continue }
     exceptions = word.exceptions.filter_map(it => Exception {
       ..it,
       trigger_id: try ids_by_text.get(it.trigger_id),

@@ -3,6 +3,7 @@ import server/scenarios
 import ../share/phrases
 import ./account { joined, signed_in }
 import ./main { play }
+import ./vocabulary { add_word }
 
 fn phrases_with(text: Str) -> Text {
   word = words().first_where(it => it.text == text) else panic("that isn't in the set")
@@ -22,18 +23,22 @@ test "the starter set makes good Welsh" {
   expect phrases_with("gwlad").contains(", y wlad,")
 }
 
-test "only an editor loads the starter set, and only into an empty course"
+test "only an editor loads the starter set, once, and her own words stay"
     with scenarios, test_tabs {
   play(() => {
     (editor, nia) = (signed_in("admin"), joined("nia"))
     expect not nia.open_tab("/triggers").is_visible("Load the starter set")
     expect nia.send(Server.starter_set.load()) fails e and e.kind is :forbidden
 
+    _ = add_word(editor, "ci", "hound")
     tab = editor.open_tab("/triggers")
     tab.click("Load the starter set")
     expect tab.count(css(".trigger")) == 17
     expect editor.send(Server.starter_set.load()) fails e
       and e.message.contains("can only be loaded")
+
+    dogs = editor.send(Server.vocabulary.list()).filter(it => it.word.text == "ci")
+    expect dogs.map(it => it.word.meaning) == ["hound"]
 
     tab.click("Vocabulary")
     tab.click("blwyddyn")
