@@ -62,6 +62,7 @@ h2, h3, .gap input, [lang=cy]:not(input, small) { font-family: var(--font-headin
 .drill form { width: 100% }
 .drill.card > .earlier { margin-top: -.9rem }
 .verdict { font-size: 3rem }
+.run { font-size: 1rem }
 .halves { display: flex; align-items: center; gap: .75rem; max-width: 100% }
 .half { display: grid; min-width: 7rem; padding: .6rem 1.1rem; border: 2px solid transparent; border-radius: .75rem; background: var(--wash); color: var(--ink); overflow-wrap: anywhere }
 .half.swapped { border-color: var(--ink) }

@@ -69,8 +69,16 @@ fn question(round: Int, marks: [Mark], phrase: Phrase) -> Question {
   }
 }
 
-export query my_weak_spots(user: User, db: State) -> List<WeakSpot> {
-  weak_spots.find(access.history(db, user, user.id), access.course(db))
+// `run` is how many rounds in a row she has just got right at the first try.
+pub data Standing { weak_spots: List<WeakSpot>, run: Int }
+
+export query standing(user: User, db: State) -> Standing {
+  history = access.history(db, user, user.id)
+  first_tries = history.filter_map(round => round.marks.first()?.is_right)
+  Standing {
+    weak_spots: weak_spots.find(history, access.course(db)),
+    run: first_tries.reversed().find(false) else first_tries.size,
+  }
 }
 
 // Begins a round, unless a question is already waiting. A new focus replaces an opening question,

@@ -246,6 +246,7 @@ test "she practises a weak letter by itself until it clears" with test_tabs {
     for left in [3, 2, 1] {
       expect tab.texts(css(".spots small")) == ["1 slip · {left} right to clear"]
       check(tab, "gi")
+      expect tab.texts(css(".run")).join("") == (if left == 3 { "" } else { "{4 - left} in a row" })
       tab.click("Next phrase")
     }
 

@@ -9,21 +9,21 @@ import ./weak_spot_list { FocusBanner, WeakSpotList }
 
 view PracticeScreen() at "/" in Shell {
   live stage = await Server.practice.stage()
-  live spots = await Server.practice.my_weak_spots()
+  live standing = await Server.practice.standing()
 
   <Heading title="Practise" about="Put the word after the trigger, and mutate it if it needs it.">
     <FocusBanner/>
   </Heading>
   <div class="with-aside">
-    <Drill stage={@stage}/>
+    <Drill stage={@stage} run={@standing.run}/>
     <aside class="stack">
       <h2>"Your weak spots"</h2>
-      <WeakSpotList spots={@spots} is_mine={true}/>
+      <WeakSpotList spots={@standing.weak_spots} is_mine={true}/>
     </aside>
   </div>
 }
 
-view Drill(stage: Stage) {
+view Drill(stage: Stage, run: Int) {
   <div class="card drill" aria-live="polite">
     match stage {
       :no_phrases => <EmptyCourse message="There are no phrases to practise yet."/>
@@ -32,7 +32,7 @@ view Drill(stage: Stage) {
         key={"{question.turn.round}.{question.turn.step}"}
         question={question}
       />
-      :over(marks) => <Outcome marks={marks}/>
+      :over(marks) => <Outcome marks={marks} run={run}/>
       :withdrawn(marks) => <Withdrawal marks={marks}/>
     }
     if stage is not (:no_phrases | :asking(_)) {
@@ -54,9 +54,10 @@ view Introduction() {
   </p>
 }
 
-view Outcome(marks: [Mark]) {
+view Outcome(marks: [Mark], run: Int) {
   if rounds.cause(marks) is none {
     <h2 class="verdict success" lang="cy">"Cywir!"</h2>
+    if run > 1 { <p class="badge success run">"{run} in a row"</p> }
   } else {
     <Finding marks={marks}/>
   }
