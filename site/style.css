@@ -16,8 +16,9 @@ h2, h3, .gap input, [lang=cy]:not(input, small) { font-family: var(--font-headin
 
 .shell > header { border-top: 4px solid var(--dragon) }
 .brand { font-size: 1.6rem; font-weight: 700 }
-.porch { padding-top: 10vh }
+.porch { max-width: 30rem; margin-inline: auto; padding-inline: 1rem; padding-top: 10vh }
 .masthead { padding-block: 1rem; border-top: 4px solid var(--dragon); border-bottom: 3px double var(--foreground); text-align: center }
+.porch .sign-in, .masthead p { max-width: none }
 .masthead .name { color: var(--foreground); font-size: 4rem; font-weight: 700; line-height: 1.2 }
 
 /* Layout */
