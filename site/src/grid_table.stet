@@ -3,7 +3,7 @@ import fields
 import extra/data_table { Column }
 import ../../share/scores { Level, Score }
 import ../../share/topics { Topic }
-import ../../src/grid { Grid, Scores }
+import ../../src/grid { Grid, GridRow, Scores }
 
 const one_page = data_table.Query { page_size: 1_000 }
 
@@ -71,7 +71,7 @@ pub view GridTable(grid: Grid, weak: [Topic]) {
 }
 
 view Cell(grid: Grid, line: Line, field: Str, weak_keys: [Text]) {
-  row = grid.rows.get(line.position else -1)
+  row: read GridRow? = grid.rows.get(line.position else -1)
 
   if field == "label" {
     is_weak = row is some(found) and weak_keys.has(Topic.trigger(found.trigger).key())
