@@ -44,6 +44,10 @@ pub fn build(trigger_id: Str, trigger: Trigger, word_id: Str, word: Word) -> Phr
     phrase.answer == word.text
   }
 
+  claim (result is not none)
+    == (alphabet.first_letter(word.text) is not none
+      and (listed is not none or trigger.kinds.has(word.kind)))
+
   has_exception = word.exceptions.any(it => it.trigger_id == trigger_id)
   if not trigger.kinds.has(word.kind) and not has_exception { return none }
 

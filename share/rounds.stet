@@ -77,6 +77,14 @@ pub Cause is Json
 pub fn cause(marks: [Mark]) -> Cause? {
   claim (result is none) == (marks.is_empty() or marks[0].is_right)
 
+  // What she got right in the same round is never blamed for her slip.
+  claim if marks.size > 1 and marks[marks.size - 1].is_right {
+    spec (slip, success) = (marks[marks.size - 2].phrase, marks[marks.size - 1].phrase)
+    result != :both
+      and (result != :trigger or slip.trigger.id != success.trigger.id)
+      and (result != :letter or slip.letter != success.letter)
+  }
+
   // One slip alone never blames a trigger or a letter, and an exception never blames its letter.
   claim if marks.size == 1 { result is none | some(:unclear) | some(:exception) }
   claim if marks.size > 0 and marks[0].phrase.basis is :exception {
