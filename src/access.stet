@@ -36,7 +36,6 @@ fn may_see(user: User, volunteer_id: Str) -> Bool { user.id == volunteer_id or i
 
 pub fn open(user: User, stored: Private<Round>) -> Round? {
   claim (result is not none) == (stored.owner == user.id or user.role >= Role.editor.rank())
-
   claim if result is some(round) { identical(round, state.inside(stored)) }
 
   if not may_see(user, stored.owner) { return none }

@@ -116,6 +116,7 @@ export mutation answer(user: User, edit db: State, edit tx: Tx, turn: Turn, type
   save(edit db, tx, turn.round, with_mark(round, mark, course, edit rng))
 }
 
+// The claims from here on are steps toward proving the rules about marks in state.stet.
 fn with_mark(round: Round, take mark: Mark, course: Course, edit rng: Rng) -> Round {
   claim state.keeps_marks(round, result)
   claim if round.asking == mark.phrase { state.marks_only_what_was_asked(round, result) }

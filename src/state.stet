@@ -50,9 +50,8 @@ pub State is saved_state.Stored {
   staff_role = Role.editor.rank()  // The lowest rank for an export that takes `Staff`.
 
   // This runs after every change, whichever mutation, job or sign-up made it. If a rule is broken,
-  // nothing is saved. To add a rule, copy one of these, and test it in state.tests.
+  // nothing is saved.
   fn rules(before: State, after: State, edit tx: saved_state.Tx) {
-    // A new table won't compile until it's listed here. Give it a rule, or write `name: _`.
     State { names, triggers, words, rounds } = after
 
     only_own_name = names.all_changes(before.names, (member_id, _, _) => member_id == tx.user_id)
@@ -106,7 +105,8 @@ pub State is saved_state.Stored {
   }
 }
 
-// A round that isn't there counts as an empty one.
+// A round that isn't there counts as an empty one. This is public only so that claims can name it,
+// and the claim in main.stet refuses any query that calls it.
 pub fn inside(stored: Private<Round>?) -> Round {
   row = stored else return Round {}
   row.read(private_rows.read_as(row.owner)) else Round {}
