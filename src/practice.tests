@@ -2,6 +2,7 @@
 import tasks
 import test_tabs { BrowserTab, css }
 import server/scenarios { TestClient, anonymous, becomes_true, kill, wait }
+import ../share/course { LetterChange, Trigger }
 import ./account { joined, signed_in }
 import ./main { play }
 import ./triggers { add_trigger, change_trigger }
@@ -262,5 +263,18 @@ test "a double click doesn't answer the follow-up too" with test_tabs {
     tab.click("Start practising")
     tab.double_click(each("No change", "I don't know"))
     expect tab.count(css(".earlier")) == 1
+  })
+}
+
+test "a trigger that's respelt is shown that way beside the gap" with test_tabs {
+  play(() => {
+    (editor, change) = (signed_in("admin"), LetterChange { from: :c, to: "ngh", lead: "yng" })
+    yn = Trigger { text: "yn", meaning: "in", kinds: [:place], changes: [change] }
+    _ = add_word(editor, "Conwy", "Conwy", :place)
+    tab = joined("nia").open_tab("/triggers/{editor.send(Server.triggers.add(yn))}")
+    tab.click("Practise yn (in)")
+    expect halves(tab) == ("yn", "Conwy") and tab.texts(css(".gap span")) == ["yng"]
+    check(tab, "nghonwy")
+    expect tab.is_visible("Cywir!") and tab.texts(css(".marks mark")) == ["Ngh"]
   })
 }

@@ -5,7 +5,7 @@ import ../share/patterns { Pattern }
 import ./account { joined }
 import ./main { play }
 import ./practice { reply, two_phrases }
-import ./triggers { change_trigger, remove_trigger }
+import ./triggers { add_trigger, change_trigger, remove_trigger }
 import ./vocabulary { change_word, remove_word }
 
 with scenarios
@@ -93,5 +93,21 @@ test "a newcomer's grid is empty, whatever others have done" with test_tabs {
     tab = joined("mair").open_tab("/grid")
     expect tab.is_visible("No phrases were answered in this period.")
     expect tab.count(css(".spots li, .slips li")) == 0
+  })
+}
+
+test "a removed trigger keeps its row, and only her six newest slips are listed" with test_tabs {
+  play(() => {
+    ((editor, dy), nia) = (two_phrases(), nia_after_practice())
+    remove_trigger(editor, dy)
+    _ = add_trigger(editor, "fy", "my", :nasal)
+    for _ in 0..5 { practise(nia, :p, ["pen", "nghi"]) }
+
+    tab = nia.open_tab("/grid")
+    expect grid_in(tab)
+      == "Trigger All c p dy (your) 4/8 1/4 3/4 fy (my) 5/10 5/5 0/5 All triggers 9/18 6/9 3/9"
+    expect tab.texts(css(".spots .topic")) == ["p", "c"]
+    headlines = tab.texts(css(".slips h3"))
+    expect headlines.size == 6 and headlines[..5].all(it => it == "It's the letter p")
   })
 }

@@ -50,3 +50,14 @@ test "a volunteer, or an editor who has stepped down, sees nobody else's marks" 
     expect anonymous().send(Server.team.overview(:all_time)) fails e and e.kind is :signed_out
   })
 }
+
+test "a period limits the team's grid, but not its list of people" with test_tabs {
+  play(() => {
+    ((editor, _), _) = (two_phrases(), nia_after_practice())
+    wait(169h)
+    tab = editor.open_tab("/team")
+    tab.click("Last 7 days")
+    expect tab.is_visible("No phrases were answered in this period.")
+    expect tab.texts(css(".volunteers td:nth-child(3)")) == ["0", "8"]
+  })
+}
