@@ -4,6 +4,7 @@
 - **Does a slip on a follow-up get a follow-up of its own?** Here it gets one, which changes the part that the first one kept. A round then ends, so it has three phrases at most.
 - **Who may join?** Anyone with an email address may, as a volunteer. To have editors invite everyone, change share/joining.stet.
 - **May volunteers look up the triggers and the vocabulary?** Here they may, since this is practice and not an exam.
+- **Is the starter set's Welsh right?** It follows the standard grammar, but no Welsh speaker has read it yet.
 
 ## Rules that must always hold
 Who may do what:
@@ -20,3 +21,16 @@ The drill:
 - Nobody earns a mark in someone else's name, and one answer never earns two marks.
 
 ## Other rules
+- No right answer is shown until the round is over, since it could give away the follow-up's.
+- Capitals, accents and spare spaces don't matter in an answer. One that's misspelt after the first letter is sent back unmarked, unless an exception changes that part. "I don't know" is a slip.
+- A follow-up that tests nothing, such as another word with the same first letter, is asked only if there's no better one, and nothing is blamed. If there's none at all, the round ends.
+- Three slips in a round blame both the trigger and the letter that she missed twice.
+- A slip on an exception never blames its letter. Exceptions have their own column in the grid.
+- A trigger or a letter is weak from when a slip is traced to it until she gets three phrases with it right at the first try. If she missed a mutation, only phrases that mutate count. It isn't listed while the course can't test it.
+- About two rounds in five open with a weak spot. Words from her last four rounds are rested.
+- A question that an editor changes or removes before it's answered is withdrawn, and earns no mark.
+- A removed trigger keeps its row in the grid. One whose Welsh is rewritten starts a new row.
+- The grid counts follow-ups too, and rounds percentages down. A period goes by when a round's first phrase was answered, and limits only the grid and the four figures above it.
+- The Team screen lists every account, including editors and people who have been disabled.
+- A trigger goes only before the kinds of word that are ticked, and any word that lists an exception for it. Removing a trigger removes those exceptions.
+- A word has to begin with a letter of the Welsh alphabet. Two words, or two triggers, may be spelt alike only if their English differs.
