@@ -20,7 +20,7 @@ share/ has the Welsh and the reasoning, so start at phrases.stet and rounds.stet
 - A first slip gets a follow-up if any other phrase was found with its trigger or its word. Finding those is only tested.
 - When a phrase is built, a listed exception beats "never mutates", and both beat the trigger's letter changes.
 - A word that begins with ch, dd, ff, ng, ll, ph, rh or th has that pair as its first letter. Exceptions aside, a trigger that doesn't change that letter leaves the word alone.
-- One slip alone is never put down to a trigger or a letter. If she gets a follow-up right, the cause is never the half that it kept. Which trigger or letter is then named is only tested.
+- One slip alone is never put down to a trigger or a letter. If she gets a follow-up right, the cause is never a trigger or a letter that the follow-up kept. Which trigger or letter is then named is only tested.
 - A query can open a saved round only through one function, which opens it only for its volunteer or an editor. That each query passes it the real caller is only tested.
 
 ## What's only tested
