@@ -45,14 +45,25 @@ pub fn first_letter(word: Str) -> Letter? {
     if pair.is_pair() and begins_with(word, pair) { result == pair }
   }
 
-  if word.size >= 2 and pair_of(word[0].lower_ascii(), word[1].lower_ascii()) is some(pair) {
-    return pair
+  // Otherwise it's the single letter that the word begins with.
+  claim if (every pair: Letter { not (pair.is_pair() and begins_with(word, pair)) }) {
+    every single: Letter {
+      if begins_with(word, single) { result == single }
+    }
   }
 
+  if leading_pair(word) is some(pair) { return pair }
   Letter.from_name(text_search.fold(word.first_chars(1)))
 }
 
-spec fn begins_with(word: Str, pair: Letter) -> Bool { word.lower_ascii().starts_with(pair.name) }
+// Whether the word's first characters spell this letter, with or without capitals.
+pub spec fn begins_with(word: Str, letter: Letter) -> Bool {
+  word.lower_ascii().starts_with(letter.name)
+}
+
+fn leading_pair(word: Str) -> Letter? {
+  if word.size >= 2 { pair_of(word[0].lower_ascii(), word[1].lower_ascii()) } else { none }
+}
 
 table pair_of(first: u8, second: u8) -> Letter? {
   'c' | 'h' => :ch
@@ -68,6 +79,11 @@ table pair_of(first: u8, second: u8) -> Letter? {
 
 // Cuts a word after its first letter, as in "Ll" and "anelli".
 pub fn cut_first_letter(word: Str) -> (Str, Str) {
-  first = word.first_chars(if first_letter(word)?.is_pair() == true { 2 } else { 1 })
+  claim result.0 + result.1 == word
+  claim if first_letter(word) is some(letter) and begins_with(word, letter) {
+    result.0.size == letter.name.size
+  }
+
+  first = word.first_chars(if leading_pair(word) is none { 1 } else { 2 })
   (first, word.trim_prefix(first))
 }

@@ -22,3 +22,8 @@ test "an accent doesn't make a different letter" {
 test "some words have no Welsh first letter" {
   expect first_letter(each("", "Kenya", "'na", "4x4", " cath")) is none
 }
+
+test "a pair that was pasted as one character doesn't take the next letter with it" {
+  expect first_letter("\u{fb00}air") == :ff
+  expect cut_first_letter("\u{fb00}air") == ("\u{fb00}", "air")
+}

@@ -2,7 +2,7 @@
 import json { Json }
 import unicode
 import ./alphabet { Letter }
-import ./course { Course, Trigger, Word }
+import ./course { Beginning, Course, Trigger, Word }
 
 // A trigger or a word, as it was when a phrase was made from it.
 pub data Part { id: Text, text: Text, meaning: Text }
@@ -44,6 +44,16 @@ pub fn build(trigger_id: Str, trigger: Trigger, word_id: Str, word: Word) -> Phr
     phrase.answer == word.text
   }
 
+  // Otherwise the change is made.
+  claim if result is some(phrase) and listed is none and not word.never_mutates {
+    every change in trigger.changes {
+      if change.from == phrase.letter and change.to != phrase.letter.name {
+        phrase.basis == :changed(change.to)
+          and is_respelt(phrase.answer, word.text, phrase.letter, change.to)
+      }
+    }
+  }
+
   claim (result is not none)
     == (alphabet.first_letter(word.text) is not none
       and (listed is not none or trigger.kinds.has(word.kind)))
@@ -61,6 +71,20 @@ pub fn build(trigger_id: Str, trigger: Trigger, word_id: Str, word: Word) -> Phr
     answer,
     basis,
   }
+}
+
+// Whether `answer` is the word with its whole first letter replaced by `beginning`, and the rest
+// kept. It says nothing if that letter has an accent, or passes its capital to one that has.
+pub spec fn is_respelt(answer: Str, word: Str, letter: Letter, beginning: Str) -> Bool {
+  if not alphabet.begins_with(word, letter) { return true }
+
+  rest = word.bytes[letter.name.size..]
+  if word.starts_with(letter.name) { return answer == beginning + rest }
+
+  // A capital passes to whatever now comes first, as in "Nghaerdydd" and "Wynedd".
+  small = beginning + rest
+  initial = small.first() else return answer.is_empty()
+  initial >= 128 or answer == [initial.upper_ascii()] + small[1..]
 }
 
 pub fn find(course: Course, trigger_id: Str, word_id: Str) -> Phrase? {
@@ -81,6 +105,8 @@ pub fn with_word(course: Course, word_id: Str) -> List<Phrase> {
 
 // The most particular rule wins.
 fn wording(trigger_id: Str, trigger: Trigger, word: Word, letter: Letter) -> Wording {
+  proved require alphabet.first_letter(word.text) == letter
+
   if word.exceptions.first_where(it => it.trigger_id == trigger_id) is some(exception) {
     return Wording {
       lead: exception.lead else trigger.text,
@@ -105,9 +131,18 @@ fn wording(trigger_id: Str, trigger: Trigger, word: Word, letter: Letter) -> Wor
   Wording { lead, answer: respell(word.text, letter, change.to), basis: :changed(change.to) }
 }
 
-fn respell(word: Str, letter: Letter, beginning: Str) -> Text {
+fn respell(word: Str, letter: Letter, beginning: Beginning) -> Text {
+  proved require alphabet.first_letter(word) == letter
+  claim is_respelt(result, word, letter, beginning)
+
   (first, rest) = alphabet.cut_first_letter(word)
   small = unicode.lower(first)
+  prove if alphabet.begins_with(word, letter) { first.lower_ascii() == letter.name }
+  prove if alphabet.begins_with(word, letter) {
+    every byte in first.bytes { byte < 128 }
+  }
+
+  prove if alphabet.begins_with(word, letter) { small == letter.name }
 
   // A letter that only gains something in front keeps its accent, as in "hŵyr".
   respelt = if beginning.strip_suffix(letter.name) is some(added) {
@@ -116,10 +151,16 @@ fn respell(word: Str, letter: Letter, beginning: Str) -> Text {
     "{beginning}{rest}"
   }
 
+  prove if alphabet.begins_with(word, letter) {
+    respelt == beginning + word.bytes[letter.name.size..]
+  }
+
   if small == first { respelt } else { capitalized(respelt) }
 }
 
 fn capitalized(word: Str) -> Text {
+  claim if word.size > 0 and word[0] < 128 { result == [word[0].upper_ascii()] + word.bytes[1..] }
+
   initial = word.first_chars(1)
   "{unicode.upper(initial)}{word.trim_prefix(initial)}"
 }

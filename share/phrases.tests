@@ -41,6 +41,14 @@ test "capitals and accents survive" {
   expect answers(each(:h_only, :aspirate_and_h), "afal ŵyr Iaith") == "hafal hŵyr Hiaith"
 }
 
+// These are the cases that `is_respelt` leaves out.
+test "an accented first letter is replaced whole, and an accented second one can take the capital" {
+  trigger = trigger_with([Letter.w, :ff].map(from => LetterChange { from, to: "b" }))
+  (word, answer) = each(("ŵyr", "byr"), ("Ŵyr", "Byr"), ("\u{fb00}air", "bair"))
+  expect build("t", trigger, "w", noun(word))?.answer == answer
+  expect answers(:soft, "Gŵyr") == "Ŵyr" and answers(:h_only, "Ŵyr") == "Hŵyr"
+}
+
 test "an exception beats the pattern, but only after its own trigger" {
   word = Word {
     ..noun("pen"),
