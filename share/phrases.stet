@@ -44,15 +44,20 @@ pub fn build(trigger_id: Str, trigger: Trigger, word_id: Str, word: Word) -> Phr
     phrase.answer == word.text
   }
 
-  // Otherwise the change is made.
+  // Otherwise the change is made, unless it would drop all that there is of the word.
   claim if result is some(phrase) and listed is none and not word.never_mutates {
     every change in trigger.changes {
-      if change.from == phrase.letter and change.to != phrase.letter.name {
+      if change.from == phrase.letter
+          and change.to != phrase.letter.name
+          and not (change.to.is_empty() and alphabet.cut_first_letter(word.text).1.is_empty()) {
         phrase.basis == :changed(change.to)
           and is_respelt(phrase.answer, word.text, phrase.letter, change.to)
       }
     }
   }
+
+  // There's always something to type, since an empty answer means "I don't know".
+  claim if result is some(phrase) { not phrase.answer.is_empty() }
 
   claim (result is not none)
     == (alphabet.first_letter(word.text) is not none
@@ -124,19 +129,25 @@ fn wording(trigger_id: Str, trigger: Trigger, word: Word, letter: Letter) -> Wor
     return Wording { lead, answer: word.text, basis: :unchanged }
   }
 
-  if word.never_mutates {
+  answer = respell(word.text, letter, change.to)
+  if word.never_mutates or answer.is_empty() {
     return Wording { lead: trigger.text, answer: word.text, basis: :exception }
   }
 
-  Wording { lead, answer: respell(word.text, letter, change.to), basis: :changed(change.to) }
+  Wording { lead, answer, basis: :changed(change.to) }
 }
 
 fn respell(word: Str, letter: Letter, beginning: Beginning) -> Text {
-  proved require alphabet.first_letter(word) == letter
+  proved require not word.is_empty() and alphabet.first_letter(word) == letter
   claim is_respelt(result, word, letter, beginning)
+  claim if result.is_empty() {
+    beginning.is_empty() and alphabet.cut_first_letter(word).1.is_empty()
+  }
 
   (first, rest) = alphabet.cut_first_letter(word)
   small = unicode.lower(first)
+  prove not first.is_empty()
+  prove not small.is_empty()
   prove if alphabet.begins_with(word, letter) { first.lower_ascii() == letter.name }
   prove if alphabet.begins_with(word, letter) {
     every byte in first.bytes { byte < 128 }
@@ -159,6 +170,7 @@ fn respell(word: Str, letter: Letter, beginning: Beginning) -> Text {
 }
 
 fn capitalized(word: Str) -> Text {
+  claim if result.is_empty() { word.is_empty() }
   claim if word.size > 0 and word[0] < 128 { result == [word[0].upper_ascii()] + word.bytes[1..] }
 
   initial = word.first_chars(1)

@@ -69,6 +69,14 @@ test "a word that never mutates is an exception only where it would have changed
   expect build("t", trigger_with(Pattern.aspirate.changes()), "w", word)?.basis == :unchanged
 }
 
+test "a word that would be dropped altogether is left alone" {
+  word = noun(each("g", "G"))
+  expect build("t", trigger_with(Pattern.soft.changes()), "w", word) is some(phrase)
+    and phrase.answer == word.text
+    and phrase.basis == :exception
+  expect answers(:nasal, "g") == "ng"
+}
+
 test "a letter change can respell the trigger too" {
   yn = trigger_with([
     LetterChange { from: :c, to: "ngh", lead: "yng" },
