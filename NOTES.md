@@ -22,7 +22,7 @@ The drill:
 
 ## Other rules
 - No right answer is shown until the round is over, since it could give away the follow-up's.
-- Capitals, accents and spare spaces don't matter in an answer. One that's misspelt after the first letter is sent back unmarked, unless an exception changes that part. "I don't know" is a slip.
+- Capitals, accents and spare spaces don't matter in an answer. One that's misspelt after the first letter is sent back unmarked, unless an exception changes that part. "I don't know" is a slip. She may type the trigger too, unless that spells the unchanged word, as with *y* before *Y Bala*.
 - A follow-up that tests nothing, such as another word with the same first letter, is asked only if there's no better one, and nothing is blamed. If there's none at all, the round ends.
 - Three slips in a round blame both the trigger and the letter that she missed twice.
 - A slip on an exception never blames its letter. Exceptions have their own column in the grid.

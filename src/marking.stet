@@ -8,9 +8,33 @@ import ./spelling
 pub type Verdict = right | wrong | misspelt
 
 pub fn judge(phrase: Phrase, typed: Str) -> Verdict {
+  spec is_blank = spelling.tidy(typed).is_empty()
+
+  // A phrase's own answer is always right, and "I don't know" is always a slip.
+  claim if not is_blank and plain(typed) == plain(phrase.answer) { result is :right }
+  claim if is_blank { result is :wrong }
+
+  // Leaving the word as it was is a slip wherever the answer differs from it.
+  claim if plain(typed) == plain(phrase.word.text) and plain(typed) != plain(phrase.answer) {
+    result is :wrong
+  }
+
+  // Nothing is right but the answer, by itself or after its trigger.
+  claim if result is :right {
+    plain(typed) == plain(phrase.answer)
+      or plain(typed) == plain(phrase.lead) + " " + plain(phrase.answer)
+  }
+
+  if spelling.tidy(typed).is_empty() { return :wrong }
+
   (whole, expected) = (plain(typed), plain(phrase.answer))
+  if whole == expected { return :right }
+
+  // This comes before the trigger is cut off, since a word such as "Y Bala" may begin with it.
+  if whole == plain(phrase.word.text) { return :wrong }
+
   given = whole.trim_prefix("{plain(phrase.lead)} ")
-  if whole == expected or given == expected { return :right }
+  if given == expected { return :right }
 
   // An exception may change the ending too, as in "tair blynedd", and then any other form is wrong.
   ending = text_search.fold(alphabet.cut_first_letter(phrase.word.text).1)

@@ -1,4 +1,7 @@
+import ../share/alphabet { Letter }
+import ../share/course { LetterChange, Trigger, Welsh, Word }
 import ../share/rounds { phrase }
+import ./follow_ups { starter_course }
 
 test "capitals, accents, spaces and a retyped trigger are forgiven" {
   expect judge(phrase("fy tŷ"), each("nhŷ", " NHY ", "nhy\u{302}", "Fy  nhŷ")) == :right
@@ -17,4 +20,50 @@ test "where an exception changes the ending, the ending is marked too" {
   years = Phrase { ..phrase("dy blwyddyn"), answer: "blynedd", basis: :exception }
   expect judge(years, "blynedd") == :right
   expect judge(years, each("blwyddyn", "flynedd")) == :wrong
+}
+
+test "a word that begins with its trigger is still a slip if it's left alone" {
+  expect judge(phrase("dy dy gath"), "dy gath") == :wrong
+  bala = Phrase { ..phrase("y Y Bala"), answer: "Bala", basis: :exception }
+  expect judge(bala, "Y Bala") == :wrong and judge(bala, "Bala") == :right
+}
+
+test "no answer is a slip, even for an empty one that an earlier version saved" {
+  expect judge(Phrase { ..phrase("dy g"), answer: "" }, each("", " ")) == :wrong
+}
+
+// The claims compare texts by `plain`, so these two tests see that it never hides a mutation.
+test "in the starter set, a phrase takes its own form of the word and no other" {
+  course = starter_course()
+  for word_id, word in course.words {
+    asked = phrases.with_word(course, word_id)
+    forms = Set.of(asked.map(it => it.answer) + [Text(word.text)])
+    for one in asked {
+      expect judge(one, "{one.lead} {one.answer}") == :right
+      for form in forms {
+        expect judge(one, form) == if form == one.answer { :right } else { :wrong }
+      }
+    }
+  }
+}
+
+test "whatever the change, making it is right and leaving it out is a slip" (
+  from: Letter,
+  to: Letter?,
+  rest: Text,
+  has_capital: Bool,
+) {
+  if to == from { return }
+  first = if has_capital { from.name.upper_ascii() } else { Text(from.name) }
+  text = Welsh.of(spelling.tidy("{first}a{rest}")) else return
+  trigger = Trigger {
+    text: "dy",
+    meaning: "your",
+    kinds: [:masculine],
+    changes: [LetterChange { from, to: to?.name else "" }],
+  }
+
+  asked = phrases.build("dy", trigger, "w", Word { text, meaning: "word" }) else panic("no phrase")
+  expect judge(asked, asked.answer) == :right
+  expect judge(asked, text) == :wrong
 }
