@@ -23,8 +23,10 @@ pub fn phrase(words: Str) -> Phrase {
 
 // Reads marks such as "-dy cath, +dy pen", in which a minus is a slip.
 pub fn marks_of(text: Str, at: Moment = Moment.epoch()) -> List<Mark> {
-  text.split_text(", ")
-    .map(one => Mark { phrase: phrase(one[1..]), typed: "", is_right: one.starts_with("+"), at })
+  text.split_text(", ").map(one => {
+    (asked, is_right) = (phrase(one[1..]), one.starts_with("+"))
+    Mark { typed: if is_right { copy asked.answer } else { "" }, phrase: asked, is_right, at }
+  })
 }
 
 test "the half whose swap puts her right is the cause" {

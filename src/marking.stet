@@ -25,6 +25,8 @@ pub fn judge(phrase: Phrase, typed: Str) -> Verdict {
       or plain(typed) == plain(phrase.lead) + " " + plain(phrase.answer)
   }
 
+  claim (result is :right) == deserves_right(phrase, spelling.tidy(typed))
+
   if spelling.tidy(typed).is_empty() { return :wrong }
 
   (whole, expected) = (plain(typed), plain(phrase.answer))
@@ -40,6 +42,17 @@ pub fn judge(phrase: Phrase, typed: Str) -> Verdict {
   ending = text_search.fold(alphabet.cut_first_letter(phrase.word.text).1)
   is_misspelt = expected.ends_with(ending) and not given.ends_with(ending) and not given.is_empty()
   if is_misspelt { :misspelt } else { :wrong }
+}
+
+// What a saved mark has to say, given the text that's saved with it. `State.rules` holds `judge` to
+// this, so don't write either in terms of the other.
+pub fn deserves_right(phrase: Phrase, saved: Str) -> Bool {
+  if saved.is_empty() { return false }
+
+  written = text_search.fold(saved)
+  written == plain(phrase.answer)
+    or (written != plain(phrase.word.text)
+      and written.strip_prefix("{plain(phrase.lead)} ") == plain(phrase.answer))
 }
 
 fn plain(text: Str) -> Text { text_search.fold(spelling.tidy(text)) }

@@ -101,6 +101,15 @@ export mutation start(user: User, edit db: State, edit tx: Tx, focus: Topic?) {
 
 // An empty answer says that she doesn't know.
 export mutation answer(user: User, edit db: State, edit tx: Tx, turn: Turn, typed: Answer) {
+  spec before = state.inside(old db.rounds.row((tx.user_id, turn.round)))
+
+  // What's saved is what she typed, under the question that she was answering.
+  claim if succeeds {
+    state.inside(db.rounds.row((tx.user_id, turn.round))).marks.get(turn.step) is some(saved)
+      and before.asking == saved.phrase
+      and saved.typed == spelling.tidy(typed)
+  }
+
   (course, round) = (access.course(db), access.round(db, user, tx.user_id, turn.round))
   phrase = waiting_phrase(round, turn, course)
   verdict = marking.judge(phrase, typed)
@@ -120,6 +129,8 @@ export mutation answer(user: User, edit db: State, edit tx: Tx, turn: Turn, type
 fn with_mark(round: Round, take mark: Mark, course: Course, edit rng: Rng) -> Round {
   claim state.keeps_marks(round, result)
   claim if round.asking == mark.phrase { state.marks_only_what_was_asked(round, result) }
+  claim result.marks.size == round.marks.size + 1
+    and identical(result.marks[round.marks.size], old mark)
 
   var marks = round.marks
   marks.push(mark)

@@ -51,6 +51,17 @@ test "a slip is followed by a contrast, and no answer is shown until that's done
   })
 }
 
+test "an answer is accepted, and saved tidily beside its mark" {
+  play(() => {
+    (_, nia) = (two_phrases(), joined("nia"))
+    nia.send(Server.practice.start(:letter(:c)))
+    reply(nia, " Ci ")
+    reply(nia, "Dy   be\u{302}n")
+    expect nia.send(Server.practice.stage()) is :over(marks)
+      and marks.map(it => (it.typed, it.is_right)) == [("Ci", false), ("Dy bên", true)]
+  })
+}
+
 test "nothing can be started until a trigger and a word go together" {
   play(() => {
     (editor, nia) = (signed_in("admin"), joined("nia"))

@@ -6,6 +6,7 @@ import server/saved_state
 import server/store
 import ../share/course { Trigger, Word }
 import ../share/rounds { Round }
+import ./marking
 import ./roles { Role }
 
 // A form shows the message that follows each `where`.
@@ -88,6 +89,13 @@ pub State is saved_state.Stored {
     )
     kept_asked = tx.keeps_rule("a new mark is for the one phrase that was being asked", only_asked)
     proved require kept_asked
+
+    only_fair = rounds.all_changes(
+      before.rounds,
+      (_, old_round, new_round) => marks_fairly(inside(old_round), inside(new_round)),
+    )
+    kept_fair = tx.keeps_rule("a new mark's right or wrong fits what was typed", only_fair)
+    proved require kept_fair
   }
 
   fn invariants(before: State, after: State, edit checks: saved_state.Checks) {
@@ -119,4 +127,10 @@ pub fn keeps_marks(before: Round, after: Round) -> Bool {
 pub fn marks_only_what_was_asked(before: Round, after: Round) -> Bool {
   added = after.marks.size - before.marks.size
   added <= 0 or (added == 1 and before.asking == after.marks[before.marks.size].phrase)
+}
+
+// Another rule allows only one new mark.
+pub fn marks_fairly(before: Round, after: Round) -> Bool {
+  added = after.marks.get(before.marks.size) else return true
+  added.is_right == marking.deserves_right(added.phrase, added.typed)
 }

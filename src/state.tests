@@ -1,7 +1,7 @@
 // These tests break each rule in `State.rules` on purpose. The mutations never do, so nothing else
 // would notice if a rule were weakened or removed.
 import ../share/course { Exception }
-import ../share/rounds { marks_of, phrase }
+import ../share/rounds { Mark, marks_of, phrase }
 
 const your = Trigger { text: "dy", meaning: "your", kinds: [:feminine] }
 
@@ -88,4 +88,21 @@ test "a new mark is for the one phrase that was being asked" {
   expect not is_allowed("nia", current => set_marks(edit current, 1, "-dy cath, +dy mam"))
   expect not is_allowed("nia", current => set_marks(edit current, 1, "-dy cath, -dy pen, +ei pen"))
   expect not is_allowed("nia", current => set_marks(edit current, 2, "+dy pen"))
+}
+
+// Whether Nia may save this mark for "dy pen".
+fn may_mark(typed: Str, is_right: Bool) -> Bool {
+  mark = Mark { phrase: phrase("dy pen"), typed, is_right, at: Moment.epoch() }
+  round = Round { marks: marks_of("-dy cath") + [mark] }
+  is_allowed("nia", current => current.rounds.put(("nia", 1), Private("nia", round)))
+}
+
+test "a new mark's right or wrong fits what was typed" {
+  for typed in ["ben", "Ben", "dy ben"] {
+    expect may_mark(typed, true) and not may_mark(typed, false)
+  }
+
+  for typed in ["pen", "mhen", "dy pen", "fy ben", ""] {
+    expect may_mark(typed, false) and not may_mark(typed, true)
+  }
 }
