@@ -97,14 +97,31 @@ pub fn find(course: Course, trigger_id: Str, word_id: Str) -> Phrase? {
     phrase.trigger.id == trigger_id and phrase.word.id == word_id
   }
 
+  claim if course.triggers.get(trigger_id) is some(trigger)
+      and course.words.get(word_id) is some(word) {
+    result == build(trigger_id, trigger, word_id, word)
+  } else {
+    result is none
+  }
+
   build(trigger_id, try course.triggers.get(trigger_id), word_id, try course.words.get(word_id))
 }
 
 pub fn with_trigger(course: Course, trigger_id: Str) -> List<Phrase> {
+  claim every phrase in result { find(course, trigger_id, phrase.word.id) == phrase }
+  claim every word_id, _ in course.words {
+    if find(course, trigger_id, word_id) is some(phrase) { result.has(phrase) }
+  }
+
   course.words.keys().filter_map(word_id => find(course, trigger_id, word_id))
 }
 
 pub fn with_word(course: Course, word_id: Str) -> List<Phrase> {
+  claim every phrase in result { find(course, phrase.trigger.id, word_id) == phrase }
+  claim every trigger_id, _ in course.triggers {
+    if find(course, trigger_id, word_id) is some(phrase) { result.has(phrase) }
+  }
+
   course.triggers.keys().filter_map(trigger_id => find(course, trigger_id, word_id))
 }
 

@@ -36,6 +36,23 @@ pub fn swapped(slip: Phrase, next: Phrase) -> Side {
 pub type Strength = weak | fair | strong
 
 pub fn strength(slip: Phrase, next: Phrase) -> Strength {
+  spec keeps_trigger = next.trigger.id == slip.trigger.id
+
+  // An exception tests no pattern, and after a missed mutation, nor does a word that's left alone.
+  claim if next.basis is :exception or (slip.basis is :changed(_) and next.basis is :unchanged) {
+    result is :weak
+  }
+
+  // A new word tells most if it mutates another letter, and otherwise tells nothing.
+  claim if keeps_trigger and slip.basis is not :exception {
+    result == if next.letter != slip.letter and next.basis is :changed(_) { :strong } else { :weak }
+  }
+
+  // After a missed mutation, a new trigger tells most if it asks for that very one.
+  claim if not keeps_trigger and slip.basis is :changed(_) and next.basis is :changed(_) {
+    result == if next.answer == slip.answer { :strong } else { :fair }
+  }
+
   match swapped(slip, next) {
     :word => strength_of_new_word(slip.basis, next.basis, next.letter == slip.letter)
     :trigger => strength_of_new_trigger(slip.basis, next.basis, next.answer == slip.answer)

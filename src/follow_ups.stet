@@ -21,6 +21,8 @@ pub fn after(marks: [Mark], course: Course, edit rng: Rng) -> Phrase? {
         .all(it => it.trigger.id == marks[0].phrase.trigger.id)
   }
 
+  claim is_best_next(marks, course, result)
+
   // She's never kept in a round for more than three phrases.
   claim if marks.size >= 3 { result is none }
 
@@ -36,6 +38,44 @@ pub fn after(marks: [Mark], course: Course, edit rng: Rng) -> Phrase? {
   }
 
   most_telling(slip, candidates, edit rng)
+}
+
+// What's chosen is one of the course's phrases that may come next, and no other is more telling.
+// It's none only if the course has no such phrase.
+pub spec fn is_best_next(marks: [Mark], course: Course, chosen: Phrase?) -> Bool {
+  is_allowed = if chosen is some(next) {
+    phrases.find(course, next.trigger.id, next.word.id) == next and may_come_next(marks, next)
+  } else {
+    true
+  }
+
+  is_allowed and every trigger_id, _ in course.triggers {
+    every word_id, _ in course.words {
+      if phrases.find(course, trigger_id, word_id) is some(other) and may_come_next(marks, other) {
+        chosen is some(next) and tells_as_much(marks[marks.size - 1].phrase, next, other)
+      }
+    }
+  }
+}
+
+// A second phrase changes either half of the slip, and a third changes the half that the second
+// kept.
+pub spec fn may_come_next(marks: [Mark], next: Phrase) -> Bool {
+  slip = marks.last() else return false
+  (keeps_trigger, keeps_word) =
+    (next.trigger.id == slip.phrase.trigger.id, next.word.id == slip.phrase.word.id)
+  if slip.is_right or keeps_trigger == keeps_word { return false }
+
+  marks.size == 1
+    or (marks.size == 2 and keeps_trigger != (marks[0].phrase.trigger.id == slip.phrase.trigger.id))
+}
+
+pub spec fn tells_as_much(slip: Phrase, chosen: Phrase, other: Phrase) -> Bool {
+  match rounds.strength(slip, other) {
+    :strong => rounds.strength(slip, chosen) is :strong
+    :fair => rounds.strength(slip, chosen) is not :weak
+    :weak => true
+  }
 }
 
 fn with_other_words(slip: Phrase, course: Course) -> List<Phrase> {
@@ -56,6 +96,9 @@ fn with_other_triggers(slip: Phrase, course: Course) -> List<Phrase> {
 
 fn most_telling(slip: Phrase, candidates: [Phrase], edit rng: Rng) -> Phrase? {
   claim if result is some(next) { candidates.has(next) } else { candidates.is_empty() }
+  claim if result is some(next) {
+    every other in candidates { tells_as_much(slip, next, other) }
+  }
 
   best = try candidates.map(next => Int(rounds.strength(slip, next))).max()
   strongest = candidates.filter(next => Int(rounds.strength(slip, next)) == best)

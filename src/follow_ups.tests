@@ -81,3 +81,11 @@ test "a small course gives the best follow-up that it has" {
   expect follow_up_among(["dy"], ["cath", "ci"]) == "dy gi"
   expect follow_up_among(["dy"], ["cath"]) is none
 }
+
+test "a third phrase changes the half that the second kept, and is the last" (seed: Int) {
+  course = soft_course(["dy", "ei"], ["cath", "pen"])
+  var rng = random.new(seed)
+  marks = marks_of(each("-dy cath, -dy pen", "-dy cath, -ei cath"))
+  expect after(marks, course, edit rng) == rounds.phrase("ei pen")
+  expect after(marks + marks_of("-ei pen"), course, edit rng) is none
+}

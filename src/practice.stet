@@ -110,6 +110,12 @@ export mutation answer(user: User, edit db: State, edit tx: Tx, turn: Turn, type
       and saved.typed == spelling.tidy(typed)
   }
 
+  // The round then waits on its best follow-up, or is over.
+  claim if succeeds {
+    spec after = state.inside(db.rounds.row((tx.user_id, turn.round)))
+    follow_ups.is_best_next(after.marks, old access.course(db), after.asking)
+  }
+
   (course, round) = (access.course(db), access.round(db, user, tx.user_id, turn.round))
   phrase = waiting_phrase(round, turn, course)
   verdict = marking.judge(phrase, typed)
@@ -131,6 +137,7 @@ fn with_mark(round: Round, take mark: Mark, course: Course, edit rng: Rng) -> Ro
   claim if round.asking == mark.phrase { state.marks_only_what_was_asked(round, result) }
   claim result.marks.size == round.marks.size + 1
     and identical(result.marks[round.marks.size], old mark)
+  claim follow_ups.is_best_next(result.marks, course, result.asking)
 
   var marks = round.marks
   marks.push(mark)
