@@ -120,12 +120,15 @@ pub fn cause(marks: [Mark]) -> Cause? {
   deduce(is_exception, swapped(previous.phrase, last.phrase), last.is_right, marks.size > 2)
 }
 
-// The slip whose trigger or letter a cause points at. Of three phrases that's the middle one, since
-// each of its halves has been tried twice.
+// The slip whose trigger, letter or word a cause points at. Of three phrases that's the middle one,
+// since each of its halves has been tried twice. But an exception is always the first.
 pub fn suspect(marks: [Mark]) -> Phrase {
   require not marks.is_empty()
 
-  marks[if marks.size > 2 { 1 } else { 0 }].phrase
+  // She's never told that a word is an exception unless it is one.
+  claim if cause(marks) == :exception { result.basis is :exception }
+
+  marks[if marks.size > 2 and cause(marks) != :exception { 1 } else { 0 }].phrase
 }
 
 fn has_weak_step(marks: [Mark]) -> Bool {

@@ -55,6 +55,13 @@ test "a slip on an exception is the exception's, unless she misses the usual pat
   expect cause(marks_of("-dy gêm, -dy gardd, -ei gardd")) == :unclear
 }
 
+test "the word that's called an exception is the exception, however long the round" {
+  marks = marks_of(
+    each("-dy gêm, +dy gardd", "-dy gêm, -dy gardd, +a gardd", "-dy gêm, -dy afal, -ei afal")
+  )
+  expect cause(marks) == :exception and suspect(marks).word.text == "gêm"
+}
+
 test "a round can't hold a follow-up that changes both halves, or neither" {
   expect is_chain(marks_of("-dy cath"), phrase(each("dy pen", "fy cath")))
   expect not is_chain(marks_of("-dy cath"), phrase(each("fy pen", "dy cath")))
