@@ -23,6 +23,34 @@ fn may_follow(mark: Mark, next: Phrase) -> Bool {
   not mark.is_right and (next.trigger == mark.phrase.trigger) != (next.word == mark.phrase.word)
 }
 
+// A second phrase changes either half of the slip, and a third changes the half that the second
+// kept.
+pub fn may_come_next(marks: [Mark], next: Phrase) -> Bool {
+  slip = marks.last() else return false
+  (keeps_trigger, keeps_word) =
+    (next.trigger.id == slip.phrase.trigger.id, next.word.id == slip.phrase.word.id)
+  if slip.is_right or keeps_trigger == keeps_word { return false }
+
+  marks.size == 1
+    or (marks.size == 2 and keeps_trigger != (marks[0].phrase.trigger.id == slip.phrase.trigger.id))
+}
+
+// Whether each phrase was one that could come next, and a word that was kept has kept its letter.
+// `State.rules` holds saved rounds to this, and the claims about what's blamed rely on it.
+pub fn Round.is_well_played(self) -> Bool {
+  for i in 1..@marks.size {
+    if not continues(@marks[..i], @marks[i].phrase) { return false }
+  }
+
+  if @asking is some(next) { continues(@marks, next) } else { true }
+}
+
+fn continues(marks: [Mark], next: Phrase) -> Bool {
+  slip = marks.last() else return true
+  may_come_next(marks, next)
+    and (next.word.id != slip.phrase.word.id or next.letter == slip.phrase.letter)
+}
+
 pub type Side = trigger | word
 
 pub Side is Json

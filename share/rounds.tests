@@ -68,3 +68,10 @@ test "a round can't hold a follow-up that changes both halves, or neither" {
   expect not is_chain(marks_of("-dy cath, -dy pen, +fy cath"), none)
   expect not is_chain(marks_of("+dy cath"), phrase("dy pen"))
 }
+
+test "a round that's well played has no fourth phrase" {
+  marks = marks_of("-dy cath, -dy pen, -ei pen")
+  expect Round { marks }.is_well_played()
+  expect not Round { marks, asking: phrase("ei mam") }.is_well_played()
+  expect not Round { marks: marks + marks_of("+ei mam") }.is_well_played()
+}

@@ -2,7 +2,7 @@
 import random { Rng }
 import ../share/course { Course }
 import ../share/phrases { Phrase }
-import ../share/rounds { Mark }
+import ../share/rounds { Mark, may_come_next }
 
 // Returns the next phrase of a round that has these marks, or none if the round is over.
 pub fn after(marks: [Mark], course: Course, edit rng: Rng) -> Phrase? {
@@ -37,12 +37,27 @@ pub fn after(marks: [Mark], course: Course, edit rng: Rng) -> Phrase? {
     else => return none
   }
 
+  // The candidates are exactly the course's phrases that may come next.
+  prove every next in candidates {
+    phrases.find(course, next.trigger.id, next.word.id) == next and may_come_next(marks, next)
+  }
+
+  prove every trigger_id, _ in course.triggers {
+    every word_id, _ in course.words {
+      if phrases.find(course, trigger_id, word_id) is some(other) and may_come_next(marks, other) {
+        candidates.has(other)
+      }
+    }
+  }
+
   most_telling(slip, candidates, edit rng)
 }
 
 // What's chosen is one of the course's phrases that may come next, and no other is more telling.
 // It's none only if the course has no such phrase.
 pub spec fn is_best_next(marks: [Mark], course: Course, chosen: Phrase?) -> Bool {
+  opaque
+
   is_allowed = if chosen is some(next) {
     phrases.find(course, next.trigger.id, next.word.id) == next and may_come_next(marks, next)
   } else {
@@ -58,18 +73,6 @@ pub spec fn is_best_next(marks: [Mark], course: Course, chosen: Phrase?) -> Bool
   }
 }
 
-// A second phrase changes either half of the slip, and a third changes the half that the second
-// kept.
-pub spec fn may_come_next(marks: [Mark], next: Phrase) -> Bool {
-  slip = marks.last() else return false
-  (keeps_trigger, keeps_word) =
-    (next.trigger.id == slip.phrase.trigger.id, next.word.id == slip.phrase.word.id)
-  if slip.is_right or keeps_trigger == keeps_word { return false }
-
-  marks.size == 1
-    or (marks.size == 2 and keeps_trigger != (marks[0].phrase.trigger.id == slip.phrase.trigger.id))
-}
-
 pub spec fn tells_as_much(slip: Phrase, chosen: Phrase, other: Phrase) -> Bool {
   match rounds.strength(slip, other) {
     :strong => rounds.strength(slip, chosen) is :strong
@@ -83,12 +86,25 @@ fn with_other_words(slip: Phrase, course: Course) -> List<Phrase> {
     next.trigger.id == slip.trigger.id and next.word.id != slip.word.id
   }
 
+  claim every word_id, _ in course.words {
+    if word_id != slip.word.id and phrases.find(course, slip.trigger.id, word_id) is some(next) {
+      result.has(next)
+    }
+  }
+
   phrases.with_trigger(course, slip.trigger.id).filter(next => next.word.id != slip.word.id)
 }
 
 fn with_other_triggers(slip: Phrase, course: Course) -> List<Phrase> {
   claim every next in result {
     next.word.id == slip.word.id and next.trigger.id != slip.trigger.id
+  }
+
+  claim every trigger_id, _ in course.triggers {
+    if trigger_id != slip.trigger.id
+        and phrases.find(course, trigger_id, slip.word.id) is some(next) {
+      result.has(next)
+    }
   }
 
   phrases.with_word(course, slip.word.id).filter(next => next.trigger.id != slip.trigger.id)

@@ -138,6 +138,9 @@ fn with_mark(round: Round, take mark: Mark, course: Course, edit rng: Rng) -> Ro
   claim result.marks.size == round.marks.size + 1
     and identical(result.marks[round.marks.size], old mark)
   claim follow_ups.is_best_next(result.marks, course, result.asking)
+  claim if round.asking == mark.phrase and is_current(mark.phrase, course) {
+    state.stays_well_played(round, result)
+  }
 
   var marks = round.marks
   marks.push(mark)
@@ -145,7 +148,7 @@ fn with_mark(round: Round, take mark: Mark, course: Course, edit rng: Rng) -> Ro
 }
 
 fn waiting_phrase(round: Round, turn: Turn, course: Course) -> Phrase {
-  claim if succeeds { round.asking == result }
+  claim if succeeds { round.asking == result and is_current(result, course) }
 
   if round.asking is some(phrase) and round.marks.size == turn.step {
     if is_current(phrase, course) { return phrase }

@@ -96,6 +96,14 @@ pub State is saved_state.Stored {
     )
     kept_fair = tx.keeps_rule("a new mark's right or wrong fits what was typed", only_fair)
     proved require kept_fair
+
+    only_contrasts = rounds.all_changes(
+      before.rounds,
+      (_, old_round, new_round) => stays_well_played(inside(old_round), inside(new_round)),
+    )
+    kept_contrasts =
+      tx.keeps_rule("a round changes one half after a slip, and then the other", only_contrasts)
+    proved require kept_contrasts
   }
 
   fn invariants(before: State, after: State, edit checks: saved_state.Checks) {
@@ -133,4 +141,8 @@ pub fn marks_only_what_was_asked(before: Round, after: Round) -> Bool {
 pub fn marks_fairly(before: Round, after: Round) -> Bool {
   added = after.marks.get(before.marks.size) else return true
   added.is_right == marking.deserves_right(added.phrase, added.typed)
+}
+
+pub fn stays_well_played(before: Round, after: Round) -> Bool {
+  after.is_well_played() or not before.is_well_played()
 }

@@ -106,3 +106,13 @@ test "a new mark's right or wrong fits what was typed" {
     expect may_mark(typed, false) and not may_mark(typed, true)
   }
 }
+
+// Whether Nia may slip on "dy pen" too, and then be asked this.
+fn may_ask_third(words: Str) -> Bool {
+  round = Round { marks: marks_of("-dy cath, -dy pen"), asking: phrase(words) }
+  is_allowed("nia", current => current.rounds.put(("nia", 1), Private("nia", round)))
+}
+
+test "a round changes one half after a slip, and then the other" {
+  expect may_ask_third("ei pen") and not may_ask_third(each("dy mam", "dy cath"))
+}
