@@ -1,9 +1,11 @@
 // A trigger or a letter becomes weak when a slip is traced to it, and stays so until she has got
 // three phrases with it right at the first try.
+import ../share/alphabet { Letter }
 import ../share/course { Course }
-import ../share/phrases { Phrase }
+import ../share/phrases { Part, Phrase }
 import ../share/rounds { Round }
 import ../share/topics { Topic, answers_to_clear }
+import ./evidence
 
 // If her slip was a missed mutation, then only phrases that mutate can show that she has learnt it.
 pub data WeakSpot { topic: Topic, slips: Int, right_since: Int = 0, needs_mutation: Bool }
@@ -54,6 +56,26 @@ fn credit(edit spots: Map<Text, WeakSpot>, phrase: Phrase) {
 
 // What a round has traced its slip to. One that's still going on blames nothing yet.
 pub fn blamed(round: Round) -> List<Topic> {
+  // Only the trigger or the letter of one of its slips is named, and at most one of each.
+  claim every topic in result {
+    any slip in round.marks { not slip.is_right and topic.covers(slip.phrase) }
+  }
+
+  claim result.count(it => it is :trigger(_)) <= 1 and result.count(it => it is :letter(_)) <= 1
+
+  // Each is named exactly when the marks point at it.
+  claim if round.is_well_played() {
+    every trigger: Part {
+      result.has(:trigger(trigger)) == evidence.points_at_trigger(round, trigger)
+    }
+  }
+
+  claim if round.is_well_played() {
+    every letter: Letter {
+      result.has(:letter(letter)) == evidence.points_at_letter(round, letter)
+    }
+  }
+
   if round.asking is not none { return [] }
   cause = rounds.cause(round.marks) else return []
   slip = rounds.suspect(round.marks)
@@ -63,4 +85,27 @@ pub fn blamed(round: Round) -> List<Topic> {
     :both => [:trigger(slip.trigger), :letter(slip.letter)]
     :exception | :unclear => []
   }
+}
+
+// Someone whose only gap is one trigger is never sent to practise anything else, whatever the
+// course.
+pub proof fn finds_her_one_trigger(round: Round, id: Str) {
+  require round.is_well_played()
+  require every mark in round.marks { mark.is_right == (mark.phrase.trigger.id != id) }
+
+  claim every topic in blamed(round) { topic is :trigger(trigger) and trigger.id == id }
+  claim if evidence.is_telling(round) and round.marks[0].phrase.basis is not :exception {
+    not blamed(round).is_empty()
+  }
+}
+
+// Nor is someone whose only gap is that she never mutates one letter.
+pub proof fn finds_her_one_letter(round: Round, letter: Letter) {
+  require round.is_well_played()
+  require every mark in round.marks {
+    mark.is_right == (mark.phrase.letter != letter or mark.phrase.basis is not :changed(_))
+  }
+
+  claim every topic in blamed(round) { topic == :letter(letter) }
+  claim if evidence.is_telling(round) { not blamed(round).is_empty() }
 }
