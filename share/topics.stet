@@ -11,11 +11,14 @@ pub type Topic = trigger(Part) | letter(Letter)
 
 pub Topic is Json
 
-// A trigger whose Welsh has been rewritten is a new topic, or old marks would pass to another word.
-pub fn Topic.key(self) -> Text {
+// What tells one topic from another. A trigger whose Welsh has been rewritten is a new topic, or
+// old marks would pass to another word.
+pub type TopicKey = trigger(id: Text, text: Text) | letter(Letter)
+
+pub fn Topic.key(self) -> TopicKey {
   match self {
-    :trigger(trigger) => "{trigger.id} {trigger.text}"
-    :letter(letter) => letter.name
+    :trigger(trigger) => :trigger(trigger.id, trigger.text)
+    :letter(letter) => :letter(letter)
   }
 }
 
@@ -34,6 +37,19 @@ pub fn Topic.covers(self, phrase: Phrase) -> Bool {
 }
 
 pub fn Topic.phrases_in(self, course: Course) -> List<Phrase> {
+  // These are exactly the course's phrases that it covers.
+  claim every phrase in result {
+    @covers(phrase) and phrases.find(course, phrase.trigger.id, phrase.word.id) == phrase
+  }
+
+  claim every trigger_id, _ in course.triggers {
+    every word_id, _ in course.words {
+      if phrases.find(course, trigger_id, word_id) returns some(phrase) and @covers(phrase) {
+        result.has(phrase)
+      }
+    }
+  }
+
   match self {
     :trigger(trigger) => phrases.with_trigger(course, trigger.id).filter(phrase => @covers(phrase))
     :letter(letter) => with_letter(course, letter)
@@ -41,10 +57,30 @@ pub fn Topic.phrases_in(self, course: Course) -> List<Phrase> {
 }
 
 fn with_letter(course: Course, letter: Letter) -> List<Phrase> {
+  claim every phrase in result {
+    phrase.letter == letter and phrases.find(course, phrase.trigger.id, phrase.word.id) == phrase
+  }
+
+  claim every id, word in course.words {
+    if alphabet.first_letter(word.text) == letter { has_phrases_of(result, course, id) }
+  }
+
   var found = List<Phrase>()
   for id, word in course.words {
+    invariant every done_id, done in course.words {
+      if not _rest.has(done_id) and alphabet.first_letter(done.text) == letter {
+        has_phrases_of(found, course, done_id)
+      }
+    }
+
     if alphabet.first_letter(word.text) == letter { found.append(phrases.with_word(course, id)) }
   }
 
   found
+}
+
+spec fn has_phrases_of(found: [Phrase], course: Course, word_id: Str) -> Bool {
+  every trigger_id, _ in course.triggers {
+    if phrases.find(course, trigger_id, word_id) returns some(phrase) { found.has(phrase) }
+  }
 }

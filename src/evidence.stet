@@ -1,5 +1,5 @@
-// What a round's marks show, said without regard to their order. This is only for claims, which hold
-// `weak_spots.blamed` to it, so don't write it in terms of `rounds.cause` or `rounds.suspect`.
+// What a round's marks show, said without regard to their order. This is only for claims, which
+// hold `weak_spots.blamed` to it, so don't write it in terms of `rounds.cause` or `rounds.suspect`.
 import ../share/alphabet { Letter }
 import ../share/phrases { Part }
 import ../share/rounds { Round }
@@ -12,8 +12,8 @@ pub spec fn is_telling(round: Round) -> Bool {
   }
 }
 
-// She never got this trigger right. And she either got one of its words right after another trigger,
-// or missed it with two words, neither of them an exception.
+// She never got this trigger right. And she either got one of its words right after another
+// trigger, or missed it with two words, neither of them an exception.
 pub spec fn points_at_trigger(round: Round, trigger: Part) -> Bool {
   is_telling(round)
     and not (any mark in round.marks { mark.is_right and mark.phrase.trigger == trigger })
@@ -22,7 +22,9 @@ pub spec fn points_at_trigger(round: Round, trigger: Part) -> Bool {
         if other.phrase.word == slip.phrase.word {
           other.is_right
         } else {
-          other.phrase.trigger == trigger and slip.phrase.basis is not :exception and other.phrase.basis is not :exception
+          other.phrase.trigger == trigger
+            and slip.phrase.basis is not :exception
+            and other.phrase.basis is not :exception
         }
       }
     }
@@ -36,7 +38,11 @@ pub spec fn points_at_letter(round: Round, letter: Letter) -> Bool {
     and not (any mark in round.marks { mark.phrase.basis is :exception })
     and any slip in round.marks {
       slip.phrase.letter == letter and any other in round.marks {
-        if other.phrase.trigger == slip.phrase.trigger { other.is_right } else { other.phrase.letter == letter }
+        if other.phrase.trigger == slip.phrase.trigger {
+          other.is_right
+        } else {
+          other.phrase.letter == letter
+        }
       }
     }
 }

@@ -4,7 +4,7 @@ import ../share/alphabet { Letter }
 import ../share/phrases { Part }
 import ../share/rounds { Mark }
 import ../share/scores { Score }
-import ../share/topics { Topic }
+import ../share/topics { Topic, TopicKey }
 
 // `letters` follows the grid's. Exceptions are counted apart, since they say nothing of a letter.
 pub data Scores { letters: List<Score>, exceptions: Score, total: Score }
@@ -17,7 +17,7 @@ pub data Grid { letters: List<Letter>, rows: List<GridRow>, overall: Scores }
 // `marks` has the oldest first.
 pub fn tally(marks: [Mark]) -> Grid {
   letters = Letter.all.filter(letter => marks.any(mark => column_of(mark) == letter))
-  var by_trigger = Map<Text, List<Mark>>()
+  var by_trigger = Map<TopicKey, List<Mark>>()
   for mark in marks {
     by_trigger.get_or_insert(Topic.trigger(mark.phrase.trigger).key(), []).push(mark)
   }

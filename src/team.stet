@@ -4,7 +4,7 @@ import server/backend { Now, User }
 import ../share/periods { Period }
 import ../share/rounds { Round }
 import ../share/scores { Score }
-import ../share/topics { Topic }
+import ../share/topics { Topic, TopicKey }
 import ./access
 import ./progress { Progress, Report }
 import ./state { State }
@@ -66,7 +66,7 @@ fn last_answer(history: [Round]) -> Moment? {
 
 // The topics that two or more people are weak at, with the most widely shared first.
 fn shared_weak_spots(volunteers: [Volunteer]) -> List<SharedWeakSpot> {
-  var spots = Map<Text, SharedWeakSpot>()
+  var spots = Map<TopicKey, SharedWeakSpot>()
   for person in volunteers {
     for topic in person.weak {
       spots.get_or_insert(topic.key(), SharedWeakSpot { topic, names: [] }).names.push(person.name)

@@ -4,7 +4,7 @@ import ../share/alphabet { Letter }
 import ../share/course { Course }
 import ../share/phrases { Part, Phrase }
 import ../share/rounds { Round }
-import ../share/topics { Topic, answers_to_clear }
+import ../share/topics { Topic, TopicKey, answers_to_clear }
 import ./evidence
 
 // If her slip was a missed mutation, then only phrases that mutate can show that she has learnt it.
@@ -29,7 +29,7 @@ pub fn find(history: [Round], course: Course) -> List<WeakSpot> {
 }
 
 fn from_history(history: [Round]) -> List<WeakSpot> {
-  var spots = Map<Text, WeakSpot>()
+  var spots = Map<TopicKey, WeakSpot>()
   for round in history {
     first = round.marks.first() else continue
     if first.is_right { credit(edit spots, first.phrase) }
@@ -46,7 +46,7 @@ fn from_history(history: [Round]) -> List<WeakSpot> {
   spots.values()
 }
 
-fn credit(edit spots: Map<Text, WeakSpot>, phrase: Phrase) {
+fn credit(edit spots: Map<TopicKey, WeakSpot>, phrase: Phrase) {
   for _, edit spot in spots {
     if spot.is_tested_by(phrase) { spot.right_since += 1 }
   }

@@ -1,8 +1,9 @@
 // The grid of triggers and first letters.
 import fields
 import extra/data_table { Column }
+import ../../share/alphabet { Letter }
 import ../../share/scores { Level, Score }
-import ../../share/topics { Topic }
+import ../../share/topics { Topic, TopicKey }
 import ../../src/grid { Grid, GridRow, Scores }
 
 const one_page = data_table.Query { page_size: 1_000 }
@@ -54,8 +55,9 @@ pub view GridTable(grid: Grid, weak: [Topic]) {
     class="heat pin-first"
   >
     view header(_index, column) {
+      is_weak = Letter.from_name(column.field) is some(letter) and @weak_keys.has(:letter(letter))
       <th scope="col">
-        <span class="of-letter" class.topic={@weak_keys.has(column.field)}>{column.label}</span>
+        <span class="of-letter" class.topic={is_weak}>{column.label}</span>
       </th>
     }
     view cell(line, field) {
@@ -70,7 +72,7 @@ pub view GridTable(grid: Grid, weak: [Topic]) {
   </p>
 }
 
-view Cell(grid: Grid, line: Line, field: Str, weak_keys: [Text]) {
+view Cell(grid: Grid, line: Line, field: Str, weak_keys: [TopicKey]) {
   row: read GridRow? = grid.rows.get(line.position else -1)
 
   if field == "label" {
