@@ -1,8 +1,13 @@
-// What a round's marks show, said without regard to their order. This is only for claims, which
-// hold `weak_spots.blamed` to it, so don't write it in terms of `rounds.cause` or `rounds.suspect`.
+// What a volunteer's marks show. This is only for the claims in weak_spots.stet, which hold the
+// code to it, so don't merge the two.
 import ../share/alphabet { Letter }
-import ../share/phrases { Part }
+import ../share/course { Course }
+import ../share/phrases { Part, Phrase }
 import ../share/rounds { Round }
+import ../share/topics { TopicKey }
+import ./weak_spots
+
+// ## What one round points at
 
 // The round is over, it had a follow-up, and each follow-up tested something.
 pub spec fn is_telling(round: Round) -> Bool {
@@ -45,4 +50,58 @@ pub spec fn points_at_letter(round: Round, letter: Letter) -> Bool {
         }
       }
     }
+}
+
+// ## What's weak after many rounds
+
+pub spec data Recovery { right_since: Int, needs_mutation: Bool }
+
+// How far she has got with clearing a topic, or none if it isn't weak.
+pub spec fn recovery(history: [Round], key: TopicKey) -> Recovery? {
+  claim if result is not none { has_slipped_on(history, key) }
+
+  last = try history.last()
+  recovery_after(recovery(history[..history.size - 1], key), last, key)
+}
+
+// A slip that's traced to the topic starts her count again, and only a right first try adds to it.
+pub spec fn recovery_after(before: Recovery?, round: Round, key: TopicKey) -> Recovery? {
+  opaque
+
+  first = round.marks.first() else return before
+  if first.is_right { return credited(before, first.phrase, key) }
+  if not weak_spots.blamed(round).any(topic => topic.key() == key) { return before }
+  Recovery { right_since: 0, needs_mutation: rounds.suspect(round.marks).basis is :changed(_) }
+}
+
+// Her third right answer that tests the topic clears it.
+pub spec fn credited(before: Recovery?, phrase: Phrase, key: TopicKey) -> Recovery? {
+  so_far = try before
+  right_since = so_far.right_since + Int(is_test_of(phrase, key, so_far.needs_mutation))
+  if right_since < 3 { Recovery { ..so_far, right_since } } else { none }
+}
+
+pub spec fn has_slipped_on(history: [Round], key: TopicKey) -> Bool {
+  any round in history {
+    any mark in round.marks { not mark.is_right and is_about(mark.phrase, key) }
+  }
+}
+
+pub spec fn is_about(phrase: Phrase, key: TopicKey) -> Bool {
+  key == :trigger(phrase.trigger.id, phrase.trigger.text) or key == :letter(phrase.letter)
+}
+
+pub spec fn is_test_of(phrase: Phrase, key: TopicKey, needs_mutation: Bool) -> Bool {
+  is_about(phrase, key)
+    and (phrase.basis is :changed(_) or (phrase.basis is :unchanged and not needs_mutation))
+}
+
+pub spec fn has_no_test(course: Course, key: TopicKey, needs_mutation: Bool) -> Bool {
+  every trigger_id, _ in course.triggers {
+    every word_id, _ in course.words {
+      if phrases.find(course, trigger_id, word_id) returns some(phrase) {
+        not is_test_of(phrase, key, needs_mutation)
+      }
+    }
+  }
 }

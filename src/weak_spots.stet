@@ -5,7 +5,7 @@ import ../share/course { Course }
 import ../share/phrases { Part, Phrase }
 import ../share/rounds { Round }
 import ../share/topics { Topic, TopicKey, answers_to_clear }
-import ./evidence
+import ./evidence { Recovery }
 
 // If her slip was a missed mutation, then only phrases that mutate can show that she has learnt it.
 pub data WeakSpot { topic: Topic, slips: Int, right_since: Int = 0, needs_mutation: Bool }
@@ -23,30 +23,106 @@ fn WeakSpot.is_tested_by(self, phrase: Phrase) -> Bool {
 // Returns the weak spots that the course can still test, with the most slips first. `history` has
 // the oldest round first.
 pub fn find(history: [Round], course: Course) -> List<WeakSpot> {
+  // Each one that's listed is weak, and shows how far she has got with it.
+  claim every spot in result {
+    spot.recovery() == evidence.recovery(history, spot.topic.key())
+  }
+
+  // Each one that's weak is listed, unless the course has no phrase to test it.
+  claim every key: TopicKey {
+    if evidence.recovery(history, key) is some(recovery)
+        and not evidence.has_no_test(course, key, recovery.needs_mutation) {
+      any spot in result { spot.topic.key() == key }
+    }
+  }
+
+  // She's never given one that she has no way to clear, or one that she has never slipped on.
+  claim every spot in result {
+    any phrase in spot.topic.phrases_in(course) {
+      evidence.is_test_of(phrase, spot.topic.key(), spot.needs_mutation)
+    }
+  }
+
+  claim every spot in result { evidence.has_slipped_on(history, spot.topic.key()) }
+
+  claim every i in 1..result.size { result[i - 1].slips >= result[i].slips }
+
   from_history(history)
     .filter(spot => spot.topic.phrases_in(course).any(phrase => spot.is_tested_by(phrase)))
     .sorted_by(spot => -spot.slips)
 }
 
+pub spec fn WeakSpot.recovery(self) -> Recovery {
+  Recovery { right_since: @right_since, needs_mutation: @needs_mutation }
+}
+
+spec fn recovery_in(spots: Map<TopicKey, WeakSpot>, key: TopicKey) -> Recovery? {
+  (try spots.get(key)).recovery()
+}
+
+spec fn are_keyed(spots: Map<TopicKey, WeakSpot>) -> Bool {
+  every key, spot in spots { spot.topic.key() == key }
+}
+
 fn from_history(history: [Round]) -> List<WeakSpot> {
-  var spots = Map<TopicKey, WeakSpot>()
-  for round in history {
-    first = round.marks.first() else continue
-    if first.is_right { credit(edit spots, first.phrase) }
-    for topic in blamed(round) {
-      slips = (spots.get(topic.key())?.slips else 0) + 1
-      spots[topic.key()] = WeakSpot {
-        topic,
-        slips,
-        needs_mutation: rounds.suspect(round.marks).basis is :changed(_),
-      }
+  claim every spot in result {
+    spot.recovery() == evidence.recovery(history, spot.topic.key())
+  }
+
+  claim every key: TopicKey {
+    if evidence.recovery(history, key) is not none {
+      any spot in result { spot.topic.key() == key }
     }
+  }
+
+  var spots = Map<TopicKey, WeakSpot>()
+  for at, round in history {
+    invariant are_keyed(spots)
+    invariant every key: TopicKey {
+      recovery_in(spots, key) == evidence.recovery(history[..at], key)
+    }
+
+    add_round(edit spots, round)
   }
 
   spots.values()
 }
 
+fn add_round(edit spots: Map<TopicKey, WeakSpot>, round: Round) {
+  proved require are_keyed(spots)
+  claim are_keyed(spots)
+  claim every key: TopicKey {
+    recovery_in(spots, key) == evidence.recovery_after(recovery_in(old spots, key), round, key)
+  }
+
+  first = round.marks.first() else return
+  if first.is_right { return credit(edit spots, first.phrase) }
+
+  named = blamed(round)
+  needs_mutation = rounds.suspect(round.marks).basis is :changed(_)
+  for at, topic in named {
+    invariant are_keyed(spots)
+    invariant every key: TopicKey {
+      recovery_in(spots, key)
+        == if named[..at].any(it => it.key() == key) {
+          some(Recovery { right_since: 0, needs_mutation })
+        } else {
+          recovery_in(old spots, key)
+        }
+    }
+
+    slips = (spots.get(topic.key())?.slips else 0) + 1
+    spots[topic.key()] = WeakSpot { topic, slips, needs_mutation }
+  }
+}
+
 fn credit(edit spots: Map<TopicKey, WeakSpot>, phrase: Phrase) {
+  proved require are_keyed(spots)
+  claim are_keyed(spots)
+  claim every key: TopicKey {
+    recovery_in(spots, key) == evidence.credited(recovery_in(old spots, key), phrase, key)
+  }
+
   for _, edit spot in spots {
     if spot.is_tested_by(phrase) { spot.right_since += 1 }
   }

@@ -34,6 +34,11 @@ test "three right answers clear a weak spot, and another slip starts the count a
     == ["dy (dy): 2 slipped, 0 right"]
 }
 
+test "a weak spot that comes back after it was cleared counts its slips afresh" {
+  expect weak_after([slip_on_dy, slip_on_dy, "+dy pen", "+dy mam", "+dy tad", slip_on_dy])
+    == ["dy (dy): 1 slipped, 0 right"]
+}
+
 test "a phrase that didn't test the weak spot doesn't help to clear it" {
   expect weak_after([slip_on_dy, each("+ei pen", "+dy afal", "+dy gêm")])
     == ["dy (dy): 1 slipped, 0 right"]
