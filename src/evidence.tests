@@ -1,0 +1,123 @@
+// These tests put made-up learners through made-up courses, from the question to her weak spots.
+// Unlike the starter set, a course here may be tiny or lopsided, or have many exceptions.
+import random
+import ../share/course { Exception, Kind, Kinds, Trigger, Welsh, Word }
+import ../share/patterns { Pattern }
+import ../share/rounds { Mark }
+import ./follow_ups
+import ./marking
+
+// With so few words, two of them often share a first letter or half of one.
+table Noun | text: Str {
+  cat      | "cath"
+  dog      | "ci"
+  sister   | "chwaer"
+  head     | "pen"
+  town     | "Llanelli"
+  lamp     | "lamp"
+  garden   | "gardd"
+  grandson | "ŵyr"
+}
+
+type Quirk = regular | feminine | never_mutates | exception
+data Entry { noun: Noun, quirk: Quirk }
+data Rule { pattern: Pattern, takes_feminine: Bool }
+data Sketch { rules: List<Rule>, entries: List<Entry> } where rules.size <= 5 and entries.size <= 8
+
+// The triggers' ids count from "0", and an exception is always for that first one.
+fn course_of(sketch: Sketch) -> Course {
+  var made = Course { triggers: Map(), words: Map() }
+  for i, rule in sketch.rules {
+    kinds: Kinds = if rule.takes_feminine { [:masculine, :feminine] } else { [:masculine] }
+    made.triggers["{i}"] = Trigger {
+      text: "ei",
+      meaning: "sense {i}",
+      kinds,
+      changes: rule.pattern.changes(),
+    }
+  }
+
+  for i, entry in sketch.entries {
+    var word = Word { text: entry.noun.text, meaning: "sense {i}" }
+    match entry.quirk {
+      :regular => {}
+      :feminine => word.kind = :feminine
+      :never_mutates => word.never_mutates = true
+      :exception => word.exceptions = [Exception { trigger_id: "0", form: "blynedd" }]
+    }
+
+    made.words["{i}"] = word
+  }
+
+  made
+}
+
+// One round for each of the course's phrases. She leaves a word alone if she has missed its
+// mutation, and her other slips are "I don't know".
+fn play_all(course: Course, seed: Int, slips_on: fn(Phrase) -> Bool) -> List<Round> {
+  var rng = random.new(seed), history = List<Round>()
+  for first in course.triggers.keys().flat_map(id => phrases.with_trigger(course, id)) {
+    var round = Round { asking: first }
+    while round.asking is some(phrase) {
+      typed: Text = if not slips_on(phrase) {
+        phrase.answer
+      } else if phrase.basis is :changed(_) {
+        phrase.word.text
+      } else {
+        ""
+      }
+
+      verdict = marking.judge(phrase, typed)
+      expect verdict == if slips_on(phrase) { :wrong } else { :right }
+
+      marks =
+        round.marks + [Mark { phrase, typed, is_right: verdict is :right, at: Moment.epoch() }]
+      round = Round { asking: follow_ups.after(marks, course, edit rng), marks }
+    }
+
+    history.push(round)
+  }
+
+  history
+}
+
+fn weak_keys(history: [Round], course: Course) -> List<TopicKey> {
+  weak_spots.find(history, course).map(spot => spot.topic.key())
+}
+
+// Two soft triggers and two letters that they change are enough to tell any such gap.
+fn with_contrasts(sketch: Sketch) -> Sketch {
+  soft = Rule { pattern: :soft, takes_feminine: true }
+  Sketch {
+    rules: sketch.rules[..min(3, sketch.rules.size)] + [soft, soft],
+    entries: sketch.entries[..min(6, sketch.entries.size)]
+      + [Entry { noun: :cat, quirk: :regular }, Entry { noun: :head, quirk: :regular }],
+  }
+}
+
+fn weak_without_trigger(sketch: Sketch, seed: Int, id: Str) -> List<TopicKey> {
+  made = course_of(sketch)
+  weak_keys(play_all(made, seed, it => it.trigger.id == id), made)
+}
+
+fn weak_without_letter(sketch: Sketch, seed: Int, letter: Letter) -> List<TopicKey> {
+  made = course_of(sketch)
+  weak_keys(play_all(made, seed, it => it.letter == letter and it.basis is :changed(_)), made)
+}
+
+test "in any course, nothing is listed but her one gap" (sketch: Sketch, seed: Int) {
+  for i in 0..sketch.rules.size {
+    expect weak_without_trigger(sketch, seed, "{i}").all(key => key == :trigger("{i}", "ei"))
+  }
+
+  for letter in [Letter.c, :p, :ll, :g, :w] {
+    expect weak_without_letter(sketch, seed, letter).all(key => key == :letter(letter))
+  }
+}
+
+test "in any course that has contrasts, her gap is listed" (sketch: Sketch, seed: Int) {
+  full = with_contrasts(sketch)
+  id = "{full.rules.size - 1}"
+  expect weak_without_trigger(full, seed, id) == [:trigger(id, "ei")]
+  expect weak_without_letter(full, seed, :c) == [:letter(:c)]
+}
