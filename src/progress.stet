@@ -37,8 +37,21 @@ pub fn progress_of(db: State, user: User, id: Str, period: Period, now: Moment) 
 
 // A round belongs to the period in which its first phrase was answered.
 pub fn report_on(history: [Round], period: Period, now: Moment) -> Report {
+  // The grid has every mark of those rounds, follow-ups included.
+  spec counted =
+    history.filter(round => round.marks.first() is some(mark) and period.includes(mark.at, now))
+  claim grid.is_grid_of(result.grid, counted.flat_map(round => round.marks))
+  claim if period is :all_time {
+    result.grid.overall.total.asked == history.sum(round => round.marks.size)
+  }
+
   within =
     history.filter(round => round.marks.first() is some(mark) and period.includes(mark.at, now))
+  prove if period is :all_time {
+    within.sum(round => round.marks.size) == history.sum(round => round.marks.size)
+  }
+
+  prove within.flat_map(round => round.marks).size == within.sum(round => round.marks.size)
   blamed = within.flat_map(weak_spots.blamed)
   Report {
     grid: grid.tally(within.flat_map(round => round.marks)),
