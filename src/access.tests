@@ -1,11 +1,18 @@
 import server/access_test { Customer }
-import server/scenarios { anonymous }
+import server/scenarios { TestClient, anonymous, checkpoint }
 import server/two_worlds
-import ./account { joined, signed_in }
+import ../share/alphabet { Letter }
+import ../share/course { Course, Exception, Kind, LetterChange, Meaning, Word }
+import ../share/phrases { Part }
+import ./account { joined, mailed_code, signed_in }
 import ./main { play }
 import ./people { invited }
 import ./practice { asked, reply, two_phrases }
+import ./progress { practise }
 import ./starter_set
+import ./triggers { add_trigger, change_trigger }
+import ./reset
+import ./vocabulary
 
 // This fails if a user can see or change what's another's, or use what's only for editors. It finds
 // each export by itself, so only what's meant to be shared is listed.
@@ -19,7 +26,7 @@ test "each route keeps users apart" with scenarios {
   ])
 }
 
-// The next two tests play a scene twice, changing only a secret, and fail if any route then sends
+// The next three tests play a scene twice, changing only a secret, and fail if any route then sends
 // an outsider something different.
 test "only an editor can tell what a member's email address is" with scenarios {
   set_time_limit(5m)
@@ -47,7 +54,39 @@ test "a volunteer can't tell whether another's answer was right" with scenarios 
       () => nia.post_call(Server.practice.answer(turn, "gi")),
       () => nia.post_call(Server.practice.answer(turn, "ci")),
     )
+
+    set_a_password([mair, anonymous()])
   })
+}
+
+// Her follow-up decides whether it's the letter or the trigger that's weak.
+test "a volunteer can't tell what another's weak spot is" with scenarios {
+  set_time_limit(5m)
+  two_worlds.run(play, worlds => {
+    (_, nia, mair) = (two_phrases(), joined("nia"), joined("mair"))
+    practise(mair, :c, ["ci", "ben"])
+    practise(nia, :c, ["ci"])
+    turn = asked(nia).turn
+    _ = worlds.secretly_either(
+      owner: nia,
+      outsiders: [mair, anonymous()],
+      () => nia.post_call(Server.practice.answer(turn, "ben")),
+      () => nia.post_call(Server.practice.answer(turn, "pen")),
+    )
+
+    set_a_password([mair, anonymous()])
+  })
+}
+
+// two_worlds can't make up a mailed code, so each outsider uses one that was sent to a third
+// person.
+fn set_a_password(outsiders: [TestClient]) {
+  for i, outsider in outsiders {
+    _ = joined("spare{i}")
+    since = checkpoint()
+    outsider.send(Server.reset.send_link("spare{i}@example.com"))
+    outsider.send(Server.reset.set_password(mailed_code("spare{i}", since), "another-password"))
+  }
 }
 
 // List what a lower role may use after `except`, so that a route that's added later is refused too.
@@ -70,6 +109,8 @@ fn set_up_users(name: Str) -> Customer {
   expect signed_out.post("/_calls/sign_out", "").status() == 204
   ((clerk, _), (leaver, leaver_id)) =
     (invited("clerk-{name}", :editor), invited("left-{name}", :editor))
+  fill_in_every_field(admin, name.first_chars(1))
+  give_own_weak_spot(user, admin, name)
   reply(user, "")
 
   Customer {
@@ -85,4 +126,48 @@ fn set_up_users(name: Str) -> Customer {
     refused: [(signed_out, "/_calls/account/my_name"), (clerk, only_for_admins)],
     leavers: [(leaver, admin.new_call(Server.people.set_disabled(leaver_id, true)))],
   }
+}
+
+// The test copies these requests, and so tries every field of a trigger and a word. They have
+// only her initial, since everyone is meant to see them.
+fn fill_in_every_field(admin: TestClient, initial: Str) {
+  for kind in Kind.all {
+    meaning: Meaning = "{kind.label} {initial}"
+    trigger_id = add_trigger(admin, "gan", meaning, :soft, [kind])
+    exceptions: List<Exception> = [Exception { trigger_id, form: "golff" }]
+    word = Word { text: "golff", meaning, kind, never_mutates: kind is :masculine, exceptions }
+    _ = admin.send(Server.vocabulary.add(word))
+  }
+
+  id = add_trigger(admin, "tan", "until {initial}", :soft, [:masculine, :feminine])
+  for kind in Kind.all {
+    change_trigger(admin, id, trigger => { trigger.kinds = [kind] })
+  }
+
+  for from in [Letter.ch, :dd, :e, :f, :ff, :ng, :h] {
+    change_trigger(admin, id, trigger => { trigger.changes = [LetterChange { from, to: "" }] })
+  }
+}
+
+// The test knows a leak by her name, so she's made weak at a trigger that has it. Since that
+// mutates nothing, her follow-up always has a new trigger, and both users send the same requests.
+fn give_own_weak_spot(user: TestClient, admin: TestClient, name: Str) {
+  id = add_trigger(admin, "am", "for {name}", :no_mutation, [:verb])
+  known = Course {
+    triggers: Map.of(
+      user.send(Server.triggers.list()).filter(it => it.id != id),
+      it => (copy it.id, copy it.trigger),
+    ),
+    words: Map.of(user.send(Server.vocabulary.list()), it => (copy it.id, copy it.word)),
+  }
+
+  user.send(Server.practice.start(:trigger(Part { id, text: "am", meaning: "" })))
+  while user.send(Server.practice.stage()) is :asking(question) {
+    reply(user, phrases.find(known, question.trigger.id, question.word.id)?.answer else "")
+  }
+
+  // Anyone may be asked the trigger, so her name now leaves the course, and is only in her marks.
+  change_trigger(admin, id, trigger => { trigger.meaning = "for {name.first_chars(1)}" })
+  expect user.send(Server.practice.standing()).weak_spots
+    .any(it => it.topic.label() == "am (for {name})")
 }
