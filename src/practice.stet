@@ -103,6 +103,15 @@ export mutation start(user: User, edit db: State, edit tx: Tx, focus: Topic?) {
 export mutation answer(user: User, edit db: State, edit tx: Tx, turn: Turn, typed: Answer) {
   spec before = state.inside(old db.rounds.row((tx.user_id, turn.round)))
 
+  // It's accepted exactly when her question is waiting, is still in the course and isn't misspelt.
+  claim if (old db.rounds.row((tx.user_id, turn.round)))?.owner == user.id {
+    succeeds
+      == (before.asking is some(phrase)
+        and before.marks.size == turn.step
+        and is_current(phrase, old access.course(db))
+        and marking.judge(phrase, typed) is not :misspelt)
+  }
+
   // What's saved is what she typed, under the question that she was answering.
   claim if succeeds {
     state.inside(db.rounds.row((tx.user_id, turn.round))).marks.get(turn.step) is some(saved)

@@ -7,6 +7,7 @@ import ./account { joined, signed_in }
 import ./main { play }
 import ./triggers { add_trigger, change_trigger }
 import ./vocabulary { add_word, remove_word }
+import ./progress
 
 with scenarios
 
@@ -42,8 +43,13 @@ test "a slip is followed by a contrast, and no answer is shown until that's done
     reply(nia, "")
     second = asked(nia)
     expect second.trigger == first.trigger and second.word != first.word and second.swapped == :word
-    sent = nia.post_call(Server.practice.stage())
-    expect not sent.contains(`"gi"`) and not sent.contains(`"ben"`)
+    for sent in [
+      nia.post_call(Server.practice.stage()),
+      nia.post_call(Server.practice.standing()),
+      nia.post_call(Server.progress.mine(:all_time)),
+    ] {
+      expect sent.status() == 200 and not sent.contains(`"gi"`) and not sent.contains(`"ben"`)
+    }
 
     reply(nia, softened(second.word.text))
     expect nia.send(Server.practice.stage()) is :over(marks)
