@@ -38,6 +38,8 @@ pub fn may_come_next(marks: [Mark], next: Phrase) -> Bool {
 // Whether each phrase was one that could come next, and a word that was kept has kept its letter.
 // `State.rules` holds saved rounds to this, and the claims about what's blamed rely on it.
 pub fn Round.is_well_played(self) -> Bool {
+  claim if @marks.is_empty() { result }
+
   for i in 1..@marks.size {
     if not continues(@marks[..i], @marks[i].phrase) { return false }
   }

@@ -96,7 +96,7 @@ export mutation start(user: User, edit db: State, edit tx: Tx, focus: Topic?) {
   var rng = generator(tx)
   opener = openers.choose(course, access.history(db, user, user.id), focus, edit rng)
     else fail calls.invalid("There are no phrases to practise that with.")
-  db.rounds.insert((tx.user_id, number + 1), Private(tx.user_id, Round { asking: opener }))
+  db.rounds.insert((tx.user_id, number + 1), new_round(tx, opener))
 }
 
 // An empty answer says that she doesn't know.
@@ -154,6 +154,13 @@ fn with_mark(round: Round, take mark: Mark, course: Course, edit rng: Rng) -> Ro
   var marks = round.marks
   marks.push(mark)
   Round { asking: follow_ups.after(marks, course, edit rng), marks }
+}
+
+fn new_round(tx: Tx, take opener: Phrase) -> Private<Round> {
+  claim result.owner == tx.user_id and state.inside(result).marks.is_empty()
+  claim state.inside(result).is_well_played()
+
+  Private(tx.user_id, Round { asking: opener })
 }
 
 fn waiting_phrase(round: Round, turn: Turn, course: Course) -> Phrase {
