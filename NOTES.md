@@ -17,6 +17,7 @@ The drill:
 - A follow-up changes either the trigger or the word of the phrase that she has just slipped on, never both.
 - A listed exception beats the trigger's letter changes.
 - Ch, dd, ff, ng, ll, ph, rh and th are single letters, so a change to c never touches *chwaer*.
+- A mark's right or wrong fits what she typed.
 - A mark, once earned, is never changed or removed, whatever an editor does later.
 - Nobody earns a mark in someone else's name, and one answer never earns two marks.
 

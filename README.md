@@ -14,17 +14,42 @@ To check it, run `stet prove --thorough` and `stet test --thorough --scripts`. T
 share/ has the Welsh and the reasoning, so start at phrases.stet and rounds.stet. src/ is the server, with its rules in state.stet and access.stet, and site/ is the page.
 
 ## What's proved
+The proofs are about calls that finish, and trust Stet's store. They don't cover rounds that an earlier version saved.
+
+Phrases:
+- A listed exception beats "never mutates", and both beat the trigger's letter changes. No phrase's answer is empty.
+- A word that begins with ch, dd, ff, ng, ll, ph, rh or th has that pair as its first letter. Exceptions aside, a trigger that doesn't change a word's first letter leaves it alone.
+- A change replaces the whole first letter, keeps the rest of the word, and passes a capital on, unless it would leave no word at all. A first letter that has an accent, or that passes its capital to one that has, is only tested.
+
+Marks:
+- A phrase's own answer is right, and nothing else is but that answer after its trigger. A blank answer is a slip, and so is the unchanged word wherever the answer differs from it. Texts are compared without their capitals, accents and spare spaces. Taking those out, and that doing so never hides a mutation, is only tested.
+- Her answer is accepted exactly when its question is waiting, is still in the course, and the answer isn't misspelt. What counts as misspelt is only tested.
+- What she typed is saved with the mark, tidied, and no call saves a mark whose right or wrong doesn't fit that text.
 - No call changes or removes a mark, or adds one in someone else's name. A call adds at most one to a round, for the phrase that was being asked.
+
+Follow-ups:
+- In every saved round, a follow-up comes only after a slip, and changes either its trigger or its word, never both. A third phrase changes the half that the second kept, and there's no fourth.
+- After an answer, she gets a follow-up if the course has any phrase that fits those rules, and none in the course is rated as more telling.
+- After a missed mutation, the best rating goes to a word that mutates another letter, or a trigger that asks for the same change, and the worst to an exception or a word that's left alone. Some of the ratings after other slips are only tested.
+
+Causes and weak spots:
+- A round blames a trigger or a letter exactly when its marks point at it, as src/evidence.stet defines. Roughly, she never got it right in that round, and either missed it twice or was put right when it was swapped. One slip alone blames neither, and nor does a round with a follow-up that tested nothing.
+- In any course, someone whose only gap is one trigger, or never mutating one letter, has nothing else blamed. Her gap is blamed whenever she had follow-ups that all tested something, unless the round opened with an exception.
+- If the cause is an exception, the word that's named is one.
+- Given her rounds, a trigger or a letter is listed as weak exactly when a round has blamed it, she hasn't since got three phrases that test it right at the first try, and the course can still test it. The list has the most slips first. Counting those slips is only tested.
+
+The grid:
+- Given her rounds, the grid counts each mark in the period exactly once, in its trigger's row and its letter's column, or the column for exceptions. Every square and total has the right numbers. Where a period begins, the percentages, and a row's English and its place in the order are only tested.
+
+Who may do what:
 - Only an editor or an admin changes the triggers or the vocabulary.
-- The follow-up that's chosen comes only after a slip, and changes either its trigger or its word, never both. None is chosen after a third phrase. That saved rounds contrast in this way is checked on every call.
-- A first slip gets a follow-up if any other phrase was found with its trigger or its word. Finding those is only tested.
-- When a phrase is built, a listed exception beats "never mutates", and both beat the trigger's letter changes.
-- A word that begins with ch, dd, ff, ng, ll, ph, rh or th has that pair as its first letter. Exceptions aside, a trigger that doesn't change that letter leaves the word alone.
-- One slip alone is never put down to a trigger or a letter. If she gets a follow-up right, the cause is never a trigger or a letter that the follow-up kept. Which trigger or letter is then named is only tested.
 - A query can open a saved round only through one function, which opens it only for its volunteer or an editor. That each query passes it the real caller is only tested.
 
+## What's checked on every call
+An exception's trigger exists, and only an editor sets someone else's name. A call that broke either rule would save nothing.
+
 ## What's only tested
-Everything else, including how a mutated word is spelt, how an answer is judged, the weak spots, the grid's figures and every screen. Made-up learners, each with one gap in her knowledge, are put through the starter set to see that their slips are traced to that gap. Other tests cover stale screens, simultaneous answers, lost replies, crashes, and strangers who call the server.
+Everything else, including fetching the course and a volunteer's rounds from the store, choosing a round's first phrase, the Team screen's list, and every screen. Made-up learners, each with one gap in her knowledge, are put through the starter set and through generated courses. Scenes are played twice, changing only one volunteer's answer or weak spot, to see that no reply to another volunteer or a visitor differs. Other tests cover stale screens, simultaneous answers, lost replies, crashes, and strangers who call the server.
 
 ## Stet's parts
 Every table is extra/data_table, and the menus, tabs, questions, toasts and tooltips are Stet's widgets. It leaves out combobox, since the choices are few enough for a menu or five checkboxes, and shortcuts, since Enter alone runs the drill.
