@@ -56,6 +56,17 @@ pub fn build(trigger_id: Str, trigger: Trigger, word_id: Str, word: Word) -> Phr
     }
   }
 
+  // The grid and the causes go by `basis`, so it has to say truly why the answer is what it is.
+  claim if result is some(phrase) {
+    spec would_change =
+      trigger.changes.any(it => it.from == phrase.letter and it.to != phrase.letter.name)
+    if listed is not none or (would_change and word.never_mutates) {
+      phrase.basis is :exception
+    } else {
+      would_change or (phrase.basis is :unchanged and phrase.answer == word.text)
+    }
+  }
+
   // There's always something to type, since an empty answer means "I don't know".
   claim if result is some(phrase) { not phrase.answer.is_empty() }
 
