@@ -121,3 +121,12 @@ test "in any course that has contrasts, her gap is listed" (sketch: Sketch, seed
   expect weak_without_trigger(full, seed, id) == [:trigger(id, "ei")]
   expect weak_without_letter(full, seed, :c) == [:letter(:c)]
 }
+
+test "a trigger that mutates nothing doesn't hide her gap in another" {
+  sketch = Sketch {
+    rules: [Pattern.soft, :no_mutation].map(pattern => Rule { pattern, takes_feminine: true }),
+    entries: [Noun.cat, :head].map(noun => Entry { noun, quirk: :regular }),
+  }
+
+  expect weak_without_trigger(sketch, 1, "0") == [:trigger("0", "ei")]
+}
