@@ -17,6 +17,13 @@ pub spec fn is_telling(round: Round) -> Bool {
   }
 }
 
+// The round is over, and its first follow-up tested something, whatever came after that.
+pub spec fn had_a_contrast(round: Round) -> Bool {
+  round.asking is none
+    and round.marks.size > 1
+    and rounds.strength(round.marks[0].phrase, round.marks[1].phrase) is not :weak
+}
+
 // She never got this trigger right. And she either got one of its words right after another
 // trigger, or missed it with two words, neither of them an exception.
 pub spec fn points_at_trigger(round: Round, trigger: Part) -> Bool {

@@ -122,6 +122,16 @@ test "in any course that has contrasts, her gap is listed" (sketch: Sketch, seed
   expect weak_without_letter(full, seed, :c) == [:letter(:c)]
 }
 
+test "a gap in a trigger that changes two letters is listed, whatever the other triggers are" (
+  sketch: Sketch,
+  seed: Int,
+) {
+  full = with_contrasts(sketch)
+  one_soft = Sketch { ..full, rules: full.rules[..full.rules.size - 1] }
+  id = "{one_soft.rules.size - 1}"
+  expect weak_without_trigger(one_soft, seed, id) == [:trigger(id, "ei")]
+}
+
 test "a trigger that mutates nothing doesn't hide her gap in another" {
   sketch = Sketch {
     rules: [Pattern.soft, :no_mutation].map(pattern => Rule { pattern, takes_feminine: true }),

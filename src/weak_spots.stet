@@ -170,7 +170,7 @@ pub proof fn finds_her_one_trigger(round: Round, id: Str) {
   require every mark in round.marks { mark.is_right == (mark.phrase.trigger.id != id) }
 
   claim every topic in blamed(round) { topic is :trigger(trigger) and trigger.id == id }
-  claim if evidence.is_telling(round) and round.marks[0].phrase.basis is not :exception {
+  claim if evidence.had_a_contrast(round) and round.marks[0].phrase.basis is not :exception {
     not blamed(round).is_empty()
   }
 }
@@ -183,5 +183,5 @@ pub proof fn finds_her_one_letter(round: Round, letter: Letter) {
   }
 
   claim every topic in blamed(round) { topic == :letter(letter) }
-  claim if evidence.is_telling(round) { not blamed(round).is_empty() }
+  claim if evidence.had_a_contrast(round) { not blamed(round).is_empty() }
 }
