@@ -1,7 +1,7 @@
 # Notes
 
 ## Open questions
-- **Does a slip on a follow-up get a follow-up of its own?** Here it gets one, which changes the part that the first one kept. A round then ends, so it has three phrases at most.
+- **Does a slip on a follow-up get a follow-up of its own?** Here it gets one, which changes the part that the first one kept, if the course has one that would test something. A round then ends, so it has three phrases at most.
 - **Who may join?** Anyone with an email address may, as a volunteer. To have editors invite everyone, change share/joining.stet.
 - **May volunteers look up the triggers and the vocabulary?** Here they may, since this is practice and not an exam.
 - **Is the starter set's Welsh right?** It follows the standard grammar, but no Welsh speaker has read it yet.
@@ -24,7 +24,7 @@ The drill:
 ## Other rules
 - No right answer is shown until the round is over, since it could give away the follow-up's.
 - Capitals, accents and spare spaces don't matter in an answer. One that's misspelt after the first letter is sent back unmarked, unless an exception changes that part. "I don't know" is a slip. She may type the trigger too, unless that spells the unchanged word, as with *y* before *Y Bala*.
-- A follow-up that tests nothing, such as another word with the same first letter, is asked only if there's no better one, and nothing is blamed. If there's none at all, the round ends.
+- A first follow-up that tests nothing, such as another word with the same first letter, is asked only if there's no better one, and nothing is blamed. If there's none at all, the round ends.
 - Three slips in a round blame both the trigger and the letter that she missed twice.
 - A slip on an exception never blames its letter. Exceptions have their own column in the grid.
 - A trigger or a letter is weak from when a slip is traced to it until she gets three phrases with it right at the first try. Another such slip starts the count again. If the latest was a missed mutation, only phrases that mutate count, and exceptions never do. It isn't listed while the course can't test it.

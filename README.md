@@ -28,13 +28,13 @@ Marks:
 - No call changes or removes a mark, or adds one in someone else's name. A call adds at most one to a round, for the phrase that was being asked.
 
 Follow-ups:
-- In every saved round, a follow-up comes only after a slip, and changes either its trigger or its word, never both. A third phrase changes the half that the second kept, and there's no fourth.
+- In every saved round, a follow-up comes only after a slip, and changes either its trigger or its word, never both. A third phrase changes the half that the second kept and always tests something, and there's no fourth.
 - After an answer, she gets a follow-up if the course has any phrase that fits those rules, and none in the course is rated as more telling.
 - After a missed mutation, the best rating goes to a word that mutates another letter, or a trigger that asks for the same change, and the worst to an exception or a word that's left alone. Some of the ratings after other slips are only tested.
 
 Causes and weak spots:
 - A round blames a trigger or a letter exactly when its marks point at it, as src/evidence.stet defines. Roughly, she never got it right in that round, and either missed it twice or was put right when it was swapped. One slip alone blames neither, and nor does a round with a follow-up that tested nothing.
-- In any course, someone whose only gap is one trigger, or never mutating one letter, has nothing else blamed. Her gap is blamed whenever she had follow-ups that all tested something, unless the round opened with an exception.
+- In any course, someone whose only gap is one trigger, or never mutating one letter, has nothing else blamed. Her gap is blamed whenever her first follow-up tested something, unless the round opened with an exception.
 - If the cause is an exception, the word that's named is one.
 - Given her rounds, a trigger or a letter is listed as weak exactly when a round has blamed it, she hasn't since got three phrases that test it right at the first try, and the course can still test it. The list has the most slips first. Counting those slips is only tested.
 

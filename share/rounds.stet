@@ -24,7 +24,7 @@ fn may_follow(mark: Mark, next: Phrase) -> Bool {
 }
 
 // A second phrase changes either half of the slip, and a third changes the half that the second
-// kept.
+// kept. A third also has to test something, or it would only cloud what the first two have shown.
 pub fn may_come_next(marks: [Mark], next: Phrase) -> Bool {
   slip = marks.last() else return false
   (keeps_trigger, keeps_word) =
@@ -32,7 +32,9 @@ pub fn may_come_next(marks: [Mark], next: Phrase) -> Bool {
   if slip.is_right or keeps_trigger == keeps_word { return false }
 
   marks.size == 1
-    or (marks.size == 2 and keeps_trigger != (marks[0].phrase.trigger.id == slip.phrase.trigger.id))
+    or (marks.size == 2
+      and keeps_trigger != (marks[0].phrase.trigger.id == slip.phrase.trigger.id)
+      and strength(slip.phrase, next) is not :weak)
 }
 
 // Whether each phrase was one that could come next, and a word that was kept has kept its letter.
@@ -62,7 +64,8 @@ pub fn swapped(slip: Phrase, next: Phrase) -> Side {
   if next.trigger.id == slip.trigger.id { :word } else { :trigger }
 }
 
-// How much a follow-up can tell. A weak one is only asked if there's no other, and blames nothing.
+// How much a follow-up can tell. A weak one blames nothing, and is only asked second, if there's no
+// other.
 pub type Strength = weak | fair | strong
 
 pub fn strength(slip: Phrase, next: Phrase) -> Strength {

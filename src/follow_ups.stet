@@ -30,12 +30,14 @@ pub fn after(marks: [Mark], course: Course, edit rng: Rng) -> Phrase? {
   if last.is_right { return none }
 
   slip = last.phrase
-  candidates = match marks.size {
+  contrasts = match marks.size {
     1 => with_other_words(slip, course) + with_other_triggers(slip, course)
     2 if rounds.swapped(marks[0].phrase, slip) is :trigger => with_other_words(slip, course)
     2 => with_other_triggers(slip, course)
     else => return none
   }
+
+  candidates = contrasts.filter(next => marks.size == 1 or rounds.strength(slip, next) is not :weak)
 
   // The candidates are exactly the course's phrases that may come next.
   prove every next in candidates {
