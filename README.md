@@ -34,8 +34,8 @@ Follow-ups:
 
 Causes and weak spots:
 - A round blames a trigger or a letter exactly when its marks point at it, as src/evidence.stet defines. Roughly, she never got it right in that round, and either missed it twice or was put right when it was swapped. One slip alone blames neither, and nor does a round with a follow-up that tested nothing.
-- In any course, someone whose only gap is one trigger, or never mutating one letter, has nothing else blamed. Her gap is blamed whenever her first follow-up tested something, unless the round opened with an exception.
-- If the cause is an exception, the word that's named is one.
+- In any course, someone who slips only after one trigger and misses all its mutations, or who only fails to mutate one letter, has nothing else blamed. Her gap is blamed whenever her first follow-up tested something, unless the round opened with an exception.
+- Someone who slips only on exceptions has nothing blamed. If the cause is an exception, the word that's named is one.
 - Given her rounds, a trigger or a letter is listed as weak exactly when a round has blamed it, she hasn't since got three phrases that test it right at the first try, and the course can still test it. The list has the most slips first. Counting those slips is only tested.
 
 The grid:

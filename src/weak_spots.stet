@@ -164,10 +164,16 @@ pub fn blamed(round: Round) -> List<Topic> {
 }
 
 // Someone whose only gap is one trigger is never sent to practise anything else, whatever the
-// course.
+// course. Where it leaves a word alone, or there's an exception, she may be right by luck.
 pub proof fn finds_her_one_trigger(round: Round, id: Str) {
   require round.is_well_played()
-  require every mark in round.marks { mark.is_right == (mark.phrase.trigger.id != id) }
+  require every mark in round.marks {
+    if mark.phrase.trigger.id != id {
+      mark.is_right
+    } else if mark.phrase.basis is :changed(_) {
+      not mark.is_right
+    }
+  }
 
   claim every topic in blamed(round) { topic is :trigger(trigger) and trigger.id == id }
   claim if evidence.had_a_contrast(round) and round.marks[0].phrase.basis is not :exception {
@@ -175,13 +181,28 @@ pub proof fn finds_her_one_trigger(round: Round, id: Str) {
   }
 }
 
-// Nor is someone whose only gap is that she never mutates one letter.
+// Nor is someone whose only gap is that she never mutates one letter, however she does on its
+// exceptions.
 pub proof fn finds_her_one_letter(round: Round, letter: Letter) {
   require round.is_well_played()
   require every mark in round.marks {
-    mark.is_right == (mark.phrase.letter != letter or mark.phrase.basis is not :changed(_))
+    if mark.phrase.letter != letter or mark.phrase.basis is :unchanged {
+      mark.is_right
+    } else if mark.phrase.basis is :changed(_) {
+      not mark.is_right
+    }
   }
 
   claim every topic in blamed(round) { topic == :letter(letter) }
-  claim if evidence.had_a_contrast(round) { not blamed(round).is_empty() }
+  claim if evidence.had_a_contrast(round) and round.marks[0].phrase.basis is not :exception {
+    not blamed(round).is_empty()
+  }
+}
+
+// Someone who knows every pattern, and slips only on exceptions, is never called weak at anything.
+pub proof fn spares_her_for_exceptions(round: Round) {
+  require round.is_well_played()
+  require every mark in round.marks { mark.is_right or mark.phrase.basis is :exception }
+
+  claim blamed(round).is_empty()
 }
