@@ -1,16 +1,27 @@
 // These tests put made-up learners through the starter set. Each has one gap in her knowledge, and
 // every slip that she makes has to be traced to it.
 import ../share/alphabet { Letter }
-import ../share/course { Trigger, Word }
+import ../share/course { Exception, Trigger, Word }
 import ../share/patterns { Pattern }
 import ../share/rounds { Cause, Round, marks_of }
 import ./starter_set
 
+// A trigger's id is its label, and a word's is its text.
 pub fn starter_course() -> Course {
-  Course {
+  var course = Course {
     triggers: Map.of(starter_set.triggers(), trigger => (trigger.label(), copy trigger)),
     words: Map.of(starter_set.words(), word => (Text(word.text), copy word)),
   }
+
+  ids = Map.of(starter_set.triggers(), trigger => (Text(trigger.text), trigger.label()))
+  for _, edit word in course.words {
+    word.exceptions = word.exceptions.map(it => Exception {
+      ..it,
+      trigger_id: ids.get(it.trigger_id) else panic("no such trigger"),
+    })
+  }
+
+  course
 }
 
 // The causes that are found for her slips, when she's asked each phrase that isn't an exception.
@@ -52,6 +63,18 @@ test "a learner who takes ch for c is always told that it's the letter" {
   })
 
   expect found == Set.of([Cause.letter])
+}
+
+// "Gwlad" lists an exception only so that "y" isn't written "yr".
+test "a learner who doesn't drop the g of gwlad is told that it's the letter" {
+  marks = [("gwlad", false), ("cath", true)].map(((word, is_right)) => Mark {
+    phrase: phrases.find(starter_course(), "y (the)", word) else panic("no phrase"),
+    typed: "",
+    is_right,
+    at: Moment.epoch(),
+  })
+
+  expect rounds.cause(marks) == :letter
 }
 
 // Each trigger's id, and each word's, is its text.

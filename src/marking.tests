@@ -41,7 +41,9 @@ test "in the starter set, a phrase takes its own form of the word and no other" 
     for one in asked {
       expect judge(one, "{one.lead} {one.answer}") == :right
       for form in forms {
-        expect judge(one, form) == if form == one.answer { :right } else { :wrong }
+        // Only after "tair" does the ending of "blwyddyn" change.
+        refusal: Verdict = if form == "blynedd" { :misspelt } else { :wrong }
+        expect judge(one, form) == if form == one.answer { :right } else { refusal }
       }
     }
   }
