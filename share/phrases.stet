@@ -89,6 +89,18 @@ pub fn build(trigger_id: Str, trigger: Trigger, word_id: Str, word: Word) -> Phr
   }
 }
 
+// She's told to learn a word by heart only if the pattern wouldn't give her its answer. Whatever an
+// editor lists, a slip on a word that follows the pattern can be traced to its trigger or letter.
+pub proof fn only_the_irregular_is_an_exception(id: Str, trigger: Trigger, word: Word, bare: Word) {
+  require bare.text == word.text and bare.never_mutates == word.never_mutates
+  require bare.exceptions.is_empty()
+
+  claim if build(id, trigger, "", word) returns some(phrase)
+      and build(id, trigger, "", bare) returns some(usual) {
+    phrase.basis == if phrase.answer == usual.answer { usual.basis } else { :exception }
+  }
+}
+
 // Whether `answer` is the word with its whole first letter replaced by `beginning`, and the rest
 // kept. It says nothing if that letter has an accent, or passes its capital to one that has.
 pub spec fn is_respelt(answer: Str, word: Str, letter: Letter, beginning: Str) -> Bool {
