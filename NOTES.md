@@ -26,7 +26,7 @@ The drill:
 - Capitals, accents and spare spaces don't matter in an answer. One that's misspelt after the first letter is sent back unmarked, unless an exception changes that part. "I don't know" is a slip. She may type the trigger too, unless that spells the unchanged word, as with *y* before *Y Bala*.
 - A first follow-up that tests nothing, such as another word with the same first letter, is asked only if there's no better one, and nothing is blamed. If there's none at all, the round ends.
 - Three slips in a round blame both the trigger and the letter that she missed twice.
-- A slip on an exception never blames its letter. Exceptions have their own column in the grid.
+- A slip on an exception never blames its letter. Exceptions have their own column in the grid. One that lists the form which the word would take anyway, as *y wlad* does, counts as a regular phrase.
 - A trigger or a letter is weak from when a slip is traced to it until she gets three phrases with it right at the first try. Another such slip starts the count again. If the latest was a missed mutation, only phrases that mutate count, and exceptions never do. It isn't listed while the course can't test it.
 - About two rounds in five open with a weak spot. Words from her last four rounds are rested.
 - A question that an editor changes or removes before it's answered is withdrawn, and earns no mark.

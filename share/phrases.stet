@@ -57,10 +57,11 @@ pub fn build(trigger_id: Str, trigger: Trigger, word_id: Str, word: Word) -> Phr
   }
 
   // The grid and the causes go by `basis`, so it has to say truly why the answer is what it is.
-  claim if result is some(phrase) {
+  // `only_the_irregular_is_an_exception` says so where an exception is listed.
+  claim if result is some(phrase) and listed is none {
     spec would_change =
       trigger.changes.any(it => it.from == phrase.letter and it.to != phrase.letter.name)
-    if listed is not none or (would_change and word.never_mutates) {
+    if would_change and word.never_mutates {
       phrase.basis is :exception
     } else {
       would_change or (phrase.basis is :unchanged and phrase.answer == word.text)
@@ -152,13 +153,19 @@ pub fn with_word(course: Course, word_id: Str) -> List<Phrase> {
 fn wording(trigger_id: Str, trigger: Trigger, word: Word, letter: Letter) -> Wording {
   proved require alphabet.first_letter(word.text) == letter
 
-  if word.exceptions.first_where(it => it.trigger_id == trigger_id) is some(exception) {
-    return Wording {
-      lead: exception.lead else trigger.text,
-      answer: exception.form,
-      basis: :exception,
-    }
+  usual = usual_wording(trigger, word, letter)
+  exception = word.exceptions.first_where(it => it.trigger_id == trigger_id) else return usual
+
+  // One that only respells the trigger, as in "y wlad", leaves her nothing to learn by heart.
+  Wording {
+    lead: exception.lead else trigger.text,
+    answer: exception.form,
+    basis: if exception.form == usual.answer { usual.basis } else { :exception },
   }
+}
+
+fn usual_wording(trigger: Trigger, word: Word, letter: Letter) -> Wording {
+  proved require alphabet.first_letter(word.text) == letter
 
   change = trigger.changes.first_where(it => it.from == letter)
     else return Wording { lead: trigger.text, answer: word.text, basis: :unchanged }
