@@ -1,8 +1,9 @@
 import test_tabs { css }
-import server/scenarios
+import server/scenarios { TestClient }
 import ../share/phrases
 import ./account { joined, signed_in }
 import ./main { play }
+import ./triggers { remove_trigger }
 import ./vocabulary { add_word }
 
 fn phrases_with(text: Str) -> Text {
@@ -43,5 +44,26 @@ test "only an editor loads the starter set, once, and her own words stay"
     tab.click("Vocabulary")
     tab.click("blwyddyn")
     expect tab.texts(css(".phrases .welsh")).has("tair blynedd")
+  })
+}
+
+// Every phrase that the drill can ask, written out.
+fn drilled(editor: TestClient) -> List<Text> {
+  (saved_triggers, saved_words) =
+    (editor.send(Server.triggers.list()), editor.send(Server.vocabulary.list()))
+  built = saved_triggers.flat_map(listed => {
+    saved_words.filter_map(it => phrases.build(listed.id, listed.trigger, it.id, it.word))
+  })
+
+  built.map(phrase => "{phrase.lead} {phrase.answer}").sorted()
+}
+
+test "an editor who clears the triggers and starts again gets the exceptions back" with scenarios {
+  play(() => {
+    editor = signed_in("admin")
+    editor.send(Server.starter_set.load())
+    for listed in editor.send(Server.triggers.list()) { remove_trigger(editor, listed.id) }
+    editor.send(Server.starter_set.load())
+    expect drilled(editor).filter(it => it.starts_with("tair bl")) == ["tair blynedd"]
   })
 }
