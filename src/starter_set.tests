@@ -67,3 +67,18 @@ test "an editor who clears the triggers and starts again gets the exceptions bac
     expect drilled(editor).filter(it => it.starts_with("tair bl")) == ["tair blynedd"]
   })
 }
+
+// She can't have listed an exception while there was no trigger to list it for.
+test "the starter set makes the same phrases, whichever of its words were there first"
+    with scenarios {
+  play(() => {
+    (editor, kind) = (signed_in("admin"), each(Kind.all))
+    for word in words().filter(it => it.kind == kind) {
+      _ = editor.send(Server.vocabulary.add(Word { ..word, meaning: "hers", exceptions: [] }))
+    }
+
+    editor.send(Server.starter_set.load())
+    expected = words().map(word => phrases_with(word.text)).join(", ")
+    expect drilled(editor) == expected.split_text(", ").map(it => Text(it)).sorted()
+  })
+}
