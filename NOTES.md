@@ -34,5 +34,6 @@ The drill:
 - The grid counts follow-ups too, and rounds percentages down. A period goes by when a round's first phrase was answered, and limits only the grid and the four figures above it.
 - The Team screen lists every account, including editors and people who have been disabled.
 - A trigger goes only before the kinds of word that are ticked, and any word that lists an exception for it. Removing a trigger removes those exceptions.
+- The starter set loads only while there are no triggers. A word that's already there keeps its details, and gains the set's exceptions if it's of the same kind.
 - A word that a change would drop altogether, such as *g*, is left alone and counts as an exception.
 - A word has to begin with a letter of the Welsh alphabet. Two words, or two triggers, may be spelt alike only if their English differs.

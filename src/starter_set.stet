@@ -4,10 +4,11 @@ import server/backend { Staff, Tx }
 import ../share/alphabet { Letter }
 import ../share/course { Exception, Kind, Kinds, LetterChange, Meaning, Trigger, Welsh, Word }
 import ../share/patterns { Pattern }
+import ./access
 import ./spelling
 import ./state { State }
 
-// Any words that she has already entered stay as they are.
+// Any of its words that she has already entered stay, and only gain the new triggers' exceptions.
 export mutation load(_editor: Staff, edit db: State, edit tx: Tx) {
   if db.triggers.size() > 0 {
     fail calls.invalid("The starter set can only be loaded while there are no triggers.")
@@ -20,15 +21,18 @@ export mutation load(_editor: Staff, edit db: State, edit tx: Tx) {
     db.triggers.insert(id, trigger)
   }
 
-  entered = db.words.all().values()
+  entered = access.words(db)
   for word in words() {
-    if entered.any(it => spelling.is_same(it.text, word.text)) { continue }
     exceptions = word.exceptions.filter_map(it => Exception {
       ..it,
       trigger_id: try ids_by_text.get(it.trigger_id),
     })
 
-    db.words.insert(tx.new_id(), Word { ..word, exceptions })
+    hers = entered.filter((_, other) => spelling.is_same(other.text, word.text))
+    if hers.is_empty() { db.words.insert(tx.new_id(), Word { ..word, exceptions }) }
+    for id, own in hers {
+      if own.kind == word.kind { db.words.put(id, Word { ..own, exceptions }) }
+    }
   }
 }
 
