@@ -16,6 +16,11 @@ test "the wrong ending is only a misspelling" {
   expect judge(phrase("dy cath"), each("gaht", "caht", "g")) == :misspelt
 }
 
+test "a stray character just after the first letter is only a misspelling too" {
+  expect judge(phrase("dy cath"), each("gaath", "geath", "caath")) == :misspelt
+  expect judge(phrase("ein afal"), "haffal") == :misspelt
+}
+
 test "where an exception changes the ending, the ending is marked too" {
   years = Phrase { ..phrase("dy blwyddyn"), answer: "blynedd", basis: :exception }
   expect judge(years, "blynedd") == :right
