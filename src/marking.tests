@@ -74,3 +74,42 @@ test "whatever the change, making it is right and leaving it out is a slip" (
   expect judge(asked, asked.answer) == :right
   expect judge(asked, text) == :wrong
 }
+
+// Each way to drop or double one character of `rest`, or to put a vowel before it or in its place.
+fn typos_in(rest: Str) -> List<Text> {
+  var typos = List<Text>()
+  for at in 0..rest.size {
+    (before, one, after) = (rest[..at], rest[at..at + 1], rest[at + 1..])
+    typos += ["{before}{after}", "{before}{one}{one}{after}"]
+    for vowel in "aeiouwy".chars {
+      typos += ["{before}{vowel}{one}{after}", "{before}{vowel}{after}"]
+    }
+  }
+
+  typos.filter(typo => typo != rest)
+}
+
+test "in the starter set, a typo after the first letter never earns a mark" {
+  course = starter_course()
+  for asked in phrases.with_trigger(course, each(course.triggers.keys())) {
+    rest = plain(alphabet.cut_first_letter(asked.word.text).1)
+    answer = plain(asked.answer)
+    start = answer.strip_suffix(rest) else continue
+    for typo in typos_in(rest) { expect judge(asked, "{start}{typo}") == :misspelt }
+  }
+}
+
+// That includes taking ch for c, and so writing "ghwaer".
+test "in the starter set, every wrong mutation is a slip, and none gets a second try" {
+  course = starter_course()
+  consonants = Letter.all.filter(letter => not letter.is_vowel()).map(letter => Text(letter.name))
+  for asked in phrases.with_trigger(course, each(course.triggers.keys())) {
+    word = plain(asked.word.text)
+    for start in consonants + ["", "mh", "nh", "ngh"] {
+      for cut in [1, asked.letter.name.size] {
+        typed = "{start}{word[cut..]}"
+        if typed != plain(asked.answer) { expect (typed, judge(asked, typed)) == (typed, :wrong) }
+      }
+    }
+  }
+}
