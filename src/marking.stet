@@ -1,6 +1,6 @@
 // Decides whether what a volunteer typed is right.
 import text_search
-import ../share/alphabet
+import ../share/alphabet { Letter }
 import ../share/phrases { Phrase }
 import ./spelling
 
@@ -38,10 +38,29 @@ pub fn judge(phrase: Phrase, typed: Str) -> Verdict {
   given = whole.trim_prefix("{plain(phrase.lead)} ")
   if given == expected { return :right }
 
+  if not given.is_empty() and is_misspelt(given, expected, phrase.word.text) {
+    :misspelt
+  } else {
+    :wrong
+  }
+}
+
+fn is_misspelt(given: Str, expected: Str, word: Str) -> Bool {
+  (first, rest) = alphabet.cut_first_letter(word)
+  ending = text_search.fold(rest)
+
   // An exception may change the ending too, as in "tair blynedd", and then any other form is wrong.
-  ending = text_search.fold(alphabet.cut_first_letter(phrase.word.text).1)
-  is_misspelt = expected.ends_with(ending) and not given.ends_with(ending) and not given.is_empty()
-  if is_misspelt { :misspelt } else { :wrong }
+  if not expected.ends_with(ending) { return false }
+  start = given.strip_suffix(ending) else return true
+
+  // The ending is whole, but no mutation adds a vowel, as in "geath", or doubles the second letter,
+  // as in "frrawd". Any other consonants may be a try at one.
+  added = start.trim_suffix(text_search.fold(first))
+  adds_vowel = Letter.all.any(letter => letter.is_vowel() and added.ends_with(letter.name))
+  doubles_second = not ending.is_empty()
+    and start.ends_with(ending.first_chars(1))
+    and Letter.from_name(start) is none
+  adds_vowel or doubles_second
 }
 
 // What a saved mark has to say, given the text that's saved with it. `State.rules` holds `judge` to
