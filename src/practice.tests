@@ -68,6 +68,16 @@ test "an answer is accepted, and saved tidily beside its mark" {
   })
 }
 
+test "a word that was pasted with an invisible character can be got right" {
+  play(() => {
+    (pasted, typed) = each(("ci\u{200b}", "gi"), ("c\u{ad}hwaraewr", "chwaraewr"))
+    (editor, nia) = (signed_in("admin"), joined("nia"))
+    _ = (add_trigger(editor, "dy", "your", :soft), add_word(editor, pasted, "-"))
+    reply(nia, typed)
+    expect nia.send(Server.practice.stage()) is :over([mark]) and mark.is_right
+  })
+}
+
 test "nothing can be started until a trigger and a word go together" {
   play(() => {
     (editor, nia) = (signed_in("admin"), joined("nia"))
