@@ -20,3 +20,18 @@ pub fn is_same(a: Str, b: Str) -> Bool { unicode.equals_no_case(a, b) }
 
 expect tidy("  i’r \t ty\u{302} ") == "i'r tŷ"
 expect is_same("Tŷ", "tŷ") and not is_same("tan", "tân")
+
+test "whatever can't be seen is left out, wherever it is" {
+  word = "chwaer yng nghyfraith"
+  for code in 0..0x10000 {
+    hidden = Char.of(code) else continue
+    if not unicode.is_default_ignorable(hidden) { continue }
+    for at in 0..=word.size { expect tidy("{word[..at]}{hidden}{word[at..]}") == word }
+  }
+}
+
+test "a ligature is saved as its letters" {
+  for i, letters in ["ff", "fi", "fl", "ffi", "ffl", "st", "st"] {
+    expect tidy("f{Char(0xfb00 + i)}n") == "f{letters}n"
+  }
+}
