@@ -36,4 +36,5 @@ The drill:
 - A trigger goes only before the kinds of word that are ticked, and any word that lists an exception for it. Removing a trigger removes those exceptions.
 - The starter set loads only while there are no triggers. A word that's already there keeps its details, and gains the set's exceptions if it's of the same kind.
 - A word that a change would drop altogether, such as *g*, is left alone and counts as an exception.
+- Invisible characters are dropped from the course and from answers as they're saved, and ligatures are spelt out.
 - A word has to begin with a letter of the Welsh alphabet. Two words, or two triggers, may be spelt alike only if their English differs.

@@ -5,7 +5,21 @@ import ../share/course { Meaning, Welsh }
 
 // Phones type curly apostrophes, and some keyboards send an accent apart from its letter.
 pub fn tidy(typed: Str) -> Text {
-  unicode.words(unicode.nfc(typed)).join(" ").replace("’", "'")
+  unicode.words(unicode.nfc(as_it_reads(typed))).join(" ").replace("’", "'")
+}
+
+// Pasted text may have characters that can't be seen, or one that stands for "ff" or "fi".
+fn as_it_reads(pasted: Str) -> Text {
+  var text = ""
+  for char in pasted.chars {
+    if char is '\u{fb00}'..='\u{fb06}' {
+      text.add(unicode.nfkc("{char}"))
+    } else if not unicode.is_default_ignorable(char) {
+      text.push_char(char)
+    }
+  }
+
+  text
 }
 
 pub fn welsh(typed: Str) -> Welsh {
