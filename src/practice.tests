@@ -6,7 +6,7 @@ import ../share/course { LetterChange, Trigger }
 import ./account { joined, signed_in }
 import ./main { play }
 import ./triggers { add_trigger, change_trigger }
-import ./vocabulary { add_word, remove_word }
+import ./vocabulary { add_word, change_word, remove_word }
 import ./progress
 
 with scenarios
@@ -258,6 +258,24 @@ test "her screen says so when the editor changes her question" with test_tabs {
     tab.click("Next phrase")
     tab.click("No change")
     expect tab.is_visible("Cywir!")
+  })
+}
+
+test "a follow-up that's withdrawn and comes back hasn't been given away" with test_tabs {
+  play(() => {
+    editor = signed_in("admin")
+    _ = (add_trigger(editor, "dy", "-", :soft), add_trigger(editor, "ei", "-", :soft))
+    (ci, nia) = (add_word(editor, "ci", "dog"), joined("nia"))
+    reply(nia, "ci")
+    waiting = asked(nia)
+
+    change_word(editor, ci, word => { word.meaning = "hound" })
+    tab = nia.open_tab("/")
+    expect tab.has_text(css(".drill"), "so it won't be marked")
+    expect tab.texts(css(".drill .welsh")) == []
+
+    change_word(editor, ci, word => { word.meaning = "dog" })
+    expect asked(nia) == waiting
   })
 }
 
