@@ -5,7 +5,7 @@ import server/scenarios { TestClient, anonymous, becomes_true, kill, wait }
 import ../share/course { LetterChange, Trigger }
 import ./account { joined, signed_in }
 import ./main { play }
-import ./triggers { add_trigger, change_trigger }
+import ./triggers { add_trigger, change_trigger, remove_trigger }
 import ./vocabulary { add_word, change_word, remove_word }
 import ./progress
 
@@ -36,6 +36,17 @@ pub table softened(word: Str) -> Answer {
   else  => "lyfr"
 }
 
+// Whether any query about her own practice sends her this word.
+fn is_sent(volunteer: TestClient, word: Str) -> Bool {
+  replies = [
+    volunteer.post_call(Server.practice.stage()),
+    volunteer.post_call(Server.practice.standing()),
+    volunteer.post_call(Server.progress.mine(:all_time)),
+  ]
+  expect replies.all(sent => sent.status() == 200)
+  replies.any(sent => sent.contains("\"{word}\""))
+}
+
 test "a slip is followed by a contrast, and no answer is shown until that's done" {
   play(() => {
     (_, nia) = (two_phrases(), joined("nia"))
@@ -43,13 +54,7 @@ test "a slip is followed by a contrast, and no answer is shown until that's done
     reply(nia, "")
     second = asked(nia)
     expect second.trigger == first.trigger and second.word != first.word and second.swapped == :word
-    for sent in [
-      nia.post_call(Server.practice.stage()),
-      nia.post_call(Server.practice.standing()),
-      nia.post_call(Server.progress.mine(:all_time)),
-    ] {
-      expect sent.status() == 200 and not sent.contains(`"gi"`) and not sent.contains(`"ben"`)
-    }
+    expect not is_sent(nia, "gi") and not is_sent(nia, "ben")
 
     reply(nia, softened(second.word.text))
     expect nia.send(Server.practice.stage()) is :over(marks)
@@ -142,6 +147,37 @@ test "a question that the editor changes or removes is withdrawn, and the slip b
       and e.message.contains("wasn't marked")
     expect nia.send(Server.practice.stage()) is :withdrawn(marks) and marks.size == 1
     expect asked(nia).turn == Turn { round: 2, step: 0 }
+  })
+}
+
+type Upset =
+  | none_at_all
+  | new_meaning
+  | new_changes
+  | never_mutates
+  | word_removed
+  | trigger_removed
+
+test "whatever the editor does, no answer is sent until the volunteer has left her round" {
+  play(() => {
+    ((editor, dy), nia) = (two_phrases(), joined("nia"))
+    nia.send(Server.practice.start(:letter(:c)))
+    reply(nia, "")
+    pen = asked(nia).word.id
+    _ = add_trigger(editor, "fy", "my", :nasal)
+    match each(Upset.all) {
+      :none_at_all => {}
+      :new_meaning => change_trigger(editor, dy, trigger => { trigger.meaning = "thy" })
+      :new_changes => change_trigger(editor, dy, trigger => trigger.changes.clear())
+      :never_mutates => change_word(editor, pen, word => { word.never_mutates = true })
+      :word_removed => remove_word(editor, pen)
+      :trigger_removed => remove_trigger(editor, dy)
+    }
+
+    expect not is_sent(nia, "gi")
+    nia.send(Server.practice.start(none))
+    if not asked(nia).slips.is_empty() { reply(nia, "ben") }
+    expect is_sent(nia, "gi")
   })
 }
 
