@@ -29,7 +29,7 @@ The drill:
 - A slip on an exception never blames its letter. Exceptions have their own column in the grid. One that lists the form which the word would take anyway, as *y wlad* does, counts as a regular phrase.
 - A trigger or a letter is weak from when a slip is traced to it until she gets three phrases with it right at the first try. Another such slip starts the count again. If the latest was a missed mutation, only phrases that mutate count, and exceptions never do. It isn't listed while the course can't test it.
 - About two rounds in five open with a weak spot. Words from her last four rounds are rested.
-- A question that an editor changes or removes before it's answered is withdrawn, and earns no mark.
+- A question that an editor changes or removes before it's answered is withdrawn, and earns no mark. It comes back if the change is undone before she goes on, so that round's answers are shown only afterward, among her latest slips.
 - A removed trigger keeps its row in the grid. One whose Welsh is rewritten starts a new row.
 - The grid counts follow-ups too, and rounds percentages down. A period goes by when a round's first phrase was answered, and limits only the grid and the four figures above it.
 - The Team screen lists every account, including editors and people who have been disabled.

@@ -32,8 +32,9 @@ pub data Question {
   swapped: Side?,
 }
 
-// A question is `withdrawn` if an editor changes it before it's answered.
-pub type Stage = no_phrases | ready | asking(Question) | over(List<Mark>) | withdrawn(List<Mark>)
+// A question is `withdrawn` if an editor changes it before it's answered. It comes back if the
+// change is undone before she goes on, so the right answers are still kept from her.
+pub type Stage = no_phrases | ready | asking(Question) | over(List<Mark>) | withdrawn(List<Slip>)
 
 export query stage(user: User, db: State) -> Stage {
   course = access.course(db)
@@ -46,7 +47,7 @@ export query stage(user: User, db: State) -> Stage {
     return :no_phrases
   }
 
-  if round.asking is not none { return :withdrawn(round.marks) }
+  if round.asking is not none { return :withdrawn(round.marks.map(slip_of)) }
   if round.marks.is_empty() { :ready } else { :over(round.marks) }
 }
 
@@ -60,13 +61,13 @@ fn question(round: Int, marks: [Mark], phrase: Phrase) -> Question {
     trigger: phrase.trigger,
     word: phrase.word,
     lead: phrase.lead,
-    slips: marks.map(it => Slip {
-      lead: it.phrase.lead,
-      word: it.phrase.word.text,
-      typed: it.typed,
-    }),
+    slips: marks.map(slip_of),
     swapped: marks.last().map(slip => rounds.swapped(slip.phrase, phrase)),
   }
+}
+
+fn slip_of(mark: Mark) -> Slip {
+  Slip { lead: mark.phrase.lead, word: mark.phrase.word.text, typed: mark.typed }
 }
 
 // `run` is how many rounds in a row she has just got right at the first try.

@@ -145,7 +145,7 @@ test "a question that the editor changes or removes is withdrawn, and the slip b
 
     expect nia.send(Server.practice.answer(waiting.turn, "")) fails e
       and e.message.contains("wasn't marked")
-    expect nia.send(Server.practice.stage()) is :withdrawn(marks) and marks.size == 1
+    expect nia.send(Server.practice.stage()) is :withdrawn(slips) and slips.size == 1
     expect asked(nia).turn == Turn { round: 2, step: 0 }
   })
 }

@@ -1,9 +1,9 @@
 // The drill.
 import ../../share/rounds { Mark }
-import ../../src/practice { Stage }
+import ../../src/practice { Slip, Stage }
 import ./empty_course { EmptyCourse }
 import ./layout { Heading, Shell }
-import ./question_card { QuestionCard }
+import ./question_card { EarlierSlips, QuestionCard }
 import ./review { Finding, MarkList }
 import ./weak_spot_list { FocusBanner, WeakSpotList }
 
@@ -33,7 +33,7 @@ view Drill(stage: Stage, run: Int) {
         question={question}
       />
       :over(marks) => <Outcome marks={marks} run={run}/>
-      :withdrawn(marks) => <Withdrawal marks={marks}/>
+      :withdrawn(slips) => <Withdrawal slips={slips}/>
     }
     if stage is not (:no_phrases | :asking(_)) {
       <button
@@ -64,7 +64,10 @@ view Outcome(marks: [Mark], run: Int) {
   <MarkList marks={marks}/>
 }
 
-view Withdrawal(marks: [Mark]) {
+view Withdrawal(slips: [Slip]) {
   <p class="alert">"The editor has just changed that phrase, so it won't be marked."</p>
-  <MarkList marks={marks}/>
+  <EarlierSlips slips={slips}/>
+  if not slips.is_empty() {
+    <small class="muted">"Once you go on, the right answers will be under My grid."</small>
+  }
 }

@@ -1,6 +1,6 @@
 // A phrase with a gap to fill.
 import ../../share/phrases { Part }
-import ../../src/practice { Question }
+import ../../src/practice { Question, Slip }
 
 pub view QuestionCard(question: Question) {
   <h2>
@@ -10,16 +10,7 @@ pub view QuestionCard(question: Question) {
       some(:trigger) => "Not quite. Try the same word after another trigger."
     }
   </h2>
-  for i, slip in question.slips key i {
-    <p class="earlier muted">
-      "For {slip.lead} + {slip.word}, "
-      if slip.typed.is_empty() {
-        "you didn't know."
-      } else {
-        "you wrote " <s lang="cy">{slip.typed}</s> "."
-      }
-    </p>
-  }
+  <EarlierSlips slips={question.slips}/>
   <div class="halves">
     <Half part={question.trigger} side="trigger" is_new={question.swapped == :trigger}/>
     <span class="muted">"+"</span>
@@ -59,6 +50,19 @@ pub view QuestionCard(question: Question) {
   </form>
   if question.swapped is not none {
     <small class="muted">"You'll see the right answers when this round is over."</small>
+  }
+}
+
+pub view EarlierSlips(slips: [Slip]) {
+  for i, slip in slips key i {
+    <p class="earlier muted">
+      "For {slip.lead} + {slip.word}, "
+      if slip.typed.is_empty() {
+        "you didn't know."
+      } else {
+        "you wrote " <s lang="cy">{slip.typed}</s> "."
+      }
+    </p>
   }
 }
 
