@@ -24,6 +24,9 @@ pub data Overview { volunteers: List<Volunteer>, shared: List<SharedWeakSpot>, r
 
 // Only the report is limited to the period.
 export query overview(user: User, db: State, now: Now, period: Period) -> Overview {
+  // Marks are never removed, so this mustn't need memory for all of them, or even one person's.
+  claim never uses access.history
+
   course = access.course(db)
   var volunteers = List<Volunteer>(), all_rounds = List<Round>()
   for id, name in access.team(db, user) {
