@@ -5,6 +5,11 @@ pub data Score { right: Int = 0, asked: Int = 0 }
 
 pub Score is Json
 
+pub fn Score.add(edit self, is_right: Bool) {
+  @right += Int(is_right)
+  @asked += 1
+}
+
 // This rounds down, so that only a perfect score is 100.
 pub fn Score.percent(self) -> Int? {
   if @asked > 0 { 100 * @right / @asked } else { none }

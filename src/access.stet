@@ -61,6 +61,15 @@ pub fn history(db: State, user: User, volunteer_id: Str) -> List<Round> {
   db.rounds.all().under(volunteer_id).values().filter_map(stored => open(user, stored))
 }
 
+// The same rounds, one at a time, for a query that mustn't hold them all.
+pub fn each_round(db: State, user: User, volunteer_id: Str, visit: fn(Round)) {
+  if not may_see(user, volunteer_id) { fail calls.forbidden(not_yours) }
+
+  for row in db.rounds.all().under(volunteer_id) {
+    if open(user, row.value()) is some(found) { visit(found) }
+  }
+}
+
 // The user's own newest round, and its number.
 pub fn latest_round(db: State, user: User) -> (Int, Round)? {
   for row in db.rounds.all().under(user.id).reversed().limit(1) {

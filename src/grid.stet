@@ -14,71 +14,64 @@ pub data GridRow { trigger: Part, scores: Scores }
 // It has only the triggers and the letters that have been asked.
 pub data Grid { letters: List<Letter>, rows: List<GridRow>, overall: Scores }
 
-// `marks` has the oldest first.
-pub fn tally(marks: [Mark]) -> Grid {
-  claim is_grid_of(result, marks)
-
-  // No mark is lost or counted twice.
-  claim result.rows.sum(row => row.scores.total.asked) == marks.size
-
-  letters = letters_of(marks)
-  Grid {
-    overall: scores_of(marks, letters),
-    rows: rows_of(marks, letters).sorted_by(row => (row.trigger.text[..], row.trigger.meaning[..])),
-    letters,
+// Running totals, which take no more room as marks are added to their squares.
+pub type Tally { rows: Map<TopicKey, RowTally> = Map(), overall: Counts = Counts {} }
+  claim every mark in @overall.marks { @rows.has(row_of(mark)) }
+  claim every key, row in @rows {
+    Topic.trigger(row.trigger).key() == key
+      and identical(row.counts.marks, @overall.marks.filter(mark => row_of(mark) == key))
   }
+  claim @rows.values().sum(row => row.counts.total.asked) == @overall.marks.size
+
+// `trigger` is as it was in the row's latest mark, which was earned `at` that time.
+data RowTally { trigger: Part, at: Moment, counts: Counts = Counts {} }
+
+// The column for exceptions is none. Only the proofs keep the marks themselves.
+type Counts {
+  columns: Map<Letter?, Score> = Map(),
+  total: Score = Score {},
+  marks: ProofOnly<List<Mark>> = proof_only([]),
+}
+  claim is_score_of(@total, @marks)
+  claim every column: Letter? {
+    is_score_of(score_in(@columns, column), @marks.filter(mark => column_of(mark) == column))
+  }
+
+// The marks that have been added.
+pub spec fn Tally.marks(self) -> [Mark] { @overall.marks }
+
+pub fn Tally.new() -> Tally {
+  claim result.marks().is_empty()
+
+  Tally {}
 }
 
-fn letters_of(marks: [Mark]) -> List<Letter> {
-  claim are_columns_of(result, marks)
+pub fn Tally.add(edit self, mark: Mark) {
+  claim identical(@marks(), old @marks() + [mark])
 
-  Letter.all.filter(letter => marks.any(mark => column_of(mark) == letter))
+  key = row_of(mark)
+  prove @rows.has(key) or @marks().filter(it => row_of(it) == key).is_empty()
+  @rows.get_or_insert(key, RowTally { trigger: mark.phrase.trigger, at: mark.at }).add(mark)
+  @overall.add(mark)
 }
 
-fn rows_of(marks: [Mark], letters: [Letter]) -> List<GridRow> {
-  claim are_rows_of(result, letters, marks)
-  claim result.sum(row => row.scores.total.asked) == marks.size
+fn RowTally.add(edit self, mark: Mark) {
+  claim is_same_row(@trigger, old @trigger) and identical(@counts.marks, old @counts.marks + [mark])
 
-  groups = by_trigger(marks)
-  prove every key, group in groups {
-    Topic.trigger(group[group.size - 1].phrase.trigger).key() == key
+  if mark.at >= @at {
+    @trigger.meaning = mark.phrase.trigger.meaning
+    @at = mark.at
   }
 
-  prove every _, group in groups { group == in_row(marks, group[group.size - 1].phrase.trigger) }
-
-  rows = groups.values().map(group => GridRow {
-    trigger: group[group.size - 1].phrase.trigger,
-    scores: scores_of(group, letters),
-  })
-
-  prove every mark in marks {
-    any row in rows { is_same_row(mark.phrase.trigger, row.trigger) }
-  }
-
-  prove every i, a in rows {
-    every j, b in rows { i == j or not is_same_row(a.trigger, b.trigger) }
-  }
-
-  prove every row in rows {
-    are_scores_of(row.scores, letters, in_row(marks, row.trigger))
-  }
-
-  prove rows.map(row => row.scores.total.asked) == groups.values().map(group => group.size)
-  rows
+  @counts.add(mark)
 }
 
-fn by_trigger(marks: [Mark]) -> Map<TopicKey, List<Mark>> {
-  claim every mark in marks { result.has(row_of(mark)) }
-  claim every key, group in result {
-    group.size > 0 and identical(group, marks.filter(mark => row_of(mark) == key))
-  }
+fn Counts.add(edit self, mark: Mark) {
+  claim identical(@marks, old @marks + [mark])
 
-  claim result.values().sum(group => group.size) == marks.size
-
-  groups = marks.group_by(row_of)
-  proof sum_by_groups(marks, row_of, groups, _ => 1)
-  proof sum_same(groups.entry_list(), entry => entry.value.sum(_ => 1), entry => entry.value.size)
-  groups
+  @columns.get_or_insert(column_of(mark), Score {}).add(mark.is_right)
+  @total.add(mark.is_right)
+  @marks = proof_only(@marks + [mark])
 }
 
 fn row_of(mark: Mark) -> TopicKey { Topic.trigger(mark.phrase.trigger).key() }
@@ -87,21 +80,69 @@ fn column_of(mark: Mark) -> Letter? {
   if mark.phrase.basis is :exception { none } else { mark.phrase.letter }
 }
 
-fn scores_of(marks: [Mark], letters: [Letter]) -> Scores {
-  claim are_scores_of(result, letters, marks)
+pub fn Tally.grid(self) -> Grid {
+  claim is_grid_of(result, @marks())
 
-  Scores {
-    letters: letters.map(letter => score_in(marks, letter)),
-    exceptions: score_in(marks, none),
-    total: Score { right: marks.count(mark => mark.is_right), asked: marks.size },
+  // No mark is lost or counted twice.
+  claim result.rows.sum(row => row.scores.total.asked) == @marks().size
+
+  letters = @overall.letters()
+  Grid {
+    overall: @overall.scores(letters),
+    rows: @grid_rows(letters).sorted_by(row => (row.trigger.text[..], row.trigger.meaning[..])),
+    letters,
   }
 }
 
-fn score_in(marks: [Mark], column: Letter?) -> Score {
-  Score {
-    right: marks.count(mark => column_of(mark) == column and mark.is_right),
-    asked: marks.count(mark => column_of(mark) == column),
+fn Counts.letters(self) -> List<Letter> {
+  claim are_columns_of(result, @marks)
+
+  prove every mark in @marks { score_in(@columns, column_of(mark)).asked > 0 }
+  asked = Letter.all.filter(letter => score_in(@columns, letter).asked > 0)
+  prove every letter: Letter { asked.has(letter) == (score_in(@columns, letter).asked > 0) }
+  prove every i, a in asked {
+    every j, b in asked { i == j or a != b }
   }
+
+  asked
+}
+
+fn Tally.grid_rows(self, letters: [Letter]) -> List<GridRow> {
+  claim are_rows_of(result, letters, @marks())
+  claim result.sum(row => row.scores.total.asked) == @marks().size
+
+  prove every _, row in @rows { identical(row.counts.marks, in_row(@marks(), row.trigger)) }
+
+  rows =
+    @rows.values().map(row => GridRow { trigger: row.trigger, scores: row.counts.scores(letters) })
+  prove every mark in @marks() {
+    any row in rows { is_same_row(mark.phrase.trigger, row.trigger) }
+  }
+
+  prove every i, a in rows {
+    every j, b in rows { i == j or not is_same_row(a.trigger, b.trigger) }
+  }
+
+  prove every row in rows {
+    are_scores_of(row.scores, letters, in_row(@marks(), row.trigger))
+  }
+
+  prove rows.map(row => row.scores.total.asked) == @rows.values().map(row => row.counts.total.asked)
+  rows
+}
+
+fn Counts.scores(self, letters: [Letter]) -> Scores {
+  claim are_scores_of(result, letters, @marks)
+
+  Scores {
+    letters: letters.map(letter => score_in(@columns, letter)),
+    exceptions: score_in(@columns, none),
+    total: @total,
+  }
+}
+
+fn score_in(columns: Map<Letter?, Score>, column: Letter?) -> Score {
+  columns.get(column) else Score {}
 }
 
 // ## What the claims mean

@@ -1,5 +1,11 @@
 import ../share/rounds { marks_of }
 
+fn tally(marks: [Mark]) -> Grid {
+  var counted = Tally()
+  for mark in marks { counted.add(mark) }
+  counted.grid()
+}
+
 fn written(scores: Scores) -> Text {
   (scores.letters + [scores.exceptions, scores.total]).map(it => "{it.right}/{it.asked}").join(" ")
 }
@@ -18,6 +24,13 @@ test "a trigger keeps its row if its English is changed, but not if its Welsh is
   marks[2].phrase.trigger.text = "fy"
   expect tally(marks).rows.map(row => (Topic.trigger(row.trigger).label(), row.scores.total.asked))
     == [("dy (thy)", 2), ("fy (dy)", 1)]
+}
+
+test "a row has the English of its newest mark, whichever is added first" {
+  var marks = marks_of("+dy cath", Moment.epoch() + 1h) + marks_of("+dy cath")
+  marks[0].phrase.trigger.meaning = "thy"
+  if each(true, false) { marks.reverse() }
+  expect tally(marks).rows.map(row => row.trigger.meaning) == ["thy"]
 }
 
 test "no marks make an empty grid" {

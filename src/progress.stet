@@ -4,7 +4,7 @@ import ../share/periods { Period }
 import ../share/rounds { Mark, Round }
 import ./access
 import ./account
-import ./grid { Grid }
+import ./grid { Grid, Tally }
 import ./state { State }
 import ./weak_spots { WeakSpot }
 
@@ -38,24 +38,62 @@ pub fn progress_of(db: State, user: User, id: Str, period: Period, now: Moment) 
 // A round belongs to the period in which its first phrase was answered.
 pub fn report_on(history: [Round], period: Period, now: Moment) -> Report {
   // The grid has every mark of those rounds, follow-ups included.
-  spec counted =
-    history.filter(round => round.marks.first() is some(mark) and period.includes(mark.at, now))
-  claim grid.is_grid_of(result.grid, counted.flat_map(round => round.marks))
+  claim grid.is_grid_of(result.grid, marks_within(history, period, now))
   claim if period is :all_time {
     result.grid.overall.total.asked == history.sum(round => round.marks.size)
   }
 
-  within =
-    history.filter(round => round.marks.first() is some(mark) and period.includes(mark.at, now))
-  prove if period is :all_time {
-    within.sum(round => round.marks.size) == history.sum(round => round.marks.size)
+  var tally = ReportTally(period, now)
+  for at, round in history {
+    invariant tally.period == period and tally.now == now
+    invariant identical(tally.squares.marks(), marks_within(history[..at], period, now))
+    invariant if period is :all_time {
+      tally.squares.marks().size == history[..at].sum(it => it.marks.size)
+    }
+
+    tally.add(round)
   }
 
-  prove within.flat_map(round => round.marks).size == within.sum(round => round.marks.size)
-  blamed = within.flat_map(weak_spots.blamed)
-  Report {
-    grid: grid.tally(within.flat_map(round => round.marks)),
-    trigger_slips: blamed.count(topic => topic is :trigger(_)),
-    letter_slips: blamed.count(topic => topic is :letter(_)),
+  tally.report()
+}
+
+pub spec fn marks_within(history: [Round], period: Period, now: Moment) -> [Mark] {
+  history
+    .filter(round => round.marks.first() is some(mark) and period.includes(mark.at, now))
+    .flat_map(round => round.marks)
+}
+
+// A report that's added up a round at a time, in any order.
+pub type ReportTally {
+  period: Period,
+  now: Moment,
+  squares: Tally = Tally(),
+  trigger_slips: Int = 0,
+  letter_slips: Int = 0,
+}
+
+pub fn ReportTally.new(period: Period, now: Moment) -> ReportTally { ReportTally { period, now } }
+
+pub fn ReportTally.add(edit self, round: Round) {
+  claim @period == old @period and @now == old @now
+  claim identical(@squares.marks(), old @squares.marks() + marks_within([round], @period, @now))
+
+  first = round.marks.first() else return
+  if not @period.includes(first.at, @now) { return }
+
+  for at, mark in round.marks {
+    invariant identical(@squares.marks(), old @squares.marks() + round.marks[..at])
+
+    @squares.add(mark)
   }
+
+  blamed = weak_spots.blamed(round)
+  @trigger_slips += blamed.count(topic => topic is :trigger(_))
+  @letter_slips += blamed.count(topic => topic is :letter(_))
+}
+
+pub fn ReportTally.report(self) -> Report {
+  claim grid.is_grid_of(result.grid, @squares.marks())
+
+  Report { grid: @squares.grid(), trigger_slips: @trigger_slips, letter_slips: @letter_slips }
 }

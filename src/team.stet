@@ -2,11 +2,10 @@
 import calls
 import server/backend { Now, User }
 import ../share/periods { Period }
-import ../share/rounds { Round }
 import ../share/scores { Score }
 import ../share/topics { Topic, TopicKey }
 import ./access
-import ./progress { Progress, Report }
+import ./progress { Progress, Report, ReportTally }
 import ./state { State }
 import ./weak_spots
 
@@ -28,43 +27,29 @@ export query overview(user: User, db: State, now: Now, period: Period) -> Overvi
   claim never uses access.history
 
   course = access.course(db)
-  var volunteers = List<Volunteer>(), all_rounds = List<Round>()
+  var volunteers = List<Volunteer>(), everyone = ReportTally(period, now)
   for id, name in access.team(db, user) {
-    history = access.history(db, user, id)
-    weak = weak_spots.find(history, course).map(spot => spot.topic)
-    volunteers.push(Volunteer {
-      id,
-      name,
-      weak,
-      score: score_of(history),
-      last_practised: last_answer(history),
+    var person = Volunteer { id, name, score: Score {}, weak: [], last_practised: none }
+    var tracker = weak_spots.Tracker()
+    access.each_round(db, user, id, round => {
+      everyone.add(round)
+      tracker.add(round)
+      for mark in round.marks {
+        person.score.add(mark.is_right)
+        person.last_practised = mark.at
+      }
     })
 
-    all_rounds.append(history)
+    person.weak = tracker.listed(course).map(spot => spot.topic)
+    volunteers.push(person)
   }
 
-  all_rounds.sort_by(round => round.marks.first()?.at else now)
-  Overview {
-    shared: shared_weak_spots(volunteers),
-    volunteers,
-    report: progress.report_on(all_rounds, period, now),
-  }
+  Overview { shared: shared_weak_spots(volunteers), volunteers, report: everyone.report() }
 }
 
 export query volunteer(user: User, db: State, now: Now, id: Text, period: Period) -> Progress {
   if not access.team(db, user).has(id) { fail calls.not_found("There's no such volunteer.") }
   progress.progress_of(db, user, id, period, now)
-}
-
-fn score_of(history: [Round]) -> Score {
-  Score {
-    right: history.sum(round => round.marks.count(mark => mark.is_right)),
-    asked: history.sum(round => round.marks.size),
-  }
-}
-
-fn last_answer(history: [Round]) -> Moment? {
-  history.last_where(round => not round.marks.is_empty())?.marks.last()?.at
 }
 
 // The topics that two or more people are weak at, with the most widely shared first.

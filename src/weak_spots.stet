@@ -47,7 +47,23 @@ pub fn find(history: [Round], course: Course) -> List<WeakSpot> {
 
   claim every i in 1..result.size { result[i - 1].slips >= result[i].slips }
 
-  from_history(history)
+  from_history(history).listed(course)
+}
+
+// Follows one volunteer's weak spots as her rounds are added, oldest first.
+pub type Tracker { spots: Map<TopicKey, WeakSpot> = Map() }
+  claim are_keyed(@spots)
+
+pub fn Tracker.new() -> Tracker { Tracker {} }
+
+pub fn Tracker.add(edit self, round: Round) { add_round(edit @spots, round) }
+
+pub fn Tracker.listed(self, course: Course) -> List<WeakSpot> {
+  claim every key, spot in @spots {
+    evidence.has_no_test(course, key, spot.needs_mutation) or result.has(spot)
+  }
+
+  @spots.values()
     .filter(spot => spot.topic.phrases_in(course).any(phrase => spot.is_tested_by(phrase)))
     .sorted_by(spot => -spot.slips)
 }
@@ -64,28 +80,21 @@ spec fn are_keyed(spots: Map<TopicKey, WeakSpot>) -> Bool {
   every key, spot in spots { spot.topic.key() == key }
 }
 
-fn from_history(history: [Round]) -> List<WeakSpot> {
-  claim every spot in result {
-    spot.recovery() == evidence.recovery(history, spot.topic.key())
-  }
-
+fn from_history(history: [Round]) -> Tracker {
   claim every key: TopicKey {
-    if evidence.recovery(history, key) is not none {
-      any spot in result { spot.topic.key() == key }
-    }
+    recovery_in(result.spots, key) == evidence.recovery(history, key)
   }
 
-  var spots = Map<TopicKey, WeakSpot>()
+  var tracker = Tracker()
   for at, round in history {
-    invariant are_keyed(spots)
     invariant every key: TopicKey {
-      recovery_in(spots, key) == evidence.recovery(history[..at], key)
+      recovery_in(tracker.spots, key) == evidence.recovery(history[..at], key)
     }
 
-    add_round(edit spots, round)
+    tracker.add(round)
   }
 
-  spots.values()
+  tracker
 }
 
 fn add_round(edit spots: Map<TopicKey, WeakSpot>, round: Round) {
