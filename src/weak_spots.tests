@@ -1,3 +1,4 @@
+import tasks
 import ../share/rounds { marks_of, phrase }
 import ./follow_ups { soft_course }
 
@@ -56,4 +57,17 @@ test "what the course no longer has isn't listed" {
 
 test "a round that's still going on blames nothing" {
   expect blamed(Round { marks: marks_of("-dy cath, -dy pen"), asking: phrase("ei pen") }) == []
+}
+
+// The Team screen does this for each volunteer after every answer. Memory stands in for time here,
+// since it's the same on any machine.
+fn count_in_large_course(played: Str) -> Int {
+  words = List.filled_by(2_000, i => "ca{i}")
+  course = soft_course(["dy", "ei"], words.map(word => word[..]))
+  history = [Round { marks: marks_of(played) }]
+  tasks.isolated(limits: tasks.Limits { memory: 256 << 10 }, () => find(history, course).size)
+}
+
+test "a weak letter is listed without building every phrase that has it" {
+  expect count_in_large_course(slip_on_c) == 1
 }
