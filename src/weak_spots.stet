@@ -63,6 +63,10 @@ pub fn Tracker.listed(self, course: Course) -> List<WeakSpot> {
     evidence.has_no_test(course, key, spot.needs_mutation) or result.has(spot)
   }
 
+  // The Team screen calls this for everyone after each answer, so it mustn't list phrases in bulk.
+  claim never uses phrases.with_trigger
+  claim never uses phrases.with_word
+
   @spots.values()
     .filter(spot => spot.topic.phrases_in(course).any(phrase => spot.is_tested_by(phrase)))
     .sorted_by(spot => -spot.slips)
