@@ -20,6 +20,20 @@ fn WeakSpot.is_tested_by(self, phrase: Phrase) -> Bool {
   is_fair and @topic.covers(phrase)
 }
 
+fn WeakSpot.has_test_in(self, course: Course) -> Bool {
+  claim result != evidence.has_no_test(course, @topic.key(), @needs_mutation)
+
+  course.words.any((word_id, word) => match @topic {
+    :trigger(trigger) => @is_tested_with(course, trigger.id, word_id)
+    :letter(letter) => alphabet.first_letter(word.text) == letter
+      and course.triggers.any((trigger_id, _) => @is_tested_with(course, trigger_id, word_id))
+  })
+}
+
+fn WeakSpot.is_tested_with(self, course: Course, trigger_id: Str, word_id: Str) -> Bool {
+  phrases.find(course, trigger_id, word_id) is some(phrase) and @is_tested_by(phrase)
+}
+
 // Returns the weak spots that the course can still test, with the most slips first. `history` has
 // the oldest round first.
 pub fn find(history: [Round], course: Course) -> List<WeakSpot> {
@@ -67,9 +81,7 @@ pub fn Tracker.listed(self, course: Course) -> List<WeakSpot> {
   claim never uses phrases.with_trigger
   claim never uses phrases.with_word
 
-  @spots.values()
-    .filter(spot => spot.topic.phrases_in(course).any(phrase => spot.is_tested_by(phrase)))
-    .sorted_by(spot => -spot.slips)
+  @spots.values().filter(spot => spot.has_test_in(course)).sorted_by(spot => -spot.slips)
 }
 
 pub spec fn WeakSpot.recovery(self) -> Recovery {
