@@ -1,7 +1,7 @@
 import json
 import test_tabs { css }
 import server/scenarios { TestClient, becomes_true }
-import ../share/course { Exception, Kinds, Meaning, Welsh, Word }
+import ../share/course { Exception, Kind, Kinds, Meaning, Welsh, Word }
 import ../share/patterns { Pattern }
 import ./account { joined, signed_in }
 import ./main { play }
@@ -54,6 +54,17 @@ test "a volunteer can read a trigger, but can't add, change or remove one" {
     expect change_trigger(nia, id, trigger => trigger.changes.clear()) fails e
       and e.kind is :forbidden
     expect remove_trigger(nia, id) fails e and e.kind is :forbidden
+  })
+}
+
+// The access test can't make this call work with three of the kinds, and so doesn't try them.
+test "an editor can add a trigger for any kind of word, and a volunteer can't" {
+  play(() => {
+    kind = each(Kind.all)
+    expect add_trigger(joined("nia"), "dy", "your", :soft, [kind]) fails e and e.kind is :forbidden
+    editor = signed_in("admin")
+    id = add_trigger(editor, "dy", "your", :soft, [kind])
+    expect editor.send(Server.triggers.one(id)).trigger.kinds == [kind]
   })
 }
 
