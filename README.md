@@ -17,6 +17,7 @@ share/ has the Welsh and the reasoning, so start at phrases.stet and rounds.stet
 The proofs are about calls that finish, and trust Stet's store. They don't cover rounds that an earlier version saved.
 
 Phrases:
+- A phrase holds the trigger and the word that its answer was worked out from. An exception's spelling of the trigger is used, but a letter change's, as in *yng*, is only tested.
 - A listed exception beats "never mutates", and both beat the trigger's letter changes. A listed form that the word would take anyway doesn't make the phrase an exception, and any other does. No phrase's answer is empty.
 - A word that begins with ch, dd, ff, ng, ll, ph, rh or th has that pair as its first letter. Exceptions aside, a trigger that doesn't change a word's first letter leaves it alone.
 - A change replaces the whole first letter, keeps the rest of the word, and passes a capital on, unless it would leave no word at all. A first letter that has an accent, or that passes its capital to one that has, is only tested.

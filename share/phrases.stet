@@ -29,9 +29,19 @@ data Wording { lead: Text, answer: Text, basis: Basis }
 
 // Returns none if the trigger doesn't go before this word. Listing an exception says that it does.
 pub fn build(trigger_id: Str, trigger: Trigger, word_id: Str, word: Word) -> Phrase? {
+  // She's shown the very trigger and word that the answer was worked out from.
+  claim if result is some(phrase) {
+    phrase.trigger.text == trigger.text
+      and phrase.trigger.meaning == trigger.meaning
+      and phrase.word.text == word.text
+  }
+
   // A listed exception beats the trigger's letter changes.
   spec listed = word.exceptions.first_where(it => it.trigger_id == trigger_id)
-  claim if result is some(phrase) and listed is some(exception) { phrase.answer == exception.form }
+  claim if result is some(phrase) and listed is some(exception) {
+    phrase.answer == exception.form and phrase.lead == (exception.lead else trigger.text)
+  }
+
   claim if result is some(phrase) and listed is none and word.never_mutates {
     phrase.answer == word.text
   }
