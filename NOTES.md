@@ -3,8 +3,11 @@
 ## Open questions
 - **Does a slip on a follow-up get a follow-up of its own?** Here it gets one, which changes the part that the first one kept, if the course has one that would test something. A round then ends, so it has three phrases at most.
 - **Who may join?** Anyone with an email address may, as a volunteer. To have editors invite everyone, change share/joining.stet.
+- **Should one account's practice be limited?** Here it has only Stet's limit of 100,000 saves a day, and rounds are never removed. A stranger with a script could add tens of megabytes a day, and slow everyone's saves. Invitations would stop that, and so would a daily limit.
+- **Is a trigger whose English is changed still the same trigger?** Here it is, so that mending a typo doesn't split its row. But if an editor rewrites *ei (his)* as *ei (her)*, the old marks are shown under the new name after the next answer. The alternative is a new row for any change.
+- **Should a missed mutation always take mutations to clear?** Here only her latest slip counts. So if she misses *dy gath* and then writes *dy hafal*, three phrases that don't mutate clear *dy*. The alternative is to need mutations if any slip since it became weak was a missed one.
 - **May volunteers look up the triggers and the vocabulary?** Here they may, since this is practice and not an exam.
-- **Is the starter set's Welsh right?** It follows the standard grammar, but no Welsh speaker has read it yet.
+- **Is the starter set's Welsh right?** It follows the standard grammar, but no Welsh speaker has read it yet. Its triggers go by first letters alone, so some words that an editor adds need an exception, or *gwers* gives *yr wers*.
 
 ## Rules that must always hold
 Who may do what:
