@@ -22,6 +22,11 @@ fn WeakSpot.is_tested_by(self, phrase: Phrase) -> Bool {
 
 fn WeakSpot.has_test_in(self, course: Course) -> Bool {
   claim result != evidence.has_no_test(course, @topic.key(), @needs_mutation)
+  claim if result {
+    any phrase in @topic.phrases_in(course) {
+      evidence.is_test_of(phrase, @topic.key(), @needs_mutation)
+    }
+  }
 
   course.words.any((word_id, word) => match @topic {
     :trigger(trigger) => @is_tested_with(course, trigger.id, word_id)
@@ -75,6 +80,12 @@ pub fn Tracker.add(edit self, round: Round) { add_round(edit @spots, round) }
 pub fn Tracker.listed(self, course: Course) -> List<WeakSpot> {
   claim every key, spot in @spots {
     evidence.has_no_test(course, key, spot.needs_mutation) or result.has(spot)
+  }
+
+  claim every spot in result {
+    any phrase in spot.topic.phrases_in(course) {
+      evidence.is_test_of(phrase, spot.topic.key(), spot.needs_mutation)
+    }
   }
 
   // The Team screen calls this for everyone after each answer, so it mustn't list phrases in bulk.
