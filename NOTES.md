@@ -1,12 +1,10 @@
 # Notes
 
 ## Open questions
-- **Does a slip on a follow-up get a follow-up of its own?** Here it gets one, which changes the part that the first one kept, if the course has one that would test something. A round then ends, so it has three phrases at most.
 - **Who may join?** Anyone with an email address may, as a volunteer. To have editors invite everyone, change share/joining.stet.
 - **Should one account's practice be limited?** Here it has only Stet's limit of 100,000 saves a day, and rounds are never removed. A stranger with a script could add tens of megabytes a day, and slow everyone's saves. Invitations would stop that, and so would a daily limit.
 - **Is a trigger whose English is changed still the same trigger?** Here it is, so that mending a typo doesn't split its row. But if an editor rewrites *ei (his)* as *ei (her)*, the old marks are shown under the new name after the next answer. The alternative is a new row for any change.
 - **Should a missed mutation always take mutations to clear?** Here only her latest slip counts. So if she misses *dy gath* and then writes *dy hafal*, three phrases that don't mutate clear *dy*. The alternative is to need mutations if any slip since it became weak was a missed one.
-- **May volunteers look up the triggers and the vocabulary?** Here they may, since this is practice and not an exam.
 - **Is the starter set's Welsh right?** It follows the standard grammar, but no Welsh speaker has read it yet. Its triggers go by first letters alone, so some words that an editor adds need an exception, or *gwers* gives *yr wers*.
 
 ## Rules that must always hold
@@ -27,6 +25,7 @@ The drill:
 ## Other rules
 - No right answer is shown until the round is over, since it could give away the follow-up's.
 - Capitals, accents and spare spaces don't matter in an answer. One that's misspelt after the first letter is sent back unmarked, unless an exception changes that part. An extra consonant straight after the first letter, as in *ghath*, is taken for a wrong mutation, unless it doubles the second letter. "I don't know" is a slip. She may type the trigger too, unless that spells the unchanged word, as with *y* before *Y Bala*.
+- A round has three phrases at most. The third changes the half that the second kept, and is asked only if it tests something.
 - A first follow-up that tests nothing, such as another word with the same first letter, is asked only if there's no better one, and nothing is blamed. If there's none at all, the round ends.
 - Three slips in a round blame both the trigger and the letter that she missed twice.
 - A slip on an exception never blames its letter. Exceptions have their own column in the grid. One that lists the form which the word would take anyway, as *y wlad* does, counts as a regular phrase.

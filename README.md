@@ -9,6 +9,8 @@ The editor enters triggers with their letter changes, and a vocabulary with its 
 
 Open http://127.0.0.1:8081 and sign in. Enter your own triggers and words, or press "Load the starter set". Anyone can join as a volunteer, with a mailed code, which `stet run` prints. The admin appoints editors under People, and admins can demote or disable each other. The server also starts with no settings, but then has no editor.
 
+The starter set follows the standard grammar, but no Welsh speaker has read it.
+
 To check it, run `stet prove --thorough` and `stet test --thorough --scripts`. The tests and `--watch` need Node 22.15 or later.
 
 share/ has the Welsh and the reasoning, so start at phrases.stet and rounds.stet. src/ is the server, with its rules in state.stet and access.stet, and site/ is the page.
