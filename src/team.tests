@@ -1,10 +1,13 @@
 import test_tabs { css }
 import server/scenarios { anonymous, becomes_true, wait }
-import ./account { joined }
+import ../share/patterns { Pattern }
+import ./account { joined, signed_in }
 import ./main { play }
 import ./people { invited }
 import ./practice { two_phrases }
 import ./progress { grid_in, nia_after_practice, practise }
+import ./triggers { add_trigger, change_trigger }
+import ./vocabulary { add_word }
 
 with scenarios
 
@@ -59,5 +62,43 @@ test "a period limits the team's grid, but not its list of people" with test_tab
     tab.click("Last 7 days")
     expect tab.is_visible("No phrases were answered in this period.")
     expect tab.texts(css(".volunteers td:nth-child(3)")) == ["0", "8"]
+  })
+}
+
+test "a trigger's new English starts a new row, and changing it back resumes the old one"
+    with test_tabs {
+  play(() => {
+    (editor, (nia, nia_id)) = (signed_in("admin"), invited("nia"))
+    _ = (add_word(editor, "cath", "cat"), add_word(editor, "pont", "bridge"))
+    ei = add_trigger(editor, "ei", "his", :soft)
+    practise(nia, :c, ["cath", "pont"])
+
+    change_trigger(editor, ei, trigger => {
+      trigger.meaning = "her"
+      trigger.changes = Pattern.aspirate.changes()
+    })
+
+    for _ in 0..3 { practise(nia, :c, ["chath"]) }
+    for tab in [
+      nia.open_tab("/grid"),
+      editor.open_tab("/team/{nia_id}"),
+      editor.open_tab("/team"),
+    ] {
+      expect grid_in(tab)
+        == "Trigger All c p ei (her) 3/3 3/3 ei (his) 0/2 0/1 0/1 All triggers 3/5 3/4 0/1"
+      expect tab.texts(css(".topic")) == []
+    }
+
+    change_trigger(editor, ei, trigger => {
+      trigger.meaning = "his"
+      trigger.changes = Pattern.soft.changes()
+    })
+
+    expect nia.open_tab("/grid").texts(css(".spots .topic, .spots small"))
+      == ["ei (his)", "1 slip · 3 right to clear"]
+    expect editor.open_tab("/team").texts(css(".volunteers .topic")) == ["ei (his)"]
+
+    practise(nia, :c, ["gath"])
+    expect grid_in(nia.open_tab("/grid")).contains("ei (her) 3/3 3/3 ei (his) 1/3 1/2 0/1")
   })
 }
