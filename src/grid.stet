@@ -56,7 +56,7 @@ pub fn Tally.add(edit self, mark: Mark) {
 }
 
 fn RowTally.add(edit self, mark: Mark) {
-  claim is_same_row(@trigger, old @trigger) and identical(@counts.marks, old @counts.marks + [mark])
+  claim @trigger == old @trigger and identical(@counts.marks, old @counts.marks + [mark])
 
   if mark.at >= @at {
     @trigger.meaning = mark.phrase.trigger.meaning
@@ -116,11 +116,11 @@ fn Tally.grid_rows(self, letters: [Letter]) -> List<GridRow> {
   rows =
     @rows.values().map(row => GridRow { trigger: row.trigger, scores: row.counts.scores(letters) })
   prove every mark in @marks() {
-    any row in rows { is_same_row(mark.phrase.trigger, row.trigger) }
+    any row in rows { mark.phrase.trigger == row.trigger }
   }
 
   prove every i, a in rows {
-    every j, b in rows { i == j or not is_same_row(a.trigger, b.trigger) }
+    every j, b in rows { i == j or a.trigger != b.trigger }
   }
 
   prove every row in rows {
@@ -168,11 +168,11 @@ pub spec fn are_columns_of(letters: [Letter], marks: [Mark]) -> Bool {
 
 pub spec fn are_rows_of(rows: [GridRow], letters: [Letter], marks: [Mark]) -> Bool {
   misses_none = every mark in marks {
-    any row in rows { is_same_row(mark.phrase.trigger, row.trigger) }
+    any row in rows { mark.phrase.trigger == row.trigger }
   }
 
   repeats_none = every i, a in rows {
-    every j, b in rows { i == j or not is_same_row(a.trigger, b.trigger) }
+    every j, b in rows { i == j or a.trigger != b.trigger }
   }
 
   misses_none and repeats_none and every row in rows {
@@ -180,11 +180,10 @@ pub spec fn are_rows_of(rows: [GridRow], letters: [Letter], marks: [Mark]) -> Bo
   }
 }
 
+// A mark belongs under its trigger's Welsh and English as they were when she earned it.
 pub spec fn in_row(marks: [Mark], trigger: Part) -> [Mark] {
-  marks.filter(mark => is_same_row(mark.phrase.trigger, trigger))
+  marks.filter(mark => mark.phrase.trigger == trigger)
 }
-
-pub spec fn is_same_row(a: Part, b: Part) -> Bool { a.id == b.id and a.text == b.text }
 
 pub spec fn are_scores_of(line: Scores, letters: [Letter], marks: [Mark]) -> Bool {
   is_score_of(line.total, marks)

@@ -131,6 +131,15 @@ fn add_round(edit spots: Map<TopicKey, WeakSpot>, round: Round) {
     recovery_in(spots, key) == evidence.recovery_after(recovery_in(old spots, key), round, key)
   }
 
+  // What she does after one trigger never counts for or against another, however alike they are.
+  claim every key, spot in old spots {
+    if spot.right_since < answers_to_clear
+        and spot.topic is :trigger(trigger)
+        and round.marks.all(it => it.phrase.trigger != trigger) {
+      spots.get(key) == spot
+    }
+  }
+
   first = round.marks.first() else return
   if first.is_right { return credit(edit spots, first.phrase) }
 
