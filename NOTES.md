@@ -3,7 +3,6 @@
 ## Open questions
 - **Who may join?** Anyone with an email address may, as a volunteer. To have editors invite everyone, change share/joining.stet.
 - **Should one account's practice be limited?** Here it has only Stet's limit of 100,000 saves a day, and rounds are never removed. A stranger with a script could add tens of megabytes a day, and slow everyone's saves. Invitations would stop that, and so would a daily limit.
-- **Is a trigger whose English is changed still the same trigger?** Here it is, so that mending a typo doesn't split its row. But if an editor rewrites *ei (his)* as *ei (her)*, the old marks are shown under the new name after the next answer. The alternative is a new row for any change.
 - **Should a missed mutation always take mutations to clear?** Here only her latest slip counts. So if she misses *dy gath* and then writes *dy hafal*, three phrases that don't mutate clear *dy*. The alternative is to need mutations if any slip since it became weak was a missed one.
 - **Is the starter set's Welsh right?** It follows the standard grammar, but no Welsh speaker has read it yet. Its triggers go by first letters alone, so some words that an editor adds need an exception, or *gwers* gives *yr wers*.
 
@@ -20,6 +19,7 @@ The drill:
 - Ch, dd, ff, ng, ll, ph, rh and th are single letters, so a change to c never touches *chwaer*.
 - A mark's right or wrong fits what she typed.
 - A mark, once earned, is never changed or removed, whatever an editor does later.
+- A mark is always shown and counted under the trigger's Welsh and English as they were when she earned it.
 - Nobody earns a mark in someone else's name, and one answer never earns two marks.
 
 ## Other rules
@@ -32,7 +32,7 @@ The drill:
 - A trigger or a letter is weak from when a slip is traced to it until she gets three phrases with it right at the first try. Another such slip starts the count again. If the latest was a missed mutation, only phrases that mutate count, and exceptions never do. It isn't listed while the course can't test it.
 - About two rounds in five open with a weak spot. Words from her last four rounds are rested.
 - A question that an editor changes or removes before it's answered is withdrawn, and earns no mark. It comes back if the change is undone before she goes on, so that round's answers are shown only afterward, among her latest slips.
-- A removed trigger keeps its row in the grid. One whose Welsh is rewritten starts a new row.
+- A removed trigger keeps its row in the grid. Any change to a trigger's Welsh or English starts a new row and a new weak spot, in every grid, and changing it back resumes the old ones. Changing only its letter changes or kinds keeps them.
 - The grid counts follow-ups too, and rounds percentages down. A period goes by when a round's first phrase was answered, and limits only the grid and the four figures above it.
 - The Team screen lists every account, including editors and people who have been disabled.
 - A trigger goes only before the kinds of word that are ticked, and any word that lists an exception for it. Removing a trigger removes those exceptions.

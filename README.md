@@ -39,10 +39,10 @@ Causes and weak spots:
 - A round blames a trigger or a letter exactly when its marks point at it, as src/evidence.stet defines. Roughly, she never got it right in that round, and either missed it twice or was put right when it was swapped. One slip alone blames neither, and nor does a round with a follow-up that tested nothing.
 - In any course, someone who slips only after one trigger and misses all its mutations, or who only fails to mutate one letter, has nothing else blamed. Her gap is blamed whenever her first follow-up tested something, unless the round opened with an exception.
 - Someone who slips only on exceptions has nothing blamed. If the cause is an exception, the word that's named is one.
-- Given her rounds, a trigger or a letter is listed as weak exactly when a round has blamed it, she hasn't since got three phrases that test it right at the first try, and the course can still test it. The list has the most slips first. Counting those slips is only tested.
+- Given her rounds, a trigger or a letter is listed as weak exactly when a round has blamed it, she hasn't since got three phrases that test it right at the first try, and the course can still test it. A round never counts for or against a trigger with other Welsh or English. The list has the most slips first. Counting those slips is only tested.
 
 The grid:
-- Given her rounds, the grid counts each mark in the period exactly once, in its trigger's row and its letter's column, or the column for exceptions. Every square and total has the right numbers. Where a period begins, the percentages, and a row's English and its place in the order are only tested.
+- Given her rounds, the grid counts each mark in the period exactly once, in the row for its trigger's Welsh and English as they were when she earned it, and in its letter's column, or the column for exceptions. Every square and total has the right numbers. Where a period begins, the percentages, and a row's place in the order are only tested.
 
 Who may do what:
 - Only an editor or an admin changes the triggers or the vocabulary.

@@ -7,20 +7,11 @@ import ./phrases { Part, Phrase }
 // This many right answers take a topic off her list of weak spots.
 pub const answers_to_clear = 3
 
+// A trigger whose Welsh or English has been rewritten is a new topic, or old marks would pass to
+// another word.
 pub type Topic = trigger(Part) | letter(Letter)
 
 pub Topic is Json
-
-// What tells one topic from another. A trigger whose Welsh has been rewritten is a new topic, or
-// old marks would pass to another word.
-pub type TopicKey = trigger(id: Text, text: Text) | letter(Letter)
-
-pub fn Topic.key(self) -> TopicKey {
-  match self {
-    :trigger(trigger) => :trigger(trigger.id, trigger.text)
-    :letter(letter) => :letter(letter)
-  }
-}
 
 pub fn Topic.label(self) -> Text {
   match self {
@@ -31,7 +22,7 @@ pub fn Topic.label(self) -> Text {
 
 pub fn Topic.covers(self, phrase: Phrase) -> Bool {
   match self {
-    :trigger(trigger) => trigger.id == phrase.trigger.id and trigger.text == phrase.trigger.text
+    :trigger(trigger) => trigger == phrase.trigger
     :letter(letter) => letter == phrase.letter
   }
 }

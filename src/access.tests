@@ -110,7 +110,7 @@ fn set_up_users(name: Str) -> Customer {
   ((clerk, _), (leaver, leaver_id)) =
     (invited("clerk-{name}", :editor), invited("left-{name}", :editor))
   fill_in_every_field(admin, name.first_chars(1))
-  give_own_weak_spot(user, admin, name)
+  give_own_slip(user, admin, name)
   reply(user, "")
 
   Customer {
@@ -149,9 +149,9 @@ fn fill_in_every_field(admin: TestClient, initial: Str) {
   }
 }
 
-// The test knows a leak by her name, so she's made weak at a trigger that has it. Since that
-// mutates nothing, her follow-up always has a new trigger, and both users send the same requests.
-fn give_own_weak_spot(user: TestClient, admin: TestClient, name: Str) {
+// The test knows a leak by her name, so she slips on a trigger that has it. Since that mutates
+// nothing, her follow-up always has a new trigger, and both users send the same requests.
+fn give_own_slip(user: TestClient, admin: TestClient, name: Str) {
   id = add_trigger(admin, "am", "for {name}", :no_mutation, [:verb])
   known = Course {
     triggers: Map.of(
@@ -161,13 +161,16 @@ fn give_own_weak_spot(user: TestClient, admin: TestClient, name: Str) {
     words: Map.of(user.send(Server.vocabulary.list()), it => (copy it.id, copy it.word)),
   }
 
-  user.send(Server.practice.start(:trigger(Part { id, text: "am", meaning: "" })))
+  user.send(Server.practice.start(:trigger(Part { id, text: "am", meaning: "for {name}" })))
   while user.send(Server.practice.stage()) is :asking(question) {
     reply(user, phrases.find(known, question.trigger.id, question.word.id)?.answer else "")
   }
 
-  // Anyone may be asked the trigger, so her name now leaves the course, and is only in her marks.
-  change_trigger(admin, id, trigger => { trigger.meaning = "for {name.first_chars(1)}" })
   expect user.send(Server.practice.standing()).weak_spots
     .any(it => it.topic.label() == "am (for {name})")
+
+  // Anyone may be asked the trigger, so her name now leaves the course, and is only in her marks.
+  change_trigger(admin, id, trigger => { trigger.meaning = "for {name.first_chars(1)}" })
+  expect user.send(Server.progress.mine(:all_time)).report.grid.rows
+    .any(it => it.trigger.meaning == "for {name}")
 }

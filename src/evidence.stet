@@ -4,7 +4,7 @@ import ../share/alphabet { Letter }
 import ../share/course { Course }
 import ../share/phrases { Part, Phrase }
 import ../share/rounds { Round }
-import ../share/topics { TopicKey }
+import ../share/topics { Topic }
 import ./weak_spots
 
 // ## What one round points at
@@ -64,50 +64,50 @@ pub spec fn points_at_letter(round: Round, letter: Letter) -> Bool {
 pub spec data Recovery { right_since: Int, needs_mutation: Bool }
 
 // How far she has got with clearing a topic, or none if it isn't weak.
-pub spec fn recovery(history: [Round], key: TopicKey) -> Recovery? {
-  claim if result is not none { has_slipped_on(history, key) }
+pub spec fn recovery(history: [Round], topic: Topic) -> Recovery? {
+  claim if result is not none { has_slipped_on(history, topic) }
 
   last = try history.last()
-  recovery_after(recovery(history[..history.size - 1], key), last, key)
+  recovery_after(recovery(history[..history.size - 1], topic), last, topic)
 }
 
 // A slip that's traced to the topic starts her count again, and only a right first try adds to it.
-pub spec fn recovery_after(before: Recovery?, round: Round, key: TopicKey) -> Recovery? {
+pub spec fn recovery_after(before: Recovery?, round: Round, topic: Topic) -> Recovery? {
   opaque
 
   first = round.marks.first() else return before
-  if first.is_right { return credited(before, first.phrase, key) }
-  if not weak_spots.blamed(round).any(topic => topic.key() == key) { return before }
+  if first.is_right { return credited(before, first.phrase, topic) }
+  if not weak_spots.blamed(round).has(topic) { return before }
   Recovery { right_since: 0, needs_mutation: rounds.suspect(round.marks).basis is :changed(_) }
 }
 
 // Her third right answer that tests the topic clears it.
-pub spec fn credited(before: Recovery?, phrase: Phrase, key: TopicKey) -> Recovery? {
+pub spec fn credited(before: Recovery?, phrase: Phrase, topic: Topic) -> Recovery? {
   so_far = try before
-  right_since = so_far.right_since + Int(is_test_of(phrase, key, so_far.needs_mutation))
+  right_since = so_far.right_since + Int(is_test_of(phrase, topic, so_far.needs_mutation))
   if right_since < 3 { Recovery { ..so_far, right_since } } else { none }
 }
 
-pub spec fn has_slipped_on(history: [Round], key: TopicKey) -> Bool {
+pub spec fn has_slipped_on(history: [Round], topic: Topic) -> Bool {
   any round in history {
-    any mark in round.marks { not mark.is_right and is_about(mark.phrase, key) }
+    any mark in round.marks { not mark.is_right and is_about(mark.phrase, topic) }
   }
 }
 
-pub spec fn is_about(phrase: Phrase, key: TopicKey) -> Bool {
-  key == :trigger(phrase.trigger.id, phrase.trigger.text) or key == :letter(phrase.letter)
+pub spec fn is_about(phrase: Phrase, topic: Topic) -> Bool {
+  topic == :trigger(phrase.trigger) or topic == :letter(phrase.letter)
 }
 
-pub spec fn is_test_of(phrase: Phrase, key: TopicKey, needs_mutation: Bool) -> Bool {
-  is_about(phrase, key)
+pub spec fn is_test_of(phrase: Phrase, topic: Topic, needs_mutation: Bool) -> Bool {
+  is_about(phrase, topic)
     and (phrase.basis is :changed(_) or (phrase.basis is :unchanged and not needs_mutation))
 }
 
-pub spec fn has_no_test(course: Course, key: TopicKey, needs_mutation: Bool) -> Bool {
+pub spec fn has_no_test(course: Course, topic: Topic, needs_mutation: Bool) -> Bool {
   every trigger_id, _ in course.triggers {
     every word_id, _ in course.words {
       if phrases.find(course, trigger_id, word_id) returns some(phrase) {
-        not is_test_of(phrase, key, needs_mutation)
+        not is_test_of(phrase, topic, needs_mutation)
       }
     }
   }

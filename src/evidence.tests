@@ -52,6 +52,8 @@ fn course_of(sketch: Sketch) -> Course {
   made
 }
 
+fn topic_of(id: Str) -> Topic { :trigger(Part { id, text: "ei", meaning: "sense {id}" }) }
+
 // One round for each of the course's phrases. She leaves a word alone if she has missed its
 // mutation, and her other slips are "I don't know".
 fn play_all(course: Course, seed: Int, slips_on: fn(Phrase) -> Bool) -> List<Round> {
@@ -81,8 +83,8 @@ fn play_all(course: Course, seed: Int, slips_on: fn(Phrase) -> Bool) -> List<Rou
   history
 }
 
-fn weak_keys(history: [Round], course: Course) -> List<TopicKey> {
-  weak_spots.find(history, course).map(spot => spot.topic.key())
+fn weak_topics(history: [Round], course: Course) -> List<Topic> {
+  weak_spots.find(history, course).map(spot => spot.topic)
 }
 
 // Two soft triggers and two letters that they change are enough to tell any such gap.
@@ -95,30 +97,30 @@ fn with_contrasts(sketch: Sketch) -> Sketch {
   }
 }
 
-fn weak_without_trigger(sketch: Sketch, seed: Int, id: Str) -> List<TopicKey> {
+fn weak_without_trigger(sketch: Sketch, seed: Int, id: Str) -> List<Topic> {
   made = course_of(sketch)
-  weak_keys(play_all(made, seed, it => it.trigger.id == id), made)
+  weak_topics(play_all(made, seed, it => it.trigger.id == id), made)
 }
 
-fn weak_without_letter(sketch: Sketch, seed: Int, letter: Letter) -> List<TopicKey> {
+fn weak_without_letter(sketch: Sketch, seed: Int, letter: Letter) -> List<Topic> {
   made = course_of(sketch)
-  weak_keys(play_all(made, seed, it => it.letter == letter and it.basis is :changed(_)), made)
+  weak_topics(play_all(made, seed, it => it.letter == letter and it.basis is :changed(_)), made)
 }
 
 test "in any course, nothing is listed but her one gap" (sketch: Sketch, seed: Int) {
   for i in 0..sketch.rules.size {
-    expect weak_without_trigger(sketch, seed, "{i}").all(key => key == :trigger("{i}", "ei"))
+    expect weak_without_trigger(sketch, seed, "{i}").all(it => it == topic_of("{i}"))
   }
 
   for letter in [Letter.c, :p, :ll, :g, :w] {
-    expect weak_without_letter(sketch, seed, letter).all(key => key == :letter(letter))
+    expect weak_without_letter(sketch, seed, letter).all(it => it == :letter(letter))
   }
 }
 
 test "in any course that has contrasts, her gap is listed" (sketch: Sketch, seed: Int) {
   full = with_contrasts(sketch)
   id = "{full.rules.size - 1}"
-  expect weak_without_trigger(full, seed, id) == [:trigger(id, "ei")]
+  expect weak_without_trigger(full, seed, id) == [topic_of(id)]
   expect weak_without_letter(full, seed, :c) == [:letter(:c)]
 }
 
@@ -129,7 +131,7 @@ test "a gap in a trigger that changes two letters is listed, whatever the other 
   full = with_contrasts(sketch)
   one_soft = Sketch { ..full, rules: full.rules[..full.rules.size - 1] }
   id = "{one_soft.rules.size - 1}"
-  expect weak_without_trigger(one_soft, seed, id) == [:trigger(id, "ei")]
+  expect weak_without_trigger(one_soft, seed, id) == [topic_of(id)]
 }
 
 test "a trigger that mutates nothing doesn't hide her gap in another" {
@@ -138,5 +140,5 @@ test "a trigger that mutates nothing doesn't hide her gap in another" {
     entries: [Noun.cat, :head].map(noun => Entry { noun, quirk: :regular }),
   }
 
-  expect weak_without_trigger(sketch, 1, "0") == [:trigger("0", "ei")]
+  expect weak_without_trigger(sketch, 1, "0") == [topic_of("0")]
 }

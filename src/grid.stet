@@ -4,7 +4,6 @@ import ../share/alphabet { Letter }
 import ../share/phrases { Part }
 import ../share/rounds { Mark }
 import ../share/scores { Score }
-import ../share/topics { Topic, TopicKey }
 
 // `letters` follows the grid's. Exceptions are counted apart, since they say nothing of a letter.
 pub data Scores { letters: List<Score>, exceptions: Score, total: Score }
@@ -15,16 +14,10 @@ pub data GridRow { trigger: Part, scores: Scores }
 pub data Grid { letters: List<Letter>, rows: List<GridRow>, overall: Scores }
 
 // Running totals, which take no more room as marks are added to their squares.
-pub type Tally { rows: Map<TopicKey, RowTally> = Map(), overall: Counts = Counts {} }
-  claim every mark in @overall.marks { @rows.has(row_of(mark)) }
-  claim every key, row in @rows {
-    Topic.trigger(row.trigger).key() == key
-      and identical(row.counts.marks, @overall.marks.filter(mark => row_of(mark) == key))
-  }
-  claim @rows.values().sum(row => row.counts.total.asked) == @overall.marks.size
-
-// `trigger` is as it was in the row's latest mark, which was earned `at` that time.
-data RowTally { trigger: Part, at: Moment, counts: Counts = Counts {} }
+pub type Tally { rows: Map<Part, Counts> = Map(), overall: Counts = Counts {} }
+  claim every mark in @overall.marks { @rows.has(mark.phrase.trigger) }
+  claim every trigger, row in @rows { identical(row.marks, in_row(@overall.marks, trigger)) }
+  claim @rows.values().sum(row => row.total.asked) == @overall.marks.size
 
 // The column for exceptions is none. Only the proofs keep the marks themselves.
 type Counts {
@@ -49,21 +42,9 @@ pub fn Tally.new() -> Tally {
 pub fn Tally.add(edit self, mark: Mark) {
   claim identical(@marks(), old @marks() + [mark])
 
-  key = row_of(mark)
-  prove @rows.has(key) or @marks().filter(it => row_of(it) == key).is_empty()
-  @rows.get_or_insert(key, RowTally { trigger: mark.phrase.trigger, at: mark.at }).add(mark)
+  prove @rows.has(mark.phrase.trigger) or in_row(@marks(), mark.phrase.trigger).is_empty()
+  @rows.get_or_insert(mark.phrase.trigger, Counts {}).add(mark)
   @overall.add(mark)
-}
-
-fn RowTally.add(edit self, mark: Mark) {
-  claim @trigger == old @trigger and identical(@counts.marks, old @counts.marks + [mark])
-
-  if mark.at >= @at {
-    @trigger.meaning = mark.phrase.trigger.meaning
-    @at = mark.at
-  }
-
-  @counts.add(mark)
 }
 
 fn Counts.add(edit self, mark: Mark) {
@@ -73,8 +54,6 @@ fn Counts.add(edit self, mark: Mark) {
   @total.add(mark.is_right)
   @marks = proof_only(@marks + [mark])
 }
-
-fn row_of(mark: Mark) -> TopicKey { Topic.trigger(mark.phrase.trigger).key() }
 
 fn column_of(mark: Mark) -> Letter? {
   if mark.phrase.basis is :exception { none } else { mark.phrase.letter }
@@ -111,10 +90,7 @@ fn Tally.grid_rows(self, letters: [Letter]) -> List<GridRow> {
   claim are_rows_of(result, letters, @marks())
   claim result.sum(row => row.scores.total.asked) == @marks().size
 
-  prove every _, row in @rows { identical(row.counts.marks, in_row(@marks(), row.trigger)) }
-
-  rows =
-    @rows.values().map(row => GridRow { trigger: row.trigger, scores: row.counts.scores(letters) })
+  rows = @rows.map((trigger, row) => GridRow { trigger, scores: row.scores(letters) })
   prove every mark in @marks() {
     any row in rows { mark.phrase.trigger == row.trigger }
   }
@@ -127,7 +103,7 @@ fn Tally.grid_rows(self, letters: [Letter]) -> List<GridRow> {
     are_scores_of(row.scores, letters, in_row(@marks(), row.trigger))
   }
 
-  prove rows.map(row => row.scores.total.asked) == @rows.values().map(row => row.counts.total.asked)
+  prove rows.map(row => row.scores.total.asked) == @rows.values().map(row => row.total.asked)
   rows
 }
 

@@ -18,19 +18,14 @@ test "each mark counts under its trigger and its letter, with ch apart from c" {
   expect written(grid.overall) == "2/4 1/1 1/1 0/1 4/7"
 }
 
-test "a trigger keeps its row if its English is changed, but not if its Welsh is" {
-  var marks = marks_of("+dy cath, +dy cath, -dy cath")
-  marks[1].phrase.trigger.meaning = "thy"
+test "a trigger gets a new row if its English or its Welsh is changed, even by a capital" {
+  var marks = marks_of("+dy cath, +dy cath, -dy cath, -dy cath")
+  marks[1].phrase.trigger.meaning = "Dy"
   marks[2].phrase.trigger.text = "fy"
-  expect tally(marks).rows.map(row => (Topic.trigger(row.trigger).label(), row.scores.total.asked))
-    == [("dy (thy)", 2), ("fy (dy)", 1)]
-}
-
-test "a row has the English of its newest mark, whichever is added first" {
-  var marks = marks_of("+dy cath", Moment.epoch() + 1h) + marks_of("+dy cath")
-  marks[0].phrase.trigger.meaning = "thy"
   if each(true, false) { marks.reverse() }
-  expect tally(marks).rows.map(row => row.trigger.meaning) == ["thy"]
+  expect tally(marks).rows
+      .map(it => "{it.trigger.text} ({it.trigger.meaning}) {written(it.scores)}")
+    == ["dy (Dy) 1/1 0/0 1/1", "dy (dy) 1/2 0/0 1/2", "fy (dy) 0/1 0/0 0/1"]
 }
 
 test "no marks make an empty grid" {

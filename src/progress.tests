@@ -32,12 +32,13 @@ test "nothing that the editor does later alters her marks, and nor does a restar
     ((editor, dy), nia) = (two_phrases(), nia_after_practice())
     earned = nia.send(Server.progress.mine(:all_time))
     ci = editor.send(Server.vocabulary.list())[0].id
-    match each(0..6) {
+    match each(0..7) {
       0 => change_trigger(editor, dy, trigger => { trigger.changes = Pattern.nasal.changes() })
       1 => change_trigger(editor, dy, trigger => { trigger.text = "fy" })
       2 => change_word(editor, ci, word => { word.never_mutates = true })
       3 => change_word(editor, ci, word => { word.text = "chwaer" })
       4 => remove_word(editor, ci)
+      5 => change_trigger(editor, dy, trigger => { trigger.meaning = "thy" })
       else => remove_trigger(editor, dy)
     }
 
@@ -46,6 +47,22 @@ test "nothing that the editor does later alters her marks, and nor does a restar
     later = nia.send(Server.progress.mine(:all_time))
     expect later.report == earned.report and later.latest_slips == earned.latest_slips
     expect later.report.grid.overall.total.asked == 8
+  })
+}
+
+test "a trigger keeps its row and its weak spot if only its letter changes or kinds are changed" {
+  play(() => {
+    ((editor, dy), nia) = (two_phrases(), joined("nia"))
+    practise(nia, :c, ["ci", "pen"])
+    change_trigger(editor, dy, trigger => {
+      trigger.changes = Pattern.nasal.changes()
+      trigger.kinds = [:masculine, :verb]
+    })
+
+    practise(nia, :c, ["nghi"])
+    later = nia.send(Server.progress.mine(:all_time))
+    expect later.report.grid.rows.map(row => row.scores.total.asked) == [3]
+    expect later.weak_spots.map(it => (it.topic.label(), it.right_since)) == [("dy (your)", 1)]
   })
 }
 

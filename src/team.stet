@@ -3,7 +3,7 @@ import calls
 import server/backend { Now, User }
 import ../share/periods { Period }
 import ../share/scores { Score }
-import ../share/topics { Topic, TopicKey }
+import ../share/topics { Topic }
 import ./access
 import ./progress { Progress, Report, ReportTally }
 import ./state { State }
@@ -54,10 +54,10 @@ export query volunteer(user: User, db: State, now: Now, id: Text, period: Period
 
 // The topics that two or more people are weak at, with the most widely shared first.
 fn shared_weak_spots(volunteers: [Volunteer]) -> List<SharedWeakSpot> {
-  var spots = Map<TopicKey, SharedWeakSpot>()
+  var spots = Map<Topic, SharedWeakSpot>()
   for person in volunteers {
     for topic in person.weak {
-      spots.get_or_insert(topic.key(), SharedWeakSpot { topic, names: [] }).names.push(person.name)
+      spots.get_or_insert(topic, SharedWeakSpot { topic, names: [] }).names.push(person.name)
     }
   }
 

@@ -85,7 +85,7 @@ test "a trigger's new English starts a new row, and changing it back resumes the
       editor.open_tab("/team"),
     ] {
       expect grid_in(tab)
-        == "Trigger All c p ei (her) 3/3 3/3 ei (his) 0/2 0/1 0/1 All triggers 3/5 3/4 0/1"
+        == "Trigger All c p ei (her) 3/3 3/3 · ei (his) 0/2 0/1 0/1 All triggers 3/5 3/4 0/1"
       expect tab.texts(css(".topic")) == []
     }
 
@@ -99,6 +99,6 @@ test "a trigger's new English starts a new row, and changing it back resumes the
     expect editor.open_tab("/team").texts(css(".volunteers .topic")) == ["ei (his)"]
 
     practise(nia, :c, ["gath"])
-    expect grid_in(nia.open_tab("/grid")).contains("ei (her) 3/3 3/3 ei (his) 1/3 1/2 0/1")
+    expect grid_in(nia.open_tab("/grid")).contains("ei (her) 3/3 3/3 · ei (his) 1/3 1/2 0/1")
   })
 }

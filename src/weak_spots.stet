@@ -4,7 +4,7 @@ import ../share/alphabet { Letter }
 import ../share/course { Course }
 import ../share/phrases { Part, Phrase }
 import ../share/rounds { Round }
-import ../share/topics { Topic, TopicKey, answers_to_clear }
+import ../share/topics { Topic, answers_to_clear }
 import ./evidence { Recovery }
 
 // If her slip was a missed mutation, then only phrases that mutate can show that she has learnt it.
@@ -21,11 +21,9 @@ fn WeakSpot.is_tested_by(self, phrase: Phrase) -> Bool {
 }
 
 fn WeakSpot.has_test_in(self, course: Course) -> Bool {
-  claim result != evidence.has_no_test(course, @topic.key(), @needs_mutation)
+  claim result != evidence.has_no_test(course, @topic, @needs_mutation)
   claim if result {
-    any phrase in @topic.phrases_in(course) {
-      evidence.is_test_of(phrase, @topic.key(), @needs_mutation)
-    }
+    any phrase in @topic.phrases_in(course) { evidence.is_test_of(phrase, @topic, @needs_mutation) }
   }
 
   course.words.any((word_id, word) => match @topic {
@@ -43,26 +41,24 @@ fn WeakSpot.is_tested_with(self, course: Course, trigger_id: Str, word_id: Str) 
 // the oldest round first.
 pub fn find(history: [Round], course: Course) -> List<WeakSpot> {
   // Each one that's listed is weak, and shows how far she has got with it.
-  claim every spot in result {
-    spot.recovery() == evidence.recovery(history, spot.topic.key())
-  }
+  claim every spot in result { spot.recovery() == evidence.recovery(history, spot.topic) }
 
   // Each one that's weak is listed, unless the course has no phrase to test it.
-  claim every key: TopicKey {
-    if evidence.recovery(history, key) is some(recovery)
-        and not evidence.has_no_test(course, key, recovery.needs_mutation) {
-      any spot in result { spot.topic.key() == key }
+  claim every topic: Topic {
+    if evidence.recovery(history, topic) is some(recovery)
+        and not evidence.has_no_test(course, topic, recovery.needs_mutation) {
+      any spot in result { spot.topic == topic }
     }
   }
 
   // She's never given one that she has no way to clear, or one that she has never slipped on.
   claim every spot in result {
     any phrase in spot.topic.phrases_in(course) {
-      evidence.is_test_of(phrase, spot.topic.key(), spot.needs_mutation)
+      evidence.is_test_of(phrase, spot.topic, spot.needs_mutation)
     }
   }
 
-  claim every spot in result { evidence.has_slipped_on(history, spot.topic.key()) }
+  claim every spot in result { evidence.has_slipped_on(history, spot.topic) }
 
   claim every i in 1..result.size { result[i - 1].slips >= result[i].slips }
 
@@ -70,7 +66,7 @@ pub fn find(history: [Round], course: Course) -> List<WeakSpot> {
 }
 
 // Follows one volunteer's weak spots as her rounds are added, oldest first.
-pub type Tracker { spots: Map<TopicKey, WeakSpot> = Map() }
+pub type Tracker { spots: Map<Topic, WeakSpot> = Map() }
   claim are_keyed(@spots)
 
 pub fn Tracker.new() -> Tracker { Tracker {} }
@@ -78,13 +74,13 @@ pub fn Tracker.new() -> Tracker { Tracker {} }
 pub fn Tracker.add(edit self, round: Round) { add_round(edit @spots, round) }
 
 pub fn Tracker.listed(self, course: Course) -> List<WeakSpot> {
-  claim every key, spot in @spots {
-    evidence.has_no_test(course, key, spot.needs_mutation) or result.has(spot)
+  claim every topic, spot in @spots {
+    evidence.has_no_test(course, topic, spot.needs_mutation) or result.has(spot)
   }
 
   claim every spot in result {
     any phrase in spot.topic.phrases_in(course) {
-      evidence.is_test_of(phrase, spot.topic.key(), spot.needs_mutation)
+      evidence.is_test_of(phrase, spot.topic, spot.needs_mutation)
     }
   }
 
@@ -99,23 +95,23 @@ pub spec fn WeakSpot.recovery(self) -> Recovery {
   Recovery { right_since: @right_since, needs_mutation: @needs_mutation }
 }
 
-spec fn recovery_in(spots: Map<TopicKey, WeakSpot>, key: TopicKey) -> Recovery? {
-  (try spots.get(key)).recovery()
+spec fn recovery_in(spots: Map<Topic, WeakSpot>, topic: Topic) -> Recovery? {
+  (try spots.get(topic)).recovery()
 }
 
-spec fn are_keyed(spots: Map<TopicKey, WeakSpot>) -> Bool {
-  every key, spot in spots { spot.topic.key() == key }
+spec fn are_keyed(spots: Map<Topic, WeakSpot>) -> Bool {
+  every topic, spot in spots { spot.topic == topic }
 }
 
 fn from_history(history: [Round]) -> Tracker {
-  claim every key: TopicKey {
-    recovery_in(result.spots, key) == evidence.recovery(history, key)
+  claim every topic: Topic {
+    recovery_in(result.spots, topic) == evidence.recovery(history, topic)
   }
 
   var tracker = Tracker()
   for at, round in history {
-    invariant every key: TopicKey {
-      recovery_in(tracker.spots, key) == evidence.recovery(history[..at], key)
+    invariant every topic: Topic {
+      recovery_in(tracker.spots, topic) == evidence.recovery(history[..at], topic)
     }
 
     tracker.add(round)
@@ -124,19 +120,20 @@ fn from_history(history: [Round]) -> Tracker {
   tracker
 }
 
-fn add_round(edit spots: Map<TopicKey, WeakSpot>, round: Round) {
+fn add_round(edit spots: Map<Topic, WeakSpot>, round: Round) {
   proved require are_keyed(spots)
   claim are_keyed(spots)
-  claim every key: TopicKey {
-    recovery_in(spots, key) == evidence.recovery_after(recovery_in(old spots, key), round, key)
+  claim every topic: Topic {
+    recovery_in(spots, topic)
+      == evidence.recovery_after(recovery_in(old spots, topic), round, topic)
   }
 
   // What she does after one trigger never counts for or against another, however alike they are.
-  claim every key, spot in old spots {
+  claim every topic, spot in old spots {
     if spot.right_since < answers_to_clear
         and spot.topic is :trigger(trigger)
         and round.marks.all(it => it.phrase.trigger != trigger) {
-      spots.get(key) == spot
+      spots.get(topic) == spot
     }
   }
 
@@ -147,25 +144,25 @@ fn add_round(edit spots: Map<TopicKey, WeakSpot>, round: Round) {
   needs_mutation = rounds.suspect(round.marks).basis is :changed(_)
   for at, topic in named {
     invariant are_keyed(spots)
-    invariant every key: TopicKey {
-      recovery_in(spots, key)
-        == if named[..at].any(it => it.key() == key) {
+    invariant every other: Topic {
+      recovery_in(spots, other)
+        == if named[..at].has(other) {
           some(Recovery { right_since: 0, needs_mutation })
         } else {
-          recovery_in(old spots, key)
+          recovery_in(old spots, other)
         }
     }
 
-    slips = (spots.get(topic.key())?.slips else 0) + 1
-    spots[topic.key()] = WeakSpot { topic, slips, needs_mutation }
+    slips = (spots.get(topic)?.slips else 0) + 1
+    spots[topic] = WeakSpot { topic, slips, needs_mutation }
   }
 }
 
-fn credit(edit spots: Map<TopicKey, WeakSpot>, phrase: Phrase) {
+fn credit(edit spots: Map<Topic, WeakSpot>, phrase: Phrase) {
   proved require are_keyed(spots)
   claim are_keyed(spots)
-  claim every key: TopicKey {
-    recovery_in(spots, key) == evidence.credited(recovery_in(old spots, key), phrase, key)
+  claim every topic: Topic {
+    recovery_in(spots, topic) == evidence.credited(recovery_in(old spots, topic), phrase, topic)
   }
 
   for _, edit spot in spots {

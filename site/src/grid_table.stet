@@ -3,7 +3,7 @@ import fields
 import extra/data_table { Column }
 import ../../share/alphabet { Letter }
 import ../../share/scores { Level, Score }
-import ../../share/topics { Topic, TopicKey }
+import ../../share/topics { Topic }
 import ../../src/grid { Grid, GridRow, Scores }
 
 const one_page = data_table.Query { page_size: 1_000 }
@@ -46,7 +46,6 @@ pub view GridTable(grid: Grid, weak: [Topic]) {
   live lines = lines_of(grid)
   live columns = columns_of(grid)
   live table = data_table.table(@lines, line => "{line.position else -1}", @columns, one_page)
-  live weak_keys = weak.map(topic => topic.key())
 
   <data_table.Table
     table={@table}
@@ -55,13 +54,13 @@ pub view GridTable(grid: Grid, weak: [Topic]) {
     class="heat pin-first"
   >
     view header(_index, column) {
-      is_weak = Letter.from_name(column.field) is some(letter) and @weak_keys.has(:letter(letter))
+      is_weak = Letter.from_name(column.field) is some(letter) and weak.has(:letter(letter))
       <th scope="col">
         <span class="of-letter" class.topic={is_weak}>{column.label}</span>
       </th>
     }
     view cell(line, field) {
-      <Cell grid={grid} line={line} field={field} weak_keys={@weak_keys}/>
+      <Cell grid={grid} line={line} field={field} weak={weak}/>
     }
   </data_table.Table>
   <p class="row legend">
@@ -72,11 +71,11 @@ pub view GridTable(grid: Grid, weak: [Topic]) {
   </p>
 }
 
-view Cell(grid: Grid, line: Line, field: Str, weak_keys: [TopicKey]) {
+view Cell(grid: Grid, line: Line, field: Str, weak: [Topic]) {
   row: read GridRow? = grid.rows.get(line.position else -1)
 
   if field == "label" {
-    is_weak = row is some(found) and weak_keys.has(Topic.trigger(found.trigger).key())
+    is_weak = row is some(found) and weak.has(:trigger(found.trigger))
     <span class="of-trigger" class.topic={is_weak} class.totals={row is none}>{line.label}</span>
   } else {
     score = score_in(grid, row?.scores else grid.overall, field)

@@ -56,8 +56,7 @@ view VolunteerTable(volunteers: [Volunteer]) {
       match field {
         "name" => <a class="row-link" href="/team/{line.id}">{line.name}</a>
         "weak" => <div class="topics">
-          for topic in volunteers.first_where(it => it.id == line.id)?.weak else []
-              key topic.key() {
+          for topic in volunteers.first_where(it => it.id == line.id)?.weak else [] key topic {
             <TopicChip topic={topic}/>
           }
         </div>
@@ -78,7 +77,7 @@ view SharedWeakSpots(spots: [SharedWeakSpot]) {
   <section>
     <h2>"Worth going over together"</h2>
     <ul class="spots">
-      for spot in spots key spot.topic.key() {
+      for spot in spots key spot.topic {
         <li>
           <div><TopicChip topic={spot.topic}/> <small>{spot.names.sorted().join(", ")}</small></div>
         </li>

@@ -20,7 +20,7 @@ pub view WeakSpotList(spots: [WeakSpot], is_mine: Bool) {
     </p>
   }
   <ul class="spots">
-    for spot in spots key spot.topic.key() {
+    for spot in spots key spot.topic {
       <li>
         <div>
           <TopicChip topic={spot.topic}/>
