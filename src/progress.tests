@@ -2,11 +2,12 @@ import test_tabs { BrowserTab, css }
 import server/scenarios { TestClient, kill, wait }
 import ../share/alphabet { Letter }
 import ../share/patterns { Pattern }
-import ./account { joined }
+import ../share/phrases { Part }
+import ./account { joined, signed_in }
 import ./main { play }
-import ./practice { reply, two_phrases }
+import ./practice { asked, reply, two_phrases }
 import ./triggers { add_trigger, change_trigger, remove_trigger }
-import ./vocabulary { change_word, remove_word }
+import ./vocabulary { add_word, change_word, remove_word }
 
 with scenarios
 
@@ -63,6 +64,43 @@ test "a trigger keeps its row and its weak spot if only its letter changes or ki
     later = nia.send(Server.progress.mine(:all_time))
     expect later.report.grid.rows.map(row => row.scores.total.asked) == [3]
     expect later.weak_spots.map(it => (it.topic.label(), it.right_since)) == [("dy (your)", 1)]
+  })
+}
+
+fn weak_spots_of(volunteer: TestClient) -> List<Text> {
+  volunteer.send(Server.progress.mine(:all_time)).weak_spots
+    .map(it => "{it.topic.label()}: {it.slips} slipped, {it.right_since} right")
+}
+
+test "a missed mutation takes mutations to clear, whatever she slips on next" {
+  play(() => {
+    (editor, nia) = (signed_in("admin"), joined("nia"))
+    dy = add_trigger(editor, "dy", "your", :soft)
+    (cath, pont) = (add_word(editor, "cath", "cat"), add_word(editor, "pont", "bridge"))
+    _ = add_word(editor, "ysgol", "school")
+    practise(nia, :c, ["cath", "pont"])
+    practise(nia, :y, ["hysgol"])
+    reply(nia, asked(nia).word.text)
+    for _ in 0..3 { practise(nia, :y, ["ysgol"]) }
+    expect weak_spots_of(nia) == ["dy (your): 2 slipped, 0 right"]
+    for _ in 0..3 { practise(nia, :c, ["gath"]) }
+    expect weak_spots_of(nia) == []
+
+    // Once it's cleared, the mutations that she missed are forgotten.
+    remove_word(editor, cath)
+    remove_word(editor, pont)
+    _ = add_trigger(editor, "ein", "our", :h_only)
+    opening = Server.practice.start(:trigger(Part { id: dy, text: "dy", meaning: "your" }))
+    nia.send(opening)
+    reply(nia, "hysgol")
+    reply(nia, "ein hysgol")
+    for right in 0..3 {
+      expect weak_spots_of(nia) == ["dy (your): 1 slipped, {right} right"]
+      nia.send(opening)
+      reply(nia, "ysgol")
+    }
+
+    expect weak_spots_of(nia) == []
   })
 }
 

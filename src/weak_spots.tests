@@ -50,6 +50,22 @@ test "if she mutated what she shouldn't have, leaving it alone counts" {
   expect weak_after(["-dy afal, +dy pen", "+ei afal"]) == ["a: 1 slipped, 1 right"]
 }
 
+test "a mutation that she misses in a follow-up takes mutations to clear too" {
+  expect weak_after(["-dy afal, -dy pen", "+dy afal"]) == ["dy (dy): 1 slipped, 0 right"]
+}
+
+test "a later slip that missed no mutation doesn't excuse an earlier one" {
+  expect weak_after([slip_on_dy, "-dy afal, +ei afal", "+dy afal"])
+    == ["dy (dy): 2 slipped, 0 right"]
+}
+
+test "a missed mutation is held only against its own trigger and letter, if its round blamed them" {
+  expect weak_after(["-dy afal, -ei afal, -ei pen", "+ei afal"])
+    == ["ei (ei): 1 slipped, 0 right", "a: 1 slipped, 1 right"]
+  expect weak_after(["-dy afal, +ei afal", slip_on_c, "+dy afal"])
+    == ["dy (dy): 1 slipped, 1 right", "c: 1 slipped, 0 right"]
+}
+
 test "what the course no longer has isn't listed" {
   expect weak_after([slip_on_dy], triggers: ["ei"]) == []
   expect weak_after([slip_on_c], words: ["chwaer", "pen"]) == []
