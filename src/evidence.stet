@@ -78,7 +78,22 @@ pub spec fn recovery_after(before: Recovery?, round: Round, topic: Topic) -> Rec
   first = round.marks.first() else return before
   if first.is_right { return credited(before, first.phrase, topic) }
   if not weak_spots.blamed(round).has(topic) { return before }
-  Recovery { right_since: 0, needs_mutation: rounds.suspect(round.marks).basis is :changed(_) }
+  Recovery {
+    right_since: 0,
+    needs_mutation: before?.needs_mutation == true or misses_a_mutation(round, topic),
+  }
+}
+
+pub spec fn misses_a_mutation(round: Round, topic: Topic) -> Bool {
+  any mark in round.marks { not mark.is_right and mutates(mark.phrase, topic) }
+}
+
+pub spec fn opens_with_a_right_mutation(round: Round, topic: Topic) -> Bool {
+  round.marks.first() is some(mark) and mark.is_right and mutates(mark.phrase, topic)
+}
+
+pub spec fn mutates(phrase: Phrase, topic: Topic) -> Bool {
+  is_about(phrase, topic) and phrase.basis is :changed(_)
 }
 
 // Her third right answer that tests the topic clears it.

@@ -120,6 +120,24 @@ fn from_history(history: [Round]) -> Tracker {
   tracker
 }
 
+// Once a round has blamed a topic whose mutation she missed, it stays weak until she has made three
+// of its mutations, whatever else she gets right or wrong.
+pub proof fn only_mutating_clears_it(history: [Round], at: Int, topic: Topic) {
+  require 0 <= at < history.size
+  require blamed(history[at]).has(topic) and evidence.misses_a_mutation(history[at], topic)
+
+  spec made = history[at + 1..].count(round => evidence.opens_with_a_right_mutation(round, topic))
+  claim if made < 3 {
+    evidence.recovery(history, topic) is some(so_far)
+      and so_far.needs_mutation
+      and so_far.right_since <= made
+  }
+
+  if at < history.size - 1 {
+    only_mutating_clears_it(history[..history.size - 1], at, topic)
+  }
+}
+
 fn add_round(edit spots: Map<Topic, WeakSpot>, round: Round) {
   proved require are_keyed(spots)
   claim are_keyed(spots)
