@@ -3,7 +3,6 @@
 ## Open questions
 - **Who may join?** Anyone with an email address may, as a volunteer. To have editors invite everyone, change share/joining.stet.
 - **Should one account's practice be limited?** Here it has only Stet's limit of 100,000 saves a day, and rounds are never removed. A stranger with a script could add tens of megabytes a day, and slow everyone's saves. Invitations would stop that, and so would a daily limit.
-- **Should a missed mutation always take mutations to clear?** Here only her latest slip counts. So if she misses *dy gath* and then writes *dy hafal*, three phrases that don't mutate clear *dy*. The alternative is to need mutations if any slip since it became weak was a missed one.
 - **Is the starter set's Welsh right?** It follows the standard grammar, but no Welsh speaker has read it yet. Its triggers go by first letters alone, so some words that an editor adds need an exception, or *gwers* gives *yr wers*.
 
 ## Rules that must always hold
@@ -21,6 +20,7 @@ The drill:
 - A mark, once earned, is never changed or removed, whatever an editor does later.
 - A mark is always shown and counted under the trigger's Welsh and English as they were when she earned it.
 - Nobody earns a mark in someone else's name, and one answer never earns two marks.
+- A weak spot that has a missed mutation behind it is never cleared by phrases that don't mutate.
 
 ## Other rules
 - No right answer is shown until the round is over, since it could give away the follow-up's.
@@ -29,7 +29,8 @@ The drill:
 - A first follow-up that tests nothing, such as another word with the same first letter, is asked only if there's no better one, and nothing is blamed. If there's none at all, the round ends.
 - Three slips in a round blame both the trigger and the letter that she missed twice.
 - A slip on an exception never blames its letter. Exceptions have their own column in the grid. One that lists the form which the word would take anyway, as *y wlad* does, counts as a regular phrase.
-- A trigger or a letter is weak from when a slip is traced to it until she gets three phrases with it right at the first try. Another such slip starts the count again. If the latest was a missed mutation, only phrases that mutate count, and exceptions never do. It isn't listed while the course can't test it.
+- A trigger or a letter is weak from when a slip is traced to it until she gets three phrases with it right at the first try. Another such slip starts the count again. Exceptions never count. It isn't listed while the course has no phrase that would.
+- If she missed a mutation with it in any round that has blamed it since it became weak, even in a follow-up, only phrases that mutate count. A slip on an exception isn't a missed mutation. Once cleared, it starts afresh.
 - About two rounds in five open with a weak spot. Words from her last four rounds are rested.
 - A question that an editor changes or removes before it's answered is withdrawn, and earns no mark. It comes back if the change is undone before she goes on, so that round's answers are shown only afterward, among her latest slips.
 - A removed trigger keeps its row in the grid. Any change to a trigger's Welsh or English starts a new row and a new weak spot, in every grid, and changing it back resumes the old ones. Changing only its letter changes or kinds keeps them.

@@ -40,6 +40,7 @@ Causes and weak spots:
 - In any course, someone who slips only after one trigger and misses all its mutations, or who only fails to mutate one letter, has nothing else blamed. Her gap is blamed whenever her first follow-up tested something, unless the round opened with an exception.
 - Someone who slips only on exceptions has nothing blamed. If the cause is an exception, the word that's named is one.
 - Given her rounds, a trigger or a letter is listed as weak exactly when a round has blamed it, she hasn't since got three phrases that test it right at the first try, and the course can still test it. A round never counts for or against a trigger with other Welsh or English. The list has the most slips first. Counting those slips is only tested.
+- Once a round has blamed a trigger or a letter, and she missed a mutation with it anywhere in that round, it stays weak until she has got three of its mutations right at the first try, whatever else she does.
 
 The grid:
 - Given her rounds, the grid counts each mark in the period exactly once, in the row for its trigger's Welsh and English as they were when she earned it, and in its letter's column, or the column for exceptions. Every square and total has the right numbers. Where a period begins, the percentages, and a row's place in the order are only tested.

@@ -7,7 +7,8 @@ import ../share/rounds { Round }
 import ../share/topics { Topic, answers_to_clear }
 import ./evidence { Recovery }
 
-// If her slip was a missed mutation, then only phrases that mutate can show that she has learnt it.
+// If she missed one of its mutations in any round that has blamed it since it became weak, then
+// only phrases that mutate can show that she has learnt it.
 pub data WeakSpot { topic: Topic, slips: Int, right_since: Int = 0, needs_mutation: Bool }
 
 fn WeakSpot.is_tested_by(self, phrase: Phrase) -> Bool {
@@ -159,19 +160,22 @@ fn add_round(edit spots: Map<Topic, WeakSpot>, round: Round) {
   if first.is_right { return credit(edit spots, first.phrase) }
 
   named = blamed(round)
-  needs_mutation = rounds.suspect(round.marks).basis is :changed(_)
   for at, topic in named {
     invariant are_keyed(spots)
     invariant every other: Topic {
       recovery_in(spots, other)
         == if named[..at].has(other) {
-          some(Recovery { right_since: 0, needs_mutation })
+          evidence.recovery_after(recovery_in(old spots, other), round, other)
         } else {
           recovery_in(old spots, other)
         }
     }
 
     slips = (spots.get(topic)?.slips else 0) + 1
+    needs_mutation = (spots.get(topic)?.needs_mutation else false) or round.marks.any(it => {
+      not it.is_right and it.phrase.basis is :changed(_) and topic.covers(it.phrase)
+    })
+
     spots[topic] = WeakSpot { topic, slips, needs_mutation }
   }
 }
