@@ -110,8 +110,8 @@ fn set_up_users(name: Str) -> Customer {
   ((clerk, _), (leaver, leaver_id)) =
     (invited("clerk-{name}", :editor), invited("left-{name}", :editor))
   fill_in_every_field(admin, name.first_chars(1))
-  give_own_slip(user, admin, name)
-  reply(user, "")
+  give_own_weak_spot(user, admin, name)
+  practise(user, :y, [""])  // No verb begins with y, so she isn't asked the other user's trigger.
 
   Customer {
     people: [user],
@@ -149,9 +149,9 @@ fn fill_in_every_field(admin: TestClient, initial: Str) {
   }
 }
 
-// The test knows a leak by her name, so she slips on a trigger that has it. Since that mutates
-// nothing, her follow-up always has a new trigger, and both users send the same requests.
-fn give_own_slip(user: TestClient, admin: TestClient, name: Str) {
+// The test knows a leak by her name, so she's made weak at a trigger that has it. Since that
+// mutates nothing, her follow-up always has a new trigger, and both users send the same requests.
+fn give_own_weak_spot(user: TestClient, admin: TestClient, name: Str) {
   id = add_trigger(admin, "am", "for {name}", :no_mutation, [:verb])
   known = Course {
     triggers: Map.of(
@@ -166,11 +166,7 @@ fn give_own_slip(user: TestClient, admin: TestClient, name: Str) {
     reply(user, phrases.find(known, question.trigger.id, question.word.id)?.answer else "")
   }
 
+  // It's only listed while the trigger keeps that English, so her name stays in the course.
   expect user.send(Server.practice.standing()).weak_spots
     .any(it => it.topic.label() == "am (for {name})")
-
-  // Anyone may be asked the trigger, so her name now leaves the course, and is only in her marks.
-  change_trigger(admin, id, trigger => { trigger.meaning = "for {name.first_chars(1)}" })
-  expect user.send(Server.progress.mine(:all_time)).report.grid.rows
-    .any(it => it.trigger.meaning == "for {name}")
 }
