@@ -3,8 +3,9 @@ import server/scenarios { TestClient }
 import ../share/phrases
 import ./account { joined, signed_in }
 import ./main { play }
+import ./progress { grid_in }
 import ./triggers { remove_trigger }
-import ./vocabulary { add_word }
+import ./vocabulary { add_word, change_word, remove_word }
 
 fn phrases_with(text: Str) -> Text {
   word = words().first_where(it => it.text == text) else panic("that isn't in the set")
@@ -80,5 +81,64 @@ test "the starter set makes the same phrases, whichever of its words were there 
     editor.send(Server.starter_set.load())
     expected = words().map(word => phrases_with(word.text)).join(", ")
     expect drilled(editor) == expected.split_text(", ").map(it => Text(it)).sorted()
+  })
+}
+
+// Loads the starter set, and keeps only "y" and this feminine word, which is added if it's new.
+// Returns their ids.
+fn keep_only_y_and(editor: TestClient, text: Welsh) -> (Text, Text) {
+  editor.send(Server.starter_set.load())
+  for listed in editor.send(Server.triggers.list()) {
+    if listed.trigger.text != "y" { remove_trigger(editor, listed.id) }
+  }
+
+  if words().all(word => word.text != text) { _ = add_word(editor, text, "-", :feminine) }
+  for listed in editor.send(Server.vocabulary.list()) {
+    if listed.word.text != text { remove_word(editor, listed.id) }
+  }
+
+  (editor.send(Server.triggers.list())[0].id, editor.send(Server.vocabulary.list())[0].id)
+}
+
+// Nia gets the course's one phrase right.
+fn expect_drilled(lead: Str, answer: Str, column: Str) {
+  tab = joined("nia").open_tab("/")
+  tab.click("Start practising")
+  expect tab.texts(css(".gap span")) == [lead]
+  tab.type("Your answer", "{lead} {answer}")
+  tab.click("Check")
+  expect tab.is_visible("Cywir!") and tab.texts(css(".marks .welsh")) == ["{lead} {answer}"]
+  tab.click("My grid")
+  expect grid_in(tab) == "Trigger All {column} y (the) 1/1 1/1 All triggers 1/1 1/1"
+}
+
+test "y is written yr only if a dropped g leaves a vowel" with scenarios, test_tabs {
+  play(() => {
+    (word, lead, answer, column) = each(
+      ("gwers", "y", "wers", "g"),
+      ("Gwasg", "y", "Wasg", "g"),
+      ("gradd", "y", "radd", "g"),
+      ("gorsaf", "yr", "orsaf", "g"),
+      ("gŵyl", "yr", "ŵyl", "g"),
+      ("gardd", "yr", "ardd", "g"),
+      ("gwlad", "y", "wlad", "g"),
+      ("gêm", "y", "gêm", "Exceptions"),
+      ("ysgol", "yr", "ysgol", "y"),
+    )
+    _ = keep_only_y_and(signed_in("admin"), word)
+    expect_drilled(lead, answer, column)
+  })
+}
+
+test "an exception spells the trigger where the w that's left is a vowel"
+    with scenarios, test_tabs {
+  play(() => {
+    editor = signed_in("admin")
+    (y, gwyddor) = keep_only_y_and(editor, "gwyddor")
+    change_word(editor, gwyddor, word => {
+      word.exceptions = [Exception { trigger_id: y, form: "wyddor", lead: "yr" }]
+    })
+
+    expect_drilled("yr", "wyddor", "g")
   })
 }
