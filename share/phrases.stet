@@ -66,6 +66,20 @@ pub fn build(trigger_id: Str, trigger: Trigger, word_id: Str, word: Word) -> Phr
     }
   }
 
+  // A change's spelling of the trigger is used, unless it drops a letter and leaves no vowel in
+  // front. This says nothing where what's left begins with an accent.
+  claim if result is some(phrase) and listed is none and phrase.basis is not :exception {
+    every change in trigger.changes {
+      if change.from == phrase.letter {
+        if not change.to.is_empty() or begins_with_one_of(phrase.answer, "aeiouy") {
+          phrase.lead == (change.lead else trigger.text)
+        } else if begins_with_one_of(phrase.answer, "bcdfghjklmnpqrstvwxz") {
+          phrase.lead == trigger.text
+        }
+      }
+    }
+  }
+
   // The grid and the causes go by `basis`, so it has to say truly why the answer is what it is.
   // `only_the_irregular_is_an_exception` says so where an exception is listed.
   claim if result is some(phrase) and listed is none {
@@ -124,6 +138,10 @@ pub spec fn is_respelt(answer: Str, word: Str, letter: Letter, beginning: Str) -
   small = beginning + rest
   initial = small.first() else return answer.is_empty()
   initial >= 128 or answer == [initial.upper_ascii()] + small[1..]
+}
+
+pub spec fn begins_with_one_of(word: Str, letters: Str) -> Bool {
+  word.bytes.first() is some(initial) and letters.bytes.has(initial.lower_ascii())
 }
 
 pub fn find(course: Course, trigger_id: Str, word_id: Str) -> Phrase? {

@@ -87,6 +87,22 @@ test "a letter change can respell the trigger too" {
     is some(Phrase { lead: "ym", answer: "Môn", basis: :unchanged, .. })
 }
 
+// This has the accents that the claim leaves out.
+test "whichever letter is dropped, only a vowel that's left respells the trigger" {
+  (initials, lead) = each(("aeiouyâêîôûŵŷáèïẁẃẅ", "tt"), ("bcdfghjklmnpqrstvwxzçñ'-1", "t"))
+  for from in Letter.all {
+    trigger = trigger_with([LetterChange { from, to: "", lead: "tt" }])
+    for initial in initials.chars {
+      small: Text = "{from.name}{initial}an"
+      if alphabet.first_letter(small) != from { continue }  // The two make a pair, such as ch.
+
+      for text in [capitalized(small), unicode.upper(small), copy small] {
+        expect (text, build("t", trigger, "w", noun(text))?.lead else "?") == (text, lead)
+      }
+    }
+  }
+}
+
 test "a trigger only goes before its own kinds of word, unless an exception pairs them" {
   (trigger, verb) = (trigger_with([]), Word { ..noun("canu"), kind: :verb })
   expect build("t", trigger, "w", verb) is none
