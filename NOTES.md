@@ -3,7 +3,6 @@
 ## Open questions
 - **Who may join?** Anyone with an email address may, as a volunteer. To have editors invite everyone, change share/joining.stet.
 - **Should one account's practice be limited?** Here it has only Stet's limit of 100,000 saves a day, and rounds are never removed. A stranger with a script could add tens of megabytes a day, and slow everyone's saves. Invitations would stop that, and so would a daily limit.
-- **Is the starter set's Welsh right?** It follows the standard grammar, but no Welsh speaker has read it yet. Its triggers go by first letters alone, so some words that an editor adds need an exception, or *gwers* gives *yr wers*.
 
 ## Rules that must always hold
 Who may do what:
@@ -28,7 +27,7 @@ The drill:
 - A round has three phrases at most. The third changes the half that the second kept, and is asked only if it tests something.
 - A first follow-up that tests nothing, such as another word with the same first letter, is asked only if there's no better one, and nothing is blamed. If there's none at all, the round ends.
 - Three slips in a round blame both the trigger and the letter that she missed twice.
-- A slip on an exception never blames its letter. Exceptions have their own column in the grid. One that lists the form which the word would take anyway, as *y wlad* does, counts as a regular phrase.
+- A slip on an exception never blames its letter. Exceptions have their own column in the grid. One that lists the form which the word would take anyway, as *yr wyddor* does, counts as a regular phrase.
 - A trigger or a letter is weak from when a slip is traced to it until she gets three phrases with it right at the first try. Another such slip starts the count again. Exceptions never count. It isn't listed while the course has no phrase that would.
 - If she missed a mutation with it in any round that has blamed it since it became weak, even in a follow-up, only phrases that mutate count. A slip on an exception isn't a missed mutation. Once cleared, it starts afresh.
 - About two rounds in five open with a weak spot. Words from her last four rounds are rested.

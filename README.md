@@ -9,7 +9,7 @@ The editor enters triggers with their letter changes, and a vocabulary with its 
 
 Open http://127.0.0.1:8081 and sign in. Enter your own triggers and words, or press "Load the starter set". Anyone can join as a volunteer, with a mailed code, which `stet run` prints. The admin appoints editors under People, and admins can demote or disable each other. The server also starts with no settings, but then has no editor.
 
-The starter set follows the standard grammar, but no Welsh speaker has read it.
+The starter set follows the standard grammar, but no Welsh speaker has read it. Where a change drops a word's first letter, its spelling of the trigger is used only if what's left begins with a vowel other than an unaccented w. That gives *yr orsaf* and *yr ŵyl*, but *y radd* and *y wers*. Spelling can't settle every word, so one such as *yr wyddor* needs an exception: give *gwyddor* one for *y*, with the form *wyddor* and the trigger spelt *yr*.
 
 To check it, run `stet prove --thorough` and `stet test --thorough --scripts`. The tests and `--watch` need Node 22.15 or later.
 
@@ -19,7 +19,8 @@ share/ has the Welsh and the reasoning, so start at phrases.stet and rounds.stet
 The proofs are about calls that finish, and trust Stet's store. They don't cover rounds that an earlier version saved.
 
 Phrases:
-- A phrase holds the trigger and the word that its answer was worked out from. An exception's spelling of the trigger is used, but a letter change's, as in *yng*, is only tested.
+- A phrase holds the trigger and the word that its answer was worked out from. An exception's spelling of the trigger is used.
+- In a regular phrase, a letter change's spelling of the trigger is used, as in *yng*. If the change drops the letter, it's used before a, e, i, o, u or y, and not before a consonant or w. Before an accented letter, that's only tested.
 - A listed exception beats "never mutates", and both beat the trigger's letter changes. A listed form that the word would take anyway doesn't make the phrase an exception, and any other does. No phrase's answer is empty.
 - A word that begins with ch, dd, ff, ng, ll, ph, rh or th has that pair as its first letter. Exceptions aside, a trigger that doesn't change a word's first letter leaves it alone.
 - A change replaces the whole first letter, keeps the rest of the word, and passes a capital on, unless it would leave no word at all. A first letter that has an accent, or that passes its capital to one that has, is only tested.

@@ -1,5 +1,6 @@
 // Puts a trigger and a word together, and works out the right answer.
 import json { Json }
+import text_search
 import unicode
 import ./alphabet { Letter }
 import ./course { Beginning, Course, Trigger, Word }
@@ -140,8 +141,11 @@ pub spec fn is_respelt(answer: Str, word: Str, letter: Letter, beginning: Str) -
   initial >= 128 or answer == [initial.upper_ascii()] + small[1..]
 }
 
+// It may be a capital, but has no accent.
 pub spec fn begins_with_one_of(word: Str, letters: Str) -> Bool {
-  word.bytes.first() is some(initial) and letters.bytes.has(initial.lower_ascii())
+  word.bytes.first() is some(initial)
+    and letters.bytes.has(initial.lower_ascii())
+    and unicode.first_graphemes(word, 1).bytes == [initial]
 }
 
 pub fn find(course: Course, trigger_id: Str, word_id: Str) -> Phrase? {
@@ -184,7 +188,7 @@ fn wording(trigger_id: Str, trigger: Trigger, word: Word, letter: Letter) -> Wor
   usual = usual_wording(trigger, word, letter)
   exception = word.exceptions.first_where(it => it.trigger_id == trigger_id) else return usual
 
-  // One that only respells the trigger, as in "y wlad", leaves her nothing to learn by heart.
+  // One that only respells the trigger, as in "yr wyddor", leaves her nothing to learn by heart.
   Wording {
     lead: exception.lead else trigger.text,
     answer: exception.form,
@@ -209,7 +213,23 @@ fn usual_wording(trigger: Trigger, word: Word, letter: Letter) -> Wording {
     return Wording { lead: trigger.text, answer: word.text, basis: :exception }
   }
 
-  Wording { lead, answer, basis: :changed(change.to) }
+  // Where a letter is dropped, what's left decides, as in "yr ardd" but "y radd".
+  is_lead_wanted = not change.to.is_empty() or begins_with_vowel(answer)
+  Wording {
+    lead: if is_lead_wanted { lead } else { trigger.text },
+    answer,
+    basis: :changed(change.to),
+  }
+}
+
+// A w with no accent is taken for a consonant, as it is in "wers" but not in "wyddor".
+fn begins_with_vowel(word: Str) -> Bool {
+  claim if begins_with_one_of(word, "aeiouy") { result }
+  claim if begins_with_one_of(word, "bcdfghjklmnpqrstvwxz") { not result }
+
+  initial = unicode.first_graphemes(word, 1)
+  initial is not ("w" | "W")
+    and text_search.fold(initial) is "a" | "e" | "i" | "o" | "u" | "w" | "y"
 }
 
 fn respell(word: Str, letter: Letter, beginning: Beginning) -> Text {

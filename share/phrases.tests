@@ -103,6 +103,12 @@ test "whichever letter is dropped, only a vowel that's left respells the trigger
   }
 }
 
+// A form previews a word as it was typed, before it's tidied.
+test "a w has its accent even if that was sent apart from it" {
+  trigger = trigger_with([LetterChange { from: :g, to: "", lead: "tt" }])
+  expect build("t", trigger, "w", noun(each("gw\u{302}yl", "Gw\u{302}yl")))?.lead == "tt"
+}
+
 test "a trigger only goes before its own kinds of word, unless an exception pairs them" {
   (trigger, verb) = (trigger_with([]), Word { ..noun("canu"), kind: :verb })
   expect build("t", trigger, "w", verb) is none

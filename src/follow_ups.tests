@@ -65,10 +65,12 @@ test "a learner who takes ch for c is always told that it's the letter" {
   expect found == Set.of([Cause.letter])
 }
 
-// "Gwlad" lists an exception only so that "y" isn't written "yr".
+// A course that was loaded from an earlier starter set lists this exception.
 test "a learner who doesn't drop the g of gwlad is told that it's the letter" {
+  var course = starter_course()
+  course.words["gwlad"].exceptions = [Exception { trigger_id: "y (the)", form: "wlad" }]
   marks = [("gwlad", false), ("cath", true)].map(((word, is_right)) => Mark {
-    phrase: phrases.find(starter_course(), "y (the)", word) else panic("no phrase"),
+    phrase: phrases.find(course, "y (the)", word) else panic("no phrase"),
     typed: "",
     is_right,
     at: Moment.epoch(),

@@ -92,7 +92,6 @@ pub fn words() -> List<Word> {
 
 table exceptions_of(word: Str) -> List<Exception> {
   "blwyddyn" => [Exception { trigger_id: "tair", form: "blynedd" }]
-  "gwlad"    => [Exception { trigger_id: "y", form: "wlad" }]  // The pattern would give "yr wlad".
   else       => []
 }
 
