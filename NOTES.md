@@ -1,11 +1,11 @@
 # Notes
 
 ## Open questions
-- **Who may join?** Anyone with an email address may, as a volunteer. To have editors invite everyone, change share/joining.stet.
-- **Should one account's practice be limited?** Here it has only Stet's limit of 100,000 saves a day, and rounds are never removed. A stranger with a script could add tens of megabytes a day, and slow everyone's saves. Invitations would stop that, and so would a daily limit.
+None.
 
 ## Rules that must always hold
 Who may do what:
+- Nobody gets an account unless an editor or admin invited her, or the server's settings name her as admin. Accounts from before that rule carry on.
 - A visitor sees nothing until they sign in.
 - A volunteer practises, reads the triggers and the vocabulary, and sees her own grid. She never sees anyone else's marks.
 - An editor can do all that, sees everyone's grid, and invites or disables volunteers. Only an editor changes the triggers or the vocabulary.
@@ -30,6 +30,7 @@ The drill:
 - A slip on an exception never blames its letter. Exceptions have their own column in the grid. One that lists the form which the word would take anyway, as *yr wyddor* does, counts as a regular phrase.
 - A trigger or a letter is weak from when a slip is traced to it until she gets three phrases with it right at the first try. Another such slip starts the count again. Exceptions never count. It isn't listed while the course has no phrase that would.
 - If she missed a mutation with it in any round that has blamed it since it became weak, even in a follow-up, only phrases that mutate count. A slip on an exception isn't a missed mutation. Once cleared, it starts afresh.
+- Practice has no daily limit, apart from Stet's own of 100,000 saves for an account.
 - About two rounds in five open with a weak spot. Words from her last four rounds are rested.
 - A question that an editor changes or removes before it's answered is withdrawn, and earns no mark. It comes back if the change is undone before she goes on, so that round's answers are shown only afterward, among her latest slips.
 - A removed trigger keeps its row in the grid. Any change to a trigger's Welsh or English starts a new row and a new weak spot, in every grid, and changing it back resumes the old ones. Changing only its letter changes or kinds keeps them.

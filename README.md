@@ -7,7 +7,7 @@ The editor enters triggers with their letter changes, and a vocabulary with its 
 ## Starting it
     ADMIN_EMAIL=you@example.com ADMIN_PASSWORD=a-long-password stet run --watch
 
-Open http://127.0.0.1:8081 and sign in. Enter your own triggers and words, or press "Load the starter set". Anyone can join as a volunteer, with a mailed code, which `stet run` prints. The admin appoints editors under People, and admins can demote or disable each other. The server also starts with no settings, but then has no editor.
+Open http://127.0.0.1:8081 and sign in. Enter your own triggers and words, or press "Load the starter set". Joining is by invitation only: an editor invites each volunteer under People, who then chooses a password by a mailed link, which `stet run` prints. The admin appoints editors there too, and admins can demote or disable each other. The server also starts with no settings, but nobody can get an account until it has an admin.
 
 The starter set follows the standard grammar, but no Welsh speaker has read it. Where a change drops a word's first letter, its spelling of the trigger is used only if what's left begins with a vowel other than an unaccented w. That gives *yr orsaf* and *yr ŵyl*, but *y radd* and *y wers*. Spelling can't settle every word, so one such as *yr wyddor* needs an exception: give *gwyddor* one for *y*, with the form *wyddor* and the trigger spelt *yr*.
 
@@ -47,6 +47,7 @@ The grid:
 - Given her rounds, the grid counts each mark in the period exactly once, in the row for its trigger's Welsh and English as they were when she earned it, and in its letter's column, or the column for exceptions. Every square and total has the right numbers. Where a period begins, the percentages, and a row's place in the order are only tested.
 
 Who may do what:
+- A call to join is always refused, before a code is mailed or an account is added. That only an editor or an admin can invite is only tested.
 - Only an editor or an admin changes the triggers or the vocabulary.
 - A query can open a saved round only through one function, which opens it only for its volunteer or an editor. That each query passes it the real caller is only tested.
 
@@ -67,4 +68,4 @@ For a hosting service, run `stet release --verify --target x86_64-linux-gnu` and
 - STET_BEHIND_PROXY=https says that a proxy in front of it handles TLS. With no proxy, as on a local network, set it to `none`. Passwords and cookies then travel unencrypted.
 - DATA is the folder that it saves in, which has to be on a disk that lasts. After the first start, set DATA_THERE=1, so that it won't start empty if that disk is missing. Back it up with `out/backup --from FOLDER --to NEW_FOLDER`, and never with cp.
 - ADMIN_EMAIL and ADMIN_PASSWORD add an admin. Use an address that's yours, since its mail can reset the password. If no admin can sign in, a new address adds another.
-- SMTP is the mail relay's HOST:PORT, and SMTP_LOGIN is user:password@HOST if it needs a login. MAIL_FROM is the sender's address, and SITE_URL is where a mail's links lead.
+- SMTP is the mail relay's HOST:PORT, and SMTP_LOGIN is user:password@HOST if it needs a login. MAIL_FROM is the sender's address, and SITE_URL is where a mail's links lead. Without these, nobody can be sent an invitation.

@@ -28,6 +28,10 @@ export mutation join(
 ) by anyone {
   safe to repeat
 
+  // A stranger's marks would stay in the team's grid for good, so she gets no code and no account.
+  claim fails
+  claim backend.sign_up_with_code never called
+
   if not anyone_may_join { fail calls.forbidden("You need an invitation to join.") }
   account_mail.check_can_send()
   backend.sign_up_with_code(edit session, email, password, code, database, (draft, user) => {

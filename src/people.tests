@@ -1,10 +1,12 @@
 import test_tabs { open_tab }
 import server/scenarios { TestClient, anonymous, checkpoint }
-import ./account { mailed_code, signed_in }
+import ./account { mailed_code, sign_in_by_form, signed_in }
 import ./main { play }
 import ./people
 import ./reset
 import ./roles { Role }
+import ./triggers { add_trigger }
+import ./vocabulary { add_word }
 
 // Returns someone whom the admin has invited, and their account's id.
 pub fn invited(name: Str, role: Role = :volunteer) -> (TestClient, Text) {
@@ -37,6 +39,38 @@ test "an admin invites someone as an editor, demotes them, and disables them"
     expect ann.send(Server.people.list()) fails e and e.kind is :forbidden
     office.click("Disable ann@example.com")
     expect ann.send(Server.people.list()) fails e and e.kind is :signed_out
+  })
+}
+
+test "someone whom an editor invites chooses a password, signs in and practises"
+    with scenarios, test_tabs {
+  play(() => {
+    ((eleri, _), since) = (invited("eleri", :editor), checkpoint())
+    _ = (add_trigger(eleri, "dy", "your", :soft), add_word(eleri, "ci", "dog"))
+    office = eleri.open_tab("/team")
+    office.click("Invite someone")
+    office.type("Their name", "Nia")
+    office.type("Their email", "nia@example.com")
+    office.click("Invite")
+
+    tab = open_tab("/reset#{mailed_code("nia", since)}")
+    tab.type("Password", "her-own-password")
+    tab.click("Set password")
+    tab.click("Sign in with it")
+    sign_in_by_form(tab, "nia", "her-own-password")
+    tab.click("Start practising")
+    tab.type("Your answer", "gi")
+    tab.click("Check")
+    expect tab.is_visible("Cywir!")
+  })
+}
+
+test "a volunteer can't invite anyone, and nor can a visitor" with scenarios {
+  play(() => {
+    inviting = Server.people.invite("cy", "cy@example.com", :volunteer)
+    expect invited("nia").0.send(inviting) fails e and e.kind is :forbidden
+    expect anonymous().send(inviting) fails e and e.kind is :signed_out
+    expect signed_in("admin").send(Server.people.list()).map(it => it.name) == ["Admin", "nia"]
   })
 }
 

@@ -15,12 +15,12 @@ const server = spawn(process.env.PROGRAM, {
   timeout: 300_000,
 });
 
-// The server logs each mail, with its address on one line and its code on the next.
+// The server logs each mail, with its address on one line and its link on the next.
 const codes = new Map();
 let mailedTo;
 createInterface(server.stderr).on("line", (line) => {
   mailedTo = line.match(/mail: not sent, to "(.+?)"/)?.[1] ?? mailedTo;
-  const code = line.match(/mail: +(\w+-\w+-\w+)$/)?.[1];
+  const code = line.match(/mail: +\S+\/reset#(\w+)/)?.[1];
   if (code) codes.set(mailedTo, code);
 });
 
@@ -48,10 +48,11 @@ function client() {
   };
 }
 
-async function joined(name) {
+async function invited(editor, name) {
   const [call, email] = [client(), `${name}@example.com`];
-  await call("account/join", { name, email, password }).catch(() => {}); // This asks for the code.
-  await call("account/join", { name, email, password, code: await eventually(() => codes.get(email)) });
+  await editor("people/invite", { name, email, role: "volunteer" });
+  await call("reset/set_password", { code: await eventually(() => codes.get(email)), password });
+  await call("account/sign_in", { email, password });
   return call;
 }
 
@@ -78,7 +79,7 @@ try {
   }
 
   const team = [];
-  for (let i = 0; i < volunteers; i++) team.push(await joined(`volunteer${i}`));
+  for (let i = 0; i < volunteers; i++) team.push(await invited(editor, `volunteer${i}`));
   await Promise.all(team.map(slipOnEverything));
 
   const overview = await editor("team/overview", { period: "all_time" });
