@@ -65,6 +65,44 @@ test "a period limits the team's grid, but not its list of people" with test_tab
   })
 }
 
+test "a period never limits anyone's weak spots" with test_tabs {
+  play(() => {
+    (editor, _) = two_phrases()
+    practise(joined("nia"), :c, ["ci", "ben"])
+    wait(24h * 8)
+    tab = editor.open_tab("/team")
+    tab.click("Last 7 days")
+    expect tab.is_visible("No phrases were answered in this period.") and grid_in(tab) == ""
+    expect tab.texts(css(".volunteers td:nth-child(2)")) == ["", "c"]
+  })
+}
+
+test "she last practised when she earned her newest mark, in a new round or a follow-up"
+    with test_tabs {
+  play(() => {
+    ((editor, _), nia) = (two_phrases(), joined("nia"))
+    practise(nia, :c, [each("gi", "ci")])
+    wait(3h)
+    practise(nia, :p, ["ben"])
+    wait(2h)
+    expect editor.open_tab("/team").texts(css(".volunteers td:nth-child(5)"))
+      == ["Not yet", "2 hours ago"]
+  })
+}
+
+test "the most widely shared weak spot comes first" with test_tabs {
+  play(() => {
+    (editor, _) = two_phrases()
+    team = [joined("nia"), joined("mair"), joined("sian")]
+
+    // "dy" leads their own lists, so only counting the names can put c ahead of it.
+    for volunteer in team[..2] { practise(volunteer, :c, ["ci", "pen"]) }
+    for volunteer in team { practise(volunteer, :c, ["ci", "ben"]) }
+    expect editor.open_tab("/team").texts(css(".spots .topic, .spots small"))
+      == ["c", "mair, nia, sian", "dy (your)", "mair, nia"]
+  })
+}
+
 test "a trigger's new English starts a new row, and changing it back resumes the old one"
     with test_tabs {
   play(() => {
