@@ -27,6 +27,12 @@ fn WeakSpot.has_test_in(self, course: Course) -> Bool {
     any phrase in @topic.phrases_in(course) { evidence.is_test_of(phrase, @topic, @needs_mutation) }
   }
 
+  // Each rewriting of a trigger leaves weak spots behind, which mustn't each search the vocabulary.
+  if @topic is :trigger(earlier) {
+    current = course.triggers.get(earlier.id) else return false
+    if current.text != earlier.text or current.meaning != earlier.meaning { return false }
+  }
+
   course.words.any((word_id, word) => match @topic {
     :trigger(trigger) => @is_tested_with(course, trigger.id, word_id)
     :letter(letter) => alphabet.first_letter(word.text) == letter
