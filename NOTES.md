@@ -28,7 +28,7 @@ The drill:
 - A first follow-up that tests nothing, such as another word with the same first letter, is asked only if there's no better one, and nothing is blamed. If there's none at all, the round ends.
 - Three slips in a round blame both the trigger and the letter that she missed twice.
 - A slip on an exception never blames its letter. Exceptions have their own column in the grid. One that lists the form which the word would take anyway, as *yr wyddor* does, counts as a regular phrase.
-- A trigger or a letter is weak from when a slip is traced to it until she gets three phrases with it right at the first try. Another such slip starts the count again. Exceptions never count. It isn't listed while the course has no phrase that would.
+- A trigger or a letter is weak from when a slip is traced to it until she gets three phrases with it right at the first try. Another such slip starts the count again. Exceptions never count toward the three. It isn't listed while the course has no phrase that would count.
 - If she missed a mutation with it in any round that has blamed it since it became weak, even in a follow-up, only phrases that mutate count. A slip on an exception isn't a missed mutation. Once cleared, it starts afresh.
 - Practice has no daily limit, apart from Stet's own of 100,000 saves for an account.
 - About two rounds in five open with a weak spot. Words from her last four rounds are rested.

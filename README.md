@@ -7,7 +7,7 @@ The editor enters triggers with their letter changes, and a vocabulary with its 
 ## Starting it
     ADMIN_EMAIL=you@example.com ADMIN_PASSWORD=a-long-password stet run --watch
 
-Open http://127.0.0.1:8081 and sign in. Enter your own triggers and words, or press "Load the starter set". Joining is by invitation only: an editor invites each volunteer under People, who then chooses a password by a mailed link, which `stet run` prints. The admin appoints editors there too, and admins can demote or disable each other. The server also starts with no settings, but nobody can get an account until it has an admin.
+Open http://127.0.0.1:8081 and sign in. Enter your own triggers and words, or press "Load the starter set". Joining is by invitation only: editors invite volunteers under People, and each chooses a password by a mailed link, which `stet run` prints. The admin appoints editors on the same screen, and admins can demote or disable each other. The server also starts with no settings, but nobody can get an account until it has an admin.
 
 The starter set follows the standard grammar, but no Welsh speaker has read it. Where a change drops a word's first letter, its spelling of the trigger is used only if what's left begins with a vowel other than an unaccented w. That gives *yr orsaf* and *yr ŵyl*, but *y radd* and *y wers*. Spelling can't settle every word, so one such as *yr wyddor* needs an exception: give *gwyddor* one for *y*, with the form *wyddor* and the trigger spelt *yr*.
 
@@ -40,7 +40,7 @@ Causes and weak spots:
 - A round blames a trigger or a letter exactly when its marks point at it, as src/evidence.stet defines. Roughly, she never got it right in that round, and either missed it twice or was put right when it was swapped. One slip alone blames neither, and nor does a round with a follow-up that tested nothing.
 - In any course, someone who slips only after one trigger and misses all its mutations, or who only fails to mutate one letter, has nothing else blamed. Her gap is blamed whenever her first follow-up tested something, unless the round opened with an exception.
 - Someone who slips only on exceptions has nothing blamed. If the cause is an exception, the word that's named is one.
-- Given her rounds, a trigger or a letter is listed as weak exactly when a round has blamed it, she hasn't since got three phrases that test it right at the first try, and the course can still test it. A round never counts for or against a trigger with other Welsh or English. The list has the most slips first. Counting those slips is only tested.
+- Given her rounds, a trigger or a letter is listed as weak exactly when a round has blamed it, she hasn't since got three phrases that test it right at the first try, and the course can still test it. A round counts only for or against the triggers that it asked, with the Welsh and English that they had then. The list has the most slips first. Counting those slips is only tested.
 - Once a round has blamed a trigger or a letter, and she missed a mutation with it anywhere in that round, it stays weak until she has got three of its mutations right at the first try, whatever else she does.
 
 The grid:
@@ -68,4 +68,4 @@ For a hosting service, run `stet release --verify --target x86_64-linux-gnu` and
 - STET_BEHIND_PROXY=https says that a proxy in front of it handles TLS. With no proxy, as on a local network, set it to `none`. Passwords and cookies then travel unencrypted.
 - DATA is the folder that it saves in, which has to be on a disk that lasts. After the first start, set DATA_THERE=1, so that it won't start empty if that disk is missing. Back it up with `out/backup --from FOLDER --to NEW_FOLDER`, and never with cp.
 - ADMIN_EMAIL and ADMIN_PASSWORD add an admin. Use an address that's yours, since its mail can reset the password. If no admin can sign in, a new address adds another.
-- SMTP is the mail relay's HOST:PORT, and SMTP_LOGIN is user:password@HOST if it needs a login. MAIL_FROM is the sender's address, and SITE_URL is where a mail's links lead. Without these, nobody can be sent an invitation.
+- SMTP is the mail relay's HOST:PORT, and SMTP_LOGIN is user:password@HOST if it needs a login. MAIL_FROM is the sender's address, and SITE_URL is where a mail's links lead. Invitations go by mail, so nobody new can join without a relay.

@@ -72,6 +72,7 @@ pub spec fn recovery(history: [Round], topic: Topic) -> Recovery? {
 }
 
 // A slip that's traced to the topic starts her count again, and only a right first try adds to it.
+// A mutation that she missed in any such round is remembered until the topic is cleared.
 pub spec fn recovery_after(before: Recovery?, round: Round, topic: Topic) -> Recovery? {
   opaque
 
