@@ -21,6 +21,11 @@ The drill:
 - Nobody earns a mark in someone else's name, and one answer never earns two marks.
 - A weak spot that has a missed mutation behind it is never cleared by phrases that don't mutate.
 
+Types of mutation:
+- Someone who slips only after one trigger, or only on one letter, is never told that a type is weak.
+- No weak spot is lost or cleared by being shown inside a type.
+- A mark's type is never shown or counted until its round is over. A withdrawn round is over once she goes on.
+
 ## Other rules
 - No right answer is shown until the round is over, since it could give away the follow-up's.
 - Capitals, accents and spare spaces don't matter in an answer. One that's misspelt after the first letter is sent back unmarked, unless an exception changes that part. An extra consonant straight after the first letter, as in *ghath*, is taken for a wrong mutation, unless it doubles the second letter. "I don't know" is a slip. She may type the trigger too, unless that spells the unchanged word, as with *y* before *Y Bala*.
@@ -30,12 +35,20 @@ The drill:
 - A slip on an exception never blames its letter. Exceptions have their own column in the grid. One that lists the form which the word would take anyway, as *yr wyddor* does, counts as a regular phrase.
 - A trigger or a letter is weak from when a slip is traced to it until she gets three phrases with it right at the first try. Another such slip starts the count again. Exceptions never count toward the three. It isn't listed while the course has no phrase that would count.
 - If she missed a mutation with it in any round that has blamed it since it became weak, even in a follow-up, only phrases that mutate count. A slip on an exception isn't a missed mutation. Once cleared, it starts afresh.
+- A mark's type comes from its own letter change, as it was when she earned it. Soft is p→b, t→d, c→g, b→f, d→dd, g drops, m→f, ll→l and rh→r. Nasal is p→mh, t→nh, c→ngh, b→m, d→n and g→ng. Aspirate is p→ph, t→th and c→ch. H is an h before a, e, i, o, u, w or y, and is called the "h mutation". Exceptions, unchanged words and other changes have no type.
+- A type becomes weak when a round ends with four or more slips of it since her last right answer of it, follow-ups included, and they have two triggers and two first letters among them. A rewritten trigger isn't a second one, and nor is one that was removed and entered again with the same Welsh and English.
+- Three phrases of a weak type, right at the first try, clear it, and any slip of the type starts that count again. It isn't listed while the course has no phrase of the type.
+- Her list has the weak types first: soft, nasal, aspirate, h. A weak trigger or letter is shown inside a listed type if it has missed mutations in the rounds that have blamed it since it became weak, and all are of that type. She can still practise it from there, and it still opens mixed rounds and tints its heading in a grid.
+- A round's headline names a type if its slips are all of that type, she got none of the type right in it, and the type is weak when it ends, listed or not. It keeps that headline for good, and still blames its trigger or letter.
+- A phrase's explanation names its type. A slip's also says if she left the word unchanged, or typed what one of the types makes of it, compared as an answer is.
+- Each grid has a table of the types that have marks in its period. A slip there is left unchanged, another type, or other, which includes "I don't know".
+- Above a grid, a list of weak spots shows its first four entries until "Show all" is pressed. That includes the team's shared ones, but not a person's line on the Team screen.
 - Practice has no daily limit, apart from Stet's own of 100,000 saves for an account.
-- About two rounds in five open with a weak spot. Words from her last four rounds are rested.
+- About two rounds in five open with a weak spot, which may be a type. Words from her last four rounds are rested.
 - A question that an editor changes or removes before it's answered is withdrawn, and earns no mark. It comes back if the change is undone before she goes on, so that round's answers are shown only afterward, among her latest slips.
 - A removed trigger keeps its row in the grid. Any change to a trigger's Welsh or English starts a new row and a new weak spot, in every grid, and changing it back resumes the old ones. Changing only its letter changes or kinds keeps them.
-- The grid counts follow-ups too, and rounds percentages down. A period goes by when a round's first phrase was answered, and limits only the grid and the four figures above it.
-- The Team screen lists every account, including editors and people who have been disabled.
+- The grid counts follow-ups too, and rounds percentages down. A period goes by when a round's first phrase was answered, and limits only the grid, the four figures above it and the table of types.
+- The Team screen lists every account, including editors and people who have been disabled. Its lines and shared weak spots have the types, and omit what's inside them. Its grid tints a trigger or a letter that two people are weak at, inside a type or not.
 - A trigger goes only before the kinds of word that are ticked, and any word that lists an exception for it. Removing a trigger removes those exceptions.
 - The starter set loads only while there are no triggers. A word that's already there keeps its details, and gains the set's exceptions if it's of the same kind.
 - A word that a change would drop altogether, such as *g*, is left alone and counts as an exception.
