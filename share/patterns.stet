@@ -12,7 +12,7 @@ pub table Pattern | label: Str {
   no_mutation     | "No mutation"
 }
 
-table Pattern.beginning(self, letter: Letter) -> Beginning? {
+pub table Pattern.beginning(self, letter: Letter) -> Beginning? {
   :soft or :limited_soft       | :p       => "b"
   :soft or :limited_soft       | :t       => "d"
   :soft or :limited_soft       | :c       => "g"

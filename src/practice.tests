@@ -230,7 +230,8 @@ test "a misspelling is sent back unmarked, and the right answer is praised" with
     expect tab.has_text(css("form"), "Only the start of “llyfr” can change")
     check(tab, "lyfr")
     expect tab.is_visible("Cywir!") and tab.texts(css(".marks .welsh")) == ["dy lyfr"]
-    expect tab.is_visible("After dy (your), ll becomes l.") and tab.is_focused("Next phrase")
+    expect tab.is_visible("After dy (your), ll becomes l. That's the soft mutation.")
+    expect tab.is_focused("Next phrase")
   })
 }
 

@@ -1,5 +1,6 @@
 // Explains a round once it's over.
 import icons { Icon }
+import ../../share/mutations
 import ../../share/phrases { Phrase }
 import ../../share/rounds { Cause, Mark }
 import ./welsh { PhraseText }
@@ -38,7 +39,7 @@ pub view MarkList(marks: [Mark]) {
   <ol class="marks">
     for i, mark in marks key i {
       <li class.slip={not mark.is_right}>
-        <div><PhraseText phrase={mark.phrase}/> <small>{reason(mark.phrase)}</small></div>
+        <div><PhraseText phrase={mark.phrase}/> <small>{explanation(mark.phrase)}</small></div>
         <span class="given">
           if mark.is_right {
             "Right"
@@ -52,6 +53,11 @@ pub view MarkList(marks: [Mark]) {
       </li>
     }
   </ol>
+}
+
+fn explanation(phrase: Phrase) -> Text {
+  mutation = mutations.type_of(phrase) else return reason(phrase)
+  "{reason(phrase)} That's the {mutation.label()}."
 }
 
 fn reason(phrase: Phrase) -> Text {
