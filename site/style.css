@@ -83,6 +83,7 @@ h2, h3, .gap input, [lang=cy]:not(input, small) { font-family: var(--font-headin
 .marks svg { flex: none; color: var(--primary-text) }
 .marks .slip svg { color: var(--dragon) }
 .marks small, .marks .given { color: var(--muted-foreground) }
+.marks .mistake { color: var(--foreground) }
 .marks .given { max-width: 40%; overflow-wrap: anywhere }
 .drill .marks .welsh { font-size: 1.6rem }
 

@@ -1,7 +1,9 @@
 // Decides whether what a volunteer typed is right.
 import text_search
 import ../share/alphabet { Letter }
+import ../share/mutations { Mutation }
 import ../share/phrases { Phrase }
+import ../share/rounds { Mark }
 import ./spelling
 
 // A misspelling further along the word says nothing about mutation, so it earns no mark.
@@ -61,6 +63,34 @@ fn is_misspelt(given: Str, expected: Str, word: Str) -> Bool {
     and start.ends_with(ending.first_chars(1))
     and Letter.from_name(start) is none
   adds_vowel or doubles_second
+}
+
+// What she did in place of the right answer.
+pub type Mistake = left_unchanged | used(Mutation)
+
+// Returns none if she was right, didn't know, or wrote something else.
+pub fn mistake_in(mark: Mark) -> Mistake? {
+  claim if mark.is_right or mark.typed.is_empty() { result is none }
+
+  if mark.is_right or mark.typed.is_empty() { return none }
+
+  // As in `judge`, a word such as "Y Bala" may begin with its trigger.
+  (whole, word) = (plain(mark.typed), plain(mark.phrase.word.text))
+  given = whole.trim_prefix("{plain(mark.phrase.lead)} ")
+  if whole == word or given == word { return :left_unchanged }
+
+  letter = mark.phrase.letter
+  ending = try word.strip_prefix(letter.name)
+  for mutation in Mutation.all {
+    beginning = mutation.beginning(letter) else continue
+
+    // Dropping a letter may leave a space in front, or no word at all.
+    respelt = "{beginning}{ending}"
+    form = respelt.trim()
+    if not form.is_empty() and (whole == form or given == form) { return :used(mutation) }
+  }
+
+  none
 }
 
 // What a saved mark has to say, given the text that's saved with it. `State.rules` holds `judge` to

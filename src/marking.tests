@@ -113,3 +113,51 @@ test "in the starter set, every wrong mutation is a slip, and none gets a second
     }
   }
 }
+
+fn mistake_for(asked: Phrase, typed: Str) -> Mistake? {
+  is_right = judge(asked, typed) is :right
+  mistake_in(Mark { phrase: asked, typed: spelling.tidy(typed), is_right, at: Moment.epoch() })
+}
+
+test "a mistake is recognised whatever its capitals, accents, spaces or retyped trigger" {
+  expect mistake_for(phrase("fy tŷ"), each("tŷ", " TY ", "Fy  ty")) == :left_unchanged
+  expect mistake_for(phrase("fy tŷ"), each("dŷ", "DY", "fy dy")) == :used(:soft)
+  expect mistake_for(phrase("fy Gwynedd"), "Wynedd") == :used(:soft)
+  expect mistake_for(phrase("fy g a"), "a") == :used(:soft)
+  expect mistake_for(phrase("dy ŵyr"), "hwyr") == :used(:h)
+  expect mistake_for(phrase("dy dy gath"), each("dy gath", "dy dy gath")) == :left_unchanged
+}
+
+test "a right answer, no answer, or a form that no type makes is no such mistake" {
+  expect mistake_for(phrase("dy cath"), each("gath", "", "ghath", "ath", "fy nghath")) is none
+  expect mistake_for(phrase("dy chwaer"), each("ghwaer", "gwaer", "chhwaer")) is none
+  expect mistake_for(phrase("dy gêm"), "gêm") is none
+  expect mistake_for(phrase("fy g"), each("", "\u{302}")) is none
+}
+
+// The form is what the drill itself would ask for after a trigger of that type.
+fn expect_types_recognised(asked: Phrase) {
+  word = Word { text: asked.word.text, meaning: "-" }
+  for mutation in Mutation.all {
+    changes = mutation.pattern.changes()
+    trigger = Trigger { text: "-", meaning: "-", kinds: [:masculine], changes }
+    form = phrases.build("t", trigger, "w", word)?.answer else panic("no phrase")
+    if form == asked.answer { continue }
+    expected: Mistake = if form == word.text { :left_unchanged } else { :used(mutation) }
+    expect mistake_for(asked, form) == expected
+    expect mistake_for(asked, "{asked.lead} {form}") == expected
+  }
+}
+
+test "in the starter set, whatever a type makes of a word is recognised" {
+  course = starter_course()
+  for asked in phrases.with_trigger(course, each(course.triggers.keys())) {
+    expect_types_recognised(asked)
+  }
+}
+
+test "whatever a type makes of any word is recognised" (first: Letter, rest: Text) {
+  text = Welsh.of(spelling.tidy("{first.name}{each("", " ", "a")}{rest}")) else return
+  if alphabet.first_letter(text) is none { return }
+  expect_types_recognised(phrase("{each("dy", "fy")} {text}"))
+}

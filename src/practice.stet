@@ -11,6 +11,7 @@ import ./access
 import ./follow_ups
 import ./marking
 import ./openers
+import ./reviews { Review }
 import ./spelling
 import ./state { State }
 import ./weak_spots { WeakSpot }
@@ -34,7 +35,7 @@ pub data Question {
 
 // A question is `withdrawn` if an editor changes it before it's answered. It comes back if the
 // change is undone before she goes on, so the right answers are still kept from her.
-pub type Stage = no_phrases | ready | asking(Question) | over(List<Mark>) | withdrawn(List<Slip>)
+pub type Stage = no_phrases | ready | asking(Question) | over(Review) | withdrawn(List<Slip>)
 
 export query stage(user: User, db: State) -> Stage {
   course = access.course(db)
@@ -48,7 +49,7 @@ export query stage(user: User, db: State) -> Stage {
   }
 
   if round.asking is not none { return :withdrawn(round.marks.map(slip_of)) }
-  if round.marks.is_empty() { :ready } else { :over(round.marks) }
+  if round.marks.is_empty() { :ready } else { :over(reviews.of(round)) }
 }
 
 fn is_current(phrase: Phrase, course: Course) -> Bool {

@@ -57,8 +57,8 @@ test "a slip is followed by a contrast, and no answer is shown until that's done
     expect not is_sent(nia, "gi") and not is_sent(nia, "ben")
 
     reply(nia, softened(second.word.text))
-    expect nia.send(Server.practice.stage()) is :over(marks)
-      and marks.map(it => it.is_right) == [false, true]
+    expect nia.send(Server.practice.stage()) is :over(review)
+      and review.marks.map(it => it.is_right) == [false, true]
   })
 }
 
@@ -68,8 +68,8 @@ test "an answer is accepted, and saved tidily beside its mark" {
     nia.send(Server.practice.start(:letter(:c)))
     reply(nia, " Ci ")
     reply(nia, "Dy   be\u{302}n")
-    expect nia.send(Server.practice.stage()) is :over(marks)
-      and marks.map(it => (it.typed, it.is_right)) == [("Ci", false), ("Dy bên", true)]
+    expect nia.send(Server.practice.stage()) is :over(review)
+      and review.marks.map(it => (it.typed, it.is_right)) == [("Ci", false), ("Dy bên", true)]
   })
 }
 
@@ -79,7 +79,9 @@ test "a word that was pasted with an invisible character can be got right" {
     (editor, nia) = (signed_in("admin"), joined("nia"))
     _ = (add_trigger(editor, "dy", "your", :soft), add_word(editor, pasted, "-"))
     reply(nia, typed)
-    expect nia.send(Server.practice.stage()) is :over([mark]) and mark.is_right
+    expect nia.send(Server.practice.stage()) is :over(review)
+      and review.marks is [mark]
+      and mark.is_right
   })
 }
 

@@ -5,6 +5,7 @@ import ../share/rounds { Mark, Round }
 import ./access
 import ./account
 import ./grid { Grid, Tally }
+import ./reviews { Review }
 import ./state { State }
 import ./weak_spots { WeakSpot }
 
@@ -17,7 +18,7 @@ pub data Progress {
   name: Text,
   report: Report,
   weak_spots: List<WeakSpot>,
-  latest_slips: List<List<Mark>>,
+  latest_slips: List<Review>,
 }
 
 export query mine(user: User, db: State, now: Now, period: Period) -> Progress {
@@ -31,7 +32,7 @@ pub fn progress_of(db: State, user: User, id: Str, period: Period, now: Moment) 
     name: account.name_of(db, id),
     report: report_on(history, period, now),
     weak_spots: weak_spots.find(history, access.course(db)),
-    latest_slips: slips[max(0, slips.size - slips_shown)..].reversed().map(round => round.marks),
+    latest_slips: slips[max(0, slips.size - slips_shown)..].reversed().map(reviews.of),
   }
 }
 

@@ -1,6 +1,7 @@
 // The drill.
-import ../../share/rounds { Mark }
+import ../../share/rounds
 import ../../src/practice { Slip, Stage }
+import ../../src/reviews { Review }
 import ./empty_course { EmptyCourse }
 import ./layout { Heading, Shell }
 import ./question_card { EarlierSlips, QuestionCard }
@@ -32,7 +33,7 @@ view Drill(stage: Stage, run: Int) {
         key={"{question.turn.round}.{question.turn.step}"}
         question={question}
       />
-      :over(marks) => <Outcome marks={marks} run={run}/>
+      :over(shown) => <Outcome shown={shown} run={run}/>
       :withdrawn(slips) => <Withdrawal slips={slips}/>
     }
     if stage is not (:no_phrases | :asking(_)) {
@@ -54,14 +55,14 @@ view Introduction() {
   </p>
 }
 
-view Outcome(marks: [Mark], run: Int) {
-  if rounds.cause(marks) is none {
+view Outcome(shown: Review, run: Int) {
+  if rounds.cause(shown.marks) is none {
     <h2 class="verdict success" lang="cy">"Cywir!"</h2>
     if run > 1 { <p class="badge success run">"{run} in a row"</p> }
   } else {
-    <Finding marks={marks}/>
+    <Finding marks={shown.marks}/>
   }
-  <MarkList marks={marks}/>
+  <MarkList shown={shown}/>
 }
 
 view Withdrawal(slips: [Slip]) {

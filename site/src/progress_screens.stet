@@ -1,8 +1,9 @@
 // One volunteer's weak spots, grid and latest slips.
 import widgets/relative_time { RelativeTime }
 import ../../share/periods { Period }
-import ../../share/rounds { Mark }
+import ../../share/rounds
 import ../../src/progress { Progress }
+import ../../src/reviews { Review }
 import ../../src/team
 import ./layout { Heading, Shell }
 import ./report_view { ReportView }
@@ -40,18 +41,18 @@ view ProgressView(shown: Progress, edit period: Period, is_mine: Bool) {
     <section>
       <h2>"Latest slips"</h2>
       <ul class="cards slips">
-        for i, marks in shown.latest_slips key i { <SlipCard marks={marks}/> }
+        for i, slip in shown.latest_slips key i { <SlipCard shown={slip}/> }
       </ul>
     </section>
   }
 }
 
-view SlipCard(marks: [Mark]) {
-  cause = rounds.cause(marks) else return
+view SlipCard(shown: Review) {
+  cause = rounds.cause(shown.marks) else return
 
   <li class="card of-{cause.name}">
-    <h3>{review.headline(cause, rounds.suspect(marks))}</h3>
-    <small class="muted"><RelativeTime at={marks[0].at} is_past={true}/></small>
-    <MarkList marks={marks}/>
+    <h3>{review.headline(cause, rounds.suspect(shown.marks))}</h3>
+    <small class="muted"><RelativeTime at={shown.marks[0].at} is_past={true}/></small>
+    <MarkList shown={shown}/>
   </li>
 }

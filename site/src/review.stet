@@ -3,6 +3,8 @@ import icons { Icon }
 import ../../share/mutations
 import ../../share/phrases { Phrase }
 import ../../share/rounds { Cause, Mark }
+import ../../src/marking { Mistake }
+import ../../src/reviews { Review }
 import ./welsh { PhraseText }
 
 pub view Finding(marks: [Mark]) {
@@ -35,11 +37,15 @@ table evidence(cause: Cause, ended_right: Bool) -> Str {
   :unclear   | _     => "These phrases can't tell the trigger and the letter apart."
 }
 
-pub view MarkList(marks: [Mark]) {
+pub view MarkList(shown: Review) {
   <ol class="marks">
-    for i, mark in marks key i {
+    for i, mark in shown.marks key i {
       <li class.slip={not mark.is_right}>
-        <div><PhraseText phrase={mark.phrase}/> <small>{explanation(mark.phrase)}</small></div>
+        <div>
+          <PhraseText phrase={mark.phrase}/>
+          <small>{explanation(mark.phrase)}</small>
+          if shown.mistakes[i] is some(mistake) { <small class="mistake">{describe(mistake)}</small> }
+        </div>
         <span class="given">
           if mark.is_right {
             "Right"
@@ -68,5 +74,12 @@ fn reason(phrase: Phrase) -> Text {
     :unchanged if phrase.letter.is_pair() => "{after}, the single letter {letter} doesn't change."
     :unchanged => "{after}, {letter} doesn't change."
     :exception => "{after}, {phrase.word.text} is an exception."
+  }
+}
+
+fn describe(mistake: Mistake) -> Text {
+  match mistake {
+    :left_unchanged => "You left it unchanged."
+    :used(mutation) => "You used the {mutation.label()}."
   }
 }
