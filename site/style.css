@@ -108,6 +108,8 @@ h2, h3, .gap input, [lang=cy]:not(input, small) { font-family: var(--font-headin
 .score.untried { color: var(--muted-foreground) }
 .legend { font-size: .85rem }
 .legend .score { padding-inline: .6rem }
+.types { max-width: 40rem }
+.types th { white-space: normal }
 .slips { grid-template-columns: repeat(auto-fill, minmax(min(22rem, 100%), 1fr)) }
 .slips > li { margin: 0; padding-bottom: .6rem }
 .slips > li > * { margin: 0 }

@@ -7,12 +7,13 @@ import ./account
 import ./grid { Grid, Tally }
 import ./reviews { Review }
 import ./state { State }
+import ./type_table { TypeRow, TypeTally }
 import ./weak_spots { WeakSpot }
 
 const slips_shown = 6
 
 // A slip that was traced to both its trigger and its letter is in both counts.
-pub data Report { grid: Grid, trigger_slips: Int, letter_slips: Int }
+pub data Report { grid: Grid, types: List<TypeRow>, trigger_slips: Int, letter_slips: Int }
 
 pub data Progress {
   name: Text,
@@ -44,10 +45,14 @@ pub fn report_on(history: [Round], period: Period, now: Moment) -> Report {
     result.grid.overall.total.asked == history.sum(round => round.marks.size)
   }
 
+  // The table of types has them too, but only once their round is over.
+  claim type_table.is_table_of(result.types, finished_within(history, period, now))
+
   var tally = ReportTally(period, now)
   for at, round in history {
     invariant tally.period == period and tally.now == now
     invariant identical(tally.squares.marks(), marks_within(history[..at], period, now))
+    invariant identical(tally.types.marks(), finished_within(history[..at], period, now))
     invariant if period is :all_time {
       tally.squares.marks().size == history[..at].sum(it => it.marks.size)
     }
@@ -64,11 +69,16 @@ pub spec fn marks_within(history: [Round], period: Period, now: Moment) -> [Mark
     .flat_map(round => round.marks)
 }
 
+pub spec fn finished_within(history: [Round], period: Period, now: Moment) -> [Mark] {
+  marks_within(history.filter(round => round.asking is none), period, now)
+}
+
 // A report that's added up a round at a time, in any order.
 pub type ReportTally {
   period: Period,
   now: Moment,
   squares: Tally = Tally(),
+  types: TypeTally = TypeTally(),
   trigger_slips: Int = 0,
   letter_slips: Int = 0,
 }
@@ -78,6 +88,7 @@ pub fn ReportTally.new(period: Period, now: Moment) -> ReportTally { ReportTally
 pub fn ReportTally.add(edit self, round: Round) {
   claim @period == old @period and @now == old @now
   claim identical(@squares.marks(), old @squares.marks() + marks_within([round], @period, @now))
+  claim identical(@types.marks(), old @types.marks() + finished_within([round], @period, @now))
 
   first = round.marks.first() else return
   if not @period.includes(first.at, @now) { return }
@@ -88,6 +99,15 @@ pub fn ReportTally.add(edit self, round: Round) {
     @squares.add(mark)
   }
 
+  // A slip's type could give away its follow-up.
+  if round.asking is not none { return }
+
+  for at, mark in round.marks {
+    invariant identical(@types.marks(), old @types.marks() + round.marks[..at])
+
+    @types.add(mark)
+  }
+
   blamed = weak_spots.blamed(round)
   @trigger_slips += blamed.count(topic => topic is :trigger(_))
   @letter_slips += blamed.count(topic => topic is :letter(_))
@@ -95,6 +115,7 @@ pub fn ReportTally.add(edit self, round: Round) {
 
 pub fn ReportTally.report(self) -> Report {
   claim grid.is_grid_of(result.grid, @squares.marks())
+  claim type_table.is_table_of(result.types, @types.marks())
 
-  Report { grid: @squares.grid(), trigger_slips: @trigger_slips, letter_slips: @letter_slips }
+  Report { grid: @squares.grid(), types: @types.table(), trigger_slips: @trigger_slips, letter_slips: @letter_slips }
 }

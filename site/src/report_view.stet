@@ -1,9 +1,10 @@
-// The figures and the grid for a period.
+// The figures, the grid and the table of types for a period.
 import widgets/tabs
 import ../../share/periods { Period }
 import ../../share/topics { Topic }
 import ../../src/progress { Report }
 import ./grid_table { GridTable }
+import ./types_table { TypesTable }
 
 pub view ReportView(report: Report, weak: [Topic], edit period: Period) {
   live total = report.grid.overall.total
@@ -26,6 +27,7 @@ pub view ReportView(report: Report, weak: [Topic], edit period: Period) {
         <div><dt>"Slips from a letter"</dt><dd>{report.letter_slips.with_commas()}</dd></div>
       </dl>
       <GridTable grid={report.grid} weak={weak}/>
+      if not report.types.is_empty() { <TypesTable rows={report.types}/> }
     } else {
       <p class="empty">"No phrases were answered in this period."</p>
     }
