@@ -1,7 +1,7 @@
 // The four types of mutation that tutors teach.
 import json { Json }
 import ./alphabet { Letter }
-import ./course { Beginning }
+import ./course { Beginning, Course, Trigger }
 import ./patterns { Pattern }
 import ./phrases { Phrase }
 
@@ -46,4 +46,23 @@ pub fn of_change(from: Letter, to: Str) -> Mutation? {
   claim (result == :h) == (from is :a | :e | :i | :o | :u | :w | :y and to == "h" + from.name)
 
   Mutation.all.first_where(mutation => mutation.beginning(from) == to)
+}
+
+pub fn Mutation.has_phrase_in(self, course: Course) -> Bool {
+  claim result != every trigger_id, _ in course.triggers {
+    every word_id, _ in course.words {
+      if phrases.find(course, trigger_id, word_id) returns some(phrase) { type_of(phrase) != self }
+    }
+  }
+
+  course.triggers.any((trigger_id, trigger) => {
+    @is_caused_by(trigger) and course.words.any((word_id, _) => {
+      phrases.find(course, trigger_id, word_id) is some(phrase) and type_of(phrase) == self
+    })
+  })
+}
+
+// This saves searching the vocabulary for a trigger that has no phrase of the type.
+fn Mutation.is_caused_by(self, trigger: Trigger) -> Bool {
+  trigger.changes.any(change => of_change(change.from, change.to) == self)
 }

@@ -1,9 +1,10 @@
-// What a volunteer's marks show. This is only for the claims in weak_spots.stet, which hold the
-// code to it, so don't merge the two.
+// What a volunteer's marks show. This is only for the claims in weak_spots.stet and
+// weak_types.stet, which hold the code to it, so don't merge it with them.
 import ../share/alphabet { Letter }
 import ../share/course { Course }
+import ../share/mutations { Mutation, type_of }
 import ../share/phrases { Part, Phrase }
-import ../share/rounds { Round }
+import ../share/rounds { Mark, Round }
 import ../share/topics { Topic }
 import ./weak_spots
 
@@ -127,4 +128,58 @@ pub spec fn has_no_test(course: Course, topic: Topic, needs_mutation: Bool) -> B
       }
     }
   }
+}
+
+// ## Whole types of mutation
+
+// How many right answers she has given toward clearing a type, or none if it isn't weak.
+pub spec fn type_recovery(history: [Round], mutation: Mutation) -> Int? {
+  last = try history.last()
+  before = type_recovery(history[..history.size - 1], mutation)
+  type_recovery_after(before, last, slips_since_right(history, mutation), mutation)
+}
+
+// `slips` are those since her last right answer of the type, as they stand when the round ends.
+pub spec fn type_recovery_after(before: Int?, round: Round, slips: [Mark], mutation: Mutation) -> Int? {
+  if round.asking is not none { return before }
+  count = before else return if point_at_their_type(slips) { 0 } else { none }
+  if any mark in round.marks { is_slip_of(mark, mutation) } { return 0 }
+
+  is_credited = round.marks.first() is some(first) and first.is_right and type_of(first.phrase) == mutation
+  if not is_credited { count } else if count < 2 { count + 1 } else { none }
+}
+
+pub spec fn is_slip_of(mark: Mark, mutation: Mutation) -> Bool {
+  not mark.is_right and type_of(mark.phrase) == mutation
+}
+
+// Her slips of a type since her last right answer of it, in the rounds that are over.
+pub spec fn slips_since_right(history: [Round], mutation: Mutation) -> [Mark] {
+  last = history.last() else return []
+  slips_after(slips_since_right(history[..history.size - 1], mutation), last, mutation)
+}
+
+// Only a round's last answer can be right, so one that is comes after all of her slips.
+pub spec fn slips_after(earlier: [Mark], round: Round, mutation: Mutation) -> [Mark] {
+  if round.asking is not none { return earlier }
+  if any mark in round.marks { mark.is_right and type_of(mark.phrase) == mutation } { return [] }
+  earlier + round.marks.filter(mark => type_of(mark.phrase) == mutation)
+}
+
+// There are four or more, with two first letters and two triggers among them.
+pub spec fn point_at_their_type(slips: [Mark]) -> Bool {
+  has_two_letters = any a in slips {
+    any b in slips { a.phrase.letter != b.phrase.letter }
+  }
+
+  has_two_triggers = any a in slips {
+    any b in slips { not is_same_trigger(a.phrase.trigger, b.phrase.trigger) }
+  }
+
+  slips.size >= 4 and has_two_letters and has_two_triggers
+}
+
+// It's still the same one if it has been rewritten, or removed and entered again as it was.
+pub spec fn is_same_trigger(a: Part, b: Part) -> Bool {
+  a.id == b.id or (a.text == b.text and a.meaning == b.meaning)
 }

@@ -1,0 +1,132 @@
+// A type of mutation becomes weak when she keeps missing it, whatever the trigger or the letter,
+// and stays so until she has got three phrases of it right at the first try.
+import ../share/alphabet { Letter }
+import ../share/course { Course }
+import ../share/mutations { Mutation, type_of }
+import ../share/phrases { Part }
+import ../share/rounds { Mark, Round }
+import ../share/topics { answers_to_clear }
+import ./evidence
+
+const slips_to_be_weak = 4
+
+pub data WeakType { mutation: Mutation, right_since: Int }
+
+// Returns the weak types that the course can still test. `history` has the oldest round first.
+pub fn find(history: [Round], course: Course) -> List<WeakType> {
+  // Each one that's listed is weak, shows how far she has got with it, and can be cleared.
+  claim every weak in result {
+    evidence.type_recovery(history, weak.mutation) == weak.right_since
+      and weak.mutation.has_phrase_in(course)
+  }
+
+  // Each one that's weak is listed, unless the course has no phrase of it.
+  claim every mutation: Mutation {
+    if evidence.type_recovery(history, mutation) is not none and mutation.has_phrase_in(course) {
+      any weak in result { weak.mutation == mutation }
+    }
+  }
+
+  Mutation.all.filter_map(mutation => trend_in(history, mutation).listed(course))
+}
+
+// Follows one volunteer's weak types as her rounds are added, oldest first.
+pub type Tracker { trends: List<Trend> }
+
+pub fn Tracker.new() -> Tracker {
+  Tracker { trends: Mutation.all.map(mutation => Trend { mutation }) }
+}
+
+pub fn Tracker.add(edit self, round: Round) {
+  for edit trend in @trends { trend.add(round) }
+}
+
+pub fn Tracker.listed(self, course: Course) -> List<WeakType> {
+  @trends.filter_map(trend => trend.listed(course))
+}
+
+// How she's doing with one type. `right_since` is none unless it's weak.
+type Trend { mutation: Mutation, run: Run = Run {}, right_since: Int? = none }
+
+fn trend_in(history: [Round], mutation: Mutation) -> Trend {
+  claim result.mutation == mutation
+    and result.right_since == evidence.type_recovery(history, mutation)
+
+  var trend = Trend { mutation }
+  for at, round in history {
+    invariant trend.mutation == mutation
+    invariant trend.right_since == evidence.type_recovery(history[..at], mutation)
+    invariant identical(trend.run.marks, evidence.slips_since_right(history[..at], mutation))
+
+    trend.add(round)
+  }
+
+  trend
+}
+
+fn Trend.add(edit self, round: Round) {
+  // A slip's type could give away its follow-up.
+  claim if round.asking is not none { identical(self, old self) }
+
+  claim @mutation == old @mutation
+  claim identical(@run.marks, evidence.slips_after(old @run.marks, round, @mutation))
+  claim @right_since == evidence.type_recovery_after(old @right_since, round, @run.marks, @mutation)
+
+  if round.asking is not none { return }
+
+  for at, mark in round.marks {
+    if type_of(mark.phrase) != @mutation { continue }
+    if mark.is_right { @run = Run {} } else { @run.add(mark) }
+
+    count = @right_since else continue
+    if not mark.is_right {
+      @right_since = 0
+    } else if at == 0 {
+      @right_since = if count + 1 < answers_to_clear { count + 1 } else { none }
+    }
+  }
+
+  if @right_since is none and @run.shows_a_gap() { @right_since = 0 }
+}
+
+fn Trend.listed(self, course: Course) -> WeakType? {
+  right_since = try @right_since
+  if @mutation.has_phrase_in(course) { WeakType { mutation: @mutation, right_since } } else { none }
+}
+
+// Her slips of one type since she last got it right. Only the proofs keep the marks themselves.
+type Run {
+  slips: Int = 0,
+  triggers: Set<Part> = Set(),
+  letters: Set<Letter> = Set(),
+  marks: ProofOnly<List<Mark>> = proof_only([]),
+}
+  claim @slips == @marks.size
+  claim every trigger: Part {
+    @triggers.has(trigger) == @marks.any(it => it.phrase.trigger == trigger)
+  }
+  claim every letter: Letter {
+    @letters.has(letter) == @marks.any(it => it.phrase.letter == letter)
+  }
+
+fn Run.add(edit self, slip: Mark) {
+  claim identical(@marks, old @marks + [slip])
+
+  @slips += 1
+  @triggers.add(slip.phrase.trigger)
+  @letters.add(slip.phrase.letter)
+  @marks = proof_only(@marks + [slip])
+}
+
+fn Run.shows_a_gap(self) -> Bool {
+  claim result == evidence.point_at_their_type(@marks)
+
+  @slips >= slips_to_be_weak
+    and @letters.size >= 2
+    and @triggers.any(one => @triggers.any(other => are_different(one, other)))
+}
+
+// A trigger keeps its id if it's rewritten, and its wording if it's removed and entered again.
+fn are_different(one: Part, other: Part) -> Bool {
+  one.id != other.id and (one.text != other.text or one.meaning != other.meaning)
+}
