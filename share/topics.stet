@@ -2,6 +2,7 @@
 import json { Json }
 import ./alphabet { Letter }
 import ./course { Course }
+import ./mutations { Mutation }
 import ./phrases { Part, Phrase }
 
 // This many right answers take a topic off her list of weak spots.
@@ -9,7 +10,7 @@ pub const answers_to_clear = 3
 
 // A trigger whose Welsh or English has been rewritten is a new topic, or old marks would pass to
 // another word.
-pub type Topic = trigger(Part) | letter(Letter)
+pub type Topic = trigger(Part) | letter(Letter) | mutation(Mutation)
 
 pub Topic is Json
 
@@ -17,6 +18,7 @@ pub fn Topic.label(self) -> Text {
   match self {
     :trigger(trigger) => "{trigger.text} ({trigger.meaning})"
     :letter(letter) => letter.name
+    :mutation(mutation) => mutation.label()
   }
 }
 
@@ -24,6 +26,7 @@ pub fn Topic.covers(self, phrase: Phrase) -> Bool {
   match self {
     :trigger(trigger) => trigger == phrase.trigger
     :letter(letter) => letter == phrase.letter
+    :mutation(mutation) => mutations.type_of(phrase) == mutation
   }
 }
 
@@ -44,6 +47,9 @@ pub fn Topic.phrases_in(self, course: Course) -> List<Phrase> {
   match self {
     :trigger(trigger) => phrases.with_trigger(course, trigger.id).filter(phrase => @covers(phrase))
     :letter(letter) => with_letter(course, letter)
+    :mutation(_) => course.triggers.keys().flat_map(id => {
+      phrases.with_trigger(course, id).filter(phrase => @covers(phrase))
+    })
   }
 }
 

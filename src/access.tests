@@ -167,6 +167,6 @@ fn give_own_weak_spot(user: TestClient, admin: TestClient, name: Str) {
   }
 
   // It's only listed while the trigger keeps that English, so her name stays in the course.
-  expect user.send(Server.practice.standing()).weak_spots
+  expect user.send(Server.practice.standing()).weak_spots.alone
     .any(it => it.topic.label() == "am (for {name})")
 }

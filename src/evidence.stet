@@ -113,6 +113,7 @@ pub spec fn has_slipped_on(history: [Round], topic: Topic) -> Bool {
 
 pub spec fn is_about(phrase: Phrase, topic: Topic) -> Bool {
   topic == :trigger(phrase.trigger) or topic == :letter(phrase.letter)
+    or (topic is :mutation(mutation) and type_of(phrase) == mutation)
 }
 
 pub spec fn is_test_of(phrase: Phrase, topic: Topic, needs_mutation: Bool) -> Bool {

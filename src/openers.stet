@@ -5,6 +5,7 @@ import ../share/phrases { Phrase }
 import ../share/rounds { Round }
 import ../share/topics { Topic }
 import ./weak_spots
+import ./weak_types
 
 const share_for_weak_spots = 0.4
 
@@ -25,9 +26,8 @@ pub fn choose(course: Course, history: [Round], focus: Topic?, edit rng: Rng) ->
 }
 
 fn mixed_candidates(course: Course, history: [Round], edit rng: Rng) -> List<Phrase> {
-  if rng.chance(share_for_weak_spots)
-      and rng.choice(weak_spots.find(history, course)) is some(spot) {
-    return spot.topic.phrases_in(course)
+  if rng.chance(share_for_weak_spots) and rng.choice(weak_topics(course, history)) is some(topic) {
+    return topic.phrases_in(course)
   }
 
   // Each trigger comes up equally often, however many words it goes before.
@@ -39,6 +39,11 @@ fn mixed_candidates(course: Course, history: [Round], edit rng: Rng) -> List<Phr
   }
 
   []
+}
+
+fn weak_topics(course: Course, history: [Round]) -> List<Topic> {
+  weak_types.find(history, course).map(weak => Topic.mutation(weak.mutation))
+    + weak_spots.find(history, course).map(spot => spot.topic)
 }
 
 table weight(basis: phrases.Basis, is_recent: Bool) -> F64 {

@@ -1,5 +1,6 @@
 import ../share/rounds { marks_of }
 import ./follow_ups { soft_course }
+import ./weak_types { history_of, mixed_course }
 
 // Counts how many of 1,000 openers pass the test.
 fn count_openers(played: [Str], focus: Topic?, passes: fn(Phrase) -> Bool) -> Int {
@@ -27,4 +28,23 @@ test "a word that she has just seen is rested, unless it's the only one" {
 
 test "a focus that the course doesn't cover gives nothing" {
   expect count_openers([], :letter(:ll), _ => true) == 0
+}
+
+test "a type's focus opens with each phrase of that type, and with no other" {
+  var rng = random.new(1)
+  opened = List.filled_by(100, _ => choose(mixed_course(), [], :mutation(:soft), edit rng))
+  expect Set.of(opened.filter_map(found => found.map(it => "{it.lead} {it.answer}")))
+    == Set.of(["dy gath", "dy ben", "ei gath", "ei ben"].map(it => Text(it)))
+}
+
+test "a weak type opens mixed rounds as other weak spots do" {
+  // None of these slips is traced to a trigger or a letter. Without the fourth, "a" opens one
+  // round in four, and with it, two in five and a quarter of the rest.
+  (slips, least) = each((3, 200), (4, 500))
+  var history = history_of(["-a tad", "-a tad", "-a ci", "-a ci"][..slips]), rng = random.new(1)
+  var marks = marks_of("-a tad")
+  marks[0].phrase.trigger = phrases.Part { id: "tri", text: "tri", meaning: "three" }
+  history[0] = Round { marks }
+  opened = List.filled_by(1_000, _ => choose(mixed_course(), history, none, edit rng))
+  expect least < opened.count(it => it?.trigger.id == "a") < least + 100
 }

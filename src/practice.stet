@@ -14,7 +14,7 @@ import ./openers
 import ./reviews { Review }
 import ./spelling
 import ./state { State }
-import ./weak_spots { WeakSpot }
+import ./weak_list { WeakList }
 
 pub type Answer = Text where it.char_count() <= 130, "That's too long to be the answer."
 
@@ -72,13 +72,13 @@ fn slip_of(mark: Mark) -> Slip {
 }
 
 // `run` is how many rounds in a row she has just got right at the first try.
-pub data Standing { weak_spots: List<WeakSpot>, run: Int }
+pub data Standing { weak_spots: WeakList, run: Int }
 
 export query standing(user: User, db: State) -> Standing {
   history = access.history(db, user, user.id)
   first_tries = history.filter_map(round => round.marks.first()?.is_right)
   Standing {
-    weak_spots: weak_spots.find(history, access.course(db)),
+    weak_spots: weak_list.of(history, access.course(db)),
     run: first_tries.reversed().find(false) else first_tries.size,
   }
 }

@@ -8,19 +8,15 @@ import ./grid { Grid, Tally }
 import ./reviews { Review }
 import ./state { State }
 import ./type_table { TypeRow, TypeTally }
-import ./weak_spots { WeakSpot }
+import ./weak_list { WeakList }
+import ./weak_spots
 
 const slips_shown = 6
 
 // A slip that was traced to both its trigger and its letter is in both counts.
 pub data Report { grid: Grid, types: List<TypeRow>, trigger_slips: Int, letter_slips: Int }
 
-pub data Progress {
-  name: Text,
-  report: Report,
-  weak_spots: List<WeakSpot>,
-  latest_slips: List<Review>,
-}
+pub data Progress { name: Text, report: Report, weak_spots: WeakList, latest_slips: List<Review> }
 
 export query mine(user: User, db: State, now: Now, period: Period) -> Progress {
   progress_of(db, user, user.id, period, now)
@@ -32,7 +28,7 @@ pub fn progress_of(db: State, user: User, id: Str, period: Period, now: Moment) 
   Progress {
     name: account.name_of(db, id),
     report: report_on(history, period, now),
-    weak_spots: weak_spots.find(history, access.course(db)),
+    weak_spots: weak_list.of(history, access.course(db)),
     latest_slips: slips[max(0, slips.size - slips_shown)..].reversed().map(reviews.of),
   }
 }
@@ -117,5 +113,10 @@ pub fn ReportTally.report(self) -> Report {
   claim grid.is_grid_of(result.grid, @squares.marks())
   claim type_table.is_table_of(result.types, @types.marks())
 
-  Report { grid: @squares.grid(), types: @types.table(), trigger_slips: @trigger_slips, letter_slips: @letter_slips }
+  Report {
+    grid: @squares.grid(),
+    types: @types.table(),
+    trigger_slips: @trigger_slips,
+    letter_slips: @letter_slips,
+  }
 }

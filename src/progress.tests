@@ -63,12 +63,13 @@ test "a trigger keeps its row and its weak spot if only its letter changes or ki
     practise(nia, :c, ["nghi"])
     later = nia.send(Server.progress.mine(:all_time))
     expect later.report.grid.rows.map(row => row.scores.total.asked) == [3]
-    expect later.weak_spots.map(it => (it.topic.label(), it.right_since)) == [("dy (your)", 1)]
+    expect later.weak_spots.alone.map(it => (it.topic.label(), it.right_since))
+      == [("dy (your)", 1)]
   })
 }
 
 fn weak_spots_of(volunteer: TestClient) -> List<Text> {
-  volunteer.send(Server.progress.mine(:all_time)).weak_spots
+  volunteer.send(Server.progress.mine(:all_time)).weak_spots.alone
     .map(it => "{it.topic.label()}: {it.slips} slipped, {it.right_since} right")
 }
 

@@ -7,7 +7,9 @@ import ../share/topics { Topic }
 import ./access
 import ./progress { Progress, Report, ReportTally }
 import ./state { State }
+import ./weak_list
 import ./weak_spots
+import ./weak_types
 
 pub data Volunteer {
   key id: Text,
@@ -30,17 +32,18 @@ export query overview(user: User, db: State, now: Now, period: Period) -> Overvi
   var volunteers = List<Volunteer>(), everyone = ReportTally(period, now)
   for id, name in access.team(db, user) {
     var person = Volunteer { id, name, score: Score {}, weak: [], last_practised: none }
-    var tracker = weak_spots.Tracker()
+    var spots = weak_spots.Tracker(), types = weak_types.Tracker()
     access.each_round(db, user, id, round => {
       everyone.add(round)
-      tracker.add(round)
+      spots.add(round)
+      types.add(round)
       for mark in round.marks {
         person.score.add(mark.is_right)
         person.last_practised = mark.at
       }
     })
 
-    person.weak = tracker.listed(course).map(spot => spot.topic)
+    person.weak = weak_list.arrange(types.listed(course), spots.listed(course)).topics()
     volunteers.push(person)
   }
 

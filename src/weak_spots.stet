@@ -37,6 +37,7 @@ fn WeakSpot.has_test_in(self, course: Course) -> Bool {
     :trigger(trigger) => @is_tested_with(course, trigger.id, word_id)
     :letter(letter) => alphabet.first_letter(word.text) == letter
       and course.triggers.any((trigger_id, _) => @is_tested_with(course, trigger_id, word_id))
+    :mutation(_) => course.triggers.any((trigger_id, _) => @is_tested_with(course, trigger_id, word_id))
   })
 }
 

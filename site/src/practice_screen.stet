@@ -19,7 +19,7 @@ view PracticeScreen() at "/" in Shell {
     <Drill stage={@stage} run={@standing.run}/>
     <aside class="stack">
       <h2>"Your weak spots"</h2>
-      <WeakSpotList spots={@standing.weak_spots} is_mine={true}/>
+      <WeakSpotList list={@standing.weak_spots} is_mine={true}/>
     </aside>
   </div>
 }

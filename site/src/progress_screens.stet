@@ -27,13 +27,13 @@ view VolunteerScreen(id: Text, edit period: Period = :all_time) at "/team/{id}" 
 view ProgressView(shown: Progress, edit period: Period, is_mine: Bool) {
   <section>
     <h2>"Weak spots"</h2>
-    <WeakSpotList spots={shown.weak_spots} is_mine={is_mine}/>
+    <WeakSpotList list={shown.weak_spots} is_mine={is_mine}/>
   </section>
   <section>
     <h2>"Triggers and letters"</h2>
     <ReportView
       report={shown.report}
-      weak={shown.weak_spots.map(spot => spot.topic)}
+      weak={shown.weak_spots.alone.map(spot => spot.topic)}
       period={edit @period}
     />
   </section>

@@ -1,26 +1,39 @@
-// A volunteer's weak triggers and letters.
+// A volunteer's weak types, triggers and letters.
 import router
 import ../../share/topics { Topic, answers_to_clear }
 import ../../src/practice
-import ../../src/weak_spots { WeakSpot }
+import ../../src/weak_list { WeakList }
 
 // What she has chosen to practise, until she goes back to a mix or reloads the page.
 pub var focus: Topic? = none
 
 pub view TopicChip(topic: Topic) {
-  <span class="topic" class.of-trigger={topic is :trigger(_)} class.of-letter={topic is :letter(_)}>
-    {topic.label()}
-  </span>
+  <span class="topic {color_of(topic)}">{topic.label()}</span>
 }
 
-pub view WeakSpotList(spots: [WeakSpot], is_mine: Bool) {
-  if spots.is_empty() {
+table color_of(topic: Topic) -> Literal {
+  :trigger(_) => "of-trigger"
+  :letter(_) => "of-letter"
+  :mutation(_) => "of-mutation"
+}
+
+pub view WeakSpotList(list: WeakList, is_mine: Bool) {
+  if list.types.is_empty() and list.alone.is_empty() {
     <p class="muted">
       "None at the moment. A trigger or a letter is listed here when a slip is traced to it."
     </p>
   }
   <ul class="spots">
-    for spot in spots key spot.topic {
+    for weak in list.types key weak.mutation {
+      <li>
+        <div>
+          <TopicChip topic={:mutation(weak.mutation)}/>
+          <small>"{answers_to_clear - weak.right_since} right to clear"</small>
+        </div>
+        if is_mine { <PractiseButton topic={:mutation(weak.mutation)} class="small"/> }
+      </li>
+    }
+    for spot in list.alone key spot.topic {
       <li>
         <div>
           <TopicChip topic={spot.topic}/>
