@@ -94,6 +94,9 @@ h2, h3, .gap input, [lang=cy]:not(input, small) { font-family: var(--font-headin
 .spots { display: grid; grid-template-columns: repeat(auto-fill, minmax(15rem, 1fr)); gap: .5rem; padding: 0; list-style: none }
 .spots li { display: flex; align-items: center; justify-content: space-between; gap: .5rem; margin: 0; padding: .6rem .75rem; border: 1px solid var(--border); border-radius: var(--radius); background: var(--card) }
 .spots li > div { display: grid; justify-items: start; gap: .25rem }
+.spots .whole-type { flex-wrap: wrap }
+.inside { flex-basis: 100%; align-items: center; margin: 0 }
+.inside .topic { font-size: .9rem }
 .spots small { color: var(--muted-foreground) }
 
 /* The grid */

@@ -62,7 +62,7 @@ pub spec fn points_at_letter(round: Round, letter: Letter) -> Bool {
 
 // ## What's weak after many rounds
 
-pub spec data Recovery { right_since: Int, needs_mutation: Bool }
+pub spec data Recovery { right_since: Int, needs_mutation: Bool, only_type: Mutation? }
 
 // How far she has got with clearing a topic, or none if it isn't weak.
 pub spec fn recovery(history: [Round], topic: Topic) -> Recovery? {
@@ -83,7 +83,15 @@ pub spec fn recovery_after(before: Recovery?, round: Round, topic: Topic) -> Rec
   Recovery {
     right_since: 0,
     needs_mutation: before?.needs_mutation == true or misses_a_mutation(round, topic),
+    only_type: only_type_after(before, round, topic),
   }
+}
+
+// The type that all its missed mutations have, or none if there's no such type or no such slip.
+pub spec fn only_type_after(before: Recovery?, round: Round, topic: Topic) -> Mutation? {
+  missed = round.marks.filter(mark => not mark.is_right and mutates(mark.phrase, topic))
+  so_far = if before?.needs_mutation == true { before?.only_type } else { type_of((try missed.first()).phrase) }
+  if every mark in missed { type_of(mark.phrase) == so_far } { so_far } else { none }
 }
 
 pub spec fn misses_a_mutation(round: Round, topic: Topic) -> Bool {

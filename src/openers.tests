@@ -48,3 +48,13 @@ test "a weak type opens mixed rounds as other weak spots do" {
   opened = List.filled_by(1_000, _ => choose(mixed_course(), history, none, edit rng))
   expect least < opened.count(it => it?.trigger.id == "a") < least + 100
 }
+
+test "what's inside a type still opens mixed rounds" {
+  history = history_of(["-dy tad, -dy pen, -ei pen", "-dy tad"])
+  var rng = random.new(1)
+  opened = List.filled_by(3_000, _ => choose(mixed_course(), history, none, edit rng))
+
+  // "dy" has a quarter of the rounds that are left to chance, which is 450. Of 400 each for the
+  // soft mutation, itself and p, it has a half, all and a quarter.
+  expect 1_050 < opened.count(it => it?.trigger.id == "dy") < 1_250
+}

@@ -21,7 +21,13 @@ pub data Volunteer {
 
 pub data SharedWeakSpot { topic: Topic, names: List<Text> }
 
-pub data Overview { volunteers: List<Volunteer>, shared: List<SharedWeakSpot>, report: Report }
+// The grid tints each trigger or letter that two people are weak at, even inside a type.
+pub data Overview {
+  volunteers: List<Volunteer>,
+  shared: List<SharedWeakSpot>,
+  tinted: List<Topic>,
+  report: Report,
+}
 
 // Only the report is limited to the period.
 export query overview(user: User, db: State, now: Now, period: Period) -> Overview {
@@ -30,6 +36,7 @@ export query overview(user: User, db: State, now: Now, period: Period) -> Overvi
 
   course = access.course(db)
   var volunteers = List<Volunteer>(), everyone = ReportTally(period, now)
+  var people_weak_at = Map<Topic, Int>()
   for id, name in access.team(db, user) {
     var person = Volunteer { id, name, score: Score {}, weak: [], last_practised: none }
     var spots = weak_spots.Tracker(), types = weak_types.Tracker()
@@ -43,11 +50,18 @@ export query overview(user: User, db: State, now: Now, period: Period) -> Overvi
       }
     })
 
-    person.weak = weak_list.arrange(types.listed(course), spots.listed(course)).topics()
+    listed = spots.listed(course)
+    for spot in listed { people_weak_at.get_or_insert(spot.topic, 0) += 1 }
+    person.weak = weak_list.arrange(types.listed(course), listed).topics()
     volunteers.push(person)
   }
 
-  Overview { shared: shared_weak_spots(volunteers), volunteers, report: everyone.report() }
+  Overview {
+    shared: shared_weak_spots(volunteers),
+    volunteers,
+    tinted: people_weak_at.filter((_, count) => count >= 2).keys(),
+    report: everyone.report(),
+  }
 }
 
 export query volunteer(user: User, db: State, now: Now, id: Text, period: Period) -> Progress {

@@ -5,9 +5,10 @@ import ./account { joined, signed_in }
 import ./main { play }
 import ./practice { asked, reply }
 import ./progress { grid_in }
-import ./triggers { add_trigger, change_trigger }
+import ./triggers { add_trigger, change_trigger, remove_trigger }
 import ./type_table { types_in }
 import ./vocabulary { add_word }
+import ./weak_types { history_of, mixed_course }
 
 with scenarios
 
@@ -96,5 +97,118 @@ test "a withdrawn round counts toward a type once she goes on" with test_tabs {
     expect tab.count(css(".of-mutation")) == 0
     tab.click("Next phrase")
     expect entries_in(tab).first() == "aspirate mutation"
+  })
+}
+
+fn list_after(history: [Round]) -> Text {
+  list = of(history, mixed_course())
+  types = list.types.map(entry => {
+    "{entry.weak.mutation.name} [{entry.inside.map(it => it.topic.label()).join(", ")}]"
+  })
+
+  (types + list.alone.map(it => it.topic.label())).join(", ")
+}
+
+// These make the soft mutation weak, and blame "dy" and p.
+const no_soft: [Str] = ["-dy cath, -dy pen, -ei pen", "-dy cath"]
+
+test "a trigger or a letter is inside a type only if it has missed mutations, all of that type" {
+  (played, expected) = each(
+    ("-ei cath, -ei pen", "soft [dy (dy), p, ei (ei)]"),
+    ("-fy cath, -fy pen", "soft [dy (dy), p], fy (fy)"),
+    ("-ei afal, +dy afal", "soft [dy (dy), p], ei (ei)"),
+    ("-dy afal, +ei afal", "soft [dy (dy), p]"),
+    ("-dy gêm, -dy gardd, +ei gardd", "soft [dy (dy), p]"),
+    ("-dy pen, -fy pen", "soft [dy (dy)], p"),
+  )
+  expect list_after(history_of(no_soft + [played])) == expected
+}
+
+test "a missed mutation that has no type keeps its spot outside, until that clears" {
+  var marks = rounds.marks_of("-dy pen, +dy afal")
+  marks[0].phrase.basis = :changed("f")
+  marks[1].phrase.basis = :changed("b")
+  earlier: List<Round> = [Round { marks }]
+  expect list_after(earlier + history_of(no_soft)) == "soft [dy (dy)], p"
+  expect list_after(earlier + history_of(["+fy pen", "+fy pen", "+fy pen"] + no_soft))
+    == "soft [dy (dy), p]"
+}
+
+test "a spot inside a type clears as before, and is by itself again if the type clears first" {
+  expect list_after(history_of(no_soft + ["+fy pen", "+a pen", "+fy pen"])) == "soft [dy (dy)]"
+  expect list_after(history_of(no_soft + ["+ei cath", "+ei cath", "+ei cath"])) == "dy (dy), p"
+}
+
+fn inside_in(tab: BrowserTab) -> List<Text> { tab.texts(css(".inside .topic")) }
+
+// Her weak triggers and letters, worked out from the rounds under Latest slips.
+pub fn blamed_in(volunteer: TestClient) -> List<Text> {
+  slips = volunteer.send(Server.progress.mine(:all_time)).latest_slips
+  blamed = slips.flat_map(it => weak_spots.blamed(Round { marks: it.marks }))
+  Set.of(blamed.map(topic => topic.label())).keys().sorted()
+}
+
+test "one gap is one entry, with every weak trigger and letter inside it" with test_tabs {
+  play(() => {
+    (_, nia) = (small_course(), joined("nia"))
+    miss_a_round(nia)
+    expect entries_in(nia.open_tab("/")).sorted() == blamed_in(nia) and blamed_in(nia).size == 2
+
+    miss_a_round(nia)
+    tab = nia.open_tab("/grid")
+    expect entries_in(tab) == ["aspirate mutation"] and tab.is_visible("3 right to clear")
+    expect inside_in(tab).sorted() == blamed_in(nia)
+    expect tab.texts(css(".heat .topic")).sorted() == blamed_in(nia)
+    expect types_in(tab) == "aspirate 0/6 6 0 0"
+    expect tab.texts(css(".stats dd")) == ["6", "0%", "2", "2"]
+
+    tab.click("Practise {blamed_in(nia)[0]}")
+    expect tab.texts(css(".focus .topic")) == blamed_in(nia)[..1]
+  })
+}
+
+test "what was inside a type is by itself while the course has no phrase of it" with test_tabs {
+  play(() => {
+    ((editor, a, tri), nia) = (small_course(), nia_without_the_aspirate())
+    before = nia.send(Server.practice.standing()).weak_spots
+    _ = add_trigger(editor, "dy", "your", :soft)
+    for id in [a, tri] {
+      change_trigger(editor, id, it => { it.changes = Pattern.soft.changes() })
+    }
+
+    tab = nia.open_tab("/grid")
+    expect entries_in(tab).sorted() == blamed_in(nia) and inside_in(tab) == []
+    expect types_in(tab) == "aspirate 0/6 6 0 0"
+
+    change_trigger(editor, tri, it => { it.changes = Pattern.aspirate.changes() })
+    expect nia.send(Server.practice.standing()).weak_spots == before
+  })
+}
+
+test "the Team screen has the types, and omits what's inside them" with test_tabs {
+  play(() => {
+    (editor, sian) = (signed_in("admin"), joined("sian"))
+    (dy, _) = (add_trigger(editor, "dy", "your", :soft), add_trigger(editor, "a", "and", :aspirate))
+    _ = add_word(editor, "ci", "dog")
+    miss_a_round(sian)
+    expect entries_in(sian.open_tab("/")) == ["c"]
+
+    remove_trigger(editor, dy)
+    _ = (add_trigger(editor, "tri", "three", :aspirate), add_word(editor, "pen", "head"))
+    miss_a_round(sian)
+    hers = sian.open_tab("/")
+    expect entries_in(hers) == ["aspirate mutation", "c"]
+    expect inside_in(hers).sorted() == blamed_in(sian).filter(it => it != "c")
+    expect inside_in(hers).count(it => it is "a (and)" | "tri (three)") == 1
+
+    nia = nia_without_the_aspirate()
+    tab = editor.open_tab("/team")
+    expect tab.texts(css(".volunteers tr:nth-child(2) .topic")) == ["aspirate mutation"]
+    expect tab.texts(css(".volunteers tr:nth-child(3) .topic")) == ["aspirate mutation", "c"]
+    expect tab.texts(css(".spots .topic, .spots small")) == ["aspirate mutation", "nia, sian"]
+
+    // The grid is as it was before there were types.
+    in_both = blamed_in(nia).filter(it => blamed_in(sian).has(it))
+    expect not in_both.is_empty() and tab.texts(css(".heat .topic")).sorted() == in_both
   })
 }

@@ -2,14 +2,22 @@
 // three phrases with it right at the first try.
 import ../share/alphabet { Letter }
 import ../share/course { Course }
+import ../share/mutations { Mutation, type_of }
 import ../share/phrases { Part, Phrase }
 import ../share/rounds { Round }
 import ../share/topics { Topic, answers_to_clear }
 import ./evidence { Recovery }
 
 // If she missed one of its mutations in any round that has blamed it since it became weak, then
-// only phrases that mutate can show that she has learnt it.
-pub data WeakSpot { topic: Topic, slips: Int, right_since: Int = 0, needs_mutation: Bool }
+// only phrases that mutate can show that she has learnt it. If all that she missed in those rounds
+// are of one type, that's its `only_type`.
+pub data WeakSpot {
+  topic: Topic,
+  slips: Int,
+  right_since: Int = 0,
+  needs_mutation: Bool,
+  only_type: Mutation?,
+}
 
 fn WeakSpot.is_tested_by(self, phrase: Phrase) -> Bool {
   is_fair = match phrase.basis {
@@ -37,7 +45,8 @@ fn WeakSpot.has_test_in(self, course: Course) -> Bool {
     :trigger(trigger) => @is_tested_with(course, trigger.id, word_id)
     :letter(letter) => alphabet.first_letter(word.text) == letter
       and course.triggers.any((trigger_id, _) => @is_tested_with(course, trigger_id, word_id))
-    :mutation(_) => course.triggers.any((trigger_id, _) => @is_tested_with(course, trigger_id, word_id))
+    :mutation(_) =>
+      course.triggers.any((trigger_id, _) => @is_tested_with(course, trigger_id, word_id))
   })
 }
 
@@ -100,7 +109,7 @@ pub fn Tracker.listed(self, course: Course) -> List<WeakSpot> {
 }
 
 pub spec fn WeakSpot.recovery(self) -> Recovery {
-  Recovery { right_since: @right_since, needs_mutation: @needs_mutation }
+  Recovery { right_since: @right_since, needs_mutation: @needs_mutation, only_type: @only_type }
 }
 
 spec fn recovery_in(spots: Map<Topic, WeakSpot>, topic: Topic) -> Recovery? {
@@ -178,13 +187,25 @@ fn add_round(edit spots: Map<Topic, WeakSpot>, round: Round) {
         }
     }
 
-    slips = (spots.get(topic)?.slips else 0) + 1
-    needs_mutation = (spots.get(topic)?.needs_mutation else false) or round.marks.any(it => {
-      not it.is_right and it.phrase.basis is :changed(_) and topic.covers(it.phrase)
-    })
-
-    spots[topic] = WeakSpot { topic, slips, needs_mutation }
+    earlier = spots.get(topic)
+      else WeakSpot { topic, slips: 0, needs_mutation: false, only_type: none }
+    spots[topic] = earlier.blamed_by(round)
   }
+}
+
+fn WeakSpot.blamed_by(self, round: Round) -> WeakSpot {
+  var spot = WeakSpot { ..self, slips: @slips + 1, right_since: 0 }
+  for mark in round.marks {
+    if mark.is_right or mark.phrase.basis is not :changed(_) or not @topic.covers(mark.phrase) {
+      continue
+    }
+
+    missed = type_of(mark.phrase)
+    spot.only_type = if not spot.needs_mutation or spot.only_type == missed { missed } else { none }
+    spot.needs_mutation = true
+  }
+
+  spot
 }
 
 fn credit(edit spots: Map<Topic, WeakSpot>, phrase: Phrase) {

@@ -8,7 +8,7 @@ import ../../src/team
 import ./layout { Heading, Shell }
 import ./report_view { ReportView }
 import ./review { MarkList }
-import ./weak_spot_list { WeakSpotList }
+import ./weak_spot_list { WeakSpotList, triggers_and_letters }
 
 view MyGridScreen(edit period: Period = :all_time) at "/grid" in Shell {
   live mine = await Server.progress.mine(@period)
@@ -33,7 +33,7 @@ view ProgressView(shown: Progress, edit period: Period, is_mine: Bool) {
     <h2>"Triggers and letters"</h2>
     <ReportView
       report={shown.report}
-      weak={shown.weak_spots.alone.map(spot => spot.topic)}
+      weak={triggers_and_letters(shown.weak_spots)}
       period={edit @period}
     />
   </section>

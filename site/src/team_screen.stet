@@ -20,7 +20,7 @@ view TeamScreen(edit period: Period = :all_time) at "/team" in Shell {
     <h2>"Everyone's answers together"</h2>
     <ReportView
       report={@overview.report}
-      weak={@overview.shared.map(spot => spot.topic)}
+      weak={@overview.tinted}
       period={edit @period}
     />
   </section>
