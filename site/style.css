@@ -51,9 +51,10 @@ h2, h3, .gap input, [lang=cy]:not(input, small) { font-family: var(--font-headin
 /* Triggers are blue, words and their letters are amber, and types are teal, wherever a cause is shown. */
 .of-trigger { --ink: light-dark(#27509b, #a5c1f5); --wash: light-dark(#e7eefb, #1d2940) }
 .of-word, .of-letter { --ink: light-dark(#85500a, #f0c27a); --wash: light-dark(#fcf0d8, #382a12) }
-.of-mutation { --ink: light-dark(#0d5f66, #8fd8de); --wash: light-dark(#dff3f4, #143234) }
 .of-both { --ink: light-dark(#713a8f, #d9b3ee); --wash: light-dark(#f3e9f9, #30203a) }
 .of-exception, .of-unclear { --ink: var(--foreground); --wash: var(--muted) }
+/* This comes last, since a type takes over the headline from any other cause. */
+.of-mutation { --ink: light-dark(#0d5f66, #8fd8de); --wash: light-dark(#dff3f4, #143234) }
 
 /* The drill */
 .drill.card { display: flex; flex-direction: column; align-items: center; justify-content: center; gap: 1.25rem; min-height: 28rem; padding: 1.75rem clamp(.75rem, 3vw, 2.5rem); text-align: center }

@@ -1,5 +1,5 @@
-// What a volunteer's marks show. This is only for the claims in weak_spots.stet and
-// weak_types.stet, which hold the code to it, so don't merge it with them.
+// What a volunteer's marks show. This is only for the claims in weak_spots.stet, weak_types.stet
+// and reviews.stet, which hold the code to it, so don't merge it with them.
 import ../share/alphabet { Letter }
 import ../share/course { Course }
 import ../share/mutations { Mutation, type_of }
@@ -160,6 +160,13 @@ pub spec fn type_recovery_after(before: Int?, round: Round, slips: [Mark], mutat
 
 pub spec fn is_slip_of(mark: Mark, mutation: Mutation) -> Bool {
   not mark.is_right and type_of(mark.phrase) == mutation
+}
+
+// The round has slips, they're all of this type, and she got none of the type right in it.
+pub spec fn misses_only(round: Round, mutation: Mutation) -> Bool {
+  (any mark in round.marks { not mark.is_right })
+    and (every mark in round.marks { mark.is_right or type_of(mark.phrase) == mutation })
+    and not (any mark in round.marks { mark.is_right and type_of(mark.phrase) == mutation })
 }
 
 // Her slips of a type since her last right answer of it, in the rounds that are over.

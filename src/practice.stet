@@ -49,7 +49,10 @@ export query stage(user: User, db: State) -> Stage {
   }
 
   if round.asking is not none { return :withdrawn(round.marks.map(slip_of)) }
-  if round.marks.is_empty() { :ready } else { :over(reviews.of(round)) }
+  first = round.marks.first() else return :ready
+
+  // Only a slip's headline depends on her earlier rounds.
+  :over(reviews.of_last(if first.is_right { [round] } else { access.history(db, user, user.id) }))
 }
 
 fn is_current(phrase: Phrase, course: Course) -> Bool {

@@ -24,13 +24,24 @@ export query mine(user: User, db: State, now: Now, period: Period) -> Progress {
 
 pub fn progress_of(db: State, user: User, id: Str, period: Period, now: Moment) -> Progress {
   history = access.history(db, user, id)
-  slips = history.filter(round => round.asking is none and rounds.cause(round.marks) is not none)
   Progress {
     name: account.name_of(db, id),
     report: report_on(history, period, now),
     weak_spots: weak_list.of(history, access.course(db)),
-    latest_slips: slips[max(0, slips.size - slips_shown)..].reversed().map(reviews.of),
+    latest_slips: latest_slips(history),
   }
+}
+
+fn latest_slips(history: [Round]) -> List<Review> {
+  var latest = List<Review>()
+  for at, round in reverse history {
+    if latest.size == slips_shown { break }
+    if round.asking is none and rounds.cause(round.marks) is not none {
+      latest.push(reviews.of_last(history[..at + 1]))
+    }
+  }
+
+  latest
 }
 
 // A round belongs to the period in which its first phrase was answered.

@@ -1,10 +1,13 @@
 import test_tabs { BrowserTab, css }
-import server/scenarios
+import server/scenarios { TestClient }
 import ./account { joined, signed_in }
 import ./main { play }
-import ./practice { reply }
-import ./triggers { add_trigger }
+import ./practice { reply, two_phrases }
+import ./triggers { add_trigger, change_trigger, remove_trigger }
 import ./vocabulary { add_word, change_word }
+import ./type_table { types_in }
+import ./weak_list { aspirate, entries_in, miss, miss_a_round, small_course }
+import ./weak_types { history_of }
 
 with scenarios
 
@@ -49,5 +52,87 @@ test "she's told what she used where the phrase has no type" with test_tabs {
     }
 
     expect explained(nia.open_tab("/")) == [reason, "You used the soft mutation."]
+    expect types_in(nia.open_tab("/grid")) == ""
+  })
+}
+
+fn type_in_headline(played: [Str]) -> Mutation? { of_last(history_of(played)).weak_type }
+
+const three_slips = "-dy cath, -dy pen, -ei pen"
+
+test "the headline names a weak type if it's all that she missed, and she got none of it right" {
+  last = each(three_slips, "-dy cath", "-dy cath, +a cath", "-dy cath, +dy afal")
+  expect type_in_headline([three_slips, last]) == :soft
+  expect type_in_headline([last]) is none
+
+  // It's still weak, though her run of slips has ended.
+  expect type_in_headline([three_slips, three_slips, "+dy pen", last]) == :soft
+}
+
+test "any other round keeps its usual headline, though a type is weak" {
+  last = each(
+    "+dy cath",
+    "-dy cath, +dy pen",
+    "-dy cath, -fy cath",
+    "-dy gêm, -dy gardd",
+    "-dy cath, -dy afal",
+    "-dy afal",
+    "-fy cath",
+  )
+  expect type_in_headline([three_slips, three_slips, last]) is none
+}
+
+fn headline_for(volunteer: TestClient) -> Text {
+  volunteer.open_tab("/").texts(css(".finding h2")).join("")
+}
+
+fn aspirate_needs(volunteer: TestClient) -> List<Text> {
+  volunteer.open_tab("/grid").texts(css(".spots .of-mutation + small"))
+}
+
+test "a round keeps its headline, as the type becomes weak and clears" with test_tabs {
+  play(() => {
+    ((editor, a, tri), nia) = (small_course(), joined("nia"))
+    miss_a_round(nia)
+    first = headline_for(nia)
+    expect first.starts_with("It's both")
+    miss_a_round(nia)
+    expect headline_for(nia) == "It's the aspirate mutation"
+    expect nia.open_tab("/").has_text(css(".finding p"), "after different triggers")
+
+    for _ in 0..2 { aspirate(nia) }
+    expect aspirate_needs(nia) == ["1 right to clear"]
+    miss(nia)
+    aspirate(nia)
+    third = headline_for(nia)
+    expect third.starts_with("It's the trigger") or third.starts_with("It's the letter")
+    expect aspirate_needs(nia) == ["3 right to clear"]
+
+    for _ in 0..3 { aspirate(nia) }
+    expect aspirate_needs(nia) == [] and nia.open_tab("/grid").count(css(".inside")) == 0
+    still_weak = nia.open_tab("/grid").texts(css(".heat .topic"))
+    expect not still_weak.is_empty()
+    expect entries_in(nia.open_tab("/")).sorted() == still_weak.sorted()
+
+    if each(false, true) {
+      for id in [a, tri] { remove_trigger(editor, id) }
+    }
+
+    expect nia.open_tab("/grid").texts(css(".slips h3"))
+      == [third, "It's the aspirate mutation", first]
+  })
+}
+
+test "slips after one trigger always name it, even if it's rewritten" with test_tabs {
+  play(() => {
+    ((editor, dy), nia) = (two_phrases(), joined("nia"))
+    for meaning in ["your", "your", "thy", "thy"] {
+      change_trigger(editor, dy, trigger => { trigger.meaning = meaning })
+      miss_a_round(nia)
+      expect headline_for(nia) == "It's the trigger “dy” ({meaning})"
+    }
+
+    tab = nia.open_tab("/grid")
+    expect types_in(tab) == "soft 0/8 8 0 0" and entries_in(tab) == ["dy (thy)"]
   })
 }

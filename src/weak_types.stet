@@ -30,6 +30,13 @@ pub fn find(history: [Round], course: Course) -> List<WeakType> {
   Mutation.all.filter_map(mutation => trend_in(history, mutation).listed(course))
 }
 
+// Unlike `find`, this doesn't ask whether the course can still test it.
+pub fn is_weak(history: [Round], mutation: Mutation) -> Bool {
+  claim result == (evidence.type_recovery(history, mutation) is not none)
+
+  trend_in(history, mutation).right_since is not none
+}
+
 // Follows one volunteer's weak types as her rounds are added, oldest first.
 pub type Tracker { trends: List<Trend> }
 

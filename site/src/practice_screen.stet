@@ -60,7 +60,7 @@ view Outcome(shown: Review, run: Int) {
     <h2 class="verdict success" lang="cy">"Cywir!"</h2>
     if run > 1 { <p class="badge success run">"{run} in a row"</p> }
   } else {
-    <Finding marks={shown.marks}/>
+    <Finding shown={shown}/>
   }
   <MarkList shown={shown}/>
 }

@@ -50,8 +50,8 @@ view ProgressView(shown: Progress, edit period: Period, is_mine: Bool) {
 view SlipCard(shown: Review) {
   cause = rounds.cause(shown.marks) else return
 
-  <li class="card of-{cause.name}">
-    <h3>{review.headline(cause, rounds.suspect(shown.marks))}</h3>
+  <li class="card of-{cause.name}" class.of-mutation={shown.weak_type is not none}>
+    <h3>{review.headline(cause, shown)}</h3>
     <small class="muted"><RelativeTime at={shown.marks[0].at} is_past={true}/></small>
     <MarkList shown={shown}/>
   </li>

@@ -2,21 +2,28 @@
 import icons { Icon }
 import ../../share/mutations
 import ../../share/phrases { Phrase }
-import ../../share/rounds { Cause, Mark }
+import ../../share/rounds { Cause }
 import ../../src/marking { Mistake }
 import ../../src/reviews { Review }
 import ./welsh { PhraseText }
 
-pub view Finding(marks: [Mark]) {
-  cause = rounds.cause(marks) else return
+pub view Finding(shown: Review) {
+  cause = rounds.cause(shown.marks) else return
 
-  <div class="finding of-{cause.name}">
-    <h2>{headline(cause, rounds.suspect(marks))}</h2>
-    <p>{evidence(cause, marks.any(mark => mark.is_right))}</p>
+  <div class="finding of-{cause.name}" class.of-mutation={shown.weak_type is not none}>
+    <h2>{headline(cause, shown)}</h2>
+    if shown.weak_type is none {
+      <p>{evidence(cause, shown.marks.any(mark => mark.is_right))}</p>
+    } else {
+      <p>"That's all you missed here, and you've been missing it after different triggers and on different letters."</p>
+    }
   </div>
 }
 
-pub fn headline(cause: Cause, slip: Phrase) -> Text {
+pub fn headline(cause: Cause, shown: Review) -> Text {
+  if shown.weak_type is some(mutation) { return "It's the {mutation.label()}" }
+
+  slip = rounds.suspect(shown.marks)
   trigger = "“{slip.trigger.text}” ({slip.trigger.meaning})"
   match cause {
     :trigger => "It's the trigger {trigger}"
