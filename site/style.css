@@ -98,6 +98,7 @@ h2, h3, .gap input, [lang=cy]:not(input, small) { font-family: var(--font-headin
 .spots .whole-type { flex-wrap: wrap }
 .inside { flex-basis: 100%; align-items: center; margin: 0 }
 .inside .topic { font-size: .9rem }
+.show-all { justify-self: start; align-self: start }
 .spots small { color: var(--muted-foreground) }
 
 /* The grid */

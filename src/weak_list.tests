@@ -1,10 +1,11 @@
 import test_tabs { BrowserTab, css }
 import server/scenarios { TestClient }
+import ../share/alphabet { Letter }
 import ../share/patterns { Pattern }
 import ./account { joined, signed_in }
 import ./main { play }
 import ./practice { asked, reply }
-import ./progress { grid_in }
+import ./progress { grid_in, practise }
 import ./triggers { add_trigger, change_trigger, remove_trigger }
 import ./type_table { types_in }
 import ./vocabulary { add_word }
@@ -210,5 +211,41 @@ test "the Team screen has the types, and omits what's inside them" with test_tab
     // The grid is as it was before there were types.
     in_both = blamed_in(nia).filter(it => blamed_in(sian).has(it))
     expect not in_both.is_empty() and tab.texts(css(".heat .topic")).sorted() == in_both
+  })
+}
+
+// She wrongly puts an h before the word, and gets the follow-up right.
+fn slip_on_vowel(volunteer: TestClient, vowel: Letter) {
+  practise(volunteer, vowel, ["h{vowel.name}n"])
+  aspirate(volunteer)
+}
+
+test "above a grid, the first four entries are shown until she asks for all" with test_tabs {
+  play(() => {
+    ((editor, _, _), team) = (small_course(), [joined("nia"), joined("mair")])
+    for volunteer in team {
+      for _ in 0..2 { miss_a_round(volunteer) }
+    }
+
+    for vowel in [Letter.a, :e, :i, :o] {
+      expect not team[0].open_tab("/grid").is_visible("Show all")
+      expect not editor.open_tab("/team").is_visible("Show all")
+      _ = add_word(editor, "{vowel.name}n", "-")
+      for volunteer in team { slip_on_vowel(volunteer, vowel) }
+    }
+
+    all: List<Text> = ["aspirate mutation", "a", "e", "i", "o"]
+    drill = team[0].open_tab("/")
+    expect entries_in(drill) == all and not drill.is_visible("Show all")
+
+    hers = editor.open_tab("/team")
+    hers.click("nia")
+    for tab in [team[0].open_tab("/grid"), hers, editor.open_tab("/team")] {
+      expect entries_in(tab) == all[..4]
+      tab.click("Show all")
+      expect entries_in(tab) == all
+      tab.click("Show fewer")
+      expect entries_in(tab) == all[..4]
+    }
   })
 }

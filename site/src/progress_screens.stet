@@ -27,7 +27,7 @@ view VolunteerScreen(id: Text, edit period: Period = :all_time) at "/team/{id}" 
 view ProgressView(shown: Progress, edit period: Period, is_mine: Bool) {
   <section>
     <h2>"Weak spots"</h2>
-    <WeakSpotList list={shown.weak_spots} is_mine={is_mine}/>
+    <WeakSpotList list={shown.weak_spots} is_mine={is_mine} is_above_grid={true}/>
   </section>
   <section>
     <h2>"Triggers and letters"</h2>

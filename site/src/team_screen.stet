@@ -6,7 +6,7 @@ import ../../share/periods { Period }
 import ../../src/team { SharedWeakSpot, Volunteer }
 import ./layout { Heading, Shell }
 import ./report_view { ReportView }
-import ./weak_spot_list { TopicChip }
+import ./weak_spot_list { ShowAll, TopicChip, entries_above_grid }
 
 view TeamScreen(edit period: Period = :all_time) at "/team" in Shell {
   live overview = await Server.team.overview(@period)
@@ -74,14 +74,18 @@ view VolunteerTable(volunteers: [Volunteer]) {
 }
 
 view SharedWeakSpots(spots: [SharedWeakSpot]) {
+  var shows_all = false
+
   <section>
     <h2>"Worth going over together"</h2>
     <ul class="spots">
-      for spot in spots key spot.topic {
+      for i, spot in spots key spot.topic {
+        if not @shows_all and i >= entries_above_grid { continue }
         <li>
           <div><TopicChip topic={spot.topic}/> <small>{spot.names.sorted().join(", ")}</small></div>
         </li>
       }
     </ul>
+    <ShowAll entries={spots.size} shows_all={edit @shows_all}/>
   </section>
 }

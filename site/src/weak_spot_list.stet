@@ -18,21 +18,38 @@ table color_of(topic: Topic) -> Literal {
   :mutation(_) => "of-mutation"
 }
 
-pub view WeakSpotList(list: WeakList, is_mine: Bool) {
-  if list.types.is_empty() and list.alone.is_empty() {
+// Any more would push a grid out of sight.
+pub const entries_above_grid = 4
+
+pub view ShowAll(entries: Int, edit shows_all: Bool) {
+  if entries > entries_above_grid {
+    <button class="link show-all" aria-expanded={@shows_all} on.click={@shows_all = not @shows_all}>
+      if @shows_all { "Show fewer" } else { "Show all" }
+    </button>
+  }
+}
+
+pub view WeakSpotList(list: WeakList, is_mine: Bool, is_above_grid: Bool = false) {
+  var shows_all = not is_above_grid
+  live entries = list.types.size + list.alone.size
+
+  if @entries == 0 {
     <p class="muted">
       "None at the moment. A trigger or a letter is listed here when a slip is traced to it."
     </p>
   }
   <ul class="spots">
     for entry in list.types key entry.weak.mutation { <TypeItem entry={entry} is_mine={is_mine}/> }
-    for spot in list.alone key spot.topic {
+    for i, spot in list.alone key spot.topic {
+      // There are only four types, so they always fit.
+      if not @shows_all and list.types.size + i >= entries_above_grid { continue }
       <li>
         <div><TopicChip topic={spot.topic}/> <small>{summary(spot)}</small></div>
         if is_mine { <PractiseButton topic={spot.topic} class="small"/> }
       </li>
     }
   </ul>
+  if is_above_grid { <ShowAll entries={@entries} shows_all={edit @shows_all}/> }
 }
 
 view TypeItem(entry: TypeEntry, is_mine: Bool) {
