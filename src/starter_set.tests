@@ -142,3 +142,13 @@ test "an exception spells the trigger where the w that's left is a vowel"
     expect_drilled("yr", "wyddor", "g")
   })
 }
+
+test "the Triggers screen says that a dropped g gives yr only before a vowel"
+    with scenarios, test_tabs {
+  play(() => {
+    editor = signed_in("admin")
+    (y, _) = keep_only_y_and(editor, "gardd")
+    changes = joined("nia").open_tab(each("/triggers", "/triggers/{y}")).texts(css(".changes li"))
+    expect changes.has("g drops (yr only before a vowel)") and changes.has("h (yr)")
+  })
+}

@@ -27,7 +27,13 @@ pub view LetterChanges(changes: [LetterChange]) {
         } else if change.to != change.from.name {
           " → " <b>{change.to}</b>
         }
-        if change.lead is some(lead) { <small lang="cy">" ({lead})"</small> }
+        if change.lead is some(lead) {
+          if change.to.is_empty() {
+            <small lang="cy">" ({lead}"</small> <small>" only before a vowel)"</small>
+          } else {
+            <small lang="cy">" ({lead})"</small>
+          }
+        }
       </li>
     }
   </ul>
