@@ -90,7 +90,12 @@ pub spec fn recovery_after(before: Recovery?, round: Round, topic: Topic) -> Rec
 // The type that all its missed mutations have, or none if there's no such type or no such slip.
 pub spec fn only_type_after(before: Recovery?, round: Round, topic: Topic) -> Mutation? {
   missed = round.marks.filter(mark => not mark.is_right and mutates(mark.phrase, topic))
-  so_far = if before?.needs_mutation == true { before?.only_type } else { type_of((try missed.first()).phrase) }
+  so_far = if before?.needs_mutation == true {
+    before?.only_type
+  } else {
+    type_of((try missed.first()).phrase)
+  }
+
   if every mark in missed { type_of(mark.phrase) == so_far } { so_far } else { none }
 }
 
@@ -120,7 +125,8 @@ pub spec fn has_slipped_on(history: [Round], topic: Topic) -> Bool {
 }
 
 pub spec fn is_about(phrase: Phrase, topic: Topic) -> Bool {
-  topic == :trigger(phrase.trigger) or topic == :letter(phrase.letter)
+  topic == :trigger(phrase.trigger)
+    or topic == :letter(phrase.letter)
     or (topic is :mutation(mutation) and type_of(phrase) == mutation)
 }
 
@@ -149,12 +155,18 @@ pub spec fn type_recovery(history: [Round], mutation: Mutation) -> Int? {
 }
 
 // `slips` are those since her last right answer of the type, as they stand when the round ends.
-pub spec fn type_recovery_after(before: Int?, round: Round, slips: [Mark], mutation: Mutation) -> Int? {
+pub spec fn type_recovery_after(
+  before: Int?,
+  round: Round,
+  slips: [Mark],
+  mutation: Mutation,
+) -> Int? {
   if round.asking is not none { return before }
   count = before else return if point_at_their_type(slips) { 0 } else { none }
   if any mark in round.marks { is_slip_of(mark, mutation) } { return 0 }
 
-  is_credited = round.marks.first() is some(first) and first.is_right and type_of(first.phrase) == mutation
+  is_credited =
+    round.marks.first() is some(first) and first.is_right and type_of(first.phrase) == mutation
   if not is_credited { count } else if count < 2 { count + 1 } else { none }
 }
 

@@ -4,8 +4,10 @@ import random
 import ../share/course { Exception, Kind, Kinds, Trigger, Welsh, Word }
 import ../share/patterns { Pattern }
 import ../share/rounds { Mark }
-import ./follow_ups
+import ./follow_ups { starter_course }
 import ./marking
+import ./reviews
+import ./weak_list
 
 // With so few words, two of them often share a first letter or half of one.
 table Noun | text: Str {
@@ -141,4 +143,47 @@ test "a trigger that mutates nothing doesn't hide her gap in another" {
   }
 
   expect weak_without_trigger(sketch, 1, "0") == [topic_of("0")]
+}
+
+fn is_ever_told_a_type(history: [Round], course: Course) -> Bool {
+  for played in 1..=history.size {
+    so_far = history[..played]
+    if not weak_list.of(so_far, course).types.is_empty() { return true }
+    if reviews.of_last(so_far).weak_type is not none { return true }
+  }
+
+  false
+}
+
+// She isn't asked anything that she'd get right at the first try, which would end her run of slips.
+fn slipped_rounds(course: Course, seed: Int, slips_on: fn(Phrase) -> Bool) -> List<Round> {
+  slipped = play_all(course, seed, slips_on).filter(round => not round.marks[0].is_right)
+  slipped + slipped
+}
+
+test "in any course, a gap in one trigger or one letter is never called a type" (
+  sketch: Sketch,
+  seed: Int,
+) {
+  made = course_of(sketch)
+  for id, _ in made.triggers {
+    expect not is_ever_told_a_type(slipped_rounds(made, seed, it => it.trigger.id == id), made)
+  }
+
+  for letter in [Letter.c, :p, :ll, :g, :w] {
+    expect not is_ever_told_a_type(slipped_rounds(made, seed, it => it.letter == letter), made)
+  }
+}
+
+test "in the starter set, someone who lacks one type gets one entry, and is told so" {
+  (course, lacked, seed) = (starter_course(), each(Mutation.all), each(1, 2))
+  var history = play_all(course, seed, it => type_of(it) == lacked), rng = random.new(seed)
+  rng.shuffle(edit history)
+  expect weak_list.of(history, course).topics() == [:mutation(lacked)]
+
+  // Her first rounds may not have shown it yet, but every slip after those is put down to it.
+  slipped = history.filter(round => not round.marks[0].is_right)
+  for played in 5..=slipped.size {
+    expect reviews.of_last(slipped[..played]).weak_type == lacked
+  }
 }
