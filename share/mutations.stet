@@ -1,7 +1,7 @@
 // The four types of mutation that tutors teach.
 import json { Json }
 import ./alphabet { Letter }
-import ./course { Beginning, Course, Trigger }
+import ./course { Course, Trigger }
 import ./patterns { Pattern }
 import ./phrases { Phrase }
 
@@ -17,9 +17,6 @@ pub Mutation is Json
 
 pub fn Mutation.label(self) -> Text { "{@name} mutation" }
 
-// What it turns a first letter into, or none if it leaves that letter alone.
-pub fn Mutation.beginning(self, letter: Letter) -> Beginning? { @pattern.beginning(letter) }
-
 // This goes by the phrase's own letter change, and never by its trigger, which may mix types or
 // have been changed since.
 pub fn type_of(phrase: Phrase) -> Mutation? {
@@ -29,23 +26,30 @@ pub fn type_of(phrase: Phrase) -> Mutation? {
   of_change(phrase.letter, to)
 }
 
-pub fn of_change(from: Letter, to: Str) -> Mutation? {
-  claim (result == :soft)
-    == ((from, to) is (:p, "b")
-      | (:t, "d")
-      | (:c, "g")
-      | (:b, "f")
-      | (:d, "dd")
-      | (:g, "")
-      | (:m, "f")
-      | (:ll, "l")
-      | (:rh, "r"))
-  claim (result == :nasal)
-    == ((from, to) is (:p, "mh") | (:t, "nh") | (:c, "ngh") | (:b, "m") | (:d, "n") | (:g, "ng"))
-  claim (result == :aspirate) == ((from, to) is (:p, "ph") | (:t, "th") | (:c, "ch"))
-  claim (result == :h) == (from is :a | :e | :i | :o | :u | :w | :y and to == "h" + from.name)
+pub table of_change(from: Letter, to: Str) -> Mutation? {
+  :p       | "b"   => :soft
+  :t       | "d"   => :soft
+  :c       | "g"   => :soft
+  :b or :m | "f"   => :soft
+  :d       | "dd"  => :soft
+  :g       | ""    => :soft
+  :ll      | "l"   => :soft
+  :rh      | "r"   => :soft
+  :p       | "mh"  => :nasal
+  :t       | "nh"  => :nasal
+  :c       | "ngh" => :nasal
+  :b       | "m"   => :nasal
+  :d       | "n"   => :nasal
+  :g       | "ng"  => :nasal
+  :p       | "ph"  => :aspirate
+  :t       | "th"  => :aspirate
+  :c       | "ch"  => :aspirate
+  _        | _     => if from.is_vowel() and to.strip_prefix("h") == from.name { :h } else { none }
+}
 
-  Mutation.all.first_where(mutation => mutation.beginning(from) == to)
+// A type has exactly the changes of the pattern that an editor chooses for it.
+pub proof fn follows_its_pattern(mutation: Mutation, from: Letter, to: Str) {
+  claim (of_change(from, to) == mutation) == (mutation.pattern.beginning(from) == to)
 }
 
 pub fn Mutation.has_phrase_in(self, course: Course) -> Bool {

@@ -74,23 +74,25 @@ pub fn mistake_in(mark: Mark) -> Mistake? {
 
   if mark.is_right or mark.typed.is_empty() { return none }
 
-  // As in `judge`, a word such as "Y Bala" may begin with its trigger.
-  (whole, word) = (plain(mark.typed), plain(mark.phrase.word.text))
-  given = whole.trim_prefix("{plain(mark.phrase.lead)} ")
-  if whole == word or given == word { return :left_unchanged }
+  // The Team screen asks this about every slip, and this is what "No change" sends.
+  phrase = mark.phrase
+  if mark.typed == phrase.word.text { return :left_unchanged }
 
-  letter = mark.phrase.letter
+  // As in `judge`, the trigger is cut off last, since a word such as "Y Bala" may begin with it.
+  (whole, word) = (plain(mark.typed), plain(phrase.word.text))
+  if mistake_of(whole, word, phrase.letter) is some(mistake) { return mistake }
+  if not whole.has(' ') { return none }
+  mistake_of(try whole.strip_prefix("{plain(phrase.lead)} "), word, phrase.letter)
+}
+
+fn mistake_of(given: Str, word: Str, letter: Letter) -> Mistake? {
+  if given == word { return :left_unchanged }
+  if given.is_empty() { return none }
+
+  // Dropping a letter may leave a space in front.
   ending = try word.strip_prefix(letter.name)
-  for mutation in Mutation.all {
-    beginning = mutation.beginning(letter) else continue
-
-    // Dropping a letter may leave a space in front, or no word at all.
-    respelt = "{beginning}{ending}"
-    form = respelt.trim()
-    if not form.is_empty() and (whole == form or given == form) { return :used(mutation) }
-  }
-
-  none
+  beginning = if given == ending.trim() { "" } else { try given.strip_suffix(ending) }
+  :used(try mutations.of_change(letter, beginning))
 }
 
 // What a saved mark has to say, given the text that's saved with it. `State.rules` holds `judge` to

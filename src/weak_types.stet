@@ -52,7 +52,8 @@ pub fn Tracker.listed(self, course: Course) -> List<WeakType> {
   @trends.filter_map(trend => trend.listed(course))
 }
 
-// How she's doing with one type. `right_since` is none unless it's weak.
+// How she's doing with one type. `right_since` is none unless it's weak, and `run` is only
+// followed until then.
 type Trend { mutation: Mutation, run: Run = Run {}, right_since: Int? = none }
 
 fn trend_in(history: [Round], mutation: Mutation) -> Trend {
@@ -63,7 +64,9 @@ fn trend_in(history: [Round], mutation: Mutation) -> Trend {
   for at, round in history {
     invariant trend.mutation == mutation
     invariant trend.right_since == evidence.type_recovery(history[..at], mutation)
-    invariant identical(trend.run.marks, evidence.slips_since_right(history[..at], mutation))
+    invariant if trend.right_since is none {
+      identical(trend.run.marks, evidence.slips_since_right(history[..at], mutation))
+    }
 
     trend.add(round)
   }
@@ -76,20 +79,23 @@ fn Trend.add(edit self, round: Round) {
   claim if round.asking is not none { identical(self, old self) }
 
   claim @mutation == old @mutation
-  claim identical(@run.marks, evidence.slips_after(old @run.marks, round, @mutation))
-  claim @right_since == evidence.type_recovery_after(old @right_since, round, @run.marks, @mutation)
+  spec slips = evidence.slips_after(old @run.marks, round, old @mutation)
+  claim @right_since == evidence.type_recovery_after(old @right_since, round, slips, @mutation)
+  claim if @right_since is none { identical(@run.marks, slips) }
 
   if round.asking is not none { return }
 
   for at, mark in round.marks {
     if type_of(mark.phrase) != @mutation { continue }
-    if mark.is_right { @run = Run {} } else { @run.add(mark) }
-
-    count = @right_since else continue
-    if not mark.is_right {
+    if mark.is_right {
+      @run = Run {}
+      if at == 0 and @right_since is some(count) {
+        @right_since = if count + 1 < answers_to_clear { count + 1 } else { none }
+      }
+    } else if @right_since is none {
+      @run.add(mark)
+    } else {
       @right_since = 0
-    } else if at == 0 {
-      @right_since = if count + 1 < answers_to_clear { count + 1 } else { none }
     }
   }
 
