@@ -67,6 +67,6 @@ pub fn Mutation.has_phrase_in(self, course: Course) -> Bool {
 }
 
 // This saves searching the vocabulary for a trigger that has no phrase of the type.
-fn Mutation.is_caused_by(self, trigger: Trigger) -> Bool {
+pub fn Mutation.is_caused_by(self, trigger: Trigger) -> Bool {
   trigger.changes.any(change => of_change(change.from, change.to) == self)
 }

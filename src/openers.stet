@@ -15,7 +15,7 @@ const recent_rounds = 4
 // Returns none if the course has no phrase at all, or none for her `focus`.
 pub fn choose(course: Course, history: [Round], focus: Topic?, edit rng: Rng) -> Phrase? {
   candidates = match focus {
-    some(topic) => topic.phrases_in(course)
+    some(topic) => candidates_for(topic, course, edit rng)
     none => mixed_candidates(course, history, edit rng)
   }
 
@@ -27,14 +27,30 @@ pub fn choose(course: Course, history: [Round], focus: Topic?, edit rng: Rng) ->
 
 fn mixed_candidates(course: Course, history: [Round], edit rng: Rng) -> List<Phrase> {
   if rng.chance(share_for_weak_spots) and rng.choice(weak_topics(course, history)) is some(topic) {
-    return topic.phrases_in(course)
+    return candidates_for(topic, course, edit rng)
   }
 
-  // Each trigger comes up equally often, however many words it goes before.
-  var trigger_ids = course.triggers.keys()
+  after_one_of(course.triggers.keys(), course, edit rng, _ => true)
+}
+
+// A type may cover most of the course, so only one trigger's phrases are built.
+fn candidates_for(topic: Topic, course: Course, edit rng: Rng) -> List<Phrase> {
+  :mutation(mutation) = topic else return topic.phrases_in(course)
+  causes = course.triggers.keys().filter(id => mutation.is_caused_by(course.triggers[id]))
+  after_one_of(causes, course, edit rng, phrase => topic.covers(phrase))
+}
+
+// Each trigger comes up equally often, however many words it goes before.
+fn after_one_of(
+  take trigger_ids: List<Text>,
+  course: Course,
+  edit rng: Rng,
+  is_wanted: fn(Phrase) -> Bool,
+) -> List<Phrase> {
   rng.shuffle(edit trigger_ids)
   for id in trigger_ids {
-    found = phrases.with_trigger(course, id)
+    var found = phrases.with_trigger(course, id)
+    found.retain(is_wanted)
     if not found.is_empty() { return found }
   }
 

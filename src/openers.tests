@@ -1,3 +1,4 @@
+import tasks
 import ../share/rounds { marks_of }
 import ./follow_ups { soft_course }
 import ./weak_types { history_of, mixed_course }
@@ -57,4 +58,14 @@ test "what's inside a type still opens mixed rounds" {
   // "dy" has a quarter of the rounds that are left to chance, which is 450. Of 400 each for the
   // soft mutation, itself and p, it has a half, all and a quarter.
   expect 1_050 < opened.count(it => it?.trigger.id == "dy") < 1_250
+}
+
+// Memory stands in for time here, since it's the same on any machine.
+test "a type is practised without building every phrase that has it" {
+  (triggers, words) = (List.filled_by(200, i => "dy{i}"), List.filled_by(200, i => "ca{i}"))
+  course = soft_course(triggers.map(text => text[..]), words.map(text => text[..]))
+  expect tasks.isolated(limits: tasks.Limits { memory: 1 << 20 }, () => {
+    var rng = random.new(1)
+    choose(course, [], :mutation(:soft), edit rng) is not none
+  })
 }

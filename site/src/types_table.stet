@@ -2,7 +2,6 @@
 import fields
 import extra/data_table
 import ../../share/mutations
-import ../../share/scores
 import ../../src/type_table { TypeRow }
 
 data Line { label: Text, right: Text, left_unchanged: Int, another_type: Int, other: Int }
