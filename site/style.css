@@ -92,7 +92,7 @@ h2, h3, .gap input, [lang=cy]:not(input, small) { font-family: var(--font-headin
 /* Weak spots */
 .topic { display: inline-block; min-width: 1.9rem; padding: .1rem .55rem; border-radius: var(--radius); background: var(--wash); color: var(--ink); font: 700 1.05rem/1.4 var(--font-heading); text-align: center }
 .topics { display: flex; flex-wrap: wrap; gap: .3rem }
-.spots { display: grid; grid-template-columns: repeat(auto-fill, minmax(15rem, 1fr)); gap: .5rem; padding: 0; list-style: none }
+.spots { display: grid; align-items: start; grid-template-columns: repeat(auto-fill, minmax(15rem, 1fr)); gap: .5rem; padding: 0; list-style: none }
 .spots li { display: flex; align-items: center; justify-content: space-between; gap: .5rem; margin: 0; padding: .6rem .75rem; border: 1px solid var(--border); border-radius: var(--radius); background: var(--card) }
 .spots li > div { display: grid; justify-items: start; gap: .25rem }
 .spots .whole-type { flex-wrap: wrap }
@@ -114,6 +114,7 @@ h2, h3, .gap input, [lang=cy]:not(input, small) { font-family: var(--font-headin
 .score.untried { color: var(--muted-foreground) }
 .legend { font-size: .85rem }
 .legend .score { padding-inline: .6rem }
+h3:has(+ .types) { font-size: 1.25rem }
 .types { max-width: 40rem }
 .types th { white-space: normal }
 .slips { grid-template-columns: repeat(auto-fill, minmax(min(22rem, 100%), 1fr)) }

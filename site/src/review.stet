@@ -15,7 +15,9 @@ pub view Finding(shown: Review) {
     if shown.weak_type is none {
       <p>{evidence(cause, shown.marks.any(mark => mark.is_right))}</p>
     } else {
-      <p>"That's all you missed here, and you've been missing it after different triggers and on different letters."</p>
+      <p>
+        "That's all you missed here, and you've been missing it after different triggers and on different letters."
+      </p>
     }
   </div>
 }
@@ -51,7 +53,9 @@ pub view MarkList(shown: Review) {
         <div>
           <PhraseText phrase={mark.phrase}/>
           <small>{explanation(mark.phrase)}</small>
-          if shown.mistakes[i] is some(mistake) { <small class="mistake">{describe(mistake)}</small> }
+          if shown.mistakes[i] is some(mistake) {
+            <small class="mistake">{describe(mistake)}</small>
+          }
         </div>
         <span class="given">
           if mark.is_right {

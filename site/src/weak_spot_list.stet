@@ -13,8 +13,8 @@ pub view TopicChip(topic: Topic) {
 }
 
 table color_of(topic: Topic) -> Literal {
-  :trigger(_) => "of-trigger"
-  :letter(_) => "of-letter"
+  :trigger(_)  => "of-trigger"
+  :letter(_)   => "of-letter"
   :mutation(_) => "of-mutation"
 }
 
@@ -49,7 +49,9 @@ pub view WeakSpotList(list: WeakList, is_mine: Bool, is_above_grid: Bool = false
       </li>
     }
   </ul>
-  if is_above_grid { <ShowAll entries={@entries} shows_all={edit @shows_all}/> }
+  if is_above_grid {
+    <ShowAll entries={@entries} shows_all={edit @shows_all}/>
+  }
 }
 
 view TypeItem(entry: TypeEntry, is_mine: Bool) {
@@ -93,7 +95,9 @@ pub fn triggers_and_letters(list: WeakList) -> List<Topic> {
 }
 
 pub view PractiseButton(topic: Topic, ...button) {
-  <button aria-label="Practise {topic.label()}" on.click={await practise(topic)} ...>"Practise"</button>
+  <button aria-label="Practise {topic.label()}" on.click={await practise(topic)} ...>
+    "Practise"
+  </button>
 }
 
 fn practise(topic: Topic) {
