@@ -83,13 +83,12 @@ pub spec fn recovery_after(before: Recovery?, round: Round, topic: Topic) -> Rec
   Recovery {
     right_since: 0,
     needs_mutation: before?.needs_mutation == true or misses_a_mutation(round, topic),
-    only_type: only_type_after(before, round, topic),
+    only_type: only_type_after(before, missed_in(round.marks, topic)),
   }
 }
 
 // The type that all its missed mutations have, or none if there's no such type or no such slip.
-pub spec fn only_type_after(before: Recovery?, round: Round, topic: Topic) -> Mutation? {
-  missed = round.marks.filter(mark => not mark.is_right and mutates(mark.phrase, topic))
+pub spec fn only_type_after(before: Recovery?, missed: [Mark]) -> Mutation? {
   so_far = if before?.needs_mutation == true {
     before?.only_type
   } else {
@@ -97,6 +96,19 @@ pub spec fn only_type_after(before: Recovery?, round: Round, topic: Topic) -> Mu
   }
 
   if every mark in missed { type_of(mark.phrase) == so_far } { so_far } else { none }
+}
+
+pub spec fn missed_in(marks: [Mark], topic: Topic) -> [Mark] {
+  marks.filter(mark => not mark.is_right and mutates(mark.phrase, topic))
+}
+
+// Its missed mutations in the rounds that have blamed it since it became weak.
+pub spec fn missed_behind(history: [Round], topic: Topic) -> [Mark] {
+  last = history.last() else return []
+  if recovery(history, topic) is none { return [] }
+
+  earlier = missed_behind(history[..history.size - 1], topic)
+  if weak_spots.blamed(last).has(topic) { earlier + missed_in(last.marks, topic) } else { earlier }
 }
 
 pub spec fn misses_a_mutation(round: Round, topic: Topic) -> Bool {
@@ -151,22 +163,31 @@ pub spec fn has_no_test(course: Course, topic: Topic, needs_mutation: Bool) -> B
 pub spec fn type_recovery(history: [Round], mutation: Mutation) -> Int? {
   last = try history.last()
   before = type_recovery(history[..history.size - 1], mutation)
-  type_recovery_after(before, last, slips_since_right(history, mutation), mutation)
+  if last.asking is not none { return before }
+  type_recovery_after(before, last.marks, slips_since_right(history, mutation), mutation)
 }
 
-// `slips` are those since her last right answer of the type, as they stand when the round ends.
+// A round has ended with these `marks`, which leaves these `slips` since her last right answer.
 pub spec fn type_recovery_after(
   before: Int?,
-  round: Round,
+  marks: [Mark],
   slips: [Mark],
   mutation: Mutation,
 ) -> Int? {
-  if round.asking is not none { return before }
-  count = before else return if point_at_their_type(slips) { 0 } else { none }
-  if any mark in round.marks { is_slip_of(mark, mutation) } { return 0 }
+  if before is none and point_at_their_type(slips) {
+    0
+  } else {
+    count_after(before, marks, mutation)
+  }
+}
+
+// Any slip of a weak type starts her count again, and her third right first try clears it.
+pub spec fn count_after(before: Int?, marks: [Mark], mutation: Mutation) -> Int? {
+  count = try before
+  if any mark in marks { is_slip_of(mark, mutation) } { return 0 }
 
   is_credited =
-    round.marks.first() is some(first) and first.is_right and type_of(first.phrase) == mutation
+    marks.first() is some(first) and first.is_right and type_of(first.phrase) == mutation
   if not is_credited { count } else if count < 2 { count + 1 } else { none }
 }
 
@@ -183,15 +204,21 @@ pub spec fn misses_only(round: Round, mutation: Mutation) -> Bool {
 
 // Her slips of a type since her last right answer of it, in the rounds that are over.
 pub spec fn slips_since_right(history: [Round], mutation: Mutation) -> [Mark] {
+  claim every slip in result {
+    not slip.is_right and any round in history {
+      any mark in round.marks { identical(mark, slip) }
+    }
+  }
+
   last = history.last() else return []
-  slips_after(slips_since_right(history[..history.size - 1], mutation), last, mutation)
+  earlier = slips_since_right(history[..history.size - 1], mutation)
+  if last.asking is none { slips_after(earlier, last.marks, mutation) } else { earlier }
 }
 
 // Only a round's last answer can be right, so one that is comes after all of her slips.
-pub spec fn slips_after(earlier: [Mark], round: Round, mutation: Mutation) -> [Mark] {
-  if round.asking is not none { return earlier }
-  if any mark in round.marks { mark.is_right and type_of(mark.phrase) == mutation } { return [] }
-  earlier + round.marks.filter(mark => type_of(mark.phrase) == mutation)
+pub spec fn slips_after(earlier: [Mark], marks: [Mark], mutation: Mutation) -> [Mark] {
+  if any mark in marks { mark.is_right and type_of(mark.phrase) == mutation } { return [] }
+  earlier + marks.filter(mark => type_of(mark.phrase) == mutation)
 }
 
 // There are four or more, with two first letters and two triggers among them.

@@ -17,7 +17,7 @@ pub data WeakSpot {
   right_since: Int = 0,
   needs_mutation: Bool,
   only_type: Mutation?,
-}
+} where needs_mutation or only_type is none
 
 fn WeakSpot.is_tested_by(self, phrase: Phrase) -> Bool {
   is_fair = match phrase.basis {
@@ -155,6 +155,21 @@ pub proof fn only_mutating_clears_it(history: [Round], at: Int, topic: Topic) {
   }
 }
 
+// A weak spot belongs inside a type exactly when it has missed mutations behind it, and all are of
+// that type.
+pub proof fn has_the_type_of_all_it_missed(history: [Round], topic: Topic, mutation: Mutation) {
+  spec missed = evidence.missed_behind(history, topic)
+  claim if evidence.recovery(history, topic) is some(so_far) {
+    so_far.needs_mutation != missed.is_empty()
+      and (so_far.only_type == mutation)
+        == (not missed.is_empty() and missed.all(mark => type_of(mark.phrase) == mutation))
+  }
+
+  if not history.is_empty() {
+    has_the_type_of_all_it_missed(history[..history.size - 1], topic, mutation)
+  }
+}
+
 fn add_round(edit spots: Map<Topic, WeakSpot>, round: Round) {
   proved require are_keyed(spots)
   claim are_keyed(spots)
@@ -194,15 +209,27 @@ fn add_round(edit spots: Map<Topic, WeakSpot>, round: Round) {
 }
 
 fn WeakSpot.blamed_by(self, round: Round) -> WeakSpot {
+  claim result.topic == @topic and result.right_since == 0
+  claim result.needs_mutation == (@needs_mutation or evidence.misses_a_mutation(round, @topic))
+  claim result.only_type
+    == evidence.only_type_after(@recovery(), evidence.missed_in(round.marks, @topic))
+
   var spot = WeakSpot { ..self, slips: @slips + 1, right_since: 0 }
-  for mark in round.marks {
+  for at, mark in round.marks {
+    invariant spot.topic == @topic and spot.right_since == 0
+    invariant spot.needs_mutation
+      == (@needs_mutation or not evidence.missed_in(round.marks[..at], @topic).is_empty())
+    invariant spot.only_type
+      == evidence.only_type_after(@recovery(), evidence.missed_in(round.marks[..at], @topic))
+
     if mark.is_right or mark.phrase.basis is not :changed(_) or not @topic.covers(mark.phrase) {
       continue
     }
 
     missed = type_of(mark.phrase)
-    spot.only_type = if not spot.needs_mutation or spot.only_type == missed { missed } else { none }
+    is_alike = not spot.needs_mutation or spot.only_type == missed
     spot.needs_mutation = true
+    spot.only_type = if is_alike { missed } else { none }
   }
 
   spot

@@ -37,6 +37,31 @@ pub fn is_weak(history: [Round], mutation: Mutation) -> Bool {
   trend_in(history, mutation).right_since is not none
 }
 
+// Someone who slips only after one trigger, however it's rewritten, or only on one letter, is never
+// told that a type is weak.
+pub proof fn needs_more_than_one_gap(
+  history: [Round],
+  id: Str,
+  letter: Letter,
+  mutation: Mutation,
+) {
+  spec slips_on_one_trigger = every round in history {
+    every mark in round.marks { mark.is_right or mark.phrase.trigger.id == id }
+  }
+
+  spec slips_on_one_letter = every round in history {
+    every mark in round.marks { mark.is_right or mark.phrase.letter == letter }
+  }
+
+  claim if slips_on_one_trigger or slips_on_one_letter {
+    evidence.type_recovery(history, mutation) is none
+  }
+
+  if not history.is_empty() {
+    needs_more_than_one_gap(history[..history.size - 1], id, letter, mutation)
+  }
+}
+
 // Follows one volunteer's weak types as her rounds are added, oldest first.
 pub type Tracker { trends: List<Trend> }
 
@@ -79,13 +104,22 @@ fn Trend.add(edit self, round: Round) {
   claim if round.asking is not none { identical(self, old self) }
 
   claim @mutation == old @mutation
-  spec slips = evidence.slips_after(old @run.marks, round, old @mutation)
-  claim @right_since == evidence.type_recovery_after(old @right_since, round, slips, @mutation)
-  claim if @right_since is none { identical(@run.marks, slips) }
+  claim if round.asking is none {
+    spec slips = evidence.slips_after(old @run.marks, round.marks, @mutation)
+    @right_since == evidence.type_recovery_after(old @right_since, round.marks, slips, @mutation)
+      and (@right_since is not none or identical(@run.marks, slips))
+  }
 
   if round.asking is not none { return }
 
+  prove every i, mark in round.marks { i == round.marks.size - 1 or not mark.is_right }
   for at, mark in round.marks {
+    invariant @mutation == old @mutation
+    invariant @right_since == evidence.count_after(old @right_since, round.marks[..at], @mutation)
+    invariant if @right_since is none {
+      identical(@run.marks, evidence.slips_after(old @run.marks, round.marks[..at], @mutation))
+    }
+
     if type_of(mark.phrase) != @mutation { continue }
     if mark.is_right {
       @run = Run {}
