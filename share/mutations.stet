@@ -48,8 +48,9 @@ pub table of_change(from: Letter, to: Str) -> Mutation? {
 }
 
 // A type has exactly the changes of the pattern that an editor chooses for it.
-pub proof fn follows_its_pattern(mutation: Mutation, from: Letter, to: Str) {
-  claim (of_change(from, to) == mutation) == (mutation.pattern.beginning(from) == to)
+pub proof fn follows_its_pattern(mutation: Mutation, phrase: Phrase) {
+  claim (type_of(phrase) == mutation)
+    == (phrase.basis is :changed(to) and mutation.pattern.beginning(phrase.letter) == to)
 }
 
 pub fn Mutation.has_phrase_in(self, course: Course) -> Bool {

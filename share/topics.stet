@@ -47,10 +47,18 @@ pub fn Topic.phrases_in(self, course: Course) -> List<Phrase> {
   match self {
     :trigger(trigger) => phrases.with_trigger(course, trigger.id).filter(phrase => @covers(phrase))
     :letter(letter) => with_letter(course, letter)
-    :mutation(_) => course.triggers.keys().flat_map(id => {
-      phrases.with_trigger(course, id).filter(phrase => @covers(phrase))
-    })
+    :mutation(_) => all_in(course).filter(phrase => @covers(phrase))
   }
+}
+
+fn all_in(course: Course) -> List<Phrase> {
+  claim every phrase in result {
+    phrases.find(course, phrase.trigger.id, phrase.word.id) == phrase
+  }
+
+  claim every id, _ in course.words { has_phrases_of(result, course, id) }
+
+  course.words.keys().flat_map(id => phrases.with_word(course, id))
 }
 
 fn with_letter(course: Course, letter: Letter) -> List<Phrase> {

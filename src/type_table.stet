@@ -2,7 +2,7 @@
 import ../share/mutations { Mutation, type_of }
 import ../share/rounds { Mark }
 import ../share/scores { Score }
-import ./marking
+import ./marking { Mistake }
 
 // The last three split her slips by what she did instead.
 pub data TypeRow {
@@ -31,16 +31,21 @@ pub fn TypeTally.new() -> TypeTally {
 pub fn TypeTally.add(edit self, mark: Mark) {
   claim identical(@marks(), old @marks() + [mark])
 
-  @added = proof_only(@added + [mark])
-  mutation = type_of(mark.phrase) else return
-  edit row = @rows.get_or_insert(mutation, TypeRow { mutation })
-  row.score.add(mark.is_right)
-  if mark.is_right { return }
+  if type_of(mark.phrase) is some(mutation) {
+    @rows.get_or_insert(mutation, TypeRow { mutation }).add(mark.is_right, marking.mistake_in(mark))
+  }
 
-  match marking.mistake_in(mark) {
-    some(:left_unchanged) => row.left_unchanged += 1
-    some(:used(used)) if used != mutation => row.another_type += 1
-    else => row.other += 1
+  @added = proof_only(@added + [mark])
+}
+
+fn TypeRow.add(edit self, is_right: Bool, mistake: Mistake?) {
+  @score.add(is_right)
+  if is_right { return }
+
+  match mistake {
+    some(:left_unchanged) => @left_unchanged += 1
+    some(:used(used)) if used != @mutation => @another_type += 1
+    else => @other += 1
   }
 }
 
