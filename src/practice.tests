@@ -160,7 +160,7 @@ type Upset =
   | word_removed
   | trigger_removed
 
-test "whatever the editor does, no answer is sent until the volunteer has left her round" {
+test "whatever the editor does, no answer or type is sent until she has left her round" {
   play(() => {
     ((editor, dy), nia) = (two_phrases(), joined("nia"))
     nia.send(Server.practice.start(:letter(:c)))
@@ -176,10 +176,10 @@ test "whatever the editor does, no answer is sent until the volunteer has left h
       :trigger_removed => remove_trigger(editor, dy)
     }
 
-    expect not is_sent(nia, "gi")
+    expect not is_sent(nia, "gi") and not is_sent(nia, "soft")
     nia.send(Server.practice.start(none))
     if not asked(nia).slips.is_empty() { reply(nia, "ben") }
-    expect is_sent(nia, "gi")
+    expect is_sent(nia, "gi") and is_sent(nia, "soft")
   })
 }
 

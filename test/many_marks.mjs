@@ -86,6 +86,8 @@ try {
   const marksEach = roundsEach * marksPerRound;
   assert.equal(overview.report.grid.overall.total.asked, volunteers * marksEach);
   assert.equal(overview.report.letter_slips, volunteers * roundsEach);
+  assert.deepEqual(overview.report.types.map((row) => [row.mutation, row.other]), [["soft", volunteers * marksEach]]);
+  assert.deepEqual(overview.shared.map((spot) => [spot.topic, spot.names.length]), [[{ mutation: "soft" }, volunteers]]);
   assert.equal(overview.volunteers.filter((her) => her.score.asked === marksEach).length, volunteers);
 } finally {
   server.kill();
