@@ -2,7 +2,7 @@
 
 A Welsh mutation drill for a community paper's volunteers, which works out whether a mistake came from the trigger or from the word's first letter.
 
-The editor enters triggers with their letter changes, and a vocabulary with its exceptions. A volunteer who slips on *dy + cath* is next asked something like *dy + pen* or *ei + cath*, and whichever swap puts her right shows the cause. She sees a grid of her weak triggers and letters, and can practise any of them by itself. Editors see everyone's.
+The editor enters triggers with their letter changes, and a vocabulary with its exceptions. A volunteer who slips on *dy + cath* is next asked something like *dy + pen* or *ei + cath*, and whichever swap puts her right shows the cause. If she keeps missing a whole type of mutation, such as the aspirate, she's told that. She sees a grid of her triggers and letters with a table of types, and can practise any weak spot by itself. Editors see everyone's.
 
 ## Starting it
     ADMIN_EMAIL=you@example.com ADMIN_PASSWORD=a-long-password stet run --watch
@@ -13,7 +13,7 @@ The starter set follows the standard grammar, but no Welsh speaker has read it. 
 
 To check it, run `stet prove --thorough` and `stet test --thorough --scripts`. The tests and `--watch` need Node 22.15 or later.
 
-share/ has the Welsh and the reasoning, so start at phrases.stet and rounds.stet. src/ is the server, with its rules in state.stet and access.stet, and site/ is the page.
+share/ has the Welsh and the reasoning, so start at phrases.stet, rounds.stet and mutations.stet. src/ is the server, with its rules in state.stet and access.stet, and site/ is the page.
 
 ## What's proved
 The proofs are about calls that finish, and trust Stet's store. They don't cover rounds that an earlier version saved.
@@ -46,16 +46,24 @@ Causes and weak spots:
 The grid:
 - Given her rounds, the grid counts each mark in the period exactly once, in the row for its trigger's Welsh and English as they were when she earned it, and in its letter's column, or the column for exceptions. Every square and total has the right numbers. Where a period begins, the percentages, and a row's place in the order are only tested.
 
+Types of mutation:
+- A phrase has a type exactly when its own letter change is in the editor's pattern for that type: Soft, Nasal, Aspirate or "H before vowels". Exceptions and unchanged words have none.
+- Given her rounds, a type is listed as weak exactly when a round ended with four or more slips of it since her last right answer of it, with two triggers and two first letters among them, she hasn't got three right at the first try since her last slip of it, and the course has a phrase of it. A round that isn't over counts for nothing. The order of the types is only tested.
+- Someone who slips only after one trigger, however it's rewritten, or only on one letter, never has a weak type.
+- Every trigger or letter that's listed as weak is either by itself or inside a type, with the same count toward clearing. It's inside a listed type exactly when it has missed mutations in the rounds that have blamed it since it became weak, and all are of that type.
+- Given her rounds up to one that's over, that round's headline names a type exactly when its slips are all of that type, she got none of it right there, and the type is then weak. Giving each round just those rounds, so that it keeps its headline, is only tested.
+- Given her rounds, the table has a row for just the types that have marks in the period's finished rounds. A row counts just those marks, and each slip is in one of its three columns. A right answer or "I don't know" is never called unchanged or another type. Telling which of those any other slip was is only tested.
+
 Who may do what:
 - A call to join is always refused, before a code is mailed or an account is added. That only an editor or an admin can invite is only tested.
 - Only an editor or an admin changes the triggers or the vocabulary.
 - A query can open a saved round only through one function, which opens it only for its volunteer or an editor. That each query passes it the real caller is only tested.
 
 ## What's checked on every call
-An exception's trigger exists, and only an editor sets someone else's name. A call that broke either rule would save nothing.
+An exception's trigger exists, and only an editor sets someone else's name. A call that broke either rule would save nothing. A round's headline and explanations are only worked out once it's over.
 
 ## What's only tested
-Everything else, including fetching the course and a volunteer's rounds from the store, choosing a round's first phrase, keeping the answers back until a round is over, putting everyone's rounds together for the Team screen, and every screen. Made-up learners, each with one gap in her knowledge, are put through the starter set and through generated courses. Scenes are played twice, changing only one volunteer's answer or weak spot, to see that no reply to another volunteer or a visitor differs. Other tests cover stale screens, simultaneous answers, lost replies, crashes, and strangers who call the server. test/many_marks.mjs opens the Team screen on the built server, with more marks than a request could hold.
+Everything else, including fetching the course and a volunteer's rounds from the store, choosing a round's first phrase, keeping the answers and their types back until a round is over, putting everyone's rounds together for the Team screen, and every screen. Made-up learners, each with one gap in her knowledge, are put through the starter set and through generated courses. Scenes are played twice, changing only one volunteer's answer or weak spot, to see that no reply to another volunteer or a visitor differs. Other tests cover stale screens, simultaneous answers, lost replies, crashes, and strangers who call the server. test/many_marks.mjs opens the Team screen on the built server, with more marks than a request could hold.
 
 ## Stet's parts
 Every table is extra/data_table, and the menus, tabs, questions, toasts and tooltips are Stet's widgets. It leaves out combobox, since the choices are few enough for a menu or five checkboxes, and shortcuts, since Enter alone runs the drill.
