@@ -38,7 +38,7 @@ Types of mutation:
 - A mark's type comes from its own letter change, as it was when she earned it. Soft is p→b, t→d, c→g, b→f, d→dd, g drops, m→f, ll→l and rh→r. Nasal is p→mh, t→nh, c→ngh, b→m, d→n and g→ng. Aspirate is p→ph, t→th and c→ch. H is an h before a, e, i, o, u, w or y, and is called the "h mutation". Exceptions, unchanged words and other changes have no type.
 - A type becomes weak when a round ends with four or more slips of it since her last right answer of it, follow-ups included, and they have two triggers and two first letters among them. A rewritten trigger isn't a second one, and nor is one that was removed and entered again with the same Welsh and English.
 - Three phrases of a weak type, right at the first try, clear it, and any slip of the type starts that count again. It isn't listed while the course has no phrase of the type.
-- Her list has the weak types first: soft, nasal, aspirate, h. A weak trigger or letter is shown inside a listed type if it has missed mutations in the rounds that have blamed it since it became weak, and all are of that type. She can still practise it from there, and it still opens mixed rounds and tints its heading in a grid.
+- Her list has the weak types first: soft, nasal, aspirate, h. A weak trigger or letter is shown inside a listed type if it has missed mutations in the rounds that have blamed it since it became weak, and all are of that type. She can still practise it by pressing it there, and it still opens mixed rounds and tints its heading in a grid.
 - A round's headline names a type if its slips are all of that type, she got none of the type right in it, and the type is weak when it ends, listed or not. It keeps that headline for good, and still blames its trigger or letter.
 - A phrase's explanation names its type. A slip's also says if she left the word unchanged, or typed what one of the types makes of it, compared as an answer is.
 - Each grid has a table of the types that have marks in its period. A slip there is left unchanged, another type, or other, which includes "I don't know".

@@ -48,7 +48,7 @@ The grid:
 
 Types of mutation:
 - A phrase has a type exactly when its own letter change is in the editor's pattern for that type: Soft, Nasal, Aspirate or "H before vowels". Exceptions and unchanged words have none.
-- Given her rounds, a type is listed as weak exactly when a round ended with four or more slips of it since her last right answer of it, with two triggers and two first letters among them, she hasn't got three right at the first try since her last slip of it, and the course has a phrase of it. A round that isn't over counts for nothing. The order of the types is only tested.
+- Given her rounds, a type becomes weak exactly when a round ends with four or more slips of it since her last right answer of it, with two triggers and two first letters among them. It stays weak until she gets three of it right at the first try with no slip of it in between, and is listed exactly while the course has a phrase of it. A round that isn't over counts for nothing. The order of the types is only tested.
 - Someone who slips only after one trigger, however it's rewritten, or only on one letter, never has a weak type.
 - Every trigger or letter that's listed as weak is either by itself or inside a type, with the same count toward clearing. It's inside a listed type exactly when it has missed mutations in the rounds that have blamed it since it became weak, and all are of that type.
 - Given her rounds up to one that's over, that round's headline names a type exactly when its slips are all of that type, she got none of it right there, and the type is then weak. Giving each round just those rounds, so that it keeps its headline, is only tested.
