@@ -1,7 +1,7 @@
 # Notes
 
 ## Open questions
-None.
+- Should a square's list explain a slip while its follow-up is still waiting? The square already counts it, but its finished phrase and its type could give the follow-up away. For now it's listed without them until the round is over, for an editor too.
 
 ## Rules that must always hold
 Who may do what:
@@ -26,6 +26,10 @@ Types of mutation:
 - No weak spot is lost or cleared by being shown inside a type.
 - A mark's type is never shown or counted until its round is over. A withdrawn round is over once she goes on.
 
+The answers behind a square:
+- A square's list never has an answer that the square doesn't count.
+- Opening a square changes no mark, weak spot or figure.
+
 ## Other rules
 - No right answer is shown until the round is over, since it could give away the follow-up's.
 - Capitals, accents and spare spaces don't matter in an answer. One that's misspelt after the first letter is sent back unmarked, unless an exception changes that part. An extra consonant straight after the first letter, as in *ghath*, is taken for a wrong mutation, unless it doubles the second letter. "I don't know" is a slip. She may type the trigger too, unless that spells the unchanged word, as with *y* before *Y Bala*.
@@ -43,11 +47,15 @@ Types of mutation:
 - A phrase's explanation names its type. A slip's also says if she left the word unchanged, or typed what one of the types makes of it, compared as an answer is.
 - Each grid has a table of the types that have marks in its period. A slip there is left unchanged, another type, or other, which includes "I don't know".
 - Above a grid, a list of weak spots shows its first four entries until "Show all" is pressed. That includes the team's shared ones, but not a person's line on the Team screen.
+- "Next phrase" stays in view when a round ends, above the menu on a phone.
 - Practice has no daily limit, apart from Stet's own of 100,000 saves for an account.
 - About two rounds in five open with a weak spot, which may be a type. Words from her last four rounds are rested.
 - A question that an editor changes or removes before it's answered is withdrawn, and earns no mark. It comes back if the change is undone before she goes on, so that round's answers are shown only afterward, among her latest slips.
 - A removed trigger keeps its row in the grid. Any change to a trigger's Welsh or English starts a new row and a new weak spot, in every grid, and changing it back resumes the old ones. Changing only its letter changes or kinds keeps them.
-- The grid counts follow-ups too, and rounds percentages down. A period goes by when a round's first phrase was answered, and limits only the grid, the four figures above it and the table of types.
+- The grid counts follow-ups too, and rounds percentages down. A period goes by when a round's first phrase was answered, and limits only the grid, a square's list, the four figures above the grid and the table of types.
+- On one person's grid, a trigger's square under a letter or under Exceptions opens a list of the answers that it counts. Totals, empty squares and the team's grid don't open.
+- The list is headed with the trigger, the column and the score. It has the latest ten answers, newest first, and says so if there are more. Each is shown as under Latest slips, with when she gave it and no headline. One whose round isn't over has only the question, what she wrote and when.
+- One list is open at a time, below the grid. It comes into view and takes the focus whenever its square is pressed. Close or Escape goes back to the square. It also closes if the period leaves the square empty, and stays closed when the square comes back.
 - The Team screen lists every account, including editors and people who have been disabled. Its lines and shared weak spots have the types, and omit what's inside them. Its grid tints a trigger or a letter that two people are weak at, inside a type or not.
 - A trigger goes only before the kinds of word that are ticked, and any word that lists an exception for it. Removing a trigger removes those exceptions.
 - The starter set loads only while there are no triggers. A word that's already there keeps its details, and gains the set's exceptions if it's of the same kind.
