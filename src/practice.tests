@@ -362,3 +362,11 @@ test "a trigger that's respelt is shown that way beside the gap" with test_tabs 
     expect tab.is_visible("Cywir!") and tab.texts(css(".marks mark")) == ["Ngh"]
   })
 }
+
+test "the menu leads back to the drill" with test_tabs {
+  play(() => {
+    (_, tab) = (two_phrases(), joined("nia").open_tab("/grid"))
+    tab.click("Practise")
+    expect tab.address() == "/" and tab.is_visible("Start practising")
+  })
+}
