@@ -63,6 +63,8 @@ h2, h3, .gap input, [lang=cy]:not(input, small) { font-family: var(--font-headin
 .drill button { min-height: 2.75rem }
 .drill button.primary { padding-inline: 1.75rem }
 .drill form { width: 100% }
+/* This clears a phone's menu. Scroll padding on the page would have `autofocus` scroll the headline away. */
+#next-phrase { scroll-margin-bottom: var(--look-bars) }
 .drill.card > .earlier { margin-top: -.9rem }
 .verdict { font-size: 3rem }
 .run { font-size: 1rem }

@@ -1,5 +1,5 @@
 import test_tabs { BrowserTab, css }
-import server/scenarios { TestClient }
+import server/scenarios { TestClient, wait }
 import ./account { joined, signed_in }
 import ./main { play }
 import ./practice { reply, two_phrases }
@@ -134,5 +134,33 @@ test "slips after one trigger always name it, even if it's rewritten" with test_
 
     tab = nia.open_tab("/grid")
     expect types_in(tab) == "soft 0/8 8 0 0" and entries_in(tab) == ["dy (thy)"]
+  })
+}
+
+test "on a phone, the menu doesn't hide Next phrase after three slips" with test_tabs {
+  set_time_limit(2m)
+  play(() => {
+    (_, tab) = (small_course(), joined("nia").open_tab("/"))
+    (width, height) = each((390, 800), (390, 820), (320, 568))
+    tab.resize(width, height)
+    tab.click("Start practising")
+    for _ in 0..3 {
+      tab.click("No change")
+      wait(1s)
+    }
+
+    if each(false, true) {
+      for screen in ["My grid", "Practise"] { tab.click(css("nav a", text: screen)) }
+    }
+
+    (next, menu) = (tab.bounding_box("Next phrase"), tab.bounding_box(css("nav")))
+    expect tab.count(css(".marks .slip")) == 3 and tab.is_focused("Next phrase")
+    expect next.y > 0.0 and next.y + next.height <= menu.y
+
+    // Where there's room for both, the headline stays in view too.
+    bar = tab.bounding_box(css(".shell > header"))
+    if height >= 800 {
+      expect tab.bounding_box(css(".finding")).y >= bar.y + bar.height
+    }
   })
 }

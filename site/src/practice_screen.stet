@@ -25,6 +25,13 @@ view PracticeScreen() at "/" in Shell {
 }
 
 view Drill(stage: Stage, run: Int) {
+  // `autofocus` doesn't scroll to a button that's in the window but under a phone's menu.
+  task show_next_phrase {
+    restart on stage
+
+    if stage is :over(_) { Window.scroll_into_view("next-phrase") }
+  }
+
   <div class="card drill" aria-live="polite">
     match stage {
       :no_phrases => <EmptyCourse message="There are no phrases to practise yet."/>
@@ -38,6 +45,7 @@ view Drill(stage: Stage, run: Int) {
     }
     if stage is not (:no_phrases | :asking(_)) {
       <button
+        id="next-phrase"
         class="primary"
         autofocus
         on.click={await Server.practice.start(weak_spot_list.focus)}
