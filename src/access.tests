@@ -9,10 +9,11 @@ import ./main { play }
 import ./people { invited }
 import ./practice { asked, reply, two_phrases }
 import ./progress { practise }
+import ./squares { squares_in }
 import ./starter_set
 import ./triggers { add_trigger, change_trigger }
 import ./reset
-import ./vocabulary
+import ./vocabulary { change_word }
 
 // This fails if a user can see or change what's another's, or use what's only for editors. It finds
 // each export by itself, so only what's meant to be shared is listed.
@@ -105,13 +106,15 @@ fn play_with_course(scene: fn()) {
 // This is called for each of two users, on one server. If the test can't make an export work, it
 // prints a line to add here, and a release waits for that.
 fn set_up_users(name: Str) -> Customer {
-  (user, signed_out, admin) = (joined(name), joined("old-{name}"), signed_in("admin"))
+  ((user, user_id), signed_out, admin) = (invited(name), joined("old-{name}"), signed_in("admin"))
   expect signed_out.post("/_calls/sign_out", "").status() == 204
   ((clerk, _), (leaver, leaver_id)) =
     (invited("clerk-{name}", :editor), invited("left-{name}", :editor))
   fill_in_every_field(admin, name.first_chars(1))
   give_own_weak_spot(user, admin, name)
   practise(user, :y, [""])  // No verb begins with y, so she isn't asked the other user's trigger.
+  square = squares_in(user.send(Server.progress.mine(:all_time)).report.grid)[0]
+  _ = user.send(Server.squares.answers(user_id, square, :all_time))
 
   Customer {
     people: [user],
@@ -140,6 +143,13 @@ fn fill_in_every_field(admin: TestClient, initial: Str) {
   }
 
   id = add_trigger(admin, "tan", "until {initial}", :soft, [:masculine, :feminine])
+  golff = admin.send(Server.vocabulary.list())
+      .first_where(it => it.word.meaning == "verb {initial}")
+    else panic("it wasn't added")
+  change_word(admin, golff.id, word => {
+    word.exceptions.push(Exception { trigger_id: id, form: "golff" })
+  })
+
   for kind in Kind.all {
     change_trigger(admin, id, trigger => { trigger.kinds = [kind] })
   }

@@ -13,6 +13,13 @@ pub data GridRow { trigger: Part, scores: Scores }
 // It has only the triggers and the letters that have been asked.
 pub data Grid { letters: List<Letter>, rows: List<GridRow>, overall: Scores }
 
+// A trigger's square under a letter, or under Exceptions if that's none.
+pub data Square { trigger: Part, letter: Letter? }
+
+pub fn Square.counts(self, mark: Mark) -> Bool {
+  column_of(mark) == @letter and mark.phrase.trigger == @trigger
+}
+
 // Running totals, which take no more room as marks are added to their squares.
 pub type Tally { rows: Map<Part, Counts> = Map(), overall: Counts = Counts {} }
   claim every mark in @overall.marks { @rows.has(mark.phrase.trigger) }

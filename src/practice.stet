@@ -70,7 +70,7 @@ fn question(round: Int, marks: [Mark], phrase: Phrase) -> Question {
   }
 }
 
-fn slip_of(mark: Mark) -> Slip {
+pub fn slip_of(mark: Mark) -> Slip {
   Slip { lead: mark.phrase.lead, word: mark.phrase.word.text, typed: mark.typed }
 }
 

@@ -8,6 +8,7 @@ import ./main { play }
 import ./triggers { add_trigger, change_trigger, remove_trigger }
 import ./vocabulary { add_word, change_word, remove_word }
 import ./progress
+import ./squares { squares_in }
 
 with scenarios
 
@@ -38,7 +39,9 @@ pub table softened(word: Str) -> Answer {
 
 // Whether any query about her own practice sends her this word.
 fn is_sent(volunteer: TestClient, word: Str) -> Bool {
-  replies = [
+  lists = squares_in(volunteer.send(Server.progress.mine(:all_time)).report.grid)
+    .map(square => volunteer.post_call(Server.squares.answers(none, square, :all_time)))
+  replies = lists + [
     volunteer.post_call(Server.practice.stage()),
     volunteer.post_call(Server.practice.standing()),
     volunteer.post_call(Server.progress.mine(:all_time)),

@@ -10,6 +10,7 @@ import ./people
 import ./practice
 import ./progress
 import ./reset
+import ./squares
 import ./starter_set
 import ./state { database }
 
@@ -31,6 +32,7 @@ pub fn add(edit router: backend.Router) {
   practice.add_routes(edit router)
   progress.add_routes(edit router)
   reset.add_routes(edit router)
+  squares.add_routes(edit router)
   backend.add_sign_out(edit router, database)
   router.background(() => account_mail.send_codes(database))
   router.background(() => account_mail.send_links(database))
