@@ -114,6 +114,15 @@ h2, h3, .gap input, [lang=cy]:not(input, small) { font-family: var(--font-headin
 .score.shaky { background: light-dark(#f6cfc4, #5a332c); color: light-dark(#6b2014, #fbdcd3) }
 .score.solid { background: light-dark(#dcecdf, #1d3828); color: light-dark(#17502f, #b9e2c6) }
 .score.untried { color: var(--muted-foreground) }
+button.score { width: 100%; text-align: center; cursor: pointer }
+button.score:hover { text-decoration: underline }
+button.score[aria-current] { box-shadow: 0 0 0 2px var(--foreground) }
+#square-list { max-width: 37rem; padding-bottom: .6rem; scroll-margin-block: var(--look-bars) }
+#square-list > * { margin: 0 }
+#square-list > .alert { margin-block: .6rem }
+#square-list header { display: flex; align-items: start; justify-content: space-between; gap: .75rem }
+#square-list h3 { margin: 0; min-width: 0; font-size: 1.25rem; overflow-wrap: anywhere }
+#square-list .score { display: inline-block; padding-inline: .6rem; font-family: var(--font-sans); vertical-align: middle }
 .legend { font-size: .85rem }
 .legend .score { padding-inline: .6rem }
 h3:has(+ .types) { font-size: 1.25rem }

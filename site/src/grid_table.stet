@@ -4,7 +4,7 @@ import extra/data_table { Column }
 import ../../share/alphabet { Letter }
 import ../../share/scores { Level, Score }
 import ../../share/topics { Topic }
-import ../../src/grid { Grid, GridRow, Scores }
+import ../../src/grid { Grid, GridRow, Scores, Square }
 
 const one_page = data_table.Query { page_size: 1_000 }
 
@@ -41,8 +41,22 @@ fn score_in(grid: Grid, scores: Scores, field: Str) -> Score {
   if field == "total" { scores.total } else { scores.exceptions }
 }
 
+pub fn column_label(square: Square) -> Str { square.letter?.name else "Exceptions" }
+
+// This goes by the row's place, since a rewritten trigger has several rows.
+pub fn square_id(grid: Grid, square: Square) -> HtmlName {
+  position = grid.rows.find_where(row => row.trigger == square.trigger) else -1
+  "square-{position}-{column_label(square)}"
+}
+
 // The headings of the topics in `weak` are picked out.
-pub view GridTable(grid: Grid, weak: [Topic]) {
+pub view GridTable(
+  grid: Grid,
+  weak: [Topic],
+  can_open: Bool = false,
+  opened: Square? = none,
+  on.open: Square,
+) {
   live lines = lines_of(grid)
   live columns = columns_of(grid)
   live table = data_table.table(@lines, line => "{line.position else -1}", @columns, one_page)
@@ -60,18 +74,35 @@ pub view GridTable(grid: Grid, weak: [Topic]) {
       </th>
     }
     view cell(line, field) {
-      <Cell grid={grid} line={line} field={field} weak={weak}/>
+      <Cell
+        grid={grid}
+        line={line}
+        field={field}
+        weak={weak}
+        can_open={can_open}
+        opened={opened}
+        on.open={on.open(value)}
+      />
     }
   </data_table.Table>
   <p class="row legend">
     for level in Level.all { <span class="score {level.name}">{level.label}</span> }
     <span class="muted">
       "Each square is right answers out of those asked. A tinted heading is a weak spot."
+      if can_open { " Press a square to see its answers." }
     </span>
   </p>
 }
 
-view Cell(grid: Grid, line: Line, field: Str, weak: [Topic]) {
+view Cell(
+  grid: Grid,
+  line: Line,
+  field: Str,
+  weak: [Topic],
+  can_open: Bool,
+  opened: Square?,
+  on.open: Square,
+) {
   row: read GridRow? = grid.rows.get(line.position else -1)
 
   if field == "label" {
@@ -80,12 +111,22 @@ view Cell(grid: Grid, line: Line, field: Str, weak: [Topic]) {
   } else {
     score = score_in(grid, row?.scores else grid.overall, field)
     if score.level() is some(level) {
-      <span
-        class="score {level.name}"
-        data-tip="{line.label}, {field}: {score.right} right out of {score.asked}"
-      >
-        "{score.right}/{score.asked}"
-      </span>
+      tip = "{line.label}, {field}: {score.right} right out of {score.asked}"
+      if can_open and field != "total" and row is some(found) {
+        square = Square { trigger: found.trigger, letter: Letter.from_name(field) }
+        <button
+          id={square_id(grid, square)}
+          class="plain score {level.name}"
+          data-tip={tip}
+          aria-label={tip}
+          aria-current={if opened == square { "true" }}
+          on.click={on.open(square)}
+        >
+          "{score.right}/{score.asked}"
+        </button>
+      } else {
+        <span class="score {level.name}" data-tip={tip}>"{score.right}/{score.asked}"</span>
+      }
     } else {
       <span class="score untried" aria-hidden="true">"·"</span>
     }

@@ -6,7 +6,7 @@ import ../../src/progress { Progress }
 import ../../src/reviews { Review }
 import ../../src/team
 import ./layout { Heading, Shell }
-import ./report_view { ReportView }
+import ./report_view { ReportView, Whose }
 import ./review { MarkList }
 import ./weak_spot_list { WeakSpotList, triggers_and_letters }
 
@@ -14,25 +14,26 @@ view MyGridScreen(edit period: Period = :all_time) at "/grid" in Shell {
   live mine = await Server.progress.mine(@period)
 
   <Heading title="My grid" about="Only you and the editors can see this."/>
-  <ProgressView shown={@mine} period={edit @period} is_mine={true}/>
+  <ProgressView shown={@mine} period={edit @period} whose={:mine}/>
 }
 
 view VolunteerScreen(id: Text, edit period: Period = :all_time) at "/team/{id}" in Shell {
   live hers = await Server.team.volunteer(id, @period)
 
   <Heading title="{@hers.name}'s grid" about="Only {@hers.name} and the editors can see this."/>
-  <ProgressView shown={@hers} period={edit @period} is_mine={false}/>
+  <ProgressView shown={@hers} period={edit @period} whose={:volunteer(id)}/>
 }
 
-view ProgressView(shown: Progress, edit period: Period, is_mine: Bool) {
+view ProgressView(shown: Progress, edit period: Period, whose: Whose) {
   <section>
     <h2>"Weak spots"</h2>
-    <WeakSpotList list={shown.weak_spots} is_mine={is_mine} is_above_grid={true}/>
+    <WeakSpotList list={shown.weak_spots} is_mine={whose is :mine} is_above_grid={true}/>
   </section>
   <section>
     <h2>"Triggers and letters"</h2>
     <ReportView
       report={shown.report}
+      whose={whose}
       weak={triggers_and_letters(shown.weak_spots)}
       period={edit @period}
     />

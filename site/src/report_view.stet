@@ -4,9 +4,12 @@ import ../../share/periods { Period }
 import ../../share/topics { Topic }
 import ../../src/progress { Report }
 import ./grid_table { GridTable }
+import ./square_list { PersonalGrid }
 import ./types_table { TypesTable }
 
-pub view ReportView(report: Report, weak: [Topic], edit period: Period) {
+pub type Whose = mine | volunteer(id: Text) | team
+
+pub view ReportView(report: Report, whose: Whose, weak: [Topic], edit period: Period) {
   live total = report.grid.overall.total
 
   <tabs.Tabs
@@ -26,7 +29,12 @@ pub view ReportView(report: Report, weak: [Topic], edit period: Period) {
         <div><dt>"Slips from a trigger"</dt><dd>{report.trigger_slips.with_commas()}</dd></div>
         <div><dt>"Slips from a letter"</dt><dd>{report.letter_slips.with_commas()}</dd></div>
       </dl>
-      <GridTable grid={report.grid} weak={weak}/>
+      if whose is :team {
+        <GridTable grid={report.grid} weak={weak}/>
+      } else {
+        volunteer_id: Text? = if whose is :volunteer(id) { id } else { none }
+        <PersonalGrid grid={report.grid} weak={weak} volunteer_id={volunteer_id} period={@period}/>
+      }
       if not report.types.is_empty() { <TypesTable rows={report.types}/> }
     } else {
       <p class="empty">"No phrases were answered in this period."</p>

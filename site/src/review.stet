@@ -2,7 +2,7 @@
 import icons { Icon }
 import ../../share/mutations
 import ../../share/phrases { Phrase }
-import ../../share/rounds { Cause }
+import ../../share/rounds { Cause, Mark }
 import ../../src/marking { Mistake }
 import ../../src/reviews { Review }
 import ./welsh { PhraseText }
@@ -48,28 +48,35 @@ table evidence(cause: Cause, ended_right: Bool) -> Str {
 
 pub view MarkList(shown: Review) {
   <ol class="marks">
-    for i, mark in shown.marks key i {
-      <li class.slip={not mark.is_right}>
-        <div>
-          <PhraseText phrase={mark.phrase}/>
-          <small>{explanation(mark.phrase)}</small>
-          if shown.mistakes[i] is some(mistake) {
-            <small class="mistake">{describe(mistake)}</small>
-          }
-        </div>
-        <span class="given">
-          if mark.is_right {
-            "Right"
-          } else if mark.typed.is_empty() {
-            "No answer"
-          } else {
-            "Wrote " <s lang="cy">{mark.typed}</s>
-          }
-        </span>
-        <Icon name={if mark.is_right { icons.check } else { icons.x }}/>
-      </li>
-    }
+    for i, mark in shown.marks key i { <ExplainedMark mark={mark} mistake={shown.mistakes[i]}/> }
   </ol>
+}
+
+// Any children go under the explanation.
+pub view ExplainedMark(mark: Mark, mistake: Mistake?, children: view()) {
+  <MarkLine typed={mark.typed} is_right={mark.is_right}>
+    <PhraseText phrase={mark.phrase}/>
+    <small>{explanation(mark.phrase)}</small>
+    if mistake is some(made) { <small class="mistake">{describe(made)}</small> }
+    children()
+  </MarkLine>
+}
+
+// How she answered, beside what she was asked.
+pub view MarkLine(typed: Str, is_right: Bool, children: view()) {
+  <li class.slip={not is_right}>
+    <div>children()</div>
+    <span class="given">
+      if is_right {
+        "Right"
+      } else if typed.is_empty() {
+        "No answer"
+      } else {
+        "Wrote " <s lang="cy">{typed}</s>
+      }
+    </span>
+    <Icon name={if is_right { icons.check } else { icons.x }}/>
+  </li>
 }
 
 fn explanation(phrase: Phrase) -> Text {

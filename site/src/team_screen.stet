@@ -18,7 +18,12 @@ view TeamScreen(edit period: Period = :all_time) at "/team" in Shell {
   if not @overview.shared.is_empty() { <SharedWeakSpots spots={@overview.shared}/> }
   <section>
     <h2>"Everyone's answers together"</h2>
-    <ReportView report={@overview.report} weak={@overview.tinted} period={edit @period}/>
+    <ReportView
+      report={@overview.report}
+      whose={:team}
+      weak={@overview.tinted}
+      period={edit @period}
+    />
   </section>
 }
 
