@@ -168,6 +168,30 @@ pub spec fn in_row(marks: [Mark], trigger: Part) -> [Mark] {
   marks.filter(mark => mark.phrase.trigger == trigger)
 }
 
+pub spec fn in_square(marks: [Mark], square: Square) -> [Mark] {
+  in_row(marks, square.trigger).filter(mark => match square.letter {
+    some(letter) => mark.phrase.basis is not :exception and mark.phrase.letter == letter
+    none => mark.phrase.basis is :exception
+  })
+}
+
+// Those are the marks that the grid counts there, so a square and its list can't disagree.
+pub proof fn counts_its_squares(grid: Grid, marks: [Mark]) {
+  require is_grid_of(grid, marks)
+  claim every row in grid.rows {
+    is_score_of(row.scores.exceptions, in_square(marks, Square {
+      trigger: row.trigger,
+      letter: none,
+    }))
+      and every i, letter in grid.letters {
+        is_score_of(row.scores.letters[i], in_square(marks, Square {
+          trigger: row.trigger,
+          letter,
+        }))
+      }
+  }
+}
+
 pub spec fn are_scores_of(line: Scores, letters: [Letter], marks: [Mark]) -> Bool {
   is_score_of(line.total, marks)
     and is_score_of(line.exceptions, marks.filter(mark => mark.phrase.basis is :exception))
