@@ -2,7 +2,7 @@
 
 A Welsh mutation drill for a community paper's volunteers, which works out whether a mistake came from the trigger or from the word's first letter.
 
-The editor enters triggers with their letter changes, and a vocabulary with its exceptions. A volunteer who slips on *dy + cath* is next asked something like *dy + pen* or *ei + cath*, and whichever swap puts her right shows the cause. If she keeps missing a whole type of mutation, such as the aspirate, she's told that. She sees a grid of her triggers and letters with a table of types, and can practise any weak spot by itself. Editors see everyone's.
+The editor enters triggers with their letter changes, and a vocabulary with its exceptions. A volunteer who slips on *dy + cath* is next asked something like *dy + pen* or *ei + cath*, and whichever swap puts her right shows the cause. If she keeps missing a whole type of mutation, such as the aspirate, she's told that. She sees a grid of her triggers and letters with a table of types, can press a square to see the answers behind it, and can practise any weak spot by itself. Editors see everyone's.
 
 ## Starting it
     ADMIN_EMAIL=you@example.com ADMIN_PASSWORD=a-long-password stet run --watch
@@ -11,7 +11,7 @@ Open http://127.0.0.1:8081 and sign in. Enter your own triggers and words, or pr
 
 The starter set follows the standard grammar, but no Welsh speaker has read it. Where a change drops a word's first letter, its spelling of the trigger is used only if what's left begins with a vowel other than an unaccented w. That gives *yr orsaf* and *yr ŵyl*, but *y radd* and *y wers*. Spelling can't settle every word, so one such as *yr wyddor* needs an exception: give *gwyddor* one for *y*, with the form *wyddor* and the trigger spelt *yr*.
 
-To check it, run `stet prove --thorough` and `stet test --thorough --scripts`. The tests and `--watch` need Node 22.15 or later.
+To check it, run `stet prove --thorough` and `stet test --thorough --scripts`. The tests and `--watch` need Node 22.15 or later, and a few tests need Chromium.
 
 share/ has the Welsh and the reasoning, so start at phrases.stet, rounds.stet and mutations.stet. src/ is the server, with its rules in state.stet and access.stet, and site/ is the page.
 
@@ -45,6 +45,7 @@ Causes and weak spots:
 
 The grid:
 - Given her rounds, the grid counts each mark in the period exactly once, in the row for its trigger's Welsh and English as they were when she earned it, and in its letter's column, or the column for exceptions. Every square and total has the right numbers. Where a period begins, the percentages, and a row's place in the order are only tested.
+- Given her rounds, a square's list has that square's score for the period, and just the latest ten of the marks that it counts, newest first. A mark comes with its finished phrase exactly when its round is over. Asking for the square that was pressed, and closing its list, are only tested.
 
 Types of mutation:
 - A phrase has a type exactly when its own letter change is in the editor's pattern for that type: Soft, Nasal, Aspirate or "H before vowels". Exceptions and unchanged words have none.
@@ -63,10 +64,10 @@ Who may do what:
 An exception's trigger exists, and only an editor sets someone else's name. A call that broke either rule would save nothing. A round's headline and explanations are only worked out once it's over.
 
 ## What's only tested
-Everything else, including fetching the course and a volunteer's rounds from the store, choosing a round's first phrase, keeping the answers and their types back until a round is over, putting everyone's rounds together for the Team screen, and every screen. Made-up learners, each with one gap in her knowledge, are put through the starter set and through generated courses. Scenes are played twice, changing only one volunteer's answer or weak spot, to see that no reply to another volunteer or a visitor differs. Other tests cover stale screens, simultaneous answers, lost replies, crashes, and strangers who call the server. test/many_marks.mjs opens the Team screen on the built server, with more marks than a request could hold.
+Everything else, including fetching the course and a volunteer's rounds from the store, choosing a round's first phrase, keeping the answers and their types back until a round is over, putting everyone's rounds together for the Team screen, and every screen. Made-up learners, each with one gap in her knowledge, are put through the starter set and through generated courses. Scenes are played twice, changing only one volunteer's answer or weak spot, to see that no reply to another volunteer or a visitor differs. Other tests cover stale screens, simultaneous answers, lost replies, crashes, and strangers who call the server. test/many_marks.mjs opens the Team screen on the built server, with more marks than a request could hold, and then one volunteer's squares. The tests that something is in view on a phone run in Chromium.
 
 ## Stet's parts
-Every table is extra/data_table, and the menus, tabs, questions, toasts and tooltips are Stet's widgets. It leaves out combobox, since the choices are few enough for a menu or five checkboxes, and shortcuts, since Enter alone runs the drill.
+Every table is extra/data_table, and the menus, tabs, questions, toasts and tooltips are Stet's widgets. It leaves out combobox, since the choices are few enough for a menu or five checkboxes, and shortcuts, since Enter alone runs the drill. A square's list isn't a dialog, since the period and the other squares have to stay in reach, and the squares are plain buttons, since data_table's cell cursor is for selecting and editing.
 
 ## Putting it online
 Stet's pages are experimental, and `stet doc KNOWN.pages` lists their known bugs.

@@ -1,6 +1,6 @@
 #!/usr/bin/env node
 // Has a large team earn more marks than one request could hold in memory, and then opens the Team
-// screen. Every text is as long as it may be, so that fewer marks are needed.
+// screen and one volunteer's squares. Every text is as long as it may be, so that fewer marks are needed.
 import assert from "node:assert/strict";
 import { spawn } from "node:child_process";
 import { createInterface } from "node:readline";
@@ -89,6 +89,16 @@ try {
   assert.deepEqual(overview.report.types.map((row) => [row.mutation, row.other]), [["soft", volunteers * marksEach]]);
   assert.deepEqual(overview.shared.map((spot) => [spot.topic, spot.names.length]), [[{ mutation: "soft" }, volunteers]]);
   assert.equal(overview.volunteers.filter((her) => her.score.asked === marksEach).length, volunteers);
+
+  const { id } = overview.volunteers.find((her) => her.name === "volunteer0");
+  const { grid } = (await editor("team/volunteer", { id, period: "all_time" })).report;
+  assert.equal(grid.rows.length * grid.letters.length, 4);
+  for (const { trigger, scores } of grid.rows) {
+    for (const [i, letter] of grid.letters.entries()) {
+      const list = await editor("squares/answers", { volunteer_id: id, square: { trigger, letter }, period: "all_time" });
+      assert.deepEqual([list.score, list.latest.length], [scores.letters[i], 10]);
+    }
+  }
 } finally {
   server.kill();
 }
