@@ -16,7 +16,7 @@ To check it, run `stet prove --thorough` and `stet test --thorough --scripts`. T
 share/ has the Welsh and the reasoning, so start at phrases.stet, rounds.stet and mutations.stet. src/ is the server, with its rules in state.stet and access.stet, and site/ is the page.
 
 ## What's proved
-The proofs are about calls that finish, and trust Stet's store. They don't cover rounds that an earlier version saved.
+The proofs are about calls that finish, and trust Stet's store. They don't cover rounds that an earlier version saved. A rule about her weak spots, grid or types is proved for the rounds that it's given. Fetching those rounds, showing the result, and the whole Team screen are only tested.
 
 Phrases:
 - A phrase holds the trigger and the word that its answer was worked out from. An exception's spelling of the trigger is used.
@@ -26,7 +26,7 @@ Phrases:
 - A change replaces the whole first letter, keeps the rest of the word, and passes a capital on, unless it would leave no word at all. A first letter that has an accent, or that passes its capital to one that has, is only tested.
 
 Marks:
-- A phrase's own answer is right, and nothing else is but that answer after its trigger. A blank answer is a slip, and so is the unchanged word wherever the answer differs from it. Texts are compared without their capitals, accents and spare spaces. Taking those out, and that doing so never hides a mutation, is only tested.
+- Only the phrase's answer is right, typed by itself or after its trigger. A blank answer is a slip, and so is the unchanged word where it should have changed. Capitals, accents and spare spaces are ignored. Ignoring them without hiding a mutation is only tested.
 - Her answer is accepted exactly when its question is waiting, is still in the course, and the answer isn't misspelt. What counts as misspelt is only tested.
 - What she typed is saved with the mark, tidied, and no call saves a mark whose right or wrong doesn't fit that text.
 - No call changes or removes a mark, or adds one in someone else's name. A call adds at most one to a round, for the phrase that was being asked.
@@ -38,22 +38,22 @@ Follow-ups:
 
 Causes and weak spots:
 - A round blames a trigger or a letter exactly when its marks point at it, as src/evidence.stet defines. Roughly, she never got it right in that round, and either missed it twice or was put right when it was swapped. One slip alone blames neither, and nor does a round with a follow-up that tested nothing.
-- In any course, someone who slips only after one trigger and misses all its mutations, or who only fails to mutate one letter, has nothing else blamed. Her gap is blamed whenever her first follow-up tested something, unless the round opened with an exception.
+- If she misses every mutation after one trigger, and gets the other triggers right, nothing else is blamed. The same goes for missing every mutation of one letter, and getting the rest right. Her gap is blamed whenever her first follow-up tested something, unless the round opened with an exception. This doesn't cover someone who misses them only some of the time.
 - Someone who slips only on exceptions has nothing blamed. If the cause is an exception, the word that's named is one.
-- Given her rounds, a trigger or a letter is listed as weak exactly when a round has blamed it, she hasn't since got three phrases that test it right at the first try, and the course can still test it. A round counts only for or against the triggers that it asked, with the Welsh and English that they had then. The list has the most slips first. Counting those slips is only tested.
+- A trigger or a letter is weak from when a round blames it until she gets three phrases that test it right at the first try. Being blamed again restarts that count. It's listed exactly while it's weak and the course can still test it. A round counts only for or against the triggers that it asked, with the Welsh and English that they had then. A trigger that's removed and entered again starts afresh, here and in the grid. Counting a weak spot's slips, and showing those with the most first, are only tested.
 - Once a round has blamed a trigger or a letter, and she missed a mutation with it anywhere in that round, it stays weak until she has got three of its mutations right at the first try, whatever else she does.
 
 The grid:
-- Given her rounds, the grid counts each mark in the period exactly once, in the row for its trigger's Welsh and English as they were when she earned it, and in its letter's column, or the column for exceptions. Every square and total has the right numbers. Where a period begins, the percentages, and a row's place in the order are only tested.
-- Given her rounds, a square's list has that square's score for the period, and just the latest ten of the marks that it counts, newest first. A mark comes with its finished phrase exactly when its round is over. Asking for the square that was pressed, and closing its list, are only tested.
+- The grid counts each mark exactly once, if its round's first answer was in the period. The mark goes under its letter or under Exceptions, in the row for its trigger as that was written when she earned it. Every square and total has the right numbers. Where a period begins, the percentages, the order of the rows, and the figures for slips from a trigger or a letter are only tested.
+- A square's list has that square's score for the period, and just the latest ten of the marks that it counts, newest first. A mark comes with its finished phrase exactly when its round is over. Asking for the square that was pressed, and closing its list, are only tested.
 
 Types of mutation:
 - A phrase has a type exactly when its own letter change is in the editor's pattern for that type: Soft, Nasal, Aspirate or "H before vowels". Exceptions and unchanged words have none.
-- Given her rounds, a type becomes weak exactly when a round ends with four or more slips of it since her last right answer of it, with two triggers and two first letters among them. It stays weak until she gets three of it right at the first try with no slip of it in between, and is listed exactly while the course has a phrase of it. A round that isn't over counts for nothing. The order of the types is only tested.
-- Someone who slips only after one trigger, however it's rewritten, or only on one letter, never has a weak type.
+- A type becomes weak exactly when a round ends with four or more slips of it since her last right answer of it, with two triggers and two first letters among them. Two slips have the same trigger if it was only rewritten in between, or was entered again with the same Welsh and English. The type stays weak until she gets three of it right at the first try with no slip of it in between, and is listed exactly while the course has a phrase of it. A round that isn't over counts for nothing. The order of the types is only tested.
+- Someone who slips only on one letter never has a weak type. Nor does someone who slips only after one trigger, however it's rewritten, as long as it isn't also removed and entered again.
 - Every trigger or letter that's listed as weak is either by itself or inside a type, with the same count toward clearing. It's inside a listed type exactly when it has missed mutations in the rounds that have blamed it since it became weak, and all are of that type.
-- Given her rounds up to one that's over, that round's headline names a type exactly when its slips are all of that type, she got none of it right there, and the type is then weak. Giving each round just those rounds, so that it keeps its headline, is only tested.
-- Given her rounds, the table has a row for just the types that have marks in the period's finished rounds. A row counts just those marks, and each slip is in one of its three columns. A right answer or "I don't know" is never called unchanged or another type. Telling which of those any other slip was is only tested.
+- A round's headline names a type exactly when its slips are all of that type, she got none of it right there, and the type is weak when the round ends. That the round keeps its headline after later rounds is only tested.
+- The table has a row for just the types that have marks in the period's finished rounds. A row counts just those marks, and each slip is in one of its three columns. A right answer or "I don't know" is never called unchanged or another type. Telling which of those any other slip was is only tested.
 
 Who may do what:
 - A call to join is always refused, before a code is mailed or an account is added. That only an editor or an admin can invite is only tested.
@@ -64,7 +64,7 @@ Who may do what:
 An exception's trigger exists, and only an editor sets someone else's name. A call that broke either rule would save nothing. A round's headline and explanations are only worked out once it's over.
 
 ## What's only tested
-Everything else, including fetching the course and a volunteer's rounds from the store, choosing a round's first phrase, keeping the answers and their types back until a round is over, putting everyone's rounds together for the Team screen, and every screen. Made-up learners, each with one gap in her knowledge, are put through the starter set and through generated courses. Scenes are played twice, changing only one volunteer's answer or weak spot, to see that no reply to another volunteer or a visitor differs. Other tests cover stale screens, simultaneous answers, lost replies, crashes, and strangers who call the server. test/many_marks.mjs opens the Team screen on the built server, with more marks than a request could hold, and then one volunteer's squares. The tests that something is in view on a phone run in Chromium.
+Everything else, including fetching the course and a volunteer's rounds from the store, choosing a round's first phrase, keeping the answers and their types back until a round is over, the Team screen's scores and weak spots, and every screen. Made-up learners, each with one gap in her knowledge, are put through the starter set and through generated courses. Scenes are played twice, changing only one volunteer's answer or weak spot, to see that no reply to another volunteer or a visitor differs. Other tests cover stale screens, simultaneous answers, lost replies, crashes, and strangers who call the server. test/many_marks.mjs opens the Team screen on the built server, with more marks than a request could hold, and then one volunteer's squares. The tests that something is in view on a phone run in Chromium.
 
 ## Stet's parts
 Every table is extra/data_table, and the menus, tabs, questions, toasts and tooltips are Stet's widgets. It leaves out combobox, since the choices are few enough for a menu or five checkboxes, and shortcuts, since Enter alone runs the drill. A square's list isn't a dialog, since the period and the other squares have to stay in reach, and the squares are plain buttons, since data_table's cell cursor is for selecting and editing.
