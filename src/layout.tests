@@ -1,0 +1,92 @@
+// What fits where. These scenes run in Chromium, since the simulated browser has no layout.
+import test_tabs { BoundingBox, BrowserTab, css }
+import server/scenarios
+import ../share/course { Meaning }
+import ../share/phrases { Part }
+import ./account { joined, signed_in }
+import ./main { play }
+import ./practice { asked, reply, softened, two_phrases }
+import ./triggers { add_trigger, remove_trigger }
+import ./vocabulary { add_word }
+import ./weak_list { miss_a_round }
+
+with scenarios
+
+// A browser rounds positions to a part of a pixel.
+fn is_inside(inner: BoundingBox, outer: BoundingBox) -> Bool {
+  inner.x >= outer.x - 0.5
+    and inner.y >= outer.y - 0.5
+    and inner.x + inner.width <= outer.x + outer.width + 0.5
+    and inner.y + inner.height <= outer.y + outer.height + 0.5
+}
+
+// ## The grid
+
+// The part of the grid's box that the triggers don't cover.
+fn beside_triggers(tab: BrowserTab) -> BoundingBox {
+  (grid, triggers) = (tab.bounding_box(css(".heat")), tab.bounding_box(css(".heat th:first-child")))
+  x = triggers.x + triggers.width
+  BoundingBox { ..grid, x, width: grid.x + grid.width - x }
+}
+
+fn expect_squares_beside_triggers(tab: BrowserTab) {
+  room = beside_triggers(tab)
+  headings = tab.bounding_boxes(css(".heat th:not(:first-child)"))
+  expect headings.count(heading => is_inside(heading, room)) >= 2
+
+  // No trigger is cut off.
+  expect not tab.overflows_horizontally(css(".heat td:first-child, .heat .of-trigger"))
+  cells = tab.bounding_boxes(css(".heat td:first-child"))
+  for i, label in tab.bounding_boxes(css(".heat .of-trigger")) { expect is_inside(label, cells[i]) }
+}
+
+fn expect_square_opens(tab: BrowserTab, trigger: Str, column: Str) {
+  square = css(".heat [data-tip^='{trigger}, {column}:']")
+  expect is_inside(tab.bounding_box(square), beside_triggers(tab))
+  tab.tap(square)
+  expect tab.texts(css("#square-list h3")) == ["{trigger} · {column} 0/1"]
+}
+
+test "a trigger's long English leaves room for a phone's squares" with test_tabs {
+  set_time_limit(2m)
+  play(() => {
+    ((editor, _), nia) = (two_phrases(), joined("nia"))
+    miss_a_round(nia)
+    meaning: Meaning = "linking word, used before an adjective or a noun"
+    yn = Part { id: add_trigger(editor, "yn", meaning, :limited_soft), text: "yn", meaning }
+    var answered = Set<Text>()
+    while answered.size < 2 {
+      nia.send(Server.practice.start(:trigger(yn)))
+      word = asked(nia).word.text
+      reply(nia, softened(word))
+      answered.add(word)
+    }
+
+    (hers, team) = (nia.open_tab("/grid"), editor.open_tab("/team"))
+    for tab in [hers, team] {
+      tab.resize(390, 800)
+      expect_squares_beside_triggers(tab)
+    }
+
+    expect_square_opens(hers, "dy (your)", "c")
+  })
+}
+
+test "so does the longest trigger, even once it's removed" with test_tabs {
+  set_time_limit(2m)
+  play(() => {
+    (editor, nia, long) = (signed_in("admin"), joined("nia"), "w".repeat(60))
+    _ = (add_word(editor, "ci", "dog"), add_word(editor, "pen", "head"))
+    id = add_trigger(editor, long, long, :soft)
+    miss_a_round(nia)
+    if each(false, true) { remove_trigger(editor, id) }
+
+    (hers, team) = (nia.open_tab("/grid"), editor.open_tab("/team"))
+    for tab in [hers, team] {
+      tab.resize(360, 640)
+      expect_squares_beside_triggers(tab)
+    }
+
+    expect_square_opens(hers, "{long} ({long})", "c")
+  })
+}
