@@ -1,13 +1,15 @@
 // What fits where. These scenes run in Chromium, since the simulated browser has no layout.
 import test_tabs { BoundingBox, BrowserTab, css }
 import server/scenarios
+import ../share/alphabet { Letter }
 import ../share/course { Meaning }
 import ../share/phrases { Part }
 import ./account { joined, signed_in }
 import ./main { play }
+import ./people { invited }
 import ./practice { asked, reply, softened, two_phrases }
-import ./triggers { add_trigger, remove_trigger }
-import ./vocabulary { add_word }
+import ./triggers { add_trigger, change_trigger, remove_trigger }
+import ./vocabulary { add_word, change_word }
 import ./weak_list { miss_a_round }
 
 with scenarios
@@ -19,6 +21,23 @@ fn is_inside(inner: BoundingBox, outer: BoundingBox) -> Bool {
     and inner.x + inner.width <= outer.x + outer.width + 0.5
     and inner.y + inner.height <= outer.y + outer.height + 0.5
 }
+
+// What a text is made of: the widest letter, a narrow one, short words, or something that's no
+// letter.
+table Filler | piece: Str {
+  wide       | "W"
+  narrow     | "i"
+  words      | "a gair "
+  pictures   | "🐉"
+}
+
+// It's as long as a form accepts, which is 60 characters for the course.
+fn Filler.after(self, start: Str, length: Int = 60) -> Text {
+  "{start}{@piece.repeat(length)}".first_chars(length).trim()
+}
+
+// Phones, one on its side, a tablet, and a desktop's window.
+const windows: [(Int, Int)] = [(360, 640), (390, 800), (640, 360), (768, 1024), (1200, 800)]
 
 // ## The grid
 
@@ -88,5 +107,46 @@ test "so does the longest trigger, even once it's removed" with test_tabs {
     }
 
     expect_square_opens(hers, "{long} ({long})", "c")
+  })
+}
+
+test "whatever the triggers are, two columns at a time fit beside them in every grid"
+    with test_tabs {
+  set_time_limit(3m)
+  play(() => {
+    (editor, (nia, nia_id), filler) = (signed_in("admin"), invited("nia"), each(Filler.all))
+    _ = (add_word(editor, "ci", "dog"), add_word(editor, "pen", "head"))
+    id = add_trigger(editor, filler.after("d"), filler.after(""), :soft)
+    miss_a_round(nia)
+
+    // The first row is no longer weak, the second is, and there are many columns.
+    change_trigger(editor, id, trigger => { trigger.meaning = filler.after("y") })
+    miss_a_round(nia)
+    change_word(editor, add_word(editor, "gêm", "game"), word => { word.never_mutates = true })
+    for word in ["afal", "chwaer", "ffrind", "theatr"] { _ = add_word(editor, word, "-") }
+    for letter in [Letter.a, :ch, :ff, :g, :th] {
+      nia.send(Server.practice.start(:letter(letter)))
+      reply(nia, asked(nia).word.text)
+    }
+
+    for tab in [
+      nia.open_tab("/grid"),
+      editor.open_tab("/team/{nia_id}"),
+      editor.open_tab("/team"),
+    ] {
+      expect tab.count(css(".heat th")) == 9
+      for (width, height) in windows {
+        tab.resize(width, height)
+        for across in [-2000.0, 2000.0] {
+          tab.scroll_by(css(".heat th:first-child"), across, 0.0)
+          expect_squares_beside_triggers(tab)
+        }
+
+        (room, columns) =
+          (beside_triggers(tab), tab.bounding_boxes(css(".heat th:not(:first-child)")))
+        for i in 1..columns.size { expect columns[i - 1].width + columns[i].width <= room.width }
+        expect is_inside(columns[columns.size - 1], room)
+      }
+    }
   })
 }
