@@ -52,6 +52,7 @@ The answers behind a square:
 - About two rounds in five open with a weak spot, which may be a type. Words from her last four rounds are rested.
 - A question that an editor changes or removes before it's answered is withdrawn, and earns no mark. It comes back if the change is undone before she goes on, so that round's answers are shown only afterward, among her latest slips.
 - A removed trigger keeps its row in the grid. Any change to a trigger's Welsh or English starts a new row and a new weak spot, in every grid, and changing it back resumes the old ones. Changing only its letter changes or kinds keeps them.
+- In a window 360 pixels wide or more, every grid has room for at least two columns of squares beside the triggers, and scrolls sideways for the rest. A long trigger wraps, and is never cut short.
 - The grid counts follow-ups too, and rounds percentages down. A period goes by when a round's first phrase was answered, and limits only the grid, a square's list, the four figures above the grid and the table of types.
 - On one person's grid, a trigger's square under a letter or under Exceptions opens a list of the answers that it counts. Totals, empty squares and the team's grid don't open.
 - The list is headed with the trigger, the column and the score. It has the latest ten answers, newest first, and says so if there are more. Each is shown as under Latest slips, with when she gave it and no headline. One whose round isn't over has only the question, what she wrote and when.

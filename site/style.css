@@ -107,6 +107,8 @@ h2, h3, .gap input, [lang=cy]:not(input, small) { font-family: var(--font-headin
 .heat :is(th, td) { height: auto; padding: 2px; border: 0; text-align: center }
 .heat th { padding-block: .4rem; color: var(--foreground); font: 700 1rem var(--font-heading) }
 .heat :is(th, td):first-child { padding-inline: .5rem; font-family: var(--font-heading); font-size: 1.05rem; text-align: start }
+/* The triggers stay put while the squares scroll, so they mustn't take the squares' room. */
+.heat .of-trigger { display: inline-block; width: max-content; max-width: 33vw; white-space: normal; overflow-wrap: anywhere; text-align: start }
 .heat :is(th, td):nth-child(2) { padding-inline-end: .6rem }
 .heat tr:has(.totals) td { padding-top: .6rem; font-weight: 700 }
 .score { display: block; min-width: 2.3rem; padding: .35rem .25rem; border-radius: 4px; font-size: .8rem; font-variant-numeric: tabular-nums }
