@@ -1,6 +1,6 @@
 // What fits where. These scenes run in Chromium, since the simulated browser has no layout.
 import test_tabs { BoundingBox, BrowserTab, css }
-import server/scenarios
+import server/scenarios { wait }
 import ../share/alphabet { Letter }
 import ../share/course { Meaning }
 import ../share/phrases { Part }
@@ -148,5 +148,57 @@ test "whatever the triggers are, two columns at a time fit beside them in every 
         expect is_inside(columns[columns.size - 1], room)
       }
     }
+  })
+}
+
+// ## The end of a round
+
+// The part of the window that's clear of the top bar and a phone's menu.
+fn between_bars(tab: BrowserTab, height: Int) -> BoundingBox {
+  (bar, menu) = (tab.bounding_box(css(".shell > header")), tab.bounding_box(css("nav")))
+  bottom = if menu.y > bar.height { menu.y } else { F64(height) }
+  BoundingBox { ..bar, y: bar.height, height: bottom - bar.height }
+}
+
+// She waits, since a quick second press is taken for a double click.
+fn press(tab: BrowserTab, button: Str) {
+  tab.click(button)
+  wait(1s)
+}
+
+fn expect_outcome_in_view(tab: BrowserTab, height: Int) {
+  (headline, next) = (tab.bounding_box(css(".drill h2")), tab.bounding_box("Next phrase"))
+  clear = between_bars(tab, height)
+  expect is_inside(headline, clear) and is_inside(next, clear)
+  expect headline.y + headline.height <= next.y and tab.is_focused("Next phrase")
+}
+
+// She scrolls each phrase's top, and then its bottom, to just below the top bar.
+fn expect_phrases_readable(tab: BrowserTab, height: Int) {
+  clear = between_bars(tab, height)
+  for i in 1..=tab.count(css(".marks li")) {
+    line = css(".marks li:nth-child({i})")
+    for part in [0.0, 1.0] {
+      before = tab.bounding_box(line)
+      tab.scroll_by(css(".brand"), 0.0, before.y + part * before.height - (clear.y + 20.0))
+      after = tab.bounding_box(line)
+      expect clear.y <= after.y + part * after.height <= tab.bounding_box("Next phrase").y
+    }
+  }
+}
+
+test "on a small phone, three slips leave the headline and Next phrase in view" with test_tabs {
+  set_time_limit(2m)
+  play(() => {
+    _ = add_trigger(two_phrases().0, "ei", "his", :soft)
+    tab = joined("nia").open_tab("/")
+    tab.resize(360, 640)
+    for button in ["Start practising", "No change", "No change", "No change"] { press(tab, button) }
+
+    expect tab.has_text(css(".drill h2"), "It's both") and tab.count(css(".marks .slip")) == 3
+    expect_outcome_in_view(tab, 640)
+    first = tab.bounding_box(css(".marks li:first-child"))
+    expect first.y + first.height <= tab.bounding_box("Next phrase").y
+    expect_phrases_readable(tab, 640)
   })
 }
