@@ -1,6 +1,6 @@
 // What fits where. These scenes run in Chromium, since the simulated browser has no layout.
 import test_tabs { BoundingBox, BrowserTab, css }
-import server/scenarios { wait }
+import server/scenarios { becomes_true, wait }
 import ../share/alphabet { Letter }
 import ../share/course { Meaning }
 import ../share/phrases { Part }
@@ -200,5 +200,51 @@ test "on a small phone, three slips leave the headline and Next phrase in view" 
     first = tab.bounding_box(css(".marks li:first-child"))
     expect first.y + first.height <= tab.bounding_box("Next phrase").y
     expect_phrases_readable(tab, 640)
+  })
+}
+
+// Two soft triggers and two words, with every text as long as it may be.
+fn longest_course(filler: Filler) {
+  editor = signed_in("admin")
+  for start in ["c", "p"] {
+    _ = add_trigger(editor, filler.after("d{start}"), filler.after(""), :soft)
+    _ = add_word(editor, filler.after(start), filler.after(""))
+  }
+}
+
+// She gets the next phrase right, unless she has slipped three times.
+fn finish_round(tab: BrowserTab, slips: Int) {
+  for _ in 0..slips { press(tab, "No change") }
+  [_, word] = tab.texts(css(".half b")) else return
+  tab.type("Your answer", "{if word.starts_with("c") { "g" } else { "b" }}{word[1..]}")
+  press(tab, "Check")
+}
+
+test "however a round ends, in any window, she sees its headline and can go on" with test_tabs {
+  set_time_limit(3m)
+  play(() => {
+    longest_course(:words)
+    (nia, (width, height)) = (joined("nia"), each(windows))
+    tab = nia.open_tab("/")
+    tab.resize(width, height)
+    for slips in [3, 3, 0, 1, 2, 3] {
+      press(tab, css("#next-phrase"))
+      finish_round(tab, slips)
+      expect tab.count(css(".marks .slip")) == slips
+      expect_outcome_in_view(tab, height)
+      expect_phrases_readable(tab, height)
+    }
+
+    // The same goes when she comes back to it, or has scrolled past it and it's ended elsewhere.
+    for screen in ["My grid", "Practise"] { press(tab, css("nav a", text: screen)) }
+    expect_outcome_in_view(tab, height)
+    tab.reload()
+    expect_outcome_in_view(tab, height)
+
+    press(tab, "Next phrase")
+    tab.scroll_by(css(".brand"), 0.0, 5000.0)
+    miss_a_round(nia)
+    expect becomes_true(15s, () => tab.count(css(".marks .slip")) == 3)
+    expect_outcome_in_view(tab, height)
   })
 }
