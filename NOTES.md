@@ -19,6 +19,7 @@ The drill:
 - A mark, once earned, is never changed or removed, whatever an editor does later.
 - A mark is always shown and counted under the trigger's Welsh and English as they were when she earned it.
 - Nobody earns a mark in someone else's name, and one answer never earns two marks.
+- When a round ends, she can see its headline and "Next phrase" without scrolling, clear of the top bar and a phone's menu.
 - A weak spot that has a missed mutation behind it is never cleared by phrases that don't mutate.
 
 Types of mutation:
@@ -47,7 +48,7 @@ The answers behind a square:
 - A phrase's explanation names its type. A slip's also says if she left the word unchanged, or typed what one of the types makes of it, compared as an answer is.
 - Each grid has a table of the types that have marks in its period. A slip there is left unchanged, another type, or other, which includes "I don't know".
 - Above a grid, a list of weak spots shows its first four entries until "Show all" is pressed. That includes the team's shared ones, but not a person's line on the Team screen.
-- "Next phrase" stays in view when a round ends, above the menu on a phone.
+- If a round's phrases don't all fit in the window, "Next phrase" stays at its foot while she scrolls down for the later ones.
 - Practice has no daily limit, apart from Stet's own of 100,000 saves for an account.
 - About two rounds in five open with a weak spot, which may be a type. Words from her last four rounds are rested.
 - A question that an editor changes or removes before it's answered is withdrawn, and earns no mark. It comes back if the change is undone before she goes on, so that round's answers are shown only afterward, among her latest slips.

@@ -63,8 +63,12 @@ h2, h3, .gap input, [lang=cy]:not(input, small) { font-family: var(--font-headin
 .drill button { min-height: 2.75rem }
 .drill button.primary { padding-inline: 1.75rem }
 .drill form { width: 100% }
-/* This clears a phone's menu. Scroll padding on the page would have `autofocus` scroll the headline away. */
-#next-phrase { scroll-margin-bottom: var(--look-bars) }
+/* The look gives only the sum of the top bar's height and a phone's menu's. */
+.drill { --bar-height: calc(13 * var(--spacing)); --menu-height: calc(var(--look-bars) - var(--bar-height)) }
+/* The button waits at the foot of the window, above a phone's menu, while the phrases scroll behind it. */
+.drill.card > .go-on { position: sticky; bottom: var(--menu-height); width: 100%; margin-block: -.5rem; padding-block: .5rem; background: var(--card) }
+#drill { scroll-margin-block: var(--bar-height) var(--menu-height) }
+#headline { scroll-margin-block: calc(var(--bar-height) + 1.5rem) calc(var(--menu-height) + 4rem) }
 .drill.card > .earlier { margin-top: -.9rem }
 .verdict { font-size: 3rem }
 .run { font-size: 1rem }
@@ -79,7 +83,7 @@ h2, h3, .gap input, [lang=cy]:not(input, small) { font-family: var(--font-headin
 .gap input { width: 7em; height: auto; padding: 0 .3em; border-width: 0 0 3px; border-color: var(--primary); border-radius: 0; background: none; box-shadow: none }
 .gap input:focus { outline: 0; background: var(--muted) }
 .finding { width: 100%; padding: 1rem; border-radius: .75rem; background: var(--wash) }
-.finding h2 { color: var(--ink); font-size: 1.7rem }
+.finding h2 { color: var(--ink); font-size: clamp(1.2rem, 5.5vmin, 1.7rem) }
 .marks { width: 100%; max-width: 34rem; padding: 0; list-style: none; text-align: start }
 .marks li { display: flex; align-items: center; gap: .75rem; margin: 0; padding-block: .5rem }
 .marks li + li { border-top: 1px solid var(--border) }

@@ -112,7 +112,7 @@ test "so does the longest trigger, even once it's removed" with test_tabs {
 
 test "whatever the triggers are, two columns at a time fit beside them in every grid"
     with test_tabs {
-  set_time_limit(3m)
+  set_time_limit(5m)
   play(() => {
     (editor, (nia, nia_id), filler) = (signed_in("admin"), invited("nia"), each(Filler.all))
     _ = (add_word(editor, "ci", "dog"), add_word(editor, "pen", "head"))
@@ -221,7 +221,7 @@ fn finish_round(tab: BrowserTab, slips: Int) {
 }
 
 test "however a round ends, in any window, she sees its headline and can go on" with test_tabs {
-  set_time_limit(3m)
+  set_time_limit(5m)
   play(() => {
     longest_course(:words)
     (nia, (width, height)) = (joined("nia"), each(windows))

@@ -157,10 +157,8 @@ test "on a phone, the menu doesn't hide Next phrase after three slips" with test
     expect tab.count(css(".marks .slip")) == 3 and tab.is_focused("Next phrase")
     expect next.y > 0.0 and next.y + next.height <= menu.y
 
-    // Where there's room for both, the headline stays in view too.
+    // The headline stays in view too.
     bar = tab.bounding_box(css(".shell > header"))
-    if height >= 800 {
-      expect tab.bounding_box(css(".finding")).y >= bar.y + bar.height
-    }
+    expect tab.bounding_box(css(".finding")).y >= bar.y + bar.height
   })
 }

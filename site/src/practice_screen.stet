@@ -25,14 +25,17 @@ view PracticeScreen() at "/" in Shell {
 }
 
 view Drill(stage: Stage, run: Int) {
-  // `autofocus` doesn't scroll to a button that's in the window but under a phone's menu.
-  task show_next_phrase {
+  // If the card is too tall for the window, its headline comes first. Its button stays in view.
+  task show_outcome {
     restart on stage
 
-    if stage is :over(_) { Window.scroll_into_view("next-phrase") }
+    if stage is :over(_) {
+      Window.scroll_into_view("drill")
+      Window.scroll_into_view("headline")
+    }
   }
 
-  <div class="card drill" aria-live="polite">
+  <div id="drill" class="card drill" aria-live="polite">
     match stage {
       :no_phrases => <EmptyCourse message="There are no phrases to practise yet."/>
       :ready => <Introduction/>
@@ -44,14 +47,16 @@ view Drill(stage: Stage, run: Int) {
       :withdrawn(slips) => <Withdrawal slips={slips}/>
     }
     if stage is not (:no_phrases | :asking(_)) {
-      <button
-        id="next-phrase"
-        class="primary"
-        autofocus
-        on.click={await Server.practice.start(weak_spot_list.focus)}
-      >
-        if stage is :ready { "Start practising" } else { "Next phrase" }
-      </button>
+      <div class="go-on">
+        <button
+          id="next-phrase"
+          class="primary"
+          autofocus
+          on.click={await Server.practice.start(weak_spot_list.focus)}
+        >
+          if stage is :ready { "Start practising" } else { "Next phrase" }
+        </button>
+      </div>
     }
   </div>
 }
@@ -65,7 +70,7 @@ view Introduction() {
 
 view Outcome(shown: Review, run: Int) {
   if rounds.cause(shown.marks) is none {
-    <h2 class="verdict success" lang="cy">"Cywir!"</h2>
+    <h2 id="headline" class="verdict success" lang="cy">"Cywir!"</h2>
     if run > 1 { <p class="badge success run">"{run} in a row"</p> }
   } else {
     <Finding shown={shown}/>

@@ -11,7 +11,7 @@ pub view Finding(shown: Review) {
   cause = rounds.cause(shown.marks) else return
 
   <div class="finding of-{cause.name}" class.of-mutation={shown.weak_type is not none}>
-    <h2>{headline(cause, shown)}</h2>
+    <h2 id="headline">{headline(cause, shown)}</h2>
     if shown.weak_type is none {
       <p>{evidence(cause, shown.marks.any(mark => mark.is_right))}</p>
     } else {
