@@ -1,11 +1,13 @@
 import test_tabs { css }
 import server/scenarios { TestClient }
-import ../share/phrases
+import ../share/phrases { Part }
 import ./account { joined, signed_in }
 import ./main { play }
+import ./practice { reply }
 import ./progress { grid_in }
-import ./triggers { remove_trigger }
+import ./triggers { ListedTrigger, remove_trigger }
 import ./vocabulary { add_word, change_word, remove_word }
+import ./weak_list { miss }
 
 fn phrases_with(text: Str) -> Text {
   word = words().first_where(it => it.text == text) else panic("that isn't in the set")
@@ -82,6 +84,43 @@ test "the starter set makes the same phrases, whichever of its words were there 
     expected = words().map(word => phrases_with(word.text)).join(", ")
     expect drilled(editor) == expected.split_text(", ").map(it => Text(it)).sorted()
   })
+}
+
+test "gêm takes the nasal mutation, but not the soft" with scenarios {
+  play(() => {
+    (editor, nia) = (signed_in("admin"), joined("nia"))
+    editor.send(Server.starter_set.load())
+    for listed in editor.send(Server.vocabulary.list()) {
+      if listed.word.text != "gêm" { remove_word(editor, listed.id) }
+    }
+
+    expect phrase_and_mark(nia, "fy (my)", "ngêm") == ("fy ngêm", true)
+    expect phrase_and_mark(nia, "fy (my)", "fy ngem") == ("fy ngêm", true)
+    expect phrase_and_mark(nia, "fy (my)", "gêm") == ("fy ngêm", false)
+    for label in ["dy (your)", "ei (his)", "y (the)", "heb (without)"] {
+      finished = "{label.cut(' ').0} gêm"
+      expect phrase_and_mark(nia, label, "gêm") == (finished, true)
+      expect phrase_and_mark(nia, label, "êm") == (finished, false)
+    }
+  })
+}
+
+// She opens a round with this trigger and this answer, and leaves any follow-up unchanged.
+fn phrase_and_mark(nia: TestClient, label: Str, typed: Str) -> (Text, Bool) {
+  ListedTrigger { id, trigger } = nia.send(Server.triggers.list())
+      .first_where(it => it.trigger.label() == label)
+    else panic("that isn't in the set")
+  nia.send(Server.practice.start(:trigger(Part {
+    id,
+    text: trigger.text,
+    meaning: trigger.meaning,
+  })))
+
+  reply(nia, typed)
+  while nia.send(Server.practice.stage()) is :asking(_) { miss(nia) }
+  :over(review) = nia.send(Server.practice.stage()) else panic("the round isn't over")
+  first = review.marks[0]
+  ("{first.phrase.lead} {first.phrase.answer}", first.is_right)
 }
 
 // Loads the starter set, and keeps only "y" and this feminine word, which is added if it's new.
