@@ -1,5 +1,6 @@
 import test_tabs { css }
 import server/scenarios { TestClient }
+import ../share/mutations { Mutation }
 import ../share/phrases { Part }
 import ./account { joined, signed_in }
 import ./main { play }
@@ -25,6 +26,36 @@ test "the starter set makes good Welsh" {
   expect phrases_with("Birmingham") == "a Birmingham, yn Birmingham, i Birmingham, o Birmingham"
   expect phrases_with("llawn") == "rhy lawn, mor llawn, neu lawn"
   expect phrases_with("gwlad").contains(", y wlad,")
+}
+
+// This is from the grammar, and not from the set.
+table resists(word: Str, mutation: Mutation) -> Bool {
+  "braf" or "gêm" | :soft => true
+  "Birmingham"    | _     => true
+  _               | _     => false
+}
+
+test "each word of the set takes every mutation that it doesn't resist" {
+  for trigger in triggers() {
+    for word in words() {
+      bare = Word { text: word.text, meaning: word.meaning, kind: word.kind }
+      (set, regular) = (
+        phrases.build(trigger.text, trigger, "", word),
+        phrases.build(trigger.text, trigger, "", bare),
+      )
+      expected: Text? = if regular is some(phrase)
+          and mutations.type_of(phrase) is some(mutation)
+          and resists(word.text, mutation) {
+        word.text
+      } else if (trigger.text, word.text) == ("tair", "blwyddyn") {
+        "blynedd"
+      } else {
+        regular?.answer
+      }
+
+      expect set?.answer == expected
+    }
+  }
 }
 
 test "only an editor loads the starter set, once, and her own words stay"
