@@ -61,6 +61,7 @@ The answers behind a square:
 - The Team screen lists every account, including editors and people who have been disabled. Its lines and shared weak spots have the types, and omit what's inside them. Its grid tints a trigger or a letter that two people are weak at, inside a type or not.
 - A trigger goes only before the kinds of word that are ticked, and any word that lists an exception for it. Removing a trigger removes those exceptions.
 - The starter set loads only while there are no triggers. A word that's already there keeps its details, and gains the set's exceptions if it's of the same kind.
+- The starter set's *gêm* never mutates, apart from an exception that gives *fy ngêm*. So that phrase is explained and counted as an exception, and not as the nasal mutation. A course that was loaded with *fy gêm* keeps it until an editor adds that exception.
 - A word that a change would drop altogether, such as *g*, is left alone and counts as an exception.
 - Invisible characters are dropped from the course and from answers as they're saved, and ligatures are spelt out.
 - A word has to begin with a letter of the Welsh alphabet. Two words, or two triggers, may be spelt alike only if their English differs.

@@ -90,8 +90,11 @@ pub fn words() -> List<Word> {
   }))
 }
 
+// "gêm" resists only the soft mutation. It's listed this way round so that it also resists any soft
+// trigger that the editor adds.
 table exceptions_of(word: Str) -> List<Exception> {
   "blwyddyn" => [Exception { trigger_id: "tair", form: "blynedd" }]
+  "gêm"      => [Exception { trigger_id: "fy", form: "ngêm" }]
   else       => []
 }
 
