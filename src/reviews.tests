@@ -1,5 +1,5 @@
 import test_tabs { BrowserTab, css }
-import server/scenarios { TestClient, wait }
+import server/scenarios { TestClient, kill, start, wait }
 import ./account { joined, signed_in }
 import ./main { play }
 import ./practice { reply, two_phrases }
@@ -134,6 +134,46 @@ test "slips after one trigger always name it, even if it's rewritten" with test_
 
     tab = nia.open_tab("/grid")
     expect types_in(tab) == "soft 0/8 8 0 0" and entries_in(tab) == ["dy (thy)"]
+  })
+}
+
+test "a trigger that's rewritten, removed and entered again is still one trigger" with test_tabs {
+  play(() => {
+    ((editor, first), nia) = (two_phrases(), joined("nia"))
+    miss_a_round(nia)
+    var dy = copy first
+    for meaning in ["your, informal", "your, to a friend"] {
+      change_trigger(editor, dy, trigger => { trigger.meaning = meaning })
+      remove_trigger(editor, dy)
+      dy = add_trigger(editor, "dy", meaning, :soft)
+      kill()
+      start([])
+
+      miss_a_round(nia)
+      expect headline_for(nia) == "It's the trigger “dy” ({meaning})"
+      expect entries_in(nia.open_tab("/grid")) == ["dy ({meaning})"]
+      expect editor.open_tab("/team").texts(css(".volunteers .topic")) == ["dy ({meaning})"]
+    }
+
+    // Entering it again still starts a fresh row and weak spot.
+    remove_trigger(editor, dy)
+    _ = add_trigger(editor, "dy", "your, to a friend", :soft)
+    expect entries_in(nia.open_tab("/grid")) == []
+    miss_a_round(nia)
+    tab = nia.open_tab("/grid")
+    expect tab.texts(css(".spots small")) == ["1 slip · 3 right to clear"]
+    expect tab.texts(css(".heat td:nth-child(2)")) == ["0/2", "0/2", "0/2", "0/2", "0/8"]
+  })
+}
+
+test "another trigger that takes a removed one's place is a second trigger" with test_tabs {
+  play(() => {
+    ((editor, dy), nia) = (two_phrases(), joined("nia"))
+    miss_a_round(nia)
+    remove_trigger(editor, dy)
+    _ = add_trigger(editor, "ei", "his", :soft)
+    miss_a_round(nia)
+    expect headline_for(nia) == "It's the soft mutation"
   })
 }
 
