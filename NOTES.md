@@ -23,7 +23,7 @@ The drill:
 - A weak spot that has a missed mutation behind it is never cleared by phrases that don't mutate.
 
 Types of mutation:
-- Someone who slips only after one trigger, or only on one letter, is never told that a type is weak.
+- Someone who slips only after one trigger, however the editor rewrites it or enters it again, or only on one letter, is never told that a type is weak.
 - No weak spot is lost or cleared by being shown inside a type.
 - A mark's type is never shown or counted until its round is over. A withdrawn round is over once she goes on.
 
@@ -41,7 +41,9 @@ The answers behind a square:
 - A trigger or a letter is weak from when a slip is traced to it until she gets three phrases with it right at the first try. Another such slip starts the count again. Exceptions never count toward the three. It isn't listed while the course has no phrase that would count.
 - If she missed a mutation with it in any round that has blamed it since it became weak, even in a follow-up, only phrases that mutate count. A slip on an exception isn't a missed mutation. Once cleared, it starts afresh.
 - A mark's type comes from its own letter change, as it was when she earned it. Soft is p→b, t→d, c→g, b→f, d→dd, g drops, m→f, ll→l and rh→r. Nasal is p→mh, t→nh, c→ngh, b→m, d→n and g→ng. Aspirate is p→ph, t→th and c→ch. H is an h before a, e, i, o, u, w or y, and is called the "h mutation". Exceptions, unchanged words and other changes have no type.
-- A type becomes weak when a round ends with four or more slips of it since her last right answer of it, follow-ups included, and they have two triggers and two first letters among them. A rewritten trigger isn't a second one, and nor is one that was removed and entered again with the same Welsh and English.
+- A type becomes weak when a round ends with four or more slips of it since her last right answer of it, follow-ups included, and they have two triggers and two first letters among them.
+- For that rule, a trigger stays one however often it's rewritten, or removed and entered again with the Welsh and English that it last had, capitals aside. Loading the starter set counts as entering its triggers. Entering one again still starts a fresh row and weak spot.
+- Any other two triggers count as one only for slips whose Welsh and English were exactly the same. That covers one that's rewritten to read like a removed one, and one that was removed before the server began to remember removals.
 - Three phrases of a weak type, right at the first try, clear it, and any slip of the type starts that count again. It isn't listed while the course has no phrase of the type.
 - Her list has the weak types first: soft, nasal, aspirate, h. A weak trigger or letter is shown inside a listed type if it has missed mutations in the rounds that have blamed it since it became weak, and all are of that type. She can still practise it by pressing it there, and it still opens mixed rounds and tints its heading in a grid.
 - A round's headline names a type if its slips are all of that type, she got none of the type right in it, and the type is weak when it ends, listed or not. It keeps that headline for good, and still blames its trigger or letter.

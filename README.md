@@ -49,8 +49,8 @@ The grid:
 
 Types of mutation:
 - A phrase has a type exactly when its own letter change is in the editor's pattern for that type: Soft, Nasal, Aspirate or "H before vowels". Exceptions and unchanged words have none.
-- A type becomes weak exactly when a round ends with four or more slips of it since her last right answer of it, with two triggers and two first letters among them. Two slips have the same trigger if it was only rewritten in between, or was entered again with the same Welsh and English. The type stays weak until she gets three of it right at the first try with no slip of it in between, and is listed exactly while the course has a phrase of it. A round that isn't over counts for nothing. The order of the types is only tested.
-- Someone who slips only on one letter never has a weak type. Nor does someone who slips only after one trigger, however it's rewritten, as long as it isn't also removed and entered again.
+- A type becomes weak exactly when a round ends with four or more slips of it since her last right answer of it, with two triggers and two first letters among them. Two slips have the same trigger if its Welsh and English were the same, or both marks trace it to one that the editor once entered. The type stays weak until she gets three of it right at the first try with no slip of it in between, and is listed exactly while the course has a phrase of it. A round that isn't over counts for nothing. The order of the types is only tested.
+- Someone who slips only on one letter never has a weak type. Nor does someone who slips only after one trigger, however it's rewritten, or removed and entered again, as long as her marks trace it to its first entry. Each new mark has what the server has traced its trigger to. Doing that tracing, as triggers are removed and entered, is only tested.
 - Every trigger or letter that's listed as weak is either by itself or inside a type, with the same count toward clearing. It's inside a listed type exactly when it has missed mutations in the rounds that have blamed it since it became weak, and all are of that type.
 - A round's headline names a type exactly when its slips are all of that type, she got none of it right there, and the type is weak when the round ends. That the round keeps its headline after later rounds is only tested.
 - The table has a row for just the types that have marks in the period's finished rounds. A row counts just those marks, and each slip is in one of its three columns. A right answer or "I don't know" is never called unchanged or another type. Telling which of those any other slip was is only tested.
@@ -61,10 +61,10 @@ Who may do what:
 - A query can open a saved round only through one function, which opens it only for its volunteer or an editor. That each query passes it the real caller is only tested.
 
 ## What's checked on every call
-An exception's trigger exists, and only an editor sets someone else's name. A call that broke either rule would save nothing. A round's headline and explanations are only worked out once it's over.
+An exception's trigger exists, a removed trigger is remembered until it's entered again, and only an editor sets someone else's name. A call that broke one of those rules would save nothing. A round's headline and explanations are only worked out once it's over.
 
 ## What's only tested
-Everything else, including fetching the course and a volunteer's rounds from the store, choosing a round's first phrase, keeping the answers and their types back until a round is over, the Team screen's scores and weak spots, and every screen. Made-up learners, each with one gap in her knowledge, are put through the starter set and through generated courses. Scenes are played twice, changing only one volunteer's answer or weak spot, to see that no reply to another volunteer or a visitor differs. Other tests cover stale screens, simultaneous answers, lost replies, crashes, and strangers who call the server. test/many_marks.mjs opens the Team screen on the built server, with more marks than a request could hold, and then one volunteer's squares. The tests that something is in view on a phone run in Chromium.
+Everything else, including fetching the course and a volunteer's rounds from the store, choosing a round's first phrase, keeping the answers and their types back until a round is over, the Team screen's scores and weak spots, and every screen. Made-up learners, each with one gap in her knowledge, are put through the starter set and through generated courses. Generated runs of rewriting, removing and entering triggers are compared with a model. Scenes are played twice, changing only one volunteer's answer or weak spot, to see that no reply to another volunteer or a visitor differs. Other tests cover stale screens, simultaneous answers, lost replies, crashes, and strangers who call the server. test/many_marks.mjs opens the Team screen on the built server, with more marks than a request could hold, and then one volunteer's squares. The tests that something is in view on a phone run in Chromium.
 
 ## Stet's parts
 Every table is extra/data_table, and the menus, tabs, questions, toasts and tooltips are Stet's widgets. It leaves out combobox, since the choices are few enough for a menu or five checkboxes, and shortcuts, since Enter alone runs the drill. A square's list isn't a dialog, since the period and the other squares have to stay in reach, and the squares are plain buttons, since data_table's cell cursor is for selecting and editing.

@@ -2,8 +2,9 @@
 import json { Json }
 import ./phrases { Phrase }
 
-// `typed` is empty if she said that she didn't know.
-pub data Mark { phrase: Phrase, typed: Text, is_right: Bool, at: Moment }
+// `typed` is empty if she said that she didn't know. If its trigger had been removed and entered
+// again, `origins` has the id that it was first entered under (src/lineage.stet).
+pub data Mark { phrase: Phrase, typed: Text, is_right: Bool, at: Moment, origins: List<Text> = [] }
 
 pub Mark is Json
 

@@ -228,13 +228,21 @@ pub spec fn point_at_their_type(slips: [Mark]) -> Bool {
   }
 
   has_two_triggers = any a in slips {
-    any b in slips { not is_same_trigger(a.phrase.trigger, b.phrase.trigger) }
+    any b in slips { not have_same_trigger(a, b) }
   }
 
   slips.size >= 4 and has_two_letters and has_two_triggers
 }
 
-// It's still the same one if it has been rewritten, or removed and entered again as it was.
-pub spec fn is_same_trigger(a: Part, b: Part) -> Bool {
-  a.id == b.id or (a.text == b.text and a.meaning == b.meaning)
+// They read alike, or both come from one that the editor once entered.
+pub spec fn have_same_trigger(a: Mark, b: Mark) -> Bool {
+  (one, other) = (a.phrase.trigger, b.phrase.trigger)
+  (one.text == other.text and one.meaning == other.meaning)
+    or any id: Text { comes_from(a, id) and comes_from(b, id) }
+}
+
+// Its trigger is the one that was entered under `id`, however often that has since been rewritten,
+// or removed and entered again.
+pub spec fn comes_from(mark: Mark, id: Str) -> Bool {
+  mark.phrase.trigger.id == id or mark.origins.has(id)
 }

@@ -33,7 +33,7 @@ type Steps = List<Step> where it.size <= 6
 data Entered { wording: Wording, entered_again_as: Int? = none }
 data Slip { trigger: Int, wording: Wording }
 
-fn enter(edit entered: List<Entered>, wording: Wording) {
+fn record_entry(edit entered: List<Entered>, wording: Wording) {
   number = entered.size
   for edit removed in entered {
     if removed.entered_again_as is none and removed.wording.label() == wording.label() {
@@ -90,8 +90,8 @@ fn follow(steps: [Step]) -> Bool {
       }
 
       // The set's "ei (his)" was entered and removed too.
-      if step.change is :load_starter_set { enter(edit entered, :his) }
-      enter(edit entered, wording)
+      if step.change is :load_starter_set { record_entry(edit entered, :his) }
+      record_entry(edit entered, wording)
     }
 
     if step.restarts {
@@ -148,6 +148,17 @@ test "a trigger is followed through changes that she never saw" {
       [:rewrite(:thy), :replace(:his), :rewrite(:thy), :enter_again],
     )
     expect not is_weak_after(changes)
+  })
+}
+
+test "a trigger that has come back and been rewritten leaves its old wording free" {
+  play(() => {
+    ((editor, dy), nia) = (two_phrases(), joined("nia"))
+    remove_trigger(editor, dy)
+    change_trigger(editor, add_trigger(editor, "dy", "your", :soft), it => { it.text = "ei" })
+    _ = add_trigger(editor, "dy", "your", :soft)
+    for _ in 0..2 { miss_a_round(nia) }
+    expect nia.send(Server.practice.standing()).weak_spots.types.size == 1
   })
 }
 

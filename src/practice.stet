@@ -9,6 +9,7 @@ import ../share/rounds { Mark, Round, Side }
 import ../share/topics { Topic }
 import ./access
 import ./follow_ups
+import ./lineage
 import ./marking
 import ./openers
 import ./reviews { Review }
@@ -122,6 +123,7 @@ export mutation answer(user: User, edit db: State, edit tx: Tx, turn: Turn, type
     state.inside(db.rounds.row((tx.user_id, turn.round))).marks.get(turn.step) is some(saved)
       and before.asking == saved.phrase
       and saved.typed == spelling.tidy(typed)
+      and saved.origins == old lineage.origins(db, saved.phrase.trigger.id)
   }
 
   // The round then waits on its best follow-up, or is over.
@@ -140,7 +142,14 @@ export mutation answer(user: User, edit db: State, edit tx: Tx, turn: Turn, type
     )
   }
 
-  mark = Mark { phrase, typed: spelling.tidy(typed), is_right: verdict is :right, at: tx.now }
+  mark = Mark {
+    phrase,
+    typed: spelling.tidy(typed),
+    is_right: verdict is :right,
+    at: tx.now,
+    origins: lineage.origins(db, phrase.trigger.id),
+  }
+
   var rng = generator(tx)
   save(edit db, tx, turn.round, with_mark(round, mark, course, edit rng))
 }

@@ -5,6 +5,7 @@ import ../share/alphabet { Letter }
 import ../share/course { Exception, Kind, Kinds, LetterChange, Meaning, Trigger, Welsh, Word }
 import ../share/patterns { Pattern }
 import ./access
+import ./lineage
 import ./spelling
 import ./state { State }
 
@@ -18,7 +19,7 @@ export mutation load(_editor: Staff, edit db: State, edit tx: Tx) {
   for trigger in triggers() {
     id = tx.new_id()
     ids_by_text[trigger.text] = id
-    db.triggers.insert(id, trigger)
+    lineage.enter(edit db, id, trigger)
   }
 
   entered = access.words(db)

@@ -4,10 +4,11 @@ import server/members
 import server/private_rows { Private }
 import server/saved_state
 import server/store
-import ../share/course { Trigger, Word }
+import ../share/course { Meaning, Trigger, Welsh, Word }
 import ../share/rounds { Round }
 import ./marking
 import ./roles { Role }
+import ./spelling
 
 // A form shows the message that follows each `where`.
 pub type UserName = Text
@@ -21,6 +22,13 @@ pub WordIndexes is store.Indexes<Text, Word> {
   }
 }
 
+// The Welsh and English that a trigger last had.
+pub data RemovedTrigger { text: Welsh, meaning: Meaning }
+
+pub fn RemovedTrigger.reads_as(self, trigger: Trigger) -> Bool {
+  spelling.is_same(@text, trigger.text) and spelling.is_same(@meaning, trigger.meaning)
+}
+
 pub type State {
   // By user id. Show these to others, and not email addresses.
   pub names: store.Table<Text, UserName> = store.Table(),
@@ -28,6 +36,10 @@ pub type State {
   pub words: store.Table<Text, Word, store.InMemory, WordIndexes> = store.Table(),  // by id
   // By the volunteer's id and the round's number, which counts from 1.
   pub rounds: store.Table<(Text, Int), Private<Round>> = store.Table(),
+  // These two are by trigger id, and are kept by lineage.stet. A removed trigger is listed until
+  // it's entered again.
+  pub removed_triggers: store.Table<Text, RemovedTrigger> = store.Table(),
+  pub origins: store.Table<Text, List<Text>> = store.Table(),
 }
 
 pub State is store.Tables
@@ -53,7 +65,7 @@ pub State is saved_state.Stored {
   // This runs after every change, whichever mutation, job or sign-up made it. If a rule is broken,
   // nothing is saved.
   fn rules(before: State, after: State, edit tx: saved_state.Tx) {
-    State { names, triggers, words, rounds } = after
+    State { names, triggers, words, rounds, removed_triggers, origins } = after
 
     only_own_name = names.all_changes(before.names, (member_id, _, _) => member_id == tx.user_id)
     tx.guard_rule(
@@ -63,11 +75,23 @@ pub State is saved_state.Stored {
 
     is_course_unchanged = triggers.all_changes(before.triggers, (_, _, _) => false)
       and words.all_changes(before.words, (_, _, _) => false)
+      and removed_triggers.all_changes(before.removed_triggers, (_, _, _) => false)
+      and origins.all_changes(before.origins, (_, _, _) => false)
     kept_course = tx.keeps_rule(
       "only an editor changes the course",
       is_course_unchanged or tx.role >= Role.editor.rank(),
     )
     proved require kept_course
+
+    is_followed = triggers.all_changes(before.triggers, (id, old_trigger, new_trigger) => {
+      match (old_trigger, new_trigger) {
+        (some(gone), none) => removed_triggers.get(id)?.reads_as(gone) == true
+        (none, some(entered)) => not removed_triggers.all().values().any(it => it.reads_as(entered))
+        else => true
+      }
+    })
+
+    tx.guard_rule("a removed trigger is remembered until it's entered again", is_followed)
 
     only_her_own = rounds.all_changes(before.rounds, (key, _, new_round) => {
       key.0 == tx.user_id and new_round?.owner == tx.user_id

@@ -2,6 +2,7 @@
 // would notice if a rule were weakened or removed.
 import ../share/course { Exception }
 import ../share/rounds { Mark, marks_of, phrase }
+import ./lineage
 
 const your = Trigger { text: "dy", meaning: "your", kinds: [:feminine] }
 
@@ -33,8 +34,22 @@ test "only an editor changes the course" {
   expect is_allowed("bo", Role.editor.rank(), current => current.words.put("dog", dog))
   expect not is_allowed("bo", current => current.words.put(each("cat", "dog"), dog))
   expect not is_allowed("bo", current => current.words.remove("cat"))
-  expect not is_allowed("bo", current => current.triggers.remove("dy"))
+  expect not is_allowed("bo", current => lineage.remove(edit current, "dy", your))
   expect not is_allowed("bo", current => current.triggers.put("new", your))
+  expect not is_allowed("bo", current => current.origins.put("dy", ["fy"]))
+  expect not is_allowed("bo", current => {
+    current.removed_triggers.put("fy", RemovedTrigger { text: "fy", meaning: "my" })
+  })
+}
+
+test "a removed trigger is remembered until it's entered again" {
+  editor = Role.editor.rank()
+  expect not is_allowed("bo", editor, current => current.triggers.remove("dy"))
+  expect is_allowed("bo", editor, current => lineage.remove(edit current, "dy", your))
+  expect not is_allowed("bo", editor, current => {
+    lineage.remove(edit current, "dy", your)
+    current.triggers.insert("new", your)
+  })
 }
 
 fn add_exception(edit current: State, trigger_id: Str) {
@@ -50,7 +65,7 @@ test "an exception's trigger exists" {
   expect not is_allowed("bo", editor, current => add_exception(edit current, "fy"))
   expect not is_allowed("bo", editor, current => {
     add_exception(edit current, "dy")
-    current.triggers.remove("dy")
+    lineage.remove(edit current, "dy", your)
   })
 }
 

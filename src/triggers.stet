@@ -3,6 +3,7 @@ import calls { Edit, Seen }
 import server/backend { Staff, Tx, User }
 import ../share/course { LetterChange, Trigger }
 import ./access
+import ./lineage
 import ./spelling
 import ./state { State }
 
@@ -19,7 +20,7 @@ export query one(_user: User, db: State, id: Text) -> ListedTrigger {
 // allow(mass-assignment): an editor sets every field of a trigger.
 export mutation add(_editor: Staff, edit db: State, edit tx: Tx, trigger: Trigger) -> Text {
   id = tx.new_id()
-  db.triggers.insert(id, checked(db, id, trigger))
+  lineage.enter(edit db, id, checked(db, id, trigger))
   id
 }
 
@@ -34,8 +35,9 @@ export mutation update(_editor: Staff, edit db: State, id: Text, change: Edit<Tr
 // allow(mass-assignment): what was seen is only compared.
 export mutation remove(_editor: Staff, edit db: State, seen: Seen<ListedTrigger>) {
   id = seen.value.id
-  seen.check_unchanged(ListedTrigger { id, trigger: access.trigger(db, id) })
-  db.triggers.remove(id)
+  trigger = access.trigger(db, id)
+  seen.check_unchanged(ListedTrigger { id, trigger })
+  lineage.remove(edit db, id, trigger)
   for word_id in db.words.all_with_key(it => it.excepted_after, id).keys() {
     _ = db.words.update(word_id, word => word.exceptions.retain(it => it.trigger_id != id))
   }

@@ -37,8 +37,8 @@ pub fn is_weak(history: [Round], mutation: Mutation) -> Bool {
   trend_in(history, mutation).right_since is not none
 }
 
-// Someone who slips only after one trigger, however it's rewritten, or only on one letter, is never
-// told that a type is weak.
+// Someone who slips only after one trigger, however it's rewritten or entered again, or only on one
+// letter, is never told that a type is weak.
 pub proof fn needs_more_than_one_gap(
   history: [Round],
   id: Str,
@@ -46,7 +46,7 @@ pub proof fn needs_more_than_one_gap(
   mutation: Mutation,
 ) {
   spec slips_on_one_trigger = every round in history {
-    every mark in round.marks { mark.is_right or mark.phrase.trigger.id == id }
+    every mark in round.marks { mark.is_right or evidence.comes_from(mark, id) }
   }
 
   spec slips_on_one_letter = every round in history {
@@ -144,13 +144,13 @@ fn Trend.listed(self, course: Course) -> WeakType? {
 // Her slips of one type since she last got it right. Only the proofs keep the marks themselves.
 type Run {
   slips: Int = 0,
-  triggers: Set<Part> = Set(),
+  triggers: Set<TracedTrigger> = Set(),
   letters: Set<Letter> = Set(),
   marks: ProofOnly<List<Mark>> = proof_only([]),
 }
   claim @slips == @marks.size
-  claim every trigger: Part {
-    @triggers.has(trigger) == @marks.any(it => it.phrase.trigger == trigger)
+  claim every trigger: TracedTrigger {
+    @triggers.has(trigger) == @marks.any(it => trigger_of(it) == trigger)
   }
   claim every letter: Letter {
     @letters.has(letter) == @marks.any(it => it.phrase.letter == letter)
@@ -160,7 +160,7 @@ fn Run.add(edit self, slip: Mark) {
   claim identical(@marks, old @marks + [slip])
 
   @slips += 1
-  @triggers.add(slip.phrase.trigger)
+  @triggers.add(trigger_of(slip))
   @letters.add(slip.phrase.letter)
   @marks = proof_only(@marks + [slip])
 }
@@ -168,12 +168,34 @@ fn Run.add(edit self, slip: Mark) {
 fn Run.shows_a_gap(self) -> Bool {
   claim result == evidence.point_at_their_type(@marks)
 
-  @slips >= slips_to_be_weak
-    and @letters.size >= 2
-    and @triggers.any(one => @triggers.any(other => are_different(one, other)))
+  @slips >= slips_to_be_weak and @letters.size >= 2 and @has_two_triggers()
 }
 
-// A trigger keeps its id if it's rewritten, and its wording if it's removed and entered again.
-fn are_different(one: Part, other: Part) -> Bool {
-  one.id != other.id and (one.text != other.text or one.meaning != other.meaning)
+fn Run.has_two_triggers(self) -> Bool {
+  claim result == any a in @marks {
+    any b in @marks { not evidence.have_same_trigger(a, b) }
+  }
+
+  prove every a in @marks {
+    every b in @marks {
+      are_different(trigger_of(a), trigger_of(b)) != evidence.have_same_trigger(a, b)
+    }
+  }
+
+  @triggers.any(one => @triggers.any(other => are_different(one, other)))
+}
+
+data TracedTrigger { part: Part, origins: List<Text> }
+
+fn trigger_of(mark: Mark) -> TracedTrigger {
+  TracedTrigger { part: mark.phrase.trigger, origins: mark.origins }
+}
+
+// A trigger keeps its id if it's rewritten, and its origins if it's removed and entered again.
+fn TracedTrigger.has_had(self, id: Str) -> Bool { @part.id == id or @origins.has(id) }
+
+fn are_different(one: TracedTrigger, other: TracedTrigger) -> Bool {
+  (one.part.text != other.part.text or one.part.meaning != other.part.meaning)
+    and not other.has_had(one.part.id)
+    and not one.origins.any(id => other.has_had(id))
 }
