@@ -248,3 +248,53 @@ test "however a round ends, in any window, she sees its headline and can go on" 
     expect_outcome_in_view(tab, height)
   })
 }
+
+// ## Long words
+
+// Nothing widens the page, or spills out of a card or a part of one.
+fn expect_all_wrapped(tab: BrowserTab) {
+  expect not tab.overflows_horizontally(css("html"))
+  expect not tab.overflows_horizontally(
+    css("main, .card, .finding, .half, .marks li, .marks li > div, .given, .spots li")
+  )
+}
+
+// What she wrote has a column that's wide enough to read, and doesn't cover the phrase.
+fn expect_marks_inside(tab: BrowserTab, card: Str) {
+  expect_all_wrapped(tab)
+  edge = tab.bounding_box(css(card))
+  (phrases, given) =
+    (tab.bounding_boxes(css("{card} .marks li > div")), tab.bounding_boxes(css("{card} .given")))
+  for i, phrase in phrases {
+    expect is_inside(phrase, edge) and is_inside(given[i], edge) and not phrase.overlaps(given[i])
+    expect phrase.width >= 120.0 and (given[i].width >= 90.0 or given[i].height < 30.0)
+  }
+}
+
+const llanfair = "Llanfairpwllgwyngyllgogerychwyrndrobwllllantysiliogogogoch"
+
+test "a slip on a very long word stays inside its card" with test_tabs {
+  set_time_limit(2m)
+  play(() => {
+    (editor, nia, width) = (signed_in("admin"), joined("nia"), each(390, 1200))
+    _ = add_trigger(editor, "o", "from", :soft, [:place])
+    _ = (add_word(editor, "Bangor", "Bangor", :place), add_word(editor, llanfair, llanfair, :place))
+    nia.send(Server.practice.start(:letter(:ll)))
+    tab = nia.open_tab("/")
+    tab.resize(width, 800)
+    press(tab, "No change")
+    tab.type("Your answer", "Fangor")
+    press(tab, "Check")
+
+    expect tab.texts(css(".drill h2")) == ["It's the letter ll"]
+    expect tab.texts(css(".marks .welsh")) == ["o L{llanfair[2..]}", "o Fangor"]
+    expect tab.texts(css(".given")) == ["Wrote {llanfair}", "Right"]
+    expect_marks_inside(tab, ".drill")
+    expect_outcome_in_view(tab, 800)
+
+    press(tab, css("nav a", text: "My grid"))
+    expect_marks_inside(tab, ".slips > li")
+    press(tab, css(".heat [data-tip^='o (from), ll:']"))
+    expect_marks_inside(tab, "#square-list")
+  })
+}
