@@ -1,9 +1,10 @@
 // What fits where. These scenes run in Chromium, since the simulated browser has no layout.
 import test_tabs { BoundingBox, BrowserTab, css }
-import server/scenarios { becomes_true, wait }
+import server/scenarios { TestClient, becomes_true, wait }
 import ../share/alphabet { Letter }
-import ../share/course { Meaning }
+import ../share/course { Exception, Meaning }
 import ../share/phrases { Part }
+import ../share/topics { Topic }
 import ./account { joined, signed_in }
 import ./main { play }
 import ./people { invited }
@@ -207,7 +208,8 @@ test "on a small phone, three slips leave the headline and Next phrase in view" 
 fn longest_course(filler: Filler) {
   editor = signed_in("admin")
   for start in ["c", "p"] {
-    _ = add_trigger(editor, filler.after("d{start}"), filler.after(""), :soft)
+    id = add_trigger(editor, filler.after("d{start}"), filler.after(""), :soft)
+    change_trigger(editor, id, trigger => { trigger.changes[1].lead = filler.after("y") })
     _ = add_word(editor, filler.after(start), filler.after(""))
   }
 }
@@ -223,8 +225,8 @@ fn finish_round(tab: BrowserTab, slips: Int) {
 test "however a round ends, in any window, she sees its headline and can go on" with test_tabs {
   set_time_limit(5m)
   play(() => {
-    longest_course(:words)
     (nia, (width, height)) = (joined("nia"), each(windows))
+    longest_course(each(Filler.words, :wide))
     tab = nia.open_tab("/")
     tab.resize(width, height)
     for slips in [3, 3, 0, 1, 2, 3] {
@@ -296,5 +298,95 @@ test "a slip on a very long word stays inside its card" with test_tabs {
     expect_marks_inside(tab, ".slips > li")
     press(tab, css(".heat [data-tip^='o (from), ll:']"))
     expect_marks_inside(tab, "#square-list")
+  })
+}
+
+fn expect_wrapped_at_any_width(tab: BrowserTab, card: Str? = none) {
+  for width in [1200, 768, 360] {
+    tab.resize(width, 640)
+    if card is some(one) { expect_marks_inside(tab, one) } else { expect_all_wrapped(tab) }
+  }
+}
+
+// She puts a run of consonants in place of the first letter, in as long an answer as is accepted.
+fn slip_at_length(volunteer: TestClient) {
+  rest = asked(volunteer).word.text[1..]
+  reply(volunteer, "{"M".repeat(130 - rest.char_count())}{rest}")
+}
+
+test "whatever is accepted wraps in the drill, Latest slips and a square's list" with test_tabs {
+  set_time_limit(5m)
+  play(() => {
+    (filler, nia) = (each(Filler.all), joined("nia"))
+    longest_course(filler)
+    nia.send(Server.practice.start(:letter(:c)))
+    first = Topic.trigger(asked(nia).trigger)
+    for _ in 0..2 { slip_at_length(nia) }
+    expect_wrapped_at_any_width(nia.open_tab("/"))
+    waiting = nia.open_tab("/grid")
+    waiting.click(css(".heat [data-tip^='{first.label()}, c:']"))
+    expect_wrapped_at_any_width(waiting, "#square-list")
+
+    slip_at_length(nia)
+    expect_wrapped_at_any_width(nia.open_tab("/"), ".drill")
+    expect becomes_true(15s, () => waiting.count(css(".slips > li")) == 1)
+    expect_wrapped_at_any_width(waiting, "#square-list")
+    expect_wrapped_at_any_width(waiting, ".slips > li")
+
+    // She practises her weak trigger and misspells a word, and the editor withdraws her follow-up.
+    press(waiting, css(".spots li:has(.of-trigger) button"))
+    press(waiting, "No change")
+    waiting.type("Your answer", "misspelt")
+    press(waiting, "Check")
+    expect waiting.count(css(".focus .topic, .earlier")) == 2
+    expect waiting.has_text(css("form"), "Only the start of")
+    expect_wrapped_at_any_width(waiting)
+    change_word(signed_in("admin"), asked(nia).word.id, word => { word.meaning = "-" })
+    expect becomes_true(15s, () => waiting.has_text(css(".drill"), "so it won't be marked"))
+    expect_wrapped_at_any_width(waiting)
+  })
+}
+
+test "whatever is accepted wraps on every other screen that shows the course" with test_tabs {
+  set_time_limit(5m)
+  play(() => {
+    (filler, editor) = (each(Filler.all), signed_in("admin"))
+    longest_course(filler)
+    (trigger_id, word_id) =
+      (editor.send(Server.triggers.list())[0].id, editor.send(Server.vocabulary.list())[0].id)
+
+    // Nia's triggers are inside a weak type. Of the other three, two have to share one by itself.
+    nia = joined("nia")
+    for volunteer in [nia, nia, joined("mair"), joined("sian"), joined("elin")] {
+      miss_a_round(volunteer)
+    }
+
+    change_word(editor, word_id, word => {
+      word.exceptions = [Exception { trigger_id, form: filler.after("f"), lead: filler.after("l") }]
+    })
+
+    (hers, desk) = (nia.open_tab("/"), editor.open_tab("/"))
+    for path in ["/grid", "/triggers/{trigger_id}", "/vocabulary/{word_id}"] {
+      hers.visit(path)
+      expect_wrapped_at_any_width(hers)
+    }
+
+    for path in [
+      "/team",
+      "/triggers",
+      "/triggers/{trigger_id}",
+      "/vocabulary",
+      "/vocabulary/{word_id}",
+    ] {
+      desk.visit(path)
+      expect_wrapped_at_any_width(desk)
+    }
+
+    // So does what opens over a screen.
+    press(desk, "Add an exception")
+    expect not desk.overflows_horizontally(css("[role=menu], [role=menuitem]"))
+    desk.press("escape")
+    press(desk, "Remove this word")
+    expect not desk.overflows_horizontally(css("dialog"))
   })
 }
