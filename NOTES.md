@@ -51,6 +51,7 @@ The answers behind a square:
 - Each grid has a table of the types that have marks in its period. A slip there is left unchanged, another type, or other, which includes "I don't know".
 - Above a grid, a list of weak spots shows its first four entries until "Show all" is pressed. That includes the team's shared ones, but not a person's line on the Team screen.
 - If a round's phrases don't all fit in the window, "Next phrase" stays at its foot while she scrolls down for the later ones.
+- Any trigger, word, English or answer wraps inside its card, in the middle of a word if need be, and never widens the page.
 - Practice has no daily limit, apart from Stet's own of 100,000 saves for an account.
 - About two rounds in five open with a weak spot, which may be a type. Words from her last four rounds are rested.
 - A question that an editor changes or removes before it's answered is withdrawn, and earns no mark. It comes back if the change is undone before she goes on, so that round's answers are shown only afterward, among her latest slips.

@@ -22,6 +22,10 @@ h2, h3, .gap input, [lang=cy]:not(input, small) { font-family: var(--font-headin
 .masthead .name { color: var(--foreground); font-size: 4rem; font-weight: 700; line-height: 1.2 }
 
 /* Layout */
+/* A word may be 60 letters long, and an answer more, so text breaks wherever it has to. */
+body { overflow-wrap: anywhere }
+.shell > header, .types, .heat th, .score { overflow-wrap: normal }
+[role=menuitem] { white-space: normal }
 .with-aside { display: grid; gap: 2rem; align-items: start; grid-template-columns: minmax(0, 1fr) }
 @media (min-width: 60rem) { .with-aside { grid-template-columns: minmax(0, 1fr) 22rem } }
 .cards { display: grid; grid-template-columns: repeat(auto-fill, minmax(17rem, 1fr)); gap: 1rem; padding: 0; list-style: none }
@@ -36,7 +40,7 @@ h2, h3, .gap input, [lang=cy]:not(input, small) { font-family: var(--font-headin
 .welsh { font-size: 1.2rem }
 .welsh mark { padding: 0; background: none; color: var(--primary-text); font-weight: 700; text-decoration: underline 2px; text-underline-offset: .2em }
 .changes { display: flex; flex-wrap: wrap; gap: .3rem; padding: 0; list-style: none }
-.changes li { margin: 0; padding: .1rem .5rem; border-radius: var(--radius); background: var(--muted); white-space: nowrap }
+.changes li { margin: 0; padding: .1rem .5rem; border-radius: var(--radius); background: var(--muted) }
 .changes b { color: var(--primary-text) }
 .phrases { max-width: 36rem }
 .phrases li { align-items: baseline }
@@ -73,7 +77,7 @@ h2, h3, .gap input, [lang=cy]:not(input, small) { font-family: var(--font-headin
 .verdict { font-size: 3rem }
 .run { font-size: 1rem }
 .halves { display: flex; align-items: center; gap: .75rem; max-width: 100% }
-.half { display: grid; min-width: 7rem; padding: .6rem 1.1rem; border: 2px solid transparent; border-radius: .75rem; background: var(--wash); color: var(--ink); overflow-wrap: anywhere }
+.half { display: grid; min-width: 7rem; padding: .6rem 1.1rem; border: 2px solid transparent; border-radius: .75rem; background: var(--wash); color: var(--ink) }
 .half.swapped { border-color: var(--ink) }
 .half small { color: inherit; font-size: .7rem; letter-spacing: .08em; text-transform: uppercase }
 .half b { font-size: 1.8rem; line-height: 1.3 }
@@ -92,17 +96,18 @@ h2, h3, .gap input, [lang=cy]:not(input, small) { font-family: var(--font-headin
 .marks .slip svg { color: var(--dragon) }
 .marks small, .marks .given { color: var(--muted-foreground) }
 .marks .mistake { color: var(--foreground) }
-.marks .given { max-width: 40%; overflow-wrap: anywhere }
+.marks .given { max-width: 40% }
 .drill .marks .welsh { font-size: 1.6rem }
 
 /* Weak spots */
-.topic { display: inline-block; min-width: 1.9rem; padding: .1rem .55rem; border-radius: var(--radius); background: var(--wash); color: var(--ink); font: 700 1.05rem/1.4 var(--font-heading); text-align: center }
+.topic { display: inline-block; min-width: 1.9rem; padding: .1rem .55rem; border-radius: var(--radius); background: var(--wash); color: var(--ink); font: 700 1.05rem/1.4 var(--font-heading); text-align: center; white-space: normal }
 .topics { display: flex; flex-wrap: wrap; gap: .3rem }
 .spots { display: grid; align-items: start; grid-template-columns: repeat(auto-fill, minmax(15rem, 1fr)); gap: .5rem; padding: 0; list-style: none }
 .spots li { display: flex; align-items: center; justify-content: space-between; gap: .5rem; margin: 0; padding: .6rem .75rem; border: 1px solid var(--border); border-radius: var(--radius); background: var(--card) }
 .spots li > div { display: grid; justify-items: start; gap: .25rem }
 .spots .whole-type { flex-wrap: wrap }
 .inside { flex-basis: 100%; align-items: center; margin: 0 }
+.inside button { max-width: 100% }
 .inside .topic { font-size: .9rem }
 .show-all { justify-self: start; align-self: start }
 .spots small { color: var(--muted-foreground) }
@@ -112,7 +117,7 @@ h2, h3, .gap input, [lang=cy]:not(input, small) { font-family: var(--font-headin
 .heat th { padding-block: .4rem; color: var(--foreground); font: 700 1rem var(--font-heading) }
 .heat :is(th, td):first-child { padding-inline: .5rem; font-family: var(--font-heading); font-size: 1.05rem; text-align: start }
 /* The triggers stay put while the squares scroll, so they mustn't take the squares' room. */
-.heat .of-trigger { display: inline-block; width: max-content; max-width: 33vw; white-space: normal; overflow-wrap: anywhere; text-align: start }
+.heat .of-trigger { display: inline-block; width: max-content; max-width: 33vw; white-space: normal; text-align: start }
 .heat :is(th, td):nth-child(2) { padding-inline-end: .6rem }
 .heat tr:has(.totals) td { padding-top: .6rem; font-weight: 700 }
 .score { display: block; min-width: 2.3rem; padding: .35rem .25rem; border-radius: 4px; font-size: .8rem; font-variant-numeric: tabular-nums }
@@ -127,7 +132,7 @@ button.score[aria-current] { box-shadow: 0 0 0 2px var(--foreground) }
 #square-list > * { margin: 0 }
 #square-list > .alert { margin-block: .6rem }
 #square-list header { display: flex; align-items: start; justify-content: space-between; gap: .75rem }
-#square-list h3 { margin: 0; min-width: 0; font-size: 1.25rem; overflow-wrap: anywhere }
+#square-list h3 { margin: 0; min-width: 0; font-size: 1.25rem }
 #square-list .score { display: inline-block; padding-inline: .6rem; font-family: var(--font-sans); vertical-align: middle }
 .legend { font-size: .85rem }
 .legend .score { padding-inline: .6rem }
