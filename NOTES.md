@@ -1,7 +1,7 @@
 # Notes
 
 ## Open questions
-- Should a square's list explain a slip while its follow-up is still waiting? The square already counts it, but its finished phrase and its type could give the follow-up away. For now it's listed without them until the round is over, for an editor too.
+- Should *fy ngêm* be taught as the nasal mutation? A word can't be entered as resisting just one type, so the starter set's *gêm* never mutates and has *ngêm* as an exception after *fy*. For now that phrase is marked rightly, but explained and counted as an exception. Listing the four soft triggers as its exceptions instead would make any soft trigger that the editor adds want *êm*.
 
 ## Rules that must always hold
 Who may do what:
@@ -59,12 +59,12 @@ The answers behind a square:
 - In a window 360 pixels wide or more, every grid has room for at least two columns of squares beside the triggers, and scrolls sideways for the rest. A long trigger wraps, and is never cut short.
 - The grid counts follow-ups too, and rounds percentages down. A period goes by when a round's first phrase was answered, and limits only the grid, a square's list, the four figures above the grid and the table of types.
 - On one person's grid, a trigger's square under a letter or under Exceptions opens a list of the answers that it counts. Totals, empty squares and the team's grid don't open.
-- The list is headed with the trigger, the column and the score. It has the latest ten answers, newest first, and says so if there are more. Each is shown as under Latest slips, with when she gave it and no headline. One whose round isn't over has only the question, what she wrote and when.
+- The list is headed with the trigger, the column and the score. It has the latest ten answers, newest first, and says so if there are more. Each is shown as under Latest slips, with when she gave it and no headline. One whose round isn't over has only the question, what she wrote and when, for an editor too.
 - One list is open at a time, below the grid. It comes into view and takes the focus whenever its square is pressed. Close or Escape goes back to the square. It also closes if the period leaves the square empty, and stays closed when the square comes back.
 - The Team screen lists every account, including editors and people who have been disabled. Its lines and shared weak spots have the types, and omit what's inside them. Its grid tints a trigger or a letter that two people are weak at, inside a type or not.
 - A trigger goes only before the kinds of word that are ticked, and any word that lists an exception for it. Removing a trigger removes those exceptions.
 - The starter set loads only while there are no triggers. A word that's already there keeps its details, and gains the set's exceptions if it's of the same kind.
-- The starter set's *gêm* never mutates, apart from an exception that gives *fy ngêm*. So that phrase is explained and counted as an exception, and not as the nasal mutation. A course that was loaded with *fy gêm* keeps it until an editor adds that exception.
+- The starter set has *fy ngêm*, and leaves *gêm* alone after any other trigger. A course that was loaded with *fy gêm* keeps it until an editor gives *gêm* that exception.
 - A word that a change would drop altogether, such as *g*, is left alone and counts as an exception.
 - Invisible characters are dropped from the course and from answers as they're saved, and ligatures are spelt out.
 - A word has to begin with a letter of the Welsh alphabet. Two words, or two triggers, may be spelt alike only if their English differs.

@@ -11,9 +11,14 @@ Open http://127.0.0.1:8081 and sign in. Enter your own triggers and words, or pr
 
 The starter set follows the standard grammar, but no Welsh speaker has read it. Where a change drops a word's first letter, its spelling of the trigger is used only if what's left begins with a vowel other than an unaccented w. That gives *yr orsaf* and *yr ŵyl*, but *y radd* and *y wers*. Spelling can't settle every word, so one such as *yr wyddor* needs an exception: give *gwyddor* one for *y*, with the form *wyddor* and the trigger spelt *yr*.
 
-To check it, run `stet prove --thorough` and `stet test --thorough --scripts`. The tests and `--watch` need Node 22.15 or later, and a few tests need Chromium.
+To check it, run `stet prove --thorough` and `stet test --thorough --scripts`. The tests and `--watch` need Node 22.15 or later, and the tests of layout need Chromium.
 
 share/ has the Welsh and the reasoning, so start at phrases.stet, rounds.stet and mutations.stet. src/ is the server, with its rules in state.stet and access.stet, and site/ is the page.
+
+## Limits
+- A weak spot can clear on phrases unlike the one that she missed, as *dy law* does for *y llaw*.
+- A rewritten trigger keeps its exceptions, so a different word should be entered as a new trigger.
+- A word that begins with a vowel w, such as *ŵyres*, needs exceptions to get *yr* and *ac*.
 
 ## What's proved
 The proofs are about calls that finish, and trust Stet's store. They don't cover rounds that an earlier version saved. A rule about her weak spots, grid or types is proved for the rounds that it's given. Fetching those rounds, showing the result, and the whole Team screen are only tested.
@@ -64,7 +69,7 @@ Who may do what:
 An exception's trigger exists, a removed trigger is remembered until it's entered again, and only an editor sets someone else's name. A call that broke one of those rules would save nothing. A round's headline and explanations are only worked out once it's over.
 
 ## What's only tested
-Everything else, including fetching the course and a volunteer's rounds from the store, choosing a round's first phrase, keeping the answers and their types back until a round is over, the Team screen's scores and weak spots, and every screen. Made-up learners, each with one gap in her knowledge, are put through the starter set and through generated courses. Generated runs of rewriting, removing and entering triggers are compared with a model. Scenes are played twice, changing only one volunteer's answer or weak spot, to see that no reply to another volunteer or a visitor differs. Other tests cover stale screens, simultaneous answers, lost replies, crashes, and strangers who call the server. test/many_marks.mjs opens the Team screen on the built server, with more marks than a request could hold, and then one volunteer's squares. The tests that something is in view on a phone run in Chromium.
+Everything else, including fetching the course and a volunteer's rounds from the store, choosing a round's first phrase, keeping the answers and their types back until a round is over, the Team screen's scores and weak spots, and every screen. Made-up learners, each with one gap in her knowledge, are put through the starter set and through generated courses. Generated runs of rewriting, removing and entering triggers are compared with a model. Scenes are played twice, changing only one volunteer's answer or weak spot, to see that no reply to another volunteer or a visitor differs. Other tests cover stale screens, simultaneous answers, lost replies, crashes, and strangers who call the server. test/many_marks.mjs opens the Team screen on the built server, with more marks than a request could hold, and then one volunteer's squares. The tests of what fits on a screen, most of them in src/layout.tests, run in Chromium with the longest text that the forms accept. None has run on a real phone.
 
 ## Stet's parts
 Every table is extra/data_table, and the menus, tabs, questions, toasts and tooltips are Stet's widgets. It leaves out combobox, since the choices are few enough for a menu or five checkboxes, and shortcuts, since Enter alone runs the drill. A square's list isn't a dialog, since the period and the other squares have to stay in reach, and the squares are plain buttons, since data_table's cell cursor is for selecting and editing.

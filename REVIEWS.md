@@ -1,5 +1,7 @@
 # Reviews
 
+The bugs in both reviews below have been fixed, and their questions settled. NOTES.md and README.md say what holds today.
+
 ## 2027-01-08, at 3e8d307
 
 ### What was tried
