@@ -195,7 +195,7 @@ fn trigger_of(mark: Mark) -> TracedTrigger {
 fn TracedTrigger.has_had(self, id: Str) -> Bool { @part.id == id or @origins.has(id) }
 
 fn are_different(one: TracedTrigger, other: TracedTrigger) -> Bool {
-  (one.part.text != other.part.text or one.part.meaning != other.part.meaning)
-    and not other.has_had(one.part.id)
+  not other.has_had(one.part.id)
     and not one.origins.any(id => other.has_had(id))
+    and (one.part.text != other.part.text or one.part.meaning != other.part.meaning)
 }
