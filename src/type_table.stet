@@ -33,6 +33,13 @@ pub fn TypeTally.add(edit self, mark: Mark) {
 
   if type_of(mark.phrase) is some(mutation) {
     @rows.get_or_insert(mutation, TypeRow { mutation }).add(mark.is_right, marking.mistake_in(mark))
+    prove identical(of_type(@added + [mark], mutation), of_type(@added, mutation) + [mark])
+    prove is_row_of(row_in(@rows, mutation), mutation, @added + [mark])
+  }
+
+  prove every other: Mutation {
+    type_of(mark.phrase) == other
+      or identical(of_type(@added + [mark], other), of_type(@added, other))
   }
 
   @added = proof_only(@added + [mark])
