@@ -19,6 +19,8 @@ share/ has the Welsh and the reasoning, so start at phrases.stet, rounds.stet an
 - A weak spot can clear on phrases unlike the one that she missed, as *dy law* does for *y llaw*.
 - A rewritten trigger keeps its exceptions, so a different word should be entered as a new trigger.
 - A word that begins with a vowel w, such as *ŵyres*, needs exceptions to get *yr* and *ac*.
+- A word can't be entered as resisting just one type of mutation. So the starter set's *gêm* never mutates, and has *ngêm* as an exception after *fy*. *Fy ngêm* is marked right, but it's explained and counted as an exception, and not as the nasal mutation. A course that was loaded with *fy gêm* needs an editor to add that exception.
+- Practice has no daily limit, apart from Stet's own of 100,000 saves for an account.
 
 ## What's proved
 The proofs are about calls that finish, and trust Stet's store. They don't cover rounds that an earlier version saved. A rule about her weak spots, grid or types is proved for the rounds that it's given. Fetching those rounds, showing the result, and the whole Team screen are only tested.
