@@ -1,12 +1,15 @@
-import test_tabs { open_tab }
+import test_tabs { css, open_tab }
 import server/scenarios { TestClient, anonymous, checkpoint }
-import ./account { mailed_code, sign_in_by_form, signed_in }
+import ./account { joined, mailed_code, sign_in_by_form, signed_in }
 import ./main { play }
 import ./people
+import ./practice { two_phrases }
+import ./progress { grid_in }
 import ./reset
 import ./roles { Role }
 import ./triggers { add_trigger }
 import ./vocabulary { add_word }
+import ./weak_list { miss_a_round }
 
 // Returns someone whom the admin has invited, and their account's id.
 pub fn invited(name: Str, role: Role = :volunteer) -> (TestClient, Text) {
@@ -91,5 +94,49 @@ test "an admin can disable another, even the first, but not themselves" with sce
     ann.send(Server.people.set_disabled(id_of(ann, "admin"), true))
     expect first.send(Server.people.list()) fails e and e.kind is :signed_out
     expect ann.send(Server.people.set_disabled(ann_id, true)) fails e and e.kind is :forbidden
+  })
+}
+
+test "a deleted invitation leaves both lists, ends its link and frees its address"
+    with scenarios, test_tabs {
+  play(() => {
+    (admin, since) = (signed_in("admin"), checkpoint())
+    admin.send(Server.people.invite("Nia", "nia@example.com", :volunteer))
+    office = admin.open_tab("/people")
+    expect office.texts(css(".list li > div"))
+      == ["Admin (admin@example.com) admin", "Nia (nia@example.com) volunteer, invited"]
+    expect admin.open_tab("/team").texts(css(".volunteers td:nth-child(1)")) == ["Admin", "Nia"]
+
+    hers = open_tab("/reset#{mailed_code("nia", since)}", browser: "phone")
+    office.click("Delete nia@example.com")
+    expect office.texts(css(".list li > div")) == ["Admin (admin@example.com) admin"]
+    expect admin.open_tab("/team").texts(css(".volunteers td:nth-child(1)")) == ["Admin"]
+    hers.type("Password", "a-password")
+    hers.click("Set password")
+    expect hers.is_visible("This link has been used or has expired.")
+
+    expect invited("nia").0.send(Server.account.my_name()) == "nia"
+  })
+}
+
+test "someone who is disabled keeps her marks, and carries on once she's enabled"
+    with scenarios, test_tabs {
+  play(() => {
+    (admin, _) = two_phrases()
+    miss_a_round(joined("nia"))
+    (office, hers) = (admin.open_tab("/people"), open_tab("/", browser: "phone"))
+    office.click("Disable nia@example.com")
+    sign_in_by_form(hers, "nia", "a-password")
+    expect hers.is_visible("That account has been disabled.")
+
+    team = admin.open_tab("/team")
+    expect team.texts(css(".volunteers td:is(:nth-child(1), :nth-child(3))"))
+      == ["Admin", "0", "nia", "2"]
+    expect grid_in(team).ends_with("All triggers 0/2 0/1 0/1")
+
+    office.click("Enable nia@example.com")
+    sign_in_by_form(hers, "nia", "a-password")
+    expect hers.texts(css(".spots .topic, .spots small"))
+      == ["dy (your)", "1 slip · 3 right to clear"]
   })
 }
