@@ -1,7 +1,6 @@
-// Scenes get their users from `joined`, `signed_in` and `join_by_form`, and from people.tests.
 import test_tabs { BrowserTab, open_tab }
 import server/scenarios {
-  Checkpoint, Reply, TestClient, anonymous, as_user, becomes_true, checkpoint, last_as_reply, wait,
+  Checkpoint, TestClient, anonymous, as_user, becomes_true, checkpoint, last_as_reply, wait,
 }
 import ./main { play }
 import ./people { invited }
@@ -9,16 +8,7 @@ import ./reset
 
 // `Server.FILE.NAME(…)` makes the call that the page would. A client's `send` sends it and returns
 // the result, or fails as it would on the page. `post_call` returns the whole reply.
-pub fn joined(name: Str) -> TestClient {
-  if not anyone_may_join { return invited(name).0 }
-  since = checkpoint()
-  _ = post_join(name, none)
-  as_user(name).with_login(post_join(name, mailed_code(name, since)))
-}
-
-fn post_join(name: Str, code: Text?) -> Reply {
-  anonymous().post_call(Server.account.join(name, "{name}@example.com", "a-password", code))
-}
+pub fn joined(name: Str) -> TestClient { invited(name).0 }
 
 // Returns the code in the newest mail to them, which starts with that or with a link that ends in
 // it.
@@ -33,22 +23,6 @@ pub fn mailed_code(name: Str, since: Checkpoint) -> Text {
 pub fn signed_in(name: Str) -> TestClient {
   signing_in = Server.account.sign_in("{name}@example.com", "a-password")
   as_user(name).with_login(anonymous().post_call(signing_in))
-}
-
-pub fn join_by_form(tab: BrowserTab, name: Str) {
-  if not anyone_may_join {
-    _ = invited(name)
-    return sign_in_by_form(tab, name, "a-password")
-  }
-
-  tab.click("Create an account")
-  tab.type("Email", "{name}@example.com")
-  tab.type("Name", name)
-  tab.type("Password", "a-password")
-  since = checkpoint()
-  tab.click("Join")
-  tab.type("Code", mailed_code(name, since))
-  tab.click("Join")
 }
 
 pub fn sign_in_by_form(tab: BrowserTab, name: Str, password: Str) {
@@ -76,7 +50,10 @@ test "a visitor can't get an account, from the page or from the server" with sce
     (tab, since) = (open_tab("/"), checkpoint())
     expect tab.is_visible("Sign in") and not tab.is_visible("Create an account")
 
-    refusal = post_join("ann", each(none, some("abcd-efgh-jkmn")))
+    // The page never sends this, so it's written out as a stranger would send it.
+    code = each("null", `"abcd-efgh-jkmn"`)
+    sent = `{"name":"ann","email":"ann@example.com","password":"a-password","code":` + code + "}"
+    refusal = anonymous().post("/_calls/account/join", sent)
     expect refusal.status() == 403 and refusal.contains("You need an invitation")
     anonymous().send(Server.reset.send_link("ann@example.com"))
     wait(1m)

@@ -15,7 +15,6 @@ import server/password_reset
 import server/private_rows
 import server/saved_state
 import ./access
-import ./account
 import ./people
 import ./routes
 import ./state { database }
@@ -23,18 +22,11 @@ import ./state { database }
 // Only these can look inside a saved round, and the rules send nothing to anyone.
 claim never uses private_rows.read_as except [access.open, state.State.rules]
 
-// An account comes only from an editor's invitation or from the settings, since `join` is proved to
-// refuse everyone.
+// An account comes only from an editor's invitation or from the settings.
+claim never uses members.add_account except [people.Invitation.save, people.add_first_admin]
 claim never uses password_reset.invite except [people.Invitation.save]
-claim never uses backend.sign_up_with_code except [account.join]
-
-claim never uses members.add_account except [
-  account.join,
-  people.Invitation.save,
-  people.add_first_admin,
-]
-
 claim never uses backend.sign_up
+claim never uses backend.sign_up_with_code
 
 fn main() {
   system.private_file_modes()  // so that this machine's other users can't read what it saves
