@@ -4,16 +4,17 @@ import server/two_worlds
 import ../share/alphabet { Letter }
 import ../share/course { Course, Exception, Kind, LetterChange, Meaning, Word }
 import ../share/phrases { Part }
-import ./account { joined, mailed_code, signed_in }
+import ./helpers/accounts { invited, joined, mailed_code, signed_in }
+import ./helpers/editor { add_trigger, change_trigger, change_word, two_phrases }
 import ./main { play }
-import ./people { invited }
-import ./practice { asked, reply, two_phrases }
+import ./people
+import ./practice { asked, reply }
 import ./progress { practise }
+import ./reset
 import ./squares { squares_in }
 import ./starter_set
-import ./triggers { add_trigger, change_trigger }
-import ./reset
-import ./vocabulary { change_word }
+import ./triggers
+import ./vocabulary
 
 // This fails if a user can see or change what's another's, or use what's only for editors. It finds
 // each export by itself, so only what's meant to be shared is listed.

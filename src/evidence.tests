@@ -1,7 +1,7 @@
 // These tests put made-up learners through made-up courses, from the question to her weak spots.
 // Unlike the starter set, a course here may be tiny or lopsided, or have many exceptions.
 import random
-import ../share/course { Exception, Kind, Kinds, Trigger, Welsh, Word }
+import ../share/course { Exception, Kinds, Trigger, Word }
 import ../share/patterns { Pattern }
 import ../share/rounds { Mark }
 import ./follow_ups { starter_course }

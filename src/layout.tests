@@ -5,12 +5,14 @@ import ../share/alphabet { Letter }
 import ../share/course { Exception, Meaning }
 import ../share/phrases { Part }
 import ../share/topics { Topic }
-import ./account { joined, signed_in }
+import ./helpers/accounts { invited, joined, signed_in }
+import ./helpers/editor {
+  add_trigger, add_word, change_trigger, change_word, remove_trigger, two_phrases,
+}
 import ./main { play }
-import ./people { invited }
-import ./practice { asked, reply, softened, two_phrases }
-import ./triggers { add_trigger, change_trigger, remove_trigger }
-import ./vocabulary { add_word, change_word }
+import ./practice { asked, reply, softened }
+import ./triggers
+import ./vocabulary
 import ./weak_list { miss_a_round }
 
 with scenarios

@@ -1,16 +1,16 @@
 // However the editor rewrites, removes and enters triggers, a type is weak just when Nia has
 // slipped after two of them.
-import server/scenarios { TestClient, kill, start }
+import server/scenarios { kill, start }
 import ../share/course { Meaning, Welsh }
-import ./account { joined }
+import ./helpers/accounts { joined }
+import ./helpers/editor {
+  add_trigger, change_trigger, id_of_trigger, load_starter_set, remove_trigger, two_phrases,
+}
 import ./main { play }
-import ./practice { two_phrases }
-import ./triggers { add_trigger, change_trigger, remove_trigger }
-import ./vocabulary { remove_word }
-import ./weak_list { miss_a_round }
-import ./starter_set
+import ./practice
 import ./progress
 import ./team
+import ./weak_list { miss_a_round }
 
 with scenarios
 
@@ -49,18 +49,6 @@ fn became(entered: [Entered], earlier: Int, later: Int) -> Bool {
     or (entered[earlier].entered_again_as is some(next) and became(entered, next, later))
 }
 
-// Leaves only the set's "dy (your)", with the words that were there before. Returns its id.
-fn load_only_dy(editor: TestClient) -> Text {
-  editor.send(Server.starter_set.load())
-  for listed in editor.send(Server.vocabulary.list()) {
-    if listed.word.text is not ("ci" | "pen") { remove_word(editor, listed.id) }
-  }
-
-  all = editor.send(Server.triggers.list())
-  for listed in all[1..] { remove_trigger(editor, listed.id) }
-  all[0].id
-}
-
 // Nia leaves a round unchanged first, and again after each step that says so.
 // Returns whether she ends up weak at the type.
 fn follow(steps: [Step]) -> Bool {
@@ -84,7 +72,8 @@ fn follow(steps: [Step]) -> Bool {
       }
 
       id = if step.change is :load_starter_set {
-        load_only_dy(editor)
+        load_starter_set(editor, triggers: ["dy"], words: ["ci", "pen"])
+        id_of_trigger(editor, "dy")
       } else {
         add_trigger(editor, wording.text, wording.meaning, :soft)
       }

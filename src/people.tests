@@ -1,28 +1,12 @@
 import test_tabs { css, open_tab }
-import server/scenarios { TestClient, anonymous, checkpoint }
-import ./account { joined, mailed_code, sign_in_by_form, signed_in }
+import server/scenarios { anonymous, checkpoint }
+import ./helpers/accounts { id_of_person, invited, joined, mailed_code, sign_in_by_form, signed_in }
+import ./helpers/editor { add_trigger, add_word, two_phrases }
 import ./main { play }
 import ./people
-import ./practice { two_phrases }
 import ./progress { grid_in }
 import ./reset
-import ./roles { Role }
-import ./triggers { add_trigger }
-import ./vocabulary { add_word }
 import ./weak_list { miss_a_round }
-
-// Returns someone whom the admin has invited, and their account's id.
-pub fn invited(name: Str, role: Role = :volunteer) -> (TestClient, Text) {
-  (admin, since) = (signed_in("admin"), checkpoint())
-  admin.send(Server.people.invite(name, "{name}@example.com", role))
-  anonymous().send(Server.reset.set_password(mailed_code(name, since), "a-password"))
-  (signed_in(name), id_of(admin, name))
-}
-
-fn id_of(staff: TestClient, name: Str) -> Text {
-  everyone = staff.send(Server.people.list())
-  copy (everyone.first_where(it => it.email == "{name}@example.com") else panic("not listed")).id
-}
 
 test "an admin invites someone as an editor, demotes them, and disables them"
     with scenarios, test_tabs {
@@ -91,7 +75,7 @@ test "editors can't give a role, or change their equals or an admin" with scenar
 test "an admin can disable another, even the first, but not themselves" with scenarios {
   play(() => {
     ((ann, ann_id), first) = (invited("ann", :admin), signed_in("admin"))
-    ann.send(Server.people.set_disabled(id_of(ann, "admin"), true))
+    ann.send(Server.people.set_disabled(id_of_person(ann, "admin"), true))
     expect first.send(Server.people.list()) fails e and e.kind is :signed_out
     expect ann.send(Server.people.set_disabled(ann_id, true)) fails e and e.kind is :forbidden
   })

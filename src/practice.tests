@@ -3,22 +3,16 @@ import tasks
 import test_tabs { BrowserTab, css }
 import server/scenarios { TestClient, anonymous, becomes_true, kill, wait }
 import ../share/course { LetterChange, Trigger }
-import ./account { joined, signed_in }
+import ./helpers/accounts { joined, signed_in }
+import ./helpers/editor {
+  add_trigger, add_word, change_trigger, change_word, remove_trigger, remove_word, two_phrases,
+}
 import ./main { play }
-import ./triggers { add_trigger, change_trigger, remove_trigger }
-import ./vocabulary { add_word, change_word, remove_word }
 import ./progress
 import ./squares { squares_in }
+import ./triggers
 
 with scenarios
-
-// This course makes only "dy gi" and "dy ben". It returns the editor and the trigger's id.
-pub fn two_phrases() -> (TestClient, Text) {
-  editor = signed_in("admin")
-  _ = (add_word(editor, "ci", "dog"), add_word(editor, "pen", "head"))
-  id = add_trigger(editor, "dy", "your", :soft)
-  (editor, id)
-}
 
 // Returns the question that's waiting, and starts a round if there's none.
 pub fn asked(volunteer: TestClient) -> Question {

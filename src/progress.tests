@@ -3,11 +3,13 @@ import server/scenarios { TestClient, kill, wait }
 import ../share/alphabet { Letter }
 import ../share/patterns { Pattern }
 import ../share/phrases { Part }
-import ./account { joined, signed_in }
+import ./helpers/accounts { joined, signed_in }
+import ./helpers/editor {
+  add_trigger, add_word, change_trigger, change_word, remove_trigger, remove_word, two_phrases,
+}
 import ./main { play }
-import ./practice { asked, reply, two_phrases }
-import ./triggers { add_trigger, change_trigger, remove_trigger }
-import ./vocabulary { add_word, change_word, remove_word }
+import ./practice { asked, reply }
+import ./vocabulary
 
 with scenarios
 

@@ -1,12 +1,13 @@
 import test_tabs { BrowserTab, css }
 import server/scenarios { TestClient, kill, start, wait }
-import ./account { joined, signed_in }
+import ./helpers/accounts { joined, signed_in }
+import ./helpers/editor {
+  add_trigger, add_word, change_trigger, change_word, remove_trigger, small_course, two_phrases,
+}
 import ./main { play }
-import ./practice { reply, two_phrases }
-import ./triggers { add_trigger, change_trigger, remove_trigger }
-import ./vocabulary { add_word, change_word }
+import ./practice { reply }
 import ./type_table { types_in }
-import ./weak_list { aspirate, entries_in, miss, miss_a_round, small_course }
+import ./weak_list { aspirate, entries_in, miss, miss_a_round }
 import ./weak_types { history_of }
 
 with scenarios

@@ -3,14 +3,15 @@ import server/scenarios { TestClient, anonymous, becomes_true, wait }
 import ../share/alphabet { Letter }
 import ../share/patterns { Pattern }
 import ../share/rounds { marks_of, phrase }
-import ./account { joined, signed_in }
 import ./grid { Grid }
+import ./helpers/accounts { invited, joined, signed_in }
+import ./helpers/editor {
+  add_trigger, add_word, change_trigger, change_word, remove_trigger, remove_word, two_phrases,
+}
 import ./main { play }
-import ./people { invited }
-import ./practice { reply, two_phrases }
+import ./practice { reply }
 import ./progress { grid_in, practise }
-import ./triggers { add_trigger, change_trigger, remove_trigger }
-import ./vocabulary { add_word, change_word, remove_word }
+import ./vocabulary
 import ./weak_types { history_of }
 
 with scenarios

@@ -2,12 +2,13 @@ import test_tabs { css }
 import server/scenarios { TestClient }
 import ../share/mutations { Mutation }
 import ../share/phrases { Part }
-import ./account { joined, signed_in }
+import ./helpers/accounts { joined, signed_in }
+import ./helpers/editor { add_word, change_word, id_of_trigger, load_starter_set, remove_trigger }
 import ./main { play }
 import ./practice { reply }
 import ./progress { grid_in }
-import ./triggers { ListedTrigger, remove_trigger }
-import ./vocabulary { add_word, change_word, remove_word }
+import ./triggers { ListedTrigger }
+import ./vocabulary
 import ./weak_list { miss }
 
 fn phrases_with(text: Str) -> Text {
@@ -120,11 +121,7 @@ test "the starter set makes the same phrases, whichever of its words were there 
 test "gêm takes the nasal mutation, but not the soft" with scenarios {
   play(() => {
     (editor, nia) = (signed_in("admin"), joined("nia"))
-    editor.send(Server.starter_set.load())
-    for listed in editor.send(Server.vocabulary.list()) {
-      if listed.word.text != "gêm" { remove_word(editor, listed.id) }
-    }
-
+    load_starter_set(editor, words: ["gêm"])
     expect phrase_and_mark(nia, "fy (my)", "ngêm") == ("fy ngêm", true)
     expect phrase_and_mark(nia, "fy (my)", "fy ngem") == ("fy ngêm", true)
     expect phrase_and_mark(nia, "fy (my)", "gêm") == ("fy ngêm", false)
@@ -154,22 +151,6 @@ fn phrase_and_mark(nia: TestClient, label: Str, typed: Str) -> (Text, Bool) {
   ("{first.phrase.lead} {first.phrase.answer}", first.is_right)
 }
 
-// Loads the starter set, and keeps only "y" and this feminine word, which is added if it's new.
-// Returns their ids.
-fn keep_only_y_and(editor: TestClient, text: Welsh) -> (Text, Text) {
-  editor.send(Server.starter_set.load())
-  for listed in editor.send(Server.triggers.list()) {
-    if listed.trigger.text != "y" { remove_trigger(editor, listed.id) }
-  }
-
-  if words().all(word => word.text != text) { _ = add_word(editor, text, "-", :feminine) }
-  for listed in editor.send(Server.vocabulary.list()) {
-    if listed.word.text != text { remove_word(editor, listed.id) }
-  }
-
-  (editor.send(Server.triggers.list())[0].id, editor.send(Server.vocabulary.list())[0].id)
-}
-
 // Nia gets the course's one phrase right.
 fn expect_drilled(lead: Str, answer: Str, column: Str) {
   tab = joined("nia").open_tab("/")
@@ -195,7 +176,9 @@ test "y is written yr only if a dropped g leaves a vowel" with scenarios, test_t
       ("gêm", "y", "gêm", "Exceptions"),
       ("ysgol", "yr", "ysgol", "y"),
     )
-    _ = keep_only_y_and(signed_in("admin"), word)
+    editor = signed_in("admin")
+    load_starter_set(editor, triggers: ["y"], words: [word])
+    if words().all(it => it.text != word) { _ = add_word(editor, word, "-", :feminine) }
     expect_drilled(lead, answer, column)
   })
 }
@@ -204,7 +187,8 @@ test "an exception spells the trigger where the w that's left is a vowel"
     with scenarios, test_tabs {
   play(() => {
     editor = signed_in("admin")
-    (y, gwyddor) = keep_only_y_and(editor, "gwyddor")
+    load_starter_set(editor, triggers: ["y"], words: [])
+    (y, gwyddor) = (id_of_trigger(editor, "y"), add_word(editor, "gwyddor", "-", :feminine))
     change_word(editor, gwyddor, word => {
       word.exceptions = [Exception { trigger_id: y, form: "wyddor", lead: "yr" }]
     })
@@ -217,7 +201,8 @@ test "the Triggers screen says that a dropped g gives yr only before a vowel"
     with scenarios, test_tabs {
   play(() => {
     editor = signed_in("admin")
-    (y, _) = keep_only_y_and(editor, "gardd")
+    load_starter_set(editor, triggers: ["y"], words: ["gardd"])
+    y = id_of_trigger(editor, "y")
     changes = joined("nia").open_tab(each("/triggers", "/triggers/{y}")).texts(css(".changes li"))
     expect changes.has("g drops (yr only before a vowel)") and changes.has("h (yr)")
   })

@@ -1,13 +1,11 @@
 import test_tabs { css }
 import server/scenarios { anonymous, becomes_true, wait }
 import ../share/patterns { Pattern }
-import ./account { joined, signed_in }
+import ./helpers/accounts { invited, joined, signed_in }
+import ./helpers/editor { add_trigger, add_word, change_trigger, two_phrases }
 import ./main { play }
-import ./people { invited }
-import ./practice { two_phrases }
+import ./people
 import ./progress { grid_in, nia_after_practice, practise }
-import ./triggers { add_trigger, change_trigger }
-import ./vocabulary { add_word }
 
 with scenarios
 

@@ -1,34 +1,13 @@
 import json
 import test_tabs { css }
-import server/scenarios { TestClient, becomes_true }
-import ../share/course { Exception, Kind, Kinds, Meaning, Welsh, Word }
-import ../share/patterns { Pattern }
-import ./account { joined, signed_in }
+import server/scenarios { becomes_true }
+import ../share/course { Exception, Kind, Welsh, Word }
+import ./helpers/accounts { joined, signed_in }
+import ./helpers/editor { add_trigger, add_word, change_trigger, remove_trigger }
 import ./main { play }
-import ./vocabulary { add_word }
+import ./vocabulary
 
 with scenarios
-
-pub fn add_trigger(
-  editor: TestClient,
-  text: Welsh,
-  meaning: Meaning,
-  pattern: Pattern,
-  kinds: Kinds = [:masculine],
-) -> Text {
-  editor.send(Server.triggers.add(Trigger { text, meaning, kinds, changes: pattern.changes() }))
-}
-
-pub fn change_trigger(editor: TestClient, id: Str, change: fn(edit Trigger)) {
-  seen = editor.send(Server.triggers.one(id)).trigger
-  var changed = copy seen
-  change(edit changed)
-  _ = editor.send(Server.triggers.update(id, Edit.of(seen, changed)))
-}
-
-pub fn remove_trigger(editor: TestClient, id: Str) {
-  editor.send(Server.triggers.remove(Seen.of(editor.send(Server.triggers.one(id)))))
-}
 
 test "two triggers may be spelt alike only if their meanings differ" {
   play(() => {

@@ -2,13 +2,11 @@ import test_tabs { BrowserTab, css }
 import server/scenarios { wait }
 import ../share/course { LetterChange }
 import ../share/rounds { marks_of }
-import ./account { joined, signed_in }
+import ./helpers/accounts { invited, joined, signed_in }
+import ./helpers/editor { add_trigger, add_word, change_trigger, two_phrases }
 import ./main { play }
-import ./people { invited }
-import ./practice { asked, reply, two_phrases }
+import ./practice { asked, reply }
 import ./progress { grid_in, practise }
-import ./triggers { add_trigger, change_trigger }
-import ./vocabulary { add_word }
 
 pub fn types_in(tab: BrowserTab) -> Text { tab.texts(css(".types td")).join(" ") }
 

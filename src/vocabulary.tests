@@ -1,31 +1,11 @@
 import test_tabs { css }
-import server/scenarios { TestClient, anonymous }
-import ../share/course { Kind, Meaning, Welsh }
-import ./account { joined, signed_in }
+import server/scenarios { anonymous }
+import ../share/course { Kind, Welsh }
+import ./helpers/accounts { joined, signed_in }
+import ./helpers/editor { add_trigger, add_word, change_word }
 import ./main { play }
-import ./triggers { add_trigger }
 
 with scenarios
-
-pub fn add_word(
-  editor: TestClient,
-  text: Welsh,
-  meaning: Meaning,
-  kind: Kind = :masculine,
-) -> Text {
-  editor.send(Server.vocabulary.add(Word { text, meaning, kind }))
-}
-
-pub fn change_word(editor: TestClient, id: Str, change: fn(edit Word)) {
-  seen = editor.send(Server.vocabulary.one(id)).word
-  var changed = copy seen
-  change(edit changed)
-  _ = editor.send(Server.vocabulary.update(id, Edit.of(seen, changed)))
-}
-
-pub fn remove_word(editor: TestClient, id: Str) {
-  editor.send(Server.vocabulary.remove(Seen.of(editor.send(Server.vocabulary.one(id)))))
-}
 
 test "the vocabulary starts empty, and a visitor can't read it" with test_tabs {
   play(() => {

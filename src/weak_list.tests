@@ -2,25 +2,15 @@ import test_tabs { BrowserTab, css }
 import server/scenarios { TestClient }
 import ../share/alphabet { Letter }
 import ../share/patterns { Pattern }
-import ./account { joined, signed_in }
+import ./helpers/accounts { joined, signed_in }
+import ./helpers/editor { add_trigger, add_word, change_trigger, remove_trigger, small_course }
 import ./main { play }
 import ./practice { asked, reply }
 import ./progress { grid_in, practise }
-import ./triggers { add_trigger, change_trigger, remove_trigger }
 import ./type_table { types_in }
-import ./vocabulary { add_word }
 import ./weak_types { history_of, mixed_course }
 
 with scenarios
-
-// It makes "a chi", "a phen", "tri chi" and "tri phen". Returns the editor and the triggers' ids.
-pub fn small_course() -> (TestClient, Text, Text) {
-  editor = signed_in("admin")
-  _ = (add_word(editor, "ci", "dog"), add_word(editor, "pen", "head"))
-  (a, tri) =
-    (add_trigger(editor, "a", "and", :aspirate), add_trigger(editor, "tri", "three", :aspirate))
-  (editor, a, tri)
-}
 
 // Leaves every phrase of a round unchanged.
 pub fn miss_a_round(volunteer: TestClient) {
