@@ -6,12 +6,13 @@ import ../share/course { Course, Exception, Kind, LetterChange, Meaning, Word }
 import ../share/phrases { Part }
 import ./helpers/accounts { invited, joined, mailed_code, signed_in }
 import ./helpers/editor { add_trigger, change_trigger, change_word, two_phrases }
+import ./helpers/volunteer { asked, practise, reply, squares_in }
 import ./main { play }
 import ./people
-import ./practice { asked, reply }
-import ./progress { practise }
+import ./practice
+import ./progress
 import ./reset
-import ./squares { squares_in }
+import ./squares
 import ./starter_set
 import ./triggers
 import ./vocabulary

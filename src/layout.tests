@@ -9,11 +9,12 @@ import ./helpers/accounts { invited, joined, signed_in }
 import ./helpers/editor {
   add_trigger, add_word, change_trigger, change_word, remove_trigger, two_phrases,
 }
+import ./helpers/screens { square_at }
+import ./helpers/volunteer { asked, miss_a_round, reply, softened }
 import ./main { play }
-import ./practice { asked, reply, softened }
+import ./practice
 import ./triggers
 import ./vocabulary
-import ./weak_list { miss_a_round }
 
 with scenarios
 
@@ -63,7 +64,7 @@ fn expect_squares_beside_triggers(tab: BrowserTab) {
 }
 
 fn expect_square_opens(tab: BrowserTab, trigger: Str, column: Str) {
-  square = css(".heat [data-tip^='{trigger}, {column}:']")
+  square = square_at("{trigger}, {column}")
   expect is_inside(tab.bounding_box(square), beside_triggers(tab))
   tab.tap(square)
   expect tab.texts(css("#square-list h3")) == ["{trigger} · {column} 0/1"]
@@ -298,7 +299,7 @@ test "a slip on a very long word stays inside its card" with test_tabs {
 
     press(tab, css("nav a", text: "My grid"))
     expect_marks_inside(tab, ".slips > li")
-    press(tab, css(".heat [data-tip^='o (from), ll:']"))
+    press(tab, square_at("o (from), ll"))
     expect_marks_inside(tab, "#square-list")
   })
 }
@@ -326,7 +327,7 @@ test "whatever is accepted wraps in the drill, Latest slips and a square's list"
     for _ in 0..2 { slip_at_length(nia) }
     expect_wrapped_at_any_width(nia.open_tab("/"))
     waiting = nia.open_tab("/grid")
-    waiting.click(css(".heat [data-tip^='{first.label()}, c:']"))
+    waiting.click(square_at("{first.label()}, c"))
     expect_wrapped_at_any_width(waiting, "#square-list")
 
     slip_at_length(nia)

@@ -6,11 +6,11 @@ import ./helpers/accounts { joined }
 import ./helpers/editor {
   add_trigger, change_trigger, id_of_trigger, load_starter_set, remove_trigger, two_phrases,
 }
+import ./helpers/volunteer { miss_a_round }
 import ./main { play }
 import ./practice
 import ./progress
 import ./team
-import ./weak_list { miss_a_round }
 
 with scenarios
 

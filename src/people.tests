@@ -2,11 +2,11 @@ import test_tabs { css, open_tab }
 import server/scenarios { anonymous, checkpoint }
 import ./helpers/accounts { id_of_person, invited, joined, mailed_code, sign_in_by_form, signed_in }
 import ./helpers/editor { add_trigger, add_word, two_phrases }
+import ./helpers/screens { check, grid_in }
+import ./helpers/volunteer { miss_a_round }
 import ./main { play }
 import ./people
-import ./progress { grid_in }
 import ./reset
-import ./weak_list { miss_a_round }
 
 test "an admin invites someone as an editor, demotes them, and disables them"
     with scenarios, test_tabs {
@@ -46,8 +46,7 @@ test "someone whom an editor invites chooses a password, signs in and practises"
     tab.click("Sign in with it")
     sign_in_by_form(tab, "nia", "her-own-password")
     tab.click("Start practising")
-    tab.type("Your answer", "gi")
-    tab.click("Check")
+    check(tab, "gi")
     expect tab.is_visible("Cywir!")
   })
 }

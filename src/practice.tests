@@ -1,35 +1,20 @@
 // The first scenes call the server directly, as anyone could, and the rest use the page.
 import tasks
-import test_tabs { BrowserTab, css }
+import test_tabs { css }
 import server/scenarios { TestClient, anonymous, becomes_true, kill, wait }
 import ../share/course { LetterChange, Trigger }
 import ./helpers/accounts { joined, signed_in }
 import ./helpers/editor {
   add_trigger, add_word, change_trigger, change_word, remove_trigger, remove_word, two_phrases,
 }
+import ./helpers/screens { check, halves }
+import ./helpers/volunteer { asked, reply, softened, squares_in }
 import ./main { play }
 import ./progress
-import ./squares { squares_in }
+import ./squares
 import ./triggers
 
 with scenarios
-
-// Returns the question that's waiting, and starts a round if there's none.
-pub fn asked(volunteer: TestClient) -> Question {
-  volunteer.send(Server.practice.start(none))
-  :asking(waiting) = volunteer.send(Server.practice.stage()) else panic("nothing was asked")
-  waiting
-}
-
-pub fn reply(volunteer: TestClient, typed: Answer) {
-  volunteer.send(Server.practice.answer(asked(volunteer).turn, typed))
-}
-
-pub table softened(word: Str) -> Answer {
-  "ci"  => "gi"
-  "pen" => "ben"
-  else  => "lyfr"
-}
 
 // Whether any query about her own practice sends her this word.
 fn is_sent(volunteer: TestClient, word: Str) -> Bool {
@@ -206,16 +191,6 @@ test "a new focus replaces an opening question, but can't dodge a follow-up" {
 }
 
 // ## Through the page
-
-fn halves(tab: BrowserTab) -> (Text, Text) {
-  [trigger, word] = tab.texts(css(".half b")) else panic("no question is showing")
-  (trigger, word)
-}
-
-fn check(tab: BrowserTab, typed: Str) {
-  tab.type("Your answer", typed)
-  tab.click("Check")
-}
 
 test "a misspelling is sent back unmarked, and the right answer is praised" with test_tabs {
   play(() => {

@@ -1,34 +1,18 @@
-import test_tabs { BrowserTab, css }
+import test_tabs { css }
 import server/scenarios { TestClient, kill, wait }
-import ../share/alphabet { Letter }
 import ../share/patterns { Pattern }
 import ../share/phrases { Part }
 import ./helpers/accounts { joined, signed_in }
 import ./helpers/editor {
   add_trigger, add_word, change_trigger, change_word, remove_trigger, remove_word, two_phrases,
 }
+import ./helpers/screens { grid_in }
+import ./helpers/volunteer { asked, nia_after_practice, practise, reply }
 import ./main { play }
-import ./practice { asked, reply }
+import ./practice
 import ./vocabulary
 
 with scenarios
-
-// Plays a round that opens with this letter.
-pub fn practise(volunteer: TestClient, letter: Letter, answers: [Str]) {
-  volunteer.send(Server.practice.start(:letter(letter)))
-  for typed in answers { reply(volunteer, typed) }
-}
-
-// She ends with 1 of 4 right on c and 3 of 4 on p. Two slips are traced to c, and one to "dy".
-pub fn nia_after_practice() -> TestClient {
-  nia = joined("nia")
-  practise(nia, :c, ["gi"])
-  practise(nia, :c, ["ci", "ben"])
-  practise(nia, :c, ["nghi", "ben"])
-  practise(nia, :p, ["pen", "ci"])
-  practise(nia, :p, ["ben"])
-  nia
-}
 
 test "nothing that the editor does later alters her marks, and nor does a restart" {
   play(() => {
@@ -105,10 +89,6 @@ test "a missed mutation takes mutations to clear, whatever she slips on next" {
 
     expect weak_spots_of(nia) == []
   })
-}
-
-pub fn grid_in(tab: BrowserTab) -> Text {
-  tab.texts(css(".heat th, .heat td")).filter(it => it != "").join(" ")
 }
 
 test "she sees her figures, her grid, her weak spots and her slips" with test_tabs {

@@ -1,18 +1,15 @@
-import test_tabs { BrowserTab, css }
+import test_tabs { css }
 import server/scenarios { TestClient, kill, start, wait }
 import ./helpers/accounts { joined, signed_in }
 import ./helpers/editor {
   add_trigger, add_word, change_trigger, change_word, remove_trigger, small_course, two_phrases,
 }
+import ./helpers/screens { entries_in, explained, headline_for, types_in }
+import ./helpers/volunteer { aspirate, miss, miss_a_round, reply }
 import ./main { play }
-import ./practice { reply }
-import ./type_table { types_in }
-import ./weak_list { aspirate, entries_in, miss, miss_a_round }
 import ./weak_types { history_of }
 
 with scenarios
-
-fn explained(tab: BrowserTab) -> List<Text> { tab.texts(css(".marks small")) }
 
 test "a slip's explanation names its type, and what she did in its place" with test_tabs {
   play(() => {
@@ -81,10 +78,6 @@ test "any other round keeps its usual headline, though a type is weak" {
     "-fy cath",
   )
   expect type_in_headline([three_slips, three_slips, last]) is none
-}
-
-fn headline_for(volunteer: TestClient) -> Text {
-  volunteer.open_tab("/").texts(css(".finding h2")).join("")
 }
 
 fn aspirate_needs(volunteer: TestClient) -> List<Text> {

@@ -3,29 +3,17 @@ import server/scenarios { TestClient, anonymous, becomes_true, wait }
 import ../share/alphabet { Letter }
 import ../share/patterns { Pattern }
 import ../share/rounds { marks_of, phrase }
-import ./grid { Grid }
 import ./helpers/accounts { invited, joined, signed_in }
 import ./helpers/editor {
   add_trigger, add_word, change_trigger, change_word, remove_trigger, remove_word, two_phrases,
 }
+import ./helpers/screens { grid_in, square_at }
+import ./helpers/volunteer { practise, reply, squares_in }
 import ./main { play }
-import ./practice { reply }
-import ./progress { grid_in, practise }
 import ./vocabulary
 import ./weak_types { history_of }
 
 with scenarios
-
-// Each row's squares in order, with Exceptions last, whether or not they're empty.
-pub fn squares_in(grid: Grid) -> List<Square> {
-  var found = List<Square>()
-  for row in grid.rows {
-    for letter in grid.letters { found.push(Square { trigger: row.trigger, letter }) }
-    found.push(Square { trigger: row.trigger, letter: none })
-  }
-
-  found
-}
 
 fn dy_and(letter: Letter?) -> Square { Square { trigger: phrase("dy cath").trigger, letter } }
 
@@ -86,9 +74,6 @@ test "a square opens for its volunteer and for an editor, and nobody else" {
 }
 
 // ## Through the page
-
-// Finds a square by its row and column, as in "dy (your), c".
-fn square_at(place: Str) -> Text { css(".heat [data-tip^='{place}:']") }
 
 fn heading_in(tab: BrowserTab) -> Text {
   tab.texts(css("#square-list h3, #square-list p")).join(" / ")

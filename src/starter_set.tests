@@ -4,12 +4,12 @@ import ../share/mutations { Mutation }
 import ../share/phrases { Part }
 import ./helpers/accounts { joined, signed_in }
 import ./helpers/editor { add_word, change_word, id_of_trigger, load_starter_set, remove_trigger }
+import ./helpers/screens { check, grid_in }
+import ./helpers/volunteer { miss, reply }
 import ./main { play }
-import ./practice { reply }
-import ./progress { grid_in }
+import ./practice
 import ./triggers { ListedTrigger }
 import ./vocabulary
-import ./weak_list { miss }
 
 fn phrases_with(text: Str) -> Text {
   word = words().first_where(it => it.text == text) else panic("that isn't in the set")
@@ -156,8 +156,7 @@ fn expect_drilled(lead: Str, answer: Str, column: Str) {
   tab = joined("nia").open_tab("/")
   tab.click("Start practising")
   expect tab.texts(css(".gap span")) == [lead]
-  tab.type("Your answer", "{lead} {answer}")
-  tab.click("Check")
+  check(tab, "{lead} {answer}")
   expect tab.is_visible("Cywir!") and tab.texts(css(".marks .welsh")) == ["{lead} {answer}"]
   tab.click("My grid")
   expect grid_in(tab) == "Trigger All {column} y (the) 1/1 1/1 All triggers 1/1 1/1"

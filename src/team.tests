@@ -3,9 +3,10 @@ import server/scenarios { anonymous, becomes_true, wait }
 import ../share/patterns { Pattern }
 import ./helpers/accounts { invited, joined, signed_in }
 import ./helpers/editor { add_trigger, add_word, change_trigger, two_phrases }
+import ./helpers/screens { grid_in }
+import ./helpers/volunteer { nia_after_practice, practise }
 import ./main { play }
 import ./people
-import ./progress { grid_in, nia_after_practice, practise }
 
 with scenarios
 

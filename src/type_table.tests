@@ -1,14 +1,12 @@
-import test_tabs { BrowserTab, css }
+import test_tabs { css }
 import server/scenarios { wait }
 import ../share/course { LetterChange }
 import ../share/rounds { marks_of }
 import ./helpers/accounts { invited, joined, signed_in }
 import ./helpers/editor { add_trigger, add_word, change_trigger, two_phrases }
+import ./helpers/screens { grid_in, types_in }
+import ./helpers/volunteer { asked, practise, reply }
 import ./main { play }
-import ./practice { asked, reply }
-import ./progress { grid_in, practise }
-
-pub fn types_in(tab: BrowserTab) -> Text { tab.texts(css(".types td")).join(" ") }
 
 test "each type that has marks gets a row, in order, and other marks get none" {
   var marks = marks_of("-a cath, +a pen, -fy cath, -fy pen, -fy tad, -dy gêm, +dy afal, -a mam")

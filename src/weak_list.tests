@@ -1,37 +1,18 @@
-import test_tabs { BrowserTab, css }
+import test_tabs { css }
 import server/scenarios { TestClient }
 import ../share/alphabet { Letter }
 import ../share/patterns { Pattern }
 import ./helpers/accounts { joined, signed_in }
 import ./helpers/editor { add_trigger, add_word, change_trigger, remove_trigger, small_course }
+import ./helpers/screens { check, entries_in, grid_in, halves, inside_in, types_in }
+import ./helpers/volunteer {
+  aspirate, blamed_in, miss, miss_a_round, nia_without_the_aspirate, practise,
+}
 import ./main { play }
-import ./practice { asked, reply }
-import ./progress { grid_in, practise }
-import ./type_table { types_in }
+import ./practice
 import ./weak_types { history_of, mixed_course }
 
 with scenarios
-
-// Leaves every phrase of a round unchanged.
-pub fn miss_a_round(volunteer: TestClient) {
-  volunteer.send(Server.practice.start(none))
-  while volunteer.send(Server.practice.stage()) is :asking(_) { miss(volunteer) }
-}
-
-pub fn miss(volunteer: TestClient) { reply(volunteer, asked(volunteer).word.text) }
-
-pub fn aspirate(volunteer: TestClient) {
-  reply(volunteer, if asked(volunteer).word.text == "ci" { "chi" } else { "phen" })
-}
-
-// She has missed two rounds of three phrases.
-pub fn nia_without_the_aspirate() -> TestClient {
-  nia = joined("nia")
-  for _ in 0..2 { miss_a_round(nia) }
-  nia
-}
-
-pub fn entries_in(tab: BrowserTab) -> List<Text> { tab.texts(css(".spots > li > div > .topic")) }
 
 test "a weak type leads her list, and she practises it by itself until it clears" with test_tabs {
   play(() => {
@@ -45,10 +26,9 @@ test "a weak type leads her list, and she practises it by itself until it clears
     for right in 0..12 {
       expect tab.texts(css(".spots .of-mutation + small"))
         == if right < 3 { ["{3 - right} right to clear"] } else { [] }
-      [trigger, word] = tab.texts(css(".half b")) else panic("no question is showing")
+      (trigger, word) = halves(tab)
       expect trigger != "dy"
-      tab.type("Your answer", if word == "ci" { "chi" } else { "phen" })
-      tab.click("Check")
+      check(tab, if word == "ci" { "chi" } else { "phen" })
       tab.click("Next phrase")
     }
   })
@@ -128,15 +108,6 @@ test "a missed mutation that has no type keeps its spot outside, until that clea
 test "a spot inside a type clears as before, and is by itself again if the type clears first" {
   expect list_after(history_of(no_soft + ["+fy pen", "+a pen", "+fy pen"])) == "soft [dy (dy)]"
   expect list_after(history_of(no_soft + ["+ei cath", "+ei cath", "+ei cath"])) == "dy (dy), p"
-}
-
-fn inside_in(tab: BrowserTab) -> List<Text> { tab.texts(css(".inside .topic")) }
-
-// Her weak triggers and letters, worked out from the rounds under Latest slips.
-pub fn blamed_in(volunteer: TestClient) -> List<Text> {
-  slips = volunteer.send(Server.progress.mine(:all_time)).latest_slips
-  blamed = slips.flat_map(it => weak_spots.blamed(Round { marks: it.marks }))
-  Set.of(blamed.map(topic => topic.label())).keys().sorted()
 }
 
 test "one gap is one entry, with every weak trigger and letter inside it" with test_tabs {
