@@ -1,12 +1,10 @@
-import ./course { Exception, LetterChange, LetterChanges, Trigger, Welsh, Word }
-import ./rounds { phrase }
+import ../src/helpers/samples { noun, phrase }
+import ./course { Exception, LetterChange, LetterChanges, Trigger, Word }
 
 fn type_after(changes: LetterChanges, word: Word) -> Mutation? {
   trigger = Trigger { text: "y", meaning: "the", kinds: [:masculine], changes }
   type_of(phrases.build("y", trigger, "w", word) else panic("those don't go together"))
 }
-
-fn noun(text: Welsh) -> Word { Word { text, meaning: "-" } }
 
 test "a phrase has the type of its own letter change" {
   expect type_of(phrase(each("dy cath", "dy gardd", "dy llaw", "dy Manceinion"))) == :soft

@@ -1,12 +1,11 @@
 // The expected phrases here are the grammar book's, written out by hand.
-import ./course { Exception, LetterChange, Welsh }
+import ../src/helpers/samples { noun }
+import ./course { Exception, LetterChange }
 import ./patterns { Pattern }
 
 fn trigger_with(changes: List<LetterChange>) -> Trigger {
   Trigger { text: "t", meaning: "trigger", kinds: [:masculine], changes }
 }
-
-fn noun(text: Welsh) -> Word { Word { text, meaning: "word" } }
 
 fn answers(pattern: Pattern, words: Str) -> Text {
   trigger = trigger_with(pattern.changes())

@@ -1,33 +1,4 @@
-import ./course { Trigger, Word }
-import ./patterns { Pattern }
-
-table pattern_of(trigger: Str) -> Pattern {
-  "fy" => :nasal
-  "a"  => :aspirate
-  else => :soft
-}
-
-// Makes a phrase from its unmutated words, as in "dy cath". Each one's id is its text.
-pub fn phrase(words: Str) -> Phrase {
-  (text, some(noun)) = words.cut(' ') else panic("a phrase has two words")
-  trigger = Trigger {
-    text,
-    meaning: text,
-    kinds: [:masculine],
-    changes: pattern_of(text).changes(),
-  }
-
-  word = Word { text: noun, meaning: noun, never_mutates: noun == "gêm" }
-  phrases.build(text, trigger, noun, word) else panic("those don't go together")
-}
-
-// Reads marks such as "-dy cath, +dy pen", in which a minus is a slip.
-pub fn marks_of(text: Str, at: Moment = Moment.epoch()) -> List<Mark> {
-  text.split_text(", ").map(one => {
-    (asked, is_right) = (phrase(one[1..]), one.starts_with("+"))
-    Mark { typed: if is_right { copy asked.answer } else { "" }, phrase: asked, is_right, at }
-  })
-}
+import ../src/helpers/samples { marks_of, phrase }
 
 test "the half whose swap puts her right is the cause" {
   expect cause(marks_of("+dy cath")) is none and cause([]) is none

@@ -4,7 +4,8 @@ import random
 import ../share/course { Exception, Kinds, Trigger, Word }
 import ../share/patterns { Pattern }
 import ../share/rounds { Mark }
-import ./follow_ups { starter_course }
+import ./follow_ups
+import ./helpers/samples { starter_course }
 import ./marking
 import ./reviews
 import ./weak_list

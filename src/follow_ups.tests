@@ -1,28 +1,9 @@
 // These tests put made-up learners through the starter set. Each has one gap in her knowledge, and
 // every slip that she makes has to be traced to it.
 import ../share/alphabet { Letter }
-import ../share/course { Exception, Trigger, Word }
-import ../share/patterns { Pattern }
-import ../share/rounds { Cause, Round, marks_of }
-import ./starter_set
-
-// A trigger's id is its label, and a word's is its text.
-pub fn starter_course() -> Course {
-  var course = Course {
-    triggers: Map.of(starter_set.triggers(), trigger => (trigger.label(), copy trigger)),
-    words: Map.of(starter_set.words(), word => (Text(word.text), copy word)),
-  }
-
-  ids = Map.of(starter_set.triggers(), trigger => (Text(trigger.text), trigger.label()))
-  for _, edit word in course.words {
-    word.exceptions = word.exceptions.map(it => Exception {
-      ..it,
-      trigger_id: ids.get(it.trigger_id) else panic("no such trigger"),
-    })
-  }
-
-  course
-}
+import ../share/course { Exception }
+import ../share/rounds { Cause, Round }
+import ./helpers/samples { marks_of, phrase, soft_course, starter_course }
 
 // The causes that are found for her slips, when she's asked each phrase that isn't an exception.
 fn causes_found(seed: Int, slips_on: fn(Phrase) -> Bool) -> Set<Cause> {
@@ -79,20 +60,6 @@ test "a learner who doesn't drop the g of gwlad is told that it's the letter" {
   expect rounds.cause(marks) == :letter
 }
 
-// Each trigger's id, and each word's, is its text.
-pub fn soft_course(triggers: [Str], words: [Str]) -> Course {
-  Course {
-    triggers: Map.of(
-      triggers,
-      text => (
-        Text(text),
-        Trigger { text, meaning: text, kinds: [:masculine], changes: Pattern.soft.changes() },
-      ),
-    ),
-    words: Map.of(words, text => (Text(text), Word { text, meaning: text })),
-  }
-}
-
 // What follows a slip on "dy cath", in a course that has only these triggers and words.
 fn follow_up_among(triggers: [Str], words: [Str]) -> Text? {
   course = soft_course(triggers, words)
@@ -111,6 +78,6 @@ test "a third phrase changes the half that the second kept, and is the last" (se
   course = soft_course(["dy", "ei"], ["cath", "pen"])
   var rng = random.new(seed)
   marks = marks_of(each("-dy cath, -dy pen", "-dy cath, -ei cath"))
-  expect after(marks, course, edit rng) == rounds.phrase("ei pen")
+  expect after(marks, course, edit rng) == phrase("ei pen")
   expect after(marks + marks_of("-ei pen"), course, edit rng) is none
 }

@@ -1,4 +1,4 @@
-import ../share/rounds { marks_of }
+import ./helpers/samples { marks_of }
 
 fn tally(marks: [Mark]) -> Grid {
   var counted = Tally()

@@ -1,7 +1,6 @@
 import ../share/alphabet { Letter }
 import ../share/course { LetterChange, Trigger, Welsh, Word }
-import ../share/rounds { phrase }
-import ./follow_ups { starter_course }
+import ./helpers/samples { phrase, starter_course }
 
 test "capitals, accents, spaces and a retyped trigger are forgiven" {
   expect judge(phrase("fy tŷ"), each("nhŷ", " NHY ", "nhy\u{302}", "Fy  nhŷ")) == :right

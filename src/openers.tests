@@ -1,12 +1,10 @@
 import tasks
-import ../share/rounds { marks_of }
-import ./follow_ups { soft_course }
-import ./weak_types { history_of, mixed_course }
+import ./helpers/samples { history_of, marks_of, mixed_course, soft_course }
 
 // Counts how many of 1,000 openers pass the test.
 fn count_openers(played: [Str], focus: Topic?, passes: fn(Phrase) -> Bool) -> Int {
   course = soft_course(["dy", "ei", "i", "o"], ["afal", "cath", "chwaer", "pen"])
-  history = played.map(marks => Round { marks: marks_of(marks) })
+  history = history_of(played)
   var rng = random.new(1)
   List
     .filled_by(1_000, _ => choose(course, history, focus, edit rng))

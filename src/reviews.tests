@@ -4,10 +4,10 @@ import ./helpers/accounts { joined, signed_in }
 import ./helpers/editor {
   add_trigger, add_word, change_trigger, change_word, remove_trigger, small_course, two_phrases,
 }
+import ./helpers/samples { history_of, three_slips }
 import ./helpers/screens { entries_in, explained, headline_for, types_in }
 import ./helpers/volunteer { aspirate, miss, miss_a_round, reply }
 import ./main { play }
-import ./weak_types { history_of }
 
 with scenarios
 
@@ -55,8 +55,6 @@ test "she's told what she used where the phrase has no type" with test_tabs {
 }
 
 fn type_in_headline(played: [Str]) -> Mutation? { of_last(history_of(played)).weak_type }
-
-const three_slips = "-dy cath, -dy pen, -ei pen"
 
 test "the headline names a weak type if it's all that she missed, and she got none of it right" {
   last = each(three_slips, "-dy cath", "-dy cath, +a cath", "-dy cath, +dy afal")

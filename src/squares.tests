@@ -2,16 +2,15 @@ import test_tabs { BrowserTab, css }
 import server/scenarios { TestClient, anonymous, becomes_true, wait }
 import ../share/alphabet { Letter }
 import ../share/patterns { Pattern }
-import ../share/rounds { marks_of, phrase }
 import ./helpers/accounts { invited, joined, signed_in }
 import ./helpers/editor {
   add_trigger, add_word, change_trigger, change_word, remove_trigger, remove_word, two_phrases,
 }
+import ./helpers/samples { history_of, marks_of, phrase }
 import ./helpers/screens { grid_in, square_at }
 import ./helpers/volunteer { practise, reply, squares_in }
 import ./main { play }
 import ./vocabulary
-import ./weak_types { history_of }
 
 with scenarios
 

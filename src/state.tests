@@ -1,7 +1,8 @@
 // These tests break each rule in `State.rules` on purpose. The mutations never do, so nothing else
 // would notice if a rule were weakened or removed.
 import ../share/course { Exception }
-import ../share/rounds { Mark, marks_of, phrase }
+import ../share/rounds { Mark }
+import ./helpers/samples { marks_of, phrase }
 import ./lineage
 
 const your = Trigger { text: "dy", meaning: "your", kinds: [:feminine] }

@@ -1,9 +1,9 @@
 import test_tabs { css }
 import server/scenarios { wait }
 import ../share/course { LetterChange }
-import ../share/rounds { marks_of }
 import ./helpers/accounts { invited, joined, signed_in }
 import ./helpers/editor { add_trigger, add_word, change_trigger, two_phrases }
+import ./helpers/samples { marks_of }
 import ./helpers/screens { grid_in, types_in }
 import ./helpers/volunteer { asked, practise, reply }
 import ./main { play }

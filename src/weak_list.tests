@@ -4,13 +4,13 @@ import ../share/alphabet { Letter }
 import ../share/patterns { Pattern }
 import ./helpers/accounts { joined, signed_in }
 import ./helpers/editor { add_trigger, add_word, change_trigger, remove_trigger, small_course }
+import ./helpers/samples { history_of, marks_of, mixed_course, three_slips }
 import ./helpers/screens { check, entries_in, grid_in, halves, inside_in, types_in }
 import ./helpers/volunteer {
   aspirate, blamed_in, miss, miss_a_round, nia_without_the_aspirate, practise,
 }
 import ./main { play }
 import ./practice
-import ./weak_types { history_of, mixed_course }
 
 with scenarios
 
@@ -81,7 +81,7 @@ fn list_after(history: [Round]) -> Text {
 }
 
 // These make the soft mutation weak, and blame "dy" and p.
-const no_soft: [Str] = ["-dy cath, -dy pen, -ei pen", "-dy cath"]
+const no_soft: [Str] = [three_slips, "-dy cath"]
 
 test "a trigger or a letter is inside a type only if it has missed mutations, all of that type" {
   (played, expected) = each(
@@ -96,7 +96,7 @@ test "a trigger or a letter is inside a type only if it has missed mutations, al
 }
 
 test "a missed mutation that has no type keeps its spot outside, until that clears" {
-  var marks = rounds.marks_of("-dy pen, +dy afal")
+  var marks = marks_of("-dy pen, +dy afal")
   marks[0].phrase.basis = :changed("f")
   marks[1].phrase.basis = :changed("b")
   earlier: List<Round> = [Round { marks }]

@@ -1,14 +1,12 @@
 import tasks
-import ../share/rounds { marks_of, phrase }
-import ./follow_ups { soft_course }
+import ./helpers/samples { history_of, marks_of, phrase, soft_course }
 
 fn weak_after(
   played: [Str],
   triggers: [Str] = ["dy", "ei"],
   words: [Str] = ["afal", "cath", "pen"],
 ) -> List<Text> {
-  history = played.map(marks => Round { marks: marks_of(marks) })
-  find(history, soft_course(triggers, words))
+  find(history_of(played), soft_course(triggers, words))
     .map(it => "{it.topic.label()}: {it.slips} slipped, {it.right_since} right")
 }
 
@@ -80,7 +78,7 @@ test "a round that's still going on blames nothing" {
 fn count_in_large_course(played: Str) -> Int {
   words = List.filled_by(2_000, i => "ca{i}")
   course = soft_course(["dy", "ei"], words.map(word => word[..]))
-  history = [Round { marks: marks_of(played) }]
+  history = history_of([played])
   tasks.isolated(limits: tasks.Limits { memory: 256 << 10 }, () => find(history, course).size)
 }
 

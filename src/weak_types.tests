@@ -1,19 +1,5 @@
 import tasks
-import ../share/patterns { Pattern }
-import ../share/rounds { marks_of, phrase }
-import ./follow_ups { soft_course }
-
-pub fn history_of(played: [Str]) -> List<Round> {
-  played.map(marks => Round { marks: marks_of(marks) })
-}
-
-// "dy" and "ei" are soft, "fy" is nasal and "a" is aspirate.
-pub fn mixed_course() -> Course {
-  var course = soft_course(["dy", "ei", "fy", "a"], ["afal", "cath", "pen"])
-  course.triggers["fy"].changes = Pattern.nasal.changes()
-  course.triggers["a"].changes = Pattern.aspirate.changes()
-  course
-}
+import ./helpers/samples { history_of, marks_of, mixed_course, phrase, soft_course, three_slips }
 
 fn weak_in(history: [Round], course: Course = mixed_course()) -> List<Text> {
   found = find(history, course)
@@ -24,8 +10,6 @@ fn weak_in(history: [Round], course: Course = mixed_course()) -> List<Text> {
 }
 
 fn weak_after(played: [Str]) -> List<Text> { weak_in(history_of(played)) }
-
-const three_slips = "-dy cath, -dy pen, -ei pen"
 
 test "a type is weak after four slips, even in follow-ups, but not after three" {
   expect weak_after([]) == [] and weak_after([three_slips]) == []
