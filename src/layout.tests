@@ -7,10 +7,10 @@ import ../share/phrases { Part }
 import ../share/topics { Topic }
 import ./helpers/accounts { invited, joined, signed_in }
 import ./helpers/editor {
-  add_trigger, add_word, change_trigger, change_word, remove_trigger, two_phrases,
+  add_trigger, add_word, change_trigger, change_word, remove_trigger, small_course, two_phrases,
 }
 import ./helpers/screens { square_at }
-import ./helpers/volunteer { asked, miss_a_round, reply, softened }
+import ./helpers/volunteer { asked, miss_a_round, practise, reply, softened }
 import ./main { play }
 import ./practice
 import ./triggers
@@ -24,6 +24,13 @@ fn is_inside(inner: BoundingBox, outer: BoundingBox) -> Bool {
     and inner.y >= outer.y - 0.5
     and inner.x + inner.width <= outer.x + outer.width + 0.5
     and inner.y + inner.height <= outer.y + outer.height + 0.5
+}
+
+// The part of the window that's clear of the top bar and a phone's menu.
+fn between_bars(tab: BrowserTab, height: Int) -> BoundingBox {
+  (bar, menu) = (tab.bounding_box(css(".shell > header")), tab.bounding_box(css("nav")))
+  bottom = if menu.y > bar.height { menu.y } else { F64(height) }
+  BoundingBox { ..bar, y: bar.height, height: bottom - bar.height }
 }
 
 // What a text is made of: the widest letter, a narrow one, short words, or something that's no
@@ -155,14 +162,32 @@ test "whatever the triggers are, two columns at a time fit beside them in every 
   })
 }
 
-// ## The end of a round
+test "a list comes into view whenever its square is touched, however long it is" with test_tabs {
+  set_time_limit(2m)
+  play(() => {
+    (_, nia) = (two_phrases(), joined("nia"))
+    for _ in 0..10 { practise(nia, :c, ["ci", "ben"]) }
+    practise(nia, :p, ["ben"])
+    change_word(signed_in("admin"), nia.send(Server.vocabulary.list())[0].id, ci => {
+      ci.never_mutates = true
+    })
 
-// The part of the window that's clear of the top bar and a phone's menu.
-fn between_bars(tab: BrowserTab, height: Int) -> BoundingBox {
-  (bar, menu) = (tab.bounding_box(css(".shell > header")), tab.bounding_box(css("nav")))
-  bottom = if menu.y > bar.height { menu.y } else { F64(height) }
-  BoundingBox { ..bar, y: bar.height, height: bottom - bar.height }
+    practise(nia, :c, ["ci"])
+    (tab, (width, height)) = (nia.open_tab("/grid"), each((390, 667), (1280, 600)))
+    tab.resize(width, height)
+    clear = between_bars(tab, height)
+    for column in ["exceptions", "c", "c", "p", "exceptions"] {
+      tab.tap(square_at("dy (your), {column}"))
+      wait(1s)
+      first = tab.bounding_box(css("#square-list li:first-child"))
+      expect tab.bounding_box(css("#square-list h3")).y >= clear.y
+      expect first.y + first.height <= clear.y + clear.height
+      expect not tab.overflows_horizontally(css("html"))
+    }
+  })
 }
+
+// ## The end of a round
 
 // She waits, since a quick second press is taken for a double click.
 fn press(tab: BrowserTab, button: Str) {
@@ -204,6 +229,29 @@ test "on a small phone, three slips leave the headline and Next phrase in view" 
     first = tab.bounding_box(css(".marks li:first-child"))
     expect first.y + first.height <= tab.bounding_box("Next phrase").y
     expect_phrases_readable(tab, 640)
+  })
+}
+
+test "on a phone, the menu doesn't hide Next phrase after three slips" with test_tabs {
+  set_time_limit(2m)
+  play(() => {
+    (_, tab) = (small_course(), joined("nia").open_tab("/"))
+    (width, height) = each((390, 800), (390, 820), (320, 568))
+    tab.resize(width, height)
+    tab.click("Start practising")
+    for _ in 0..3 { press(tab, "No change") }
+
+    if each(false, true) {
+      for screen in ["My grid", "Practise"] { tab.click(css("nav a", text: screen)) }
+    }
+
+    (next, menu) = (tab.bounding_box("Next phrase"), tab.bounding_box(css("nav")))
+    expect tab.count(css(".marks .slip")) == 3 and tab.is_focused("Next phrase")
+    expect next.y > 0.0 and next.y + next.height <= menu.y
+
+    // The headline stays in view too.
+    bar = tab.bounding_box(css(".shell > header"))
+    expect tab.bounding_box(css(".finding")).y >= bar.y + bar.height
   })
 }
 

@@ -1,18 +1,24 @@
-// However the editor rewrites, removes and enters triggers, a type is weak just when Nia has
-// slipped after two of them.
+// What becomes of Nia's marks as the editor rewrites, removes and enters triggers.
+import test_tabs { css }
 import server/scenarios { kill, start }
 import ../share/course { Meaning, Welsh }
-import ./helpers/accounts { joined }
+import ../share/patterns { Pattern }
+import ./helpers/accounts { invited, joined, signed_in }
 import ./helpers/editor {
-  add_trigger, change_trigger, id_of_trigger, load_starter_set, remove_trigger, two_phrases,
+  add_trigger, add_word, change_trigger, id_of_trigger, load_starter_set, remove_trigger,
+  two_phrases,
 }
-import ./helpers/volunteer { miss_a_round }
+import ./helpers/screens { entries_in, grid_in, headline_for, types_in }
+import ./helpers/volunteer { miss_a_round, practise }
 import ./main { play }
 import ./practice
 import ./progress
 import ./team
 
 with scenarios
+
+// ## A model
+// Whatever the editor does, a type is weak just when Nia has slipped after two triggers.
 
 // The forms take the first two for the same trigger.
 table Wording | text: Welsh | meaning: Meaning {
@@ -154,5 +160,116 @@ test "a trigger that has come back and been rewritten leaves its old wording fre
 test "only the wording that it last had brings a trigger back" {
   play(() => {
     expect is_weak_after([:rewrite(:thy), :enter_again, :rewrite(:his), :replace(:thy)])
+  })
+}
+
+// ## What she sees
+
+test "a trigger keeps its row and its weak spot if only its letter changes or kinds are changed" {
+  play(() => {
+    ((editor, dy), nia) = (two_phrases(), joined("nia"))
+    practise(nia, :c, ["ci", "pen"])
+    change_trigger(editor, dy, trigger => {
+      trigger.changes = Pattern.nasal.changes()
+      trigger.kinds = [:masculine, :verb]
+    })
+
+    practise(nia, :c, ["nghi"])
+    later = nia.send(Server.progress.mine(:all_time))
+    expect later.report.grid.rows.map(row => row.scores.total.asked) == [3]
+    expect later.weak_spots.alone.map(it => (it.topic.label(), it.right_since))
+      == [("dy (your)", 1)]
+  })
+}
+
+test "a trigger's new English starts a new row, and changing it back resumes the old one"
+    with test_tabs {
+  play(() => {
+    (editor, (nia, nia_id)) = (signed_in("admin"), invited("nia"))
+    _ = (add_word(editor, "cath", "cat"), add_word(editor, "pont", "bridge"))
+    ei = add_trigger(editor, "ei", "his", :soft)
+    practise(nia, :c, ["cath", "pont"])
+
+    change_trigger(editor, ei, trigger => {
+      trigger.meaning = "her"
+      trigger.changes = Pattern.aspirate.changes()
+    })
+
+    for _ in 0..3 { practise(nia, :c, ["chath"]) }
+    for tab in [
+      nia.open_tab("/grid"),
+      editor.open_tab("/team/{nia_id}"),
+      editor.open_tab("/team"),
+    ] {
+      expect grid_in(tab)
+        == "Trigger All c p ei (her) 3/3 3/3 · ei (his) 0/2 0/1 0/1 All triggers 3/5 3/4 0/1"
+      expect tab.texts(css(".topic")) == []
+    }
+
+    change_trigger(editor, ei, trigger => {
+      trigger.meaning = "his"
+      trigger.changes = Pattern.soft.changes()
+    })
+
+    expect nia.open_tab("/grid").texts(css(".spots .topic, .spots small"))
+      == ["ei (his)", "1 slip · 3 right to clear"]
+    expect editor.open_tab("/team").texts(css(".volunteers .topic")) == ["ei (his)"]
+
+    practise(nia, :c, ["gath"])
+    expect grid_in(nia.open_tab("/grid")).contains("ei (her) 3/3 3/3 · ei (his) 1/3 1/2 0/1")
+  })
+}
+
+test "slips after one trigger always name it, even if it's rewritten" with test_tabs {
+  play(() => {
+    ((editor, dy), nia) = (two_phrases(), joined("nia"))
+    for meaning in ["your", "your", "thy", "thy"] {
+      change_trigger(editor, dy, trigger => { trigger.meaning = meaning })
+      miss_a_round(nia)
+      expect headline_for(nia) == "It's the trigger “dy” ({meaning})"
+    }
+
+    tab = nia.open_tab("/grid")
+    expect types_in(tab) == "soft 0/8 8 0 0" and entries_in(tab) == ["dy (thy)"]
+  })
+}
+
+test "a trigger that's rewritten, removed and entered again is still one trigger" with test_tabs {
+  play(() => {
+    ((editor, first), nia) = (two_phrases(), joined("nia"))
+    miss_a_round(nia)
+    var dy = copy first
+    for meaning in ["your, informal", "your, to a friend"] {
+      change_trigger(editor, dy, trigger => { trigger.meaning = meaning })
+      remove_trigger(editor, dy)
+      dy = add_trigger(editor, "dy", meaning, :soft)
+      kill()
+      start([])
+
+      miss_a_round(nia)
+      expect headline_for(nia) == "It's the trigger “dy” ({meaning})"
+      expect entries_in(nia.open_tab("/grid")) == ["dy ({meaning})"]
+      expect editor.open_tab("/team").texts(css(".volunteers .topic")) == ["dy ({meaning})"]
+    }
+
+    // Entering it again still starts a fresh row and weak spot.
+    remove_trigger(editor, dy)
+    _ = add_trigger(editor, "dy", "your, to a friend", :soft)
+    expect entries_in(nia.open_tab("/grid")) == []
+    miss_a_round(nia)
+    tab = nia.open_tab("/grid")
+    expect tab.texts(css(".spots small")) == ["1 slip · 3 right to clear"]
+    expect tab.texts(css(".heat td:nth-child(2)")) == ["0/2", "0/2", "0/2", "0/2", "0/8"]
+  })
+}
+
+test "another trigger that takes a removed one's place is a second trigger" with test_tabs {
+  play(() => {
+    ((editor, dy), nia) = (two_phrases(), joined("nia"))
+    miss_a_round(nia)
+    remove_trigger(editor, dy)
+    _ = add_trigger(editor, "ei", "his", :soft)
+    miss_a_round(nia)
+    expect headline_for(nia) == "It's the soft mutation"
   })
 }

@@ -1,15 +1,13 @@
 import test_tabs { css }
-import server/scenarios { TestClient, kill, wait }
+import server/scenarios { kill, wait }
 import ../share/patterns { Pattern }
-import ../share/phrases { Part }
-import ./helpers/accounts { joined, signed_in }
+import ./helpers/accounts { joined }
 import ./helpers/editor {
-  add_trigger, add_word, change_trigger, change_word, remove_trigger, remove_word, two_phrases,
+  add_trigger, change_trigger, change_word, remove_trigger, remove_word, two_phrases,
 }
 import ./helpers/screens { grid_in }
-import ./helpers/volunteer { asked, nia_after_practice, practise, reply }
+import ./helpers/volunteer { nia_after_practice, practise }
 import ./main { play }
-import ./practice
 import ./vocabulary
 
 with scenarios
@@ -34,60 +32,6 @@ test "nothing that the editor does later alters her marks, and nor does a restar
     later = nia.send(Server.progress.mine(:all_time))
     expect later.report == earned.report and later.latest_slips == earned.latest_slips
     expect later.report.grid.overall.total.asked == 8
-  })
-}
-
-test "a trigger keeps its row and its weak spot if only its letter changes or kinds are changed" {
-  play(() => {
-    ((editor, dy), nia) = (two_phrases(), joined("nia"))
-    practise(nia, :c, ["ci", "pen"])
-    change_trigger(editor, dy, trigger => {
-      trigger.changes = Pattern.nasal.changes()
-      trigger.kinds = [:masculine, :verb]
-    })
-
-    practise(nia, :c, ["nghi"])
-    later = nia.send(Server.progress.mine(:all_time))
-    expect later.report.grid.rows.map(row => row.scores.total.asked) == [3]
-    expect later.weak_spots.alone.map(it => (it.topic.label(), it.right_since))
-      == [("dy (your)", 1)]
-  })
-}
-
-fn weak_spots_of(volunteer: TestClient) -> List<Text> {
-  volunteer.send(Server.progress.mine(:all_time)).weak_spots.alone
-    .map(it => "{it.topic.label()}: {it.slips} slipped, {it.right_since} right")
-}
-
-test "a missed mutation takes mutations to clear, whatever she slips on next" {
-  play(() => {
-    (editor, nia) = (signed_in("admin"), joined("nia"))
-    dy = add_trigger(editor, "dy", "your", :soft)
-    (cath, pont) = (add_word(editor, "cath", "cat"), add_word(editor, "pont", "bridge"))
-    _ = add_word(editor, "ysgol", "school")
-    practise(nia, :c, ["cath", "pont"])
-    practise(nia, :y, ["hysgol"])
-    reply(nia, asked(nia).word.text)
-    for _ in 0..3 { practise(nia, :y, ["ysgol"]) }
-    expect weak_spots_of(nia) == ["dy (your): 2 slipped, 0 right"]
-    for _ in 0..3 { practise(nia, :c, ["gath"]) }
-    expect weak_spots_of(nia) == []
-
-    // Once it's cleared, the mutations that she missed are forgotten.
-    remove_word(editor, cath)
-    remove_word(editor, pont)
-    _ = add_trigger(editor, "ein", "our", :h_only)
-    opening = Server.practice.start(:trigger(Part { id: dy, text: "dy", meaning: "your" }))
-    nia.send(opening)
-    reply(nia, "hysgol")
-    reply(nia, "ein hysgol")
-    for right in 0..3 {
-      expect weak_spots_of(nia) == ["dy (your): 1 slipped, {right} right"]
-      nia.send(opening)
-      reply(nia, "ysgol")
-    }
-
-    expect weak_spots_of(nia) == []
   })
 }
 

@@ -1,9 +1,7 @@
 import test_tabs { css }
-import server/scenarios { TestClient, kill, start, wait }
+import server/scenarios { TestClient }
 import ./helpers/accounts { joined, signed_in }
-import ./helpers/editor {
-  add_trigger, add_word, change_trigger, change_word, remove_trigger, small_course, two_phrases,
-}
+import ./helpers/editor { add_trigger, add_word, change_word, remove_trigger, small_course }
 import ./helpers/samples { history_of, three_slips }
 import ./helpers/screens { entries_in, explained, headline_for, types_in }
 import ./helpers/volunteer { aspirate, miss, miss_a_round, reply }
@@ -112,85 +110,5 @@ test "a round keeps its headline, as the type becomes weak and clears" with test
 
     expect nia.open_tab("/grid").texts(css(".slips h3"))
       == [third, "It's the aspirate mutation", first]
-  })
-}
-
-test "slips after one trigger always name it, even if it's rewritten" with test_tabs {
-  play(() => {
-    ((editor, dy), nia) = (two_phrases(), joined("nia"))
-    for meaning in ["your", "your", "thy", "thy"] {
-      change_trigger(editor, dy, trigger => { trigger.meaning = meaning })
-      miss_a_round(nia)
-      expect headline_for(nia) == "It's the trigger “dy” ({meaning})"
-    }
-
-    tab = nia.open_tab("/grid")
-    expect types_in(tab) == "soft 0/8 8 0 0" and entries_in(tab) == ["dy (thy)"]
-  })
-}
-
-test "a trigger that's rewritten, removed and entered again is still one trigger" with test_tabs {
-  play(() => {
-    ((editor, first), nia) = (two_phrases(), joined("nia"))
-    miss_a_round(nia)
-    var dy = copy first
-    for meaning in ["your, informal", "your, to a friend"] {
-      change_trigger(editor, dy, trigger => { trigger.meaning = meaning })
-      remove_trigger(editor, dy)
-      dy = add_trigger(editor, "dy", meaning, :soft)
-      kill()
-      start([])
-
-      miss_a_round(nia)
-      expect headline_for(nia) == "It's the trigger “dy” ({meaning})"
-      expect entries_in(nia.open_tab("/grid")) == ["dy ({meaning})"]
-      expect editor.open_tab("/team").texts(css(".volunteers .topic")) == ["dy ({meaning})"]
-    }
-
-    // Entering it again still starts a fresh row and weak spot.
-    remove_trigger(editor, dy)
-    _ = add_trigger(editor, "dy", "your, to a friend", :soft)
-    expect entries_in(nia.open_tab("/grid")) == []
-    miss_a_round(nia)
-    tab = nia.open_tab("/grid")
-    expect tab.texts(css(".spots small")) == ["1 slip · 3 right to clear"]
-    expect tab.texts(css(".heat td:nth-child(2)")) == ["0/2", "0/2", "0/2", "0/2", "0/8"]
-  })
-}
-
-test "another trigger that takes a removed one's place is a second trigger" with test_tabs {
-  play(() => {
-    ((editor, dy), nia) = (two_phrases(), joined("nia"))
-    miss_a_round(nia)
-    remove_trigger(editor, dy)
-    _ = add_trigger(editor, "ei", "his", :soft)
-    miss_a_round(nia)
-    expect headline_for(nia) == "It's the soft mutation"
-  })
-}
-
-test "on a phone, the menu doesn't hide Next phrase after three slips" with test_tabs {
-  set_time_limit(2m)
-  play(() => {
-    (_, tab) = (small_course(), joined("nia").open_tab("/"))
-    (width, height) = each((390, 800), (390, 820), (320, 568))
-    tab.resize(width, height)
-    tab.click("Start practising")
-    for _ in 0..3 {
-      tab.click("No change")
-      wait(1s)
-    }
-
-    if each(false, true) {
-      for screen in ["My grid", "Practise"] { tab.click(css("nav a", text: screen)) }
-    }
-
-    (next, menu) = (tab.bounding_box("Next phrase"), tab.bounding_box(css("nav")))
-    expect tab.count(css(".marks .slip")) == 3 and tab.is_focused("Next phrase")
-    expect next.y > 0.0 and next.y + next.height <= menu.y
-
-    // The headline stays in view too.
-    bar = tab.bounding_box(css(".shell > header"))
-    expect tab.bounding_box(css(".finding")).y >= bar.y + bar.height
   })
 }

@@ -10,7 +10,6 @@ import ./helpers/samples { history_of, marks_of, phrase }
 import ./helpers/screens { grid_in, square_at }
 import ./helpers/volunteer { practise, reply, squares_in }
 import ./main { play }
-import ./vocabulary
 
 with scenarios
 
@@ -277,30 +276,5 @@ test "a slip isn't explained until its round is over, even to an editor" with te
     reply(nia, "ben")
     expect becomes_true(15s, () => answers_in(tab) == ["dy gi: Wrote nghi"])
     expect tab.texts(css("#square-list .mistake")) == ["You used the nasal mutation."]
-  })
-}
-
-test "a list comes into view whenever its square is touched, however long it is" with test_tabs {
-  set_time_limit(2m)
-  play(() => {
-    (_, nia) = (two_phrases(), joined("nia"))
-    for _ in 0..10 { practise(nia, :c, ["ci", "ben"]) }
-    practise(nia, :p, ["ben"])
-    change_word(signed_in("admin"), nia.send(Server.vocabulary.list())[0].id, ci => {
-      ci.never_mutates = true
-    })
-
-    practise(nia, :c, ["ci"])
-    (tab, (width, height)) = (nia.open_tab("/grid"), each((390, 667), (1280, 600)))
-    tab.resize(width, height)
-    (bar, menu) = (tab.bounding_box(css(".shell > header")), tab.bounding_box(css("nav")))
-    bottom = if menu.y > bar.height { menu.y } else { F64(height) }
-    for column in ["exceptions", "c", "c", "p", "exceptions"] {
-      tab.tap(square_at("dy (your), {column}"))
-      wait(1s)
-      first = tab.bounding_box(css("#square-list li:first-child"))
-      expect tab.bounding_box(css("#square-list h3")).y >= bar.height
-      expect first.y + first.height <= bottom and not tab.overflows_horizontally(css("html"))
-    }
   })
 }

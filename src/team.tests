@@ -1,10 +1,11 @@
 import test_tabs { css }
 import server/scenarios { anonymous, becomes_true, wait }
-import ../share/patterns { Pattern }
 import ./helpers/accounts { invited, joined, signed_in }
-import ./helpers/editor { add_trigger, add_word, change_trigger, two_phrases }
-import ./helpers/screens { grid_in }
-import ./helpers/volunteer { nia_after_practice, practise }
+import ./helpers/editor { add_trigger, add_word, remove_trigger, two_phrases }
+import ./helpers/screens { entries_in, grid_in, inside_in }
+import ./helpers/volunteer {
+  blamed_in, miss_a_round, nia_after_practice, nia_without_the_aspirate, practise,
+}
 import ./main { play }
 import ./people
 
@@ -102,40 +103,30 @@ test "the most widely shared weak spot comes first" with test_tabs {
   })
 }
 
-test "a trigger's new English starts a new row, and changing it back resumes the old one"
-    with test_tabs {
+test "the Team screen has the types, and omits what's inside them" with test_tabs {
   play(() => {
-    (editor, (nia, nia_id)) = (signed_in("admin"), invited("nia"))
-    _ = (add_word(editor, "cath", "cat"), add_word(editor, "pont", "bridge"))
-    ei = add_trigger(editor, "ei", "his", :soft)
-    practise(nia, :c, ["cath", "pont"])
+    (editor, sian) = (signed_in("admin"), joined("sian"))
+    (dy, _) = (add_trigger(editor, "dy", "your", :soft), add_trigger(editor, "a", "and", :aspirate))
+    _ = add_word(editor, "ci", "dog")
+    miss_a_round(sian)
+    expect entries_in(sian.open_tab("/")) == ["c"]
 
-    change_trigger(editor, ei, trigger => {
-      trigger.meaning = "her"
-      trigger.changes = Pattern.aspirate.changes()
-    })
+    remove_trigger(editor, dy)
+    _ = (add_trigger(editor, "tri", "three", :aspirate), add_word(editor, "pen", "head"))
+    miss_a_round(sian)
+    hers = sian.open_tab("/")
+    expect entries_in(hers) == ["aspirate mutation", "c"]
+    expect inside_in(hers).sorted() == blamed_in(sian).filter(it => it != "c")
+    expect inside_in(hers).count(it => it is "a (and)" | "tri (three)") == 1
 
-    for _ in 0..3 { practise(nia, :c, ["chath"]) }
-    for tab in [
-      nia.open_tab("/grid"),
-      editor.open_tab("/team/{nia_id}"),
-      editor.open_tab("/team"),
-    ] {
-      expect grid_in(tab)
-        == "Trigger All c p ei (her) 3/3 3/3 · ei (his) 0/2 0/1 0/1 All triggers 3/5 3/4 0/1"
-      expect tab.texts(css(".topic")) == []
-    }
+    nia = nia_without_the_aspirate()
+    tab = editor.open_tab("/team")
+    expect tab.texts(css(".volunteers tr:nth-child(2) .topic")) == ["aspirate mutation"]
+    expect tab.texts(css(".volunteers tr:nth-child(3) .topic")) == ["aspirate mutation", "c"]
+    expect tab.texts(css(".spots .topic, .spots small")) == ["aspirate mutation", "nia, sian"]
 
-    change_trigger(editor, ei, trigger => {
-      trigger.meaning = "his"
-      trigger.changes = Pattern.soft.changes()
-    })
-
-    expect nia.open_tab("/grid").texts(css(".spots .topic, .spots small"))
-      == ["ei (his)", "1 slip · 3 right to clear"]
-    expect editor.open_tab("/team").texts(css(".volunteers .topic")) == ["ei (his)"]
-
-    practise(nia, :c, ["gath"])
-    expect grid_in(nia.open_tab("/grid")).contains("ei (her) 3/3 3/3 · ei (his) 1/3 1/2 0/1")
+    // The grid is as it was before there were types.
+    in_both = blamed_in(nia).filter(it => blamed_in(sian).has(it))
+    expect not in_both.is_empty() and tab.texts(css(".heat .topic")).sorted() == in_both
   })
 }

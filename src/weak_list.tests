@@ -2,8 +2,8 @@ import test_tabs { css }
 import server/scenarios { TestClient }
 import ../share/alphabet { Letter }
 import ../share/patterns { Pattern }
-import ./helpers/accounts { joined, signed_in }
-import ./helpers/editor { add_trigger, add_word, change_trigger, remove_trigger, small_course }
+import ./helpers/accounts { joined }
+import ./helpers/editor { add_trigger, add_word, change_trigger, small_course }
 import ./helpers/samples { history_of, marks_of, mixed_course, three_slips }
 import ./helpers/screens { check, entries_in, grid_in, halves, inside_in, types_in }
 import ./helpers/volunteer {
@@ -144,34 +144,6 @@ test "what was inside a type is by itself while the course has no phrase of it" 
 
     change_trigger(editor, tri, it => { it.changes = Pattern.aspirate.changes() })
     expect nia.send(Server.practice.standing()).weak_spots == before
-  })
-}
-
-test "the Team screen has the types, and omits what's inside them" with test_tabs {
-  play(() => {
-    (editor, sian) = (signed_in("admin"), joined("sian"))
-    (dy, _) = (add_trigger(editor, "dy", "your", :soft), add_trigger(editor, "a", "and", :aspirate))
-    _ = add_word(editor, "ci", "dog")
-    miss_a_round(sian)
-    expect entries_in(sian.open_tab("/")) == ["c"]
-
-    remove_trigger(editor, dy)
-    _ = (add_trigger(editor, "tri", "three", :aspirate), add_word(editor, "pen", "head"))
-    miss_a_round(sian)
-    hers = sian.open_tab("/")
-    expect entries_in(hers) == ["aspirate mutation", "c"]
-    expect inside_in(hers).sorted() == blamed_in(sian).filter(it => it != "c")
-    expect inside_in(hers).count(it => it is "a (and)" | "tri (three)") == 1
-
-    nia = nia_without_the_aspirate()
-    tab = editor.open_tab("/team")
-    expect tab.texts(css(".volunteers tr:nth-child(2) .topic")) == ["aspirate mutation"]
-    expect tab.texts(css(".volunteers tr:nth-child(3) .topic")) == ["aspirate mutation", "c"]
-    expect tab.texts(css(".spots .topic, .spots small")) == ["aspirate mutation", "nia, sian"]
-
-    // The grid is as it was before there were types.
-    in_both = blamed_in(nia).filter(it => blamed_in(sian).has(it))
-    expect not in_both.is_empty() and tab.texts(css(".heat .topic")).sorted() == in_both
   })
 }
 

@@ -1,13 +1,23 @@
 import tasks
+import server/scenarios { TestClient }
+import ./helpers/accounts { joined, signed_in }
+import ./helpers/editor { add_trigger, add_word, remove_word }
 import ./helpers/samples { history_of, marks_of, phrase, soft_course }
+import ./helpers/volunteer { asked, practise, reply }
+import ./main { play }
+import ./practice
+import ./progress
+
+fn written(spot: WeakSpot) -> Text {
+  "{spot.topic.label()}: {spot.slips} slipped, {spot.right_since} right"
+}
 
 fn weak_after(
   played: [Str],
   triggers: [Str] = ["dy", "ei"],
   words: [Str] = ["afal", "cath", "pen"],
 ) -> List<Text> {
-  find(history_of(played), soft_course(triggers, words))
-    .map(it => "{it.topic.label()}: {it.slips} slipped, {it.right_since} right")
+  find(history_of(played), soft_course(triggers, words)).map(written)
 }
 
 const slip_on_dy = "-dy cath, +ei cath"
@@ -62,6 +72,42 @@ test "a missed mutation is held only against its own trigger and letter, if its 
     == ["ei (ei): 1 slipped, 0 right", "a: 1 slipped, 1 right"]
   expect weak_after(["-dy afal, +ei afal", slip_on_c, "+dy afal"])
     == ["dy (dy): 1 slipped, 1 right", "c: 1 slipped, 0 right"]
+}
+
+fn weak_spots_of(volunteer: TestClient) -> List<Text> {
+  volunteer.send(Server.progress.mine(:all_time)).weak_spots.alone.map(written)
+}
+
+test "a missed mutation takes mutations to clear, whatever she slips on next" with scenarios {
+  play(() => {
+    (editor, nia) = (signed_in("admin"), joined("nia"))
+    dy = add_trigger(editor, "dy", "your", :soft)
+    (cath, pont) = (add_word(editor, "cath", "cat"), add_word(editor, "pont", "bridge"))
+    _ = add_word(editor, "ysgol", "school")
+    practise(nia, :c, ["cath", "pont"])
+    practise(nia, :y, ["hysgol"])
+    reply(nia, asked(nia).word.text)
+    for _ in 0..3 { practise(nia, :y, ["ysgol"]) }
+    expect weak_spots_of(nia) == ["dy (your): 2 slipped, 0 right"]
+    for _ in 0..3 { practise(nia, :c, ["gath"]) }
+    expect weak_spots_of(nia) == []
+
+    // Once it's cleared, the mutations that she missed are forgotten.
+    remove_word(editor, cath)
+    remove_word(editor, pont)
+    _ = add_trigger(editor, "ein", "our", :h_only)
+    opening = Server.practice.start(:trigger(Part { id: dy, text: "dy", meaning: "your" }))
+    nia.send(opening)
+    reply(nia, "hysgol")
+    reply(nia, "ein hysgol")
+    for right in 0..3 {
+      expect weak_spots_of(nia) == ["dy (your): 1 slipped, {right} right"]
+      nia.send(opening)
+      reply(nia, "ysgol")
+    }
+
+    expect weak_spots_of(nia) == []
+  })
 }
 
 test "what the course no longer has isn't listed" {
