@@ -3,7 +3,7 @@ import server/scenarios { TestClient }
 import ./helpers/accounts { joined, signed_in }
 import ./helpers/editor { add_trigger, add_word, change_word, remove_trigger, small_course }
 import ./helpers/samples { history_of, three_slips }
-import ./helpers/screens { entries_in, explained, headline_for, types_in }
+import ./helpers/screens { check, entries_in, explained, grid_in, headline_for, types_in }
 import ./helpers/volunteer { aspirate, miss, miss_a_round, reply }
 import ./main { play }
 
@@ -49,6 +49,23 @@ test "she's told what she used where the phrase has no type" with test_tabs {
 
     expect explained(nia.open_tab("/")) == [reason, "You used the soft mutation."]
     expect types_in(nia.open_tab("/grid")) == ""
+  })
+}
+
+test "a slip that has no follow-up has no clear cause, and makes nothing weak" with test_tabs {
+  play(() => {
+    (editor, nia) = (signed_in("admin"), joined("nia"))
+    _ = (add_trigger(editor, "dy", "your", :soft), add_word(editor, "chwaer", "sister"))
+    tab = nia.open_tab("/")
+    tab.click("Start practising")
+    check(tab, "ghwaer")
+    expect tab.texts(css(".finding h2, .finding p"))
+      == ["No clear cause this time", "These phrases can't tell the trigger and the letter apart."]
+    expect explained(tab) == ["After dy (your), the single letter ch doesn't change."]
+
+    tab.click("My grid")
+    expect entries_in(tab) == []
+    expect grid_in(tab) == "Trigger All ch dy (your) 0/1 0/1 All triggers 0/1 0/1"
   })
 }
 

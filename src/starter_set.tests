@@ -4,7 +4,7 @@ import ../share/mutations { Mutation }
 import ../share/phrases { Part }
 import ./helpers/accounts { joined, signed_in }
 import ./helpers/editor { add_word, change_word, id_of_trigger, load_starter_set, remove_trigger }
-import ./helpers/screens { check, grid_in }
+import ./helpers/screens { check, entries_in, grid_in }
 import ./helpers/volunteer { miss, reply }
 import ./main { play }
 import ./practice
@@ -133,6 +133,24 @@ test "gêm takes the nasal mutation, but not the soft" with scenarios {
   })
 }
 
+test "fy ngêm is explained and counted as an exception" with scenarios, test_tabs {
+  play(() => {
+    load_starter_set(signed_in("admin"), triggers: ["fy"], words: ["gêm"])
+    tab = joined("nia").open_tab("/")
+    tab.click("Start practising")
+    tab.click("No change")
+    expect tab.texts(css(".finding h2, .finding p")) == [
+      "“gêm” is an exception",
+      "It doesn't follow the pattern here, so it's one to learn by heart.",
+    ]
+    expect tab.texts(css(".marks .welsh")) == ["fy ngêm"]
+
+    tab.click("My grid")
+    expect grid_in(tab) == "Trigger All Exceptions fy (my) 0/1 0/1 All triggers 0/1 0/1"
+    expect entries_in(tab) == [] and tab.count(css(".types")) == 0
+  })
+}
+
 // She opens a round with this trigger and this answer, and leaves any follow-up unchanged.
 fn phrase_and_mark(nia: TestClient, label: Str, typed: Str) -> (Text, Bool) {
   ListedTrigger { id, trigger } = nia.send(Server.triggers.list())
@@ -193,6 +211,31 @@ test "an exception spells the trigger where the w that's left is a vowel"
     })
 
     expect_drilled("yr", "wyddor", "g")
+  })
+}
+
+test "a word that begins with a vowel w gets yr from an exception, and stays under its letter"
+    with scenarios, test_tabs {
+  play(() => {
+    editor = signed_in("admin")
+    load_starter_set(editor, triggers: ["y"], words: [])
+    (y, wyres) = (id_of_trigger(editor, "y"), add_word(editor, "ŵyres", "granddaughter", :feminine))
+    tab = joined("nia").open_tab("/")
+    tab.click("Start practising")
+    expect tab.texts(css(".gap span")) == ["y"]
+    check(tab, "ŵyres")
+    expect tab.is_visible("Cywir!")
+
+    change_word(editor, wyres, word => {
+      word.exceptions = [Exception { trigger_id: y, form: "ŵyres", lead: "yr" }]
+    })
+
+    tab.click("Next phrase")
+    expect tab.texts(css(".gap span")) == ["yr"]
+    check(tab, "ŵyres")
+    expect tab.is_visible("Cywir!")
+    tab.click("My grid")
+    expect grid_in(tab) == "Trigger All w y (the) 2/2 2/2 All triggers 2/2 2/2"
   })
 }
 

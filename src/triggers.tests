@@ -2,8 +2,12 @@ import json
 import test_tabs { css }
 import server/scenarios { becomes_true }
 import ../share/course { Exception, Kind, Welsh, Word }
+import ../share/patterns { Pattern }
 import ./helpers/accounts { joined, signed_in }
-import ./helpers/editor { add_trigger, add_word, change_trigger, remove_trigger }
+import ./helpers/editor {
+  add_trigger, add_word, change_trigger, id_of_trigger, load_starter_set, remove_trigger,
+}
+import ./helpers/screens { check }
 import ./main { play }
 import ./vocabulary
 
@@ -59,6 +63,36 @@ test "a removed trigger takes its exceptions with it, and can't be given another
     expect editor.send(Server.vocabulary.one(id)).word.exceptions.map(it => it.trigger_id) == [fy]
     expect editor.send(Server.vocabulary.add(Word { ..golf, meaning: "golfing" })) fails e
       and e.message.starts_with("One of those exceptions is for a trigger that has been removed.")
+  })
+}
+
+test "a trigger that's rewritten as another word keeps its exceptions" with test_tabs {
+  play(() => {
+    editor = signed_in("admin")
+    load_starter_set(editor, triggers: ["tair"], words: ["blwyddyn"])
+    change_trigger(editor, id_of_trigger(editor, "tair"), trigger => {
+      (trigger.text, trigger.meaning) = ("dwy", "two")
+      trigger.changes = Pattern.soft.changes()
+    })
+
+    tab = joined("nia").open_tab("/")
+    tab.click("Start practising")
+    check(tab, "flwyddyn")
+    expect tab.texts(css(".marks .slip .welsh, .given")) == ["dwy blynedd", "Wrote flwyddyn"]
+  })
+}
+
+test "the Triggers screen names each trigger's pattern, and what it goes before" with test_tabs {
+  play(() => {
+    load_starter_set(signed_in("admin"))
+    tab = joined("nia").open_tab("/triggers")
+    for (label, pattern, kinds) in [
+      ("a (and)", "Aspirate", "Before nouns, places"),
+      ("y (the)", "Soft, but not ll or rh", "Before feminine nouns"),
+      ("tair (three)", "No mutation", "Before feminine nouns"),
+    ] {
+      expect tab.texts(css("[aria-label='{label}'] > :is(.pattern, small)")) == [pattern, kinds]
+    }
   })
 }
 
