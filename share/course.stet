@@ -33,7 +33,15 @@ pub type Kinds = List<Kind> where 1 <= it.size <= Kind.all.size, "Tick at least 
 
 pub data Trigger { text: Welsh, meaning: Meaning, kinds: Kinds, changes: LetterChanges = [] }
 
-pub fn Trigger.label(self) -> Text { "{@text} ({@meaning})" }
+// A trigger's Welsh and English, now or at some earlier time. src/lineage.stet says when two of
+// these are the same.
+pub data TriggerWording { text: Str, meaning: Str }
+
+pub fn TriggerWording.label(self) -> Text { "{@text} ({@meaning})" }
+
+pub fn Trigger.wording(self) -> TriggerWording { TriggerWording { text: @text, meaning: @meaning } }
+
+pub fn Trigger.label(self) -> Text { @wording().label() }
 
 // The form that a word takes after one trigger, whatever that trigger's letter changes say.
 pub data Exception { key trigger_id: Text, form: Welsh, lead: Welsh? = none }

@@ -3,10 +3,15 @@ import json { Json }
 import text_search
 import unicode
 import ./alphabet { Letter }
-import ./course { Beginning, Course, Trigger, Word }
+import ./course { Beginning, Course, Trigger, TriggerWording, Word }
 
 // A trigger or a word, as it was when a phrase was made from it.
 pub data Part { id: Text, text: Text, meaning: Text }
+
+// These two are for a part that's a trigger.
+pub fn Part.wording(self) -> TriggerWording { TriggerWording { text: @text, meaning: @meaning } }
+
+pub fn Part.label(self) -> Text { @wording().label() }
 
 // Why the answer is what it is.
 pub type Basis = changed(to: Text) | unchanged | exception

@@ -16,7 +16,7 @@ pub Topic is Json
 
 pub fn Topic.label(self) -> Text {
   match self {
-    :trigger(trigger) => "{trigger.text} ({trigger.meaning})"
+    :trigger(trigger) => trigger.label()
     :letter(letter) => letter.name
     :mutation(mutation) => mutation.label()
   }

@@ -4,7 +4,6 @@ import server/scenarios { TestClient, becomes_true, wait }
 import ../share/alphabet { Letter }
 import ../share/course { Exception, Meaning }
 import ../share/phrases { Part }
-import ../share/topics { Topic }
 import ./helpers/accounts { invited, joined, signed_in }
 import ./helpers/editor {
   add_trigger, add_word, change_trigger, change_word, remove_trigger, small_course, two_phrases,
@@ -371,7 +370,7 @@ test "whatever is accepted wraps in the drill, Latest slips and a square's list"
     (filler, nia) = (each(Filler.all), joined("nia"))
     longest_course(filler)
     nia.send(Server.practice.start(:letter(:c)))
-    first = Topic.trigger(asked(nia).trigger)
+    first = asked(nia).trigger
     for _ in 0..2 { slip_at_length(nia) }
     expect_wrapped_at_any_width(nia.open_tab("/"))
     waiting = nia.open_tab("/grid")

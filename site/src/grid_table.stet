@@ -14,10 +14,8 @@ data Line { label: Text, position: Int? }
 Line is fields.Fields
 
 fn lines_of(grid: Grid) -> List<Line> {
-  triggers = List.filled_by(grid.rows.size, i => Line {
-    label: Topic.trigger(grid.rows[i].trigger).label(),
-    position: i,
-  })
+  triggers =
+    List.filled_by(grid.rows.size, i => Line { label: grid.rows[i].trigger.label(), position: i })
 
   triggers + [Line { label: "All triggers", position: none }]
 }

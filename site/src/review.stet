@@ -85,7 +85,7 @@ fn explanation(phrase: Phrase) -> Text {
 }
 
 fn reason(phrase: Phrase) -> Text {
-  (after, letter) = ("After {phrase.trigger.text} ({phrase.trigger.meaning})", phrase.letter.name)
+  (after, letter) = ("After {phrase.trigger.label()}", phrase.letter.name)
   match phrase.basis {
     :changed("") => "{after}, {letter} drops."
     :changed(to) => "{after}, {letter} becomes {to}."

@@ -59,7 +59,7 @@ view SquareAnswers(volunteer_id: Text?, square: Square, period: Period, on.close
   >
     <header>
       <h3 id="square-heading" tabindex="-1">
-        "{Topic.trigger(square.trigger).label()} · {column_label(square)} "
+        "{square.trigger.label()} · {column_label(square)} "
         if @found is some(list) and list.score.level() is some(level) {
           <span class="score {level.name}">"{list.score.right}/{list.score.asked}"</span>
         }
