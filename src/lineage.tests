@@ -17,6 +17,17 @@ import ./team
 
 with scenarios
 
+fn traced(id: Str, text: Str, origins: List<Text> = []) -> TracedTrigger {
+  TracedTrigger { part: Part { id, text, meaning: "your" }, origins }
+}
+
+test "capitals are forgiven as a trigger is entered, but not between marks that share no id" {
+  (dy, in_capitals) = (traced("1", "dy"), traced("2", "Dy"))
+  expect read_alike(dy.part.wording(), in_capitals.part.wording())
+  expect not count_as_one(dy, in_capitals)
+  expect count_as_one(dy, each(traced("2", "dy"), traced("1", "Dy"), traced("2", "Dy", ["1"])))
+}
+
 // ## A model
 // Whatever the editor does, a type is weak just when Nia has slipped after two triggers.
 

@@ -4,11 +4,11 @@ import server/members
 import server/private_rows { Private }
 import server/saved_state
 import server/store
-import ../share/course { Meaning, Trigger, Welsh, Word }
+import ../share/course { Meaning, Trigger, TriggerWording, Welsh, Word }
 import ../share/rounds { Round }
+import ./lineage
 import ./marking
 import ./roles { Role }
-import ./spelling
 
 // A form shows the message that follows each `where`.
 pub type UserName = Text
@@ -25,8 +25,8 @@ pub WordIndexes is store.Indexes<Text, Word> {
 // The Welsh and English that a trigger last had.
 pub data RemovedTrigger { text: Welsh, meaning: Meaning }
 
-pub fn RemovedTrigger.reads_as(self, trigger: Trigger) -> Bool {
-  spelling.is_same(@text, trigger.text) and spelling.is_same(@meaning, trigger.meaning)
+pub fn RemovedTrigger.wording(self) -> TriggerWording {
+  TriggerWording { text: @text, meaning: @meaning }
 }
 
 pub type State {
@@ -85,8 +85,12 @@ pub State is saved_state.Stored {
 
     is_followed = triggers.all_changes(before.triggers, (id, old_trigger, new_trigger) => {
       match (old_trigger, new_trigger) {
-        (some(gone), none) => removed_triggers.get(id)?.reads_as(gone) == true
-        (none, some(entered)) => not removed_triggers.all().values().any(it => it.reads_as(entered))
+        (some(gone), none) => removed_triggers.get(id) is some(kept)
+          and lineage.read_alike(kept.wording(), gone.wording())
+        (none, some(entered)) => {
+          remembered = removed_triggers.all().values()
+          not remembered.any(it => lineage.read_alike(it.wording(), entered.wording()))
+        }
         else => true
       }
     })

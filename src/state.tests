@@ -3,7 +3,6 @@
 import ../share/course { Exception }
 import ../share/rounds { Mark }
 import ./helpers/samples { marks_of, phrase }
-import ./lineage
 
 const your = Trigger { text: "dy", meaning: "your", kinds: [:feminine] }
 

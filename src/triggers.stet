@@ -1,7 +1,7 @@
 // The words that cause mutations. An export that takes `Staff` is only for editors.
 import calls { Edit, Seen }
 import server/backend { Staff, Tx, User }
-import ../share/course { LetterChange, Trigger }
+import ../share/course { LetterChange, Trigger, TriggerWording }
 import ./access
 import ./lineage
 import ./spelling
@@ -49,9 +49,7 @@ fn checked(db: State, id: Str, typed: Trigger) -> Trigger {
 
   // Only its meaning tells a volunteer which "ei" or "yn" she's being asked about.
   is_listed = access.triggers(db).any((other_id, other) => {
-    other_id != id
-      and spelling.is_same(other.text, text)
-      and spelling.is_same(other.meaning, meaning)
+    other_id != id and lineage.read_alike(other.wording(), TriggerWording { text, meaning })
   })
 
   if is_listed {

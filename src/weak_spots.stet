@@ -7,6 +7,7 @@ import ../share/phrases { Part, Phrase }
 import ../share/rounds { Round }
 import ../share/topics { Topic, answers_to_clear }
 import ./evidence { Recovery }
+import ./lineage
 
 // If she missed one of its mutations in any round that has blamed it since it became weak, then
 // only phrases that mutate can show that she has learnt it. If all that she missed in those rounds
@@ -38,7 +39,7 @@ fn WeakSpot.has_test_in(self, course: Course) -> Bool {
   // Each rewriting of a trigger leaves weak spots behind, which mustn't each search the vocabulary.
   if @topic is :trigger(earlier) {
     current = course.triggers.get(earlier.id) else return false
-    if current.text != earlier.text or current.meaning != earlier.meaning { return false }
+    if not lineage.match_exactly(current.wording(), earlier.wording()) { return false }
   }
 
   course.words.any((word_id, word) => match @topic {

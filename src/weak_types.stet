@@ -3,10 +3,10 @@
 import ../share/alphabet { Letter }
 import ../share/course { Course }
 import ../share/mutations { Mutation, type_of }
-import ../share/phrases { Part }
 import ../share/rounds { Mark, Round }
 import ../share/topics { answers_to_clear }
 import ./evidence
+import ./lineage { TracedTrigger, count_as_one, trigger_of }
 
 const slips_to_be_weak = 4
 
@@ -178,24 +178,9 @@ fn Run.has_two_triggers(self) -> Bool {
 
   prove every a in @marks {
     every b in @marks {
-      are_different(trigger_of(a), trigger_of(b)) != evidence.have_same_trigger(a, b)
+      count_as_one(trigger_of(a), trigger_of(b)) == evidence.have_same_trigger(a, b)
     }
   }
 
-  @triggers.any(one => @triggers.any(other => are_different(one, other)))
-}
-
-data TracedTrigger { part: Part, origins: List<Text> }
-
-fn trigger_of(mark: Mark) -> TracedTrigger {
-  TracedTrigger { part: mark.phrase.trigger, origins: mark.origins }
-}
-
-// A trigger keeps its id if it's rewritten, and its origins if it's removed and entered again.
-fn TracedTrigger.has_had(self, id: Str) -> Bool { @part.id == id or @origins.has(id) }
-
-fn are_different(one: TracedTrigger, other: TracedTrigger) -> Bool {
-  not other.has_had(one.part.id)
-    and not one.origins.any(id => other.has_had(id))
-    and (one.part.text != other.part.text or one.part.meaning != other.part.meaning)
+  @triggers.any(one => @triggers.any(other => not count_as_one(one, other)))
 }

@@ -1,4 +1,5 @@
 import tasks
+import ../share/phrases { Part }
 import ./helpers/samples { history_of, marks_of, mixed_course, phrase, soft_course, three_slips }
 
 fn weak_in(history: [Round], course: Course = mixed_course()) -> List<Text> {
