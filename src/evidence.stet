@@ -1,12 +1,12 @@
-// What a volunteer's marks show. This is only for the claims in weak_spots.stet, weak_types.stet
-// and reviews.stet, which hold the code to it, so don't merge it with them.
+// What a volunteer's marks show. This is only for the claims in blame.stet, weak_spots.stet,
+// weak_types.stet and reviews.stet, which hold the code to it, so don't merge it with them.
 import ../share/alphabet { Letter }
 import ../share/course { Course }
 import ../share/mutations { Mutation, type_of }
 import ../share/phrases { Part, Phrase }
 import ../share/rounds { Mark, Round }
 import ../share/topics { Topic }
-import ./weak_spots
+import ./blame
 
 // ## What one round points at
 
@@ -79,7 +79,7 @@ pub spec fn recovery_after(before: Recovery?, round: Round, topic: Topic) -> Rec
 
   first = round.marks.first() else return before
   if first.is_right { return credited(before, first.phrase, topic) }
-  if not weak_spots.blamed(round).has(topic) { return before }
+  if not blame.blamed(round).has(topic) { return before }
   Recovery {
     right_since: 0,
     needs_mutation: before?.needs_mutation == true or misses_a_mutation(round, topic),
@@ -108,7 +108,7 @@ pub spec fn missed_behind(history: [Round], topic: Topic) -> [Mark] {
   if recovery(history, topic) is none { return [] }
 
   earlier = missed_behind(history[..history.size - 1], topic)
-  if weak_spots.blamed(last).has(topic) { earlier + missed_in(last.marks, topic) } else { earlier }
+  if blame.blamed(last).has(topic) { earlier + missed_in(last.marks, topic) } else { earlier }
 }
 
 pub spec fn misses_a_mutation(round: Round, topic: Topic) -> Bool {

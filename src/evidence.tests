@@ -9,6 +9,7 @@ import ./helpers/samples { starter_course }
 import ./marking
 import ./reviews
 import ./weak_list
+import ./weak_spots
 
 // With so few words, two of them often share a first letter or half of one.
 table Noun | text: Str {

@@ -4,12 +4,12 @@ import ../share/periods { Period }
 import ../share/rounds { Mark, Round }
 import ./access
 import ./account
+import ./blame
 import ./grid { Grid, Tally }
 import ./reviews { Review }
 import ./state { State }
 import ./type_table { TypeRow, TypeTally }
 import ./weak_list { WeakList }
-import ./weak_spots
 
 const slips_shown = 6
 
@@ -115,7 +115,7 @@ pub fn ReportTally.add(edit self, round: Round) {
     @types.add(mark)
   }
 
-  blamed = weak_spots.blamed(round)
+  blamed = blame.blamed(round)
   @trigger_slips += blamed.count(topic => topic is :trigger(_))
   @letter_slips += blamed.count(topic => topic is :letter(_))
 }

@@ -1,14 +1,17 @@
-// A trigger or a letter becomes weak when a slip is traced to it, and stays so until she has got
-// three phrases with it right at the first try.
-import ../share/alphabet { Letter }
+// A trigger or a letter becomes weak when a round blames it, and stays so until she has got three
+// phrases with it right at the first try.
+import ../share/alphabet
 import ../share/course { Course }
 import ../share/mutations { Mutation, type_of }
-import ../share/phrases { Part, Phrase }
+import ../share/phrases { Phrase }
 import ../share/rounds { Round }
 import ../share/topics { Topic, answers_to_clear }
+import ./blame { blamed }
 import ./evidence { Recovery }
 import ./lineage
 
+// Its topic is a trigger or a letter, since weak_types.stet follows the types.
+//
 // If she missed one of its mutations in any round that has blamed it since it became weak, then
 // only phrases that mutate can show that she has learnt it. If all that she missed in those rounds
 // are of one type, that's its `only_type`.
@@ -18,7 +21,7 @@ pub data WeakSpot {
   right_since: Int = 0,
   needs_mutation: Bool,
   only_type: Mutation?,
-} where needs_mutation or only_type is none
+} where topic is not :mutation(_) and (needs_mutation or only_type is none)
 
 fn WeakSpot.is_tested_by(self, phrase: Phrase) -> Bool {
   is_fair = match phrase.basis {
@@ -36,18 +39,18 @@ fn WeakSpot.has_test_in(self, course: Course) -> Bool {
     any phrase in @topic.phrases_in(course) { evidence.is_test_of(phrase, @topic, @needs_mutation) }
   }
 
-  // Each rewriting of a trigger leaves weak spots behind, which mustn't each search the vocabulary.
-  if @topic is :trigger(earlier) {
-    current = course.triggers.get(earlier.id) else return false
-    if not lineage.match_exactly(current.wording(), earlier.wording()) { return false }
+  if @topic is :trigger(trigger) {
+    // Each rewriting of a trigger leaves weak spots behind, which mustn't each search the
+    // vocabulary.
+    current = course.triggers.get(trigger.id) else return false
+    return lineage.match_exactly(current.wording(), trigger.wording())
+      and course.words.any((word_id, _) => @is_tested_with(course, trigger.id, word_id))
   }
 
-  course.words.any((word_id, word) => match @topic {
-    :trigger(trigger) => @is_tested_with(course, trigger.id, word_id)
-    :letter(letter) => alphabet.first_letter(word.text) == letter
+  course.words.any((word_id, word) => {
+    alphabet.first_letter(word.text) is some(letter)
+      and @topic == :letter(letter)
       and course.triggers.any((trigger_id, _) => @is_tested_with(course, trigger_id, word_id))
-    :mutation(_) =>
-      course.triggers.any((trigger_id, _) => @is_tested_with(course, trigger_id, word_id))
   })
 }
 
@@ -248,81 +251,4 @@ fn credit(edit spots: Map<Topic, WeakSpot>, phrase: Phrase) {
   }
 
   spots.retain((_, spot) => spot.right_since < answers_to_clear)
-}
-
-// What a round has traced its slip to. One that's still going on blames nothing yet.
-pub fn blamed(round: Round) -> List<Topic> {
-  // Only the trigger or the letter of one of its slips is named, and at most one of each.
-  claim every topic in result {
-    any slip in round.marks { not slip.is_right and topic.covers(slip.phrase) }
-  }
-
-  claim result.count(it => it is :trigger(_)) <= 1 and result.count(it => it is :letter(_)) <= 1
-
-  // Each is named exactly when the marks point at it.
-  claim if round.is_well_played() {
-    every trigger: Part {
-      result.has(:trigger(trigger)) == evidence.points_at_trigger(round, trigger)
-    }
-  }
-
-  claim if round.is_well_played() {
-    every letter: Letter {
-      result.has(:letter(letter)) == evidence.points_at_letter(round, letter)
-    }
-  }
-
-  if round.asking is not none { return [] }
-  cause = rounds.cause(round.marks) else return []
-  slip = rounds.suspect(round.marks)
-  match cause {
-    :trigger => [:trigger(slip.trigger)]
-    :letter => [:letter(slip.letter)]
-    :both => [:trigger(slip.trigger), :letter(slip.letter)]
-    :exception | :unclear => []
-  }
-}
-
-// Someone whose only gap is one trigger is never sent to practise anything else, whatever the
-// course. Where it leaves a word alone, or there's an exception, she may be right by luck.
-pub proof fn finds_her_one_trigger(round: Round, id: Str) {
-  require round.is_well_played()
-  require every mark in round.marks {
-    if mark.phrase.trigger.id != id {
-      mark.is_right
-    } else if mark.phrase.basis is :changed(_) {
-      not mark.is_right
-    }
-  }
-
-  claim every topic in blamed(round) { topic is :trigger(trigger) and trigger.id == id }
-  claim if evidence.had_a_contrast(round) and round.marks[0].phrase.basis is not :exception {
-    not blamed(round).is_empty()
-  }
-}
-
-// Nor is someone whose only gap is that she never mutates one letter, however she does on its
-// exceptions.
-pub proof fn finds_her_one_letter(round: Round, letter: Letter) {
-  require round.is_well_played()
-  require every mark in round.marks {
-    if mark.phrase.letter != letter or mark.phrase.basis is :unchanged {
-      mark.is_right
-    } else if mark.phrase.basis is :changed(_) {
-      not mark.is_right
-    }
-  }
-
-  claim every topic in blamed(round) { topic == :letter(letter) }
-  claim if evidence.had_a_contrast(round) and round.marks[0].phrase.basis is not :exception {
-    not blamed(round).is_empty()
-  }
-}
-
-// Someone who knows every pattern, and slips only on exceptions, is never called weak at anything.
-pub proof fn spares_her_for_exceptions(round: Round) {
-  require round.is_well_played()
-  require every mark in round.marks { mark.is_right or mark.phrase.basis is :exception }
-
-  claim blamed(round).is_empty()
 }

@@ -2,7 +2,7 @@ import tasks
 import server/scenarios { TestClient }
 import ./helpers/accounts { joined, signed_in }
 import ./helpers/editor { add_trigger, add_word, remove_word }
-import ./helpers/samples { history_of, marks_of, phrase, soft_course }
+import ./helpers/samples { history_of, soft_course }
 import ./helpers/volunteer { asked, practise, reply }
 import ./main { play }
 import ./practice
@@ -96,7 +96,7 @@ test "a missed mutation takes mutations to clear, whatever she slips on next" wi
     remove_word(editor, cath)
     remove_word(editor, pont)
     _ = add_trigger(editor, "ein", "our", :h_only)
-    opening = Server.practice.start(:trigger(Part { id: dy, text: "dy", meaning: "your" }))
+    opening = Server.practice.start(:trigger(phrases.Part { id: dy, text: "dy", meaning: "your" }))
     nia.send(opening)
     reply(nia, "hysgol")
     reply(nia, "ein hysgol")
@@ -113,10 +113,6 @@ test "a missed mutation takes mutations to clear, whatever she slips on next" wi
 test "what the course no longer has isn't listed" {
   expect weak_after([slip_on_dy], triggers: ["ei"]) == []
   expect weak_after([slip_on_c], words: ["chwaer", "pen"]) == []
-}
-
-test "a round that's still going on blames nothing" {
-  expect blamed(Round { marks: marks_of("-dy cath, -dy pen"), asking: phrase("ei pen") }) == []
 }
 
 // The Team screen does this for each volunteer after every answer. Memory stands in for time here,

@@ -2,10 +2,10 @@
 import server/scenarios { TestClient }
 import ../../share/alphabet { Letter }
 import ../../share/rounds { Round }
+import ../blame
 import ../grid { Grid, Square }
 import ../practice { Answer, Question }
 import ../progress
-import ../weak_spots
 import ./accounts { joined }
 
 // Returns the question that's waiting, and starts a round if there's none.
@@ -60,7 +60,7 @@ pub fn squares_in(grid: Grid) -> List<Square> {
 // Her weak triggers and letters, worked out from the rounds under Latest slips.
 pub fn blamed_in(volunteer: TestClient) -> List<Text> {
   slips = volunteer.send(Server.progress.mine(:all_time)).latest_slips
-  blamed = slips.flat_map(it => weak_spots.blamed(Round { marks: it.marks }))
+  blamed = slips.flat_map(it => blame.blamed(Round { marks: it.marks }))
   Set.of(blamed.map(topic => topic.label())).keys().sorted()
 }
 
