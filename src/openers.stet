@@ -4,8 +4,7 @@ import ../share/course { Course }
 import ../share/phrases { Phrase }
 import ../share/rounds { Round }
 import ../share/topics { Topic }
-import ./weak_spots
-import ./weak_types
+import ./weak_list
 
 const share_for_weak_spots = 0.4
 
@@ -58,8 +57,8 @@ fn after_one_of(
 }
 
 fn weak_topics(course: Course, history: [Round]) -> List<Topic> {
-  weak_types.find(history, course).map(weak => Topic.mutation(weak.mutation))
-    + weak_spots.find(history, course).map(spot => spot.topic)
+  weak = weak_list.weaknesses(history, course)
+  weak.types.map(it => Topic.mutation(it.mutation)) + weak.spots.map(it => it.topic)
 }
 
 table weight(basis: phrases.Basis, is_recent: Bool) -> F64 {

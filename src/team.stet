@@ -8,8 +8,6 @@ import ./access
 import ./progress { Progress, Report, ReportTally }
 import ./state { State }
 import ./weak_list
-import ./weak_spots
-import ./weak_types
 
 pub data Volunteer {
   key id: Text,
@@ -21,7 +19,8 @@ pub data Volunteer {
 
 pub data SharedWeakSpot { topic: Topic, names: List<Text> }
 
-// The grid tints each trigger or letter that two people are weak at, even inside a type.
+// `shared` omits what's inside a type, and has the most widely shared first. The grid tints each
+// trigger or letter that's shared, even inside a type.
 pub data Overview {
   volunteers: List<Volunteer>,
   shared: List<SharedWeakSpot>,
@@ -36,30 +35,30 @@ export query overview(user: User, db: State, now: Now, period: Period) -> Overvi
 
   course = access.course(db)
   var volunteers = List<Volunteer>(), everyone = ReportTally(period, now)
-  var people_weak_at = Map<Topic, Int>()
+  var entries = WhoIsWeak {}, spots = WhoIsWeak {}
   for id, name in access.team(db, user) {
     var person = Volunteer { id, name, score: Score {}, weak: [], last_practised: none }
-    var spots = weak_spots.Tracker(), types = weak_types.Tracker()
+    var tracker = weak_list.Tracker()
     access.each_round(db, user, id, round => {
       everyone.add(round)
-      spots.add(round)
-      types.add(round)
+      tracker.add(round)
       for mark in round.marks {
         person.score.add(mark.is_right)
         person.last_practised = mark.at
       }
     })
 
-    listed = spots.listed(course)
-    for spot in listed { people_weak_at.get_or_insert(spot.topic, 0) += 1 }
-    person.weak = weak_list.arrange(types.listed(course), listed).topics()
+    weak = tracker.weaknesses(course)
+    person.weak = weak.arranged().topics()
+    for topic in person.weak { entries.add(topic, name) }
+    for spot in weak.spots { spots.add(spot.topic, name) }
     volunteers.push(person)
   }
 
   Overview {
-    shared: shared_weak_spots(volunteers),
     volunteers,
-    tinted: people_weak_at.filter((_, count) => count >= 2).keys(),
+    shared: entries.shared().sorted_by(spot => -spot.names.size),
+    tinted: spots.shared().map(spot => spot.topic),
     report: everyone.report(),
   }
 }
@@ -69,14 +68,11 @@ export query volunteer(user: User, db: State, now: Now, id: Text, period: Period
   progress.progress_of(db, user, id, period, now)
 }
 
-// The topics that two or more people are weak at, with the most widely shared first.
-fn shared_weak_spots(volunteers: [Volunteer]) -> List<SharedWeakSpot> {
-  var spots = Map<Topic, SharedWeakSpot>()
-  for person in volunteers {
-    for topic in person.weak {
-      spots.get_or_insert(topic, SharedWeakSpot { topic, names: [] }).names.push(person.name)
-    }
-  }
+type WhoIsWeak { names: Map<Topic, List<Text>> = Map() }
 
-  spots.values().filter(spot => spot.names.size >= 2).sorted_by(spot => -spot.names.size)
+fn WhoIsWeak.add(edit self, topic: Topic, name: Str) { @names.get_or_insert(topic, []).push(name) }
+
+// The topics that two or more people are weak at.
+fn WhoIsWeak.shared(self) -> List<SharedWeakSpot> {
+  @names.map((topic, names) => SharedWeakSpot { topic, names }).filter(spot => spot.names.size >= 2)
 }

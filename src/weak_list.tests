@@ -72,6 +72,10 @@ test "a withdrawn round counts toward a type once she goes on" with test_tabs {
 }
 
 fn list_after(history: [Round]) -> Text {
+  var tracker = Tracker()
+  for round in history { tracker.add(round) }
+  expect tracker.weaknesses(mixed_course()) == weaknesses(history, mixed_course())
+
   list = of(history, mixed_course())
   types = list.types.map(entry => {
     "{entry.weak.mutation.name} [{entry.inside.map(it => it.topic.label()).join(", ")}]"

@@ -27,14 +27,14 @@ pub fn find(history: [Round], course: Course) -> List<WeakType> {
     }
   }
 
-  Mutation.all.filter_map(mutation => trend_in(history, mutation).listed(course))
+  from_history(history, Mutation.all).listed(course)
 }
 
 // Unlike `find`, this doesn't ask whether the course can still test it.
 pub fn is_weak(history: [Round], mutation: Mutation) -> Bool {
   claim result == (evidence.type_recovery(history, mutation) is not none)
 
-  trend_in(history, mutation).right_since is not none
+  from_history(history, [mutation]).trends[0].right_since is not none
 }
 
 // Someone who slips only after one trigger, however it's rewritten or entered again, or only on one
@@ -65,8 +65,8 @@ pub proof fn needs_more_than_one_gap(
 // Follows one volunteer's weak types as her rounds are added, oldest first.
 pub type Tracker { trends: List<Trend> }
 
-pub fn Tracker.new() -> Tracker {
-  Tracker { trends: Mutation.all.map(mutation => Trend { mutation }) }
+pub fn Tracker.new(followed: [Mutation] = Mutation.all) -> Tracker {
+  Tracker { trends: followed.map(mutation => Trend { mutation }) }
 }
 
 pub fn Tracker.add(edit self, round: Round) {
@@ -77,26 +77,31 @@ pub fn Tracker.listed(self, course: Course) -> List<WeakType> {
   @trends.filter_map(trend => trend.listed(course))
 }
 
+fn from_history(history: [Round], followed: [Mutation]) -> Tracker {
+  claim result.trends.size == followed.size
+  claim every i, trend in result.trends { trend.mutation == followed[i] and trend.sums_up(history) }
+
+  var tracker = Tracker(followed)
+  for at, round in history {
+    invariant tracker.trends.size == followed.size
+    invariant every i, trend in tracker.trends {
+      trend.mutation == followed[i] and trend.sums_up(history[..at])
+    }
+
+    tracker.add(round)
+  }
+
+  tracker
+}
+
 // How she's doing with one type. `right_since` is none unless it's weak, and `run` is only
 // followed until then.
 type Trend { mutation: Mutation, run: Run = Run {}, right_since: Int? = none }
 
-fn trend_in(history: [Round], mutation: Mutation) -> Trend {
-  claim result.mutation == mutation
-    and result.right_since == evidence.type_recovery(history, mutation)
-
-  var trend = Trend { mutation }
-  for at, round in history {
-    invariant trend.mutation == mutation
-    invariant trend.right_since == evidence.type_recovery(history[..at], mutation)
-    invariant if trend.right_since is none {
-      identical(trend.run.marks, evidence.slips_since_right(history[..at], mutation))
-    }
-
-    trend.add(round)
-  }
-
-  trend
+spec fn Trend.sums_up(self, history: [Round]) -> Bool {
+  @right_since == evidence.type_recovery(history, @mutation)
+    and (@right_since is not none
+      or identical(@run.marks, evidence.slips_since_right(history, @mutation)))
 }
 
 fn Trend.add(edit self, round: Round) {
