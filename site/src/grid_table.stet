@@ -1,51 +1,99 @@
 // The grid of triggers and first letters.
 import fields
-import extra/data_table { Column }
+import extra/data_table
 import ../../share/alphabet { Letter }
 import ../../share/scores { Level, Score }
 import ../../share/topics { Topic }
 import ../../src/grid { Grid, GridRow, Scores, Square }
 
+// The grid has no pager, so this page has to hold all its rows, and any more aren't drawn. 1,000 is
+// simply far more than a course needs: the starter set has 17 triggers, and a rewriting adds a row.
+// data_table's list without pages wouldn't do, since that scrolls inside a box of fixed height.
 const one_page = data_table.Query { page_size: 1_000 }
 
+// ## Rows
+
 // `position` is the row's place in the grid, and is none for the totals.
-data Line { label: Text, position: Int? }
+data Line { id: Text, label: Text, position: Int? }
 
 Line is fields.Fields
 
 fn lines_of(grid: Grid) -> List<Line> {
-  triggers =
-    List.filled_by(grid.rows.size, i => Line { label: grid.rows[i].trigger.label(), position: i })
+  triggers = List.filled_by(grid.rows.size, i => Line {
+    id: "{i}",
+    label: grid.rows[i].trigger.label(),
+    position: i,
+  })
 
-  triggers + [Line { label: "All triggers", position: none }]
+  triggers + [Line { id: "totals", label: "All triggers", position: none }]
 }
 
-fn columns_of(grid: Grid) -> List<Column> {
-  var columns: List<Column> = [
-    data_table.column("label", "Trigger", sortable: false),
-    score_column("total", "All"),
-  ]
-  for letter in grid.letters { columns.push(score_column(letter.name, letter.name)) }
-  if grid.overall.exceptions.asked > 0 { columns.push(score_column("exceptions", "Exceptions")) }
-  columns
+fn Line.row_in(self, grid: Grid) -> read GridRow? { grid.rows.get(try @position) }
+
+// ## Columns
+
+// These come after the triggers. As in a `Square`, the letter is none under Exceptions.
+type Column = total | squares(letter: Letter?)
+
+// data_table knows a column by this name, and a square's tip has it too.
+table Column.field(self) -> Str {
+  :total                 => "total"
+  :squares(some(letter)) => letter.name
+  :squares(none)         => "exceptions"
 }
 
-fn score_column(field: Str, label: Str) -> Column {
-  data_table.column(field, label, has_data: false)
+table Column.label(self) -> Str {
+  :total                 => "All"
+  :squares(some(letter)) => letter.name
+  :squares(none)         => "Exceptions"
 }
 
-fn score_in(grid: Grid, scores: Scores, field: Str) -> Score {
-  if grid.letters.find_where(letter => letter.name == field) is some(i) { return scores.letters[i] }
-  if field == "total" { scores.total } else { scores.exceptions }
+pub fn column_label(square: Square) -> Text { Column.squares(square.letter).label() }
+
+fn columns_by_field(grid: Grid) -> Map<Text, Column> {
+  var columns: List<Column> = [:total]
+  for letter in grid.letters { columns.push(:squares(letter)) }
+  if grid.overall.exceptions.asked > 0 { columns.push(:squares(none)) }
+  Map.of(columns, column => (Text(column.field()), column))
 }
 
-pub fn column_label(square: Square) -> Str { square.letter?.name else "Exceptions" }
+// ## Scores
 
-// This goes by the row's place, since a rewritten trigger has several rows.
-pub fn square_id(grid: Grid, square: Square) -> HtmlName {
-  position = grid.rows.find_where(row => row.trigger == square.trigger) else -1
+// A score as it's drawn. A total has no `square`, so it doesn't open.
+data Tile { level: Level, text: Text, tip: Text, square: Square? }
+
+// Returns none if nothing has been asked there.
+fn tile_in(grid: Grid, line: Line, column: Column) -> Tile? {
+  row = line.row_in(grid)
+  score = score_in(grid, row?.scores else grid.overall, column)
+  Tile {
+    level: try score.level(),
+    text: "{score.right}/{score.asked}",
+    tip: "{line.label}, {column.field()}: {score.right} right out of {score.asked}",
+    square: if row is some(found) and column is :squares(letter) {
+      Square { trigger: found.trigger, letter }
+    } else {
+      none
+    },
+  }
+}
+
+fn score_in(grid: Grid, scores: Scores, column: Column) -> Score {
+  match column {
+    :total => scores.total
+    :squares(none) => scores.exceptions
+    :squares(some(letter)) => scores.letters[grid.letters.find(letter) else panic("no such column")]
+  }
+}
+
+// This goes by the row's place, since a rewritten trigger has several rows. It's none if the grid
+// doesn't have that row.
+pub fn square_id(grid: Grid, square: Square) -> HtmlName? {
+  position = try grid.rows.find_where(row => row.trigger == square.trigger)
   "square-{position}-{column_label(square)}"
 }
+
+// ## The table
 
 // The headings of the topics in `weak` are picked out.
 pub view GridTable(
@@ -56,8 +104,10 @@ pub view GridTable(
   on.open: Square,
 ) {
   live lines = lines_of(grid)
-  live columns = columns_of(grid)
-  live table = data_table.table(@lines, line => "{line.position else -1}", @columns, one_page)
+  live columns = columns_by_field(grid)
+  live headings = [data_table.column("label", "Trigger", sortable: false)]
+    + @columns.map((field, column) => data_table.column(field, column.label(), has_data: false))
+  live table = data_table.table(@lines, line => line.id, @headings, one_page)
 
   <data_table.Table
     table={@table}
@@ -65,22 +115,31 @@ pub view GridTable(
     cards={false}
     class="heat pin-first"
   >
-    view header(_index, column) {
-      is_weak = Letter.from_name(column.field) is some(letter) and weak.has(:letter(letter))
+    view header(_index, heading) {
+      is_weak =
+        @columns.get(heading.field) is some(:squares(some(letter))) and weak.has(:letter(letter))
       <th scope="col">
-        <span class="of-letter" class.topic={is_weak}>{column.label}</span>
+        <span class="of-letter" class.topic={is_weak}>{heading.label}</span>
       </th>
     }
     view cell(line, field) {
-      <Cell
-        grid={grid}
-        line={line}
-        field={field}
-        weak={weak}
-        can_open={can_open}
-        opened={opened}
-        on.open={on.open(value)}
-      />
+      if @columns.get(field) is some(column) {
+        match tile_in(grid, line, column) {
+          none => <span class="score untried" aria-hidden="true">"·"</span>
+          some(tile) => if can_open and tile.square is some(square) {
+            <TileButton
+              tile={tile}
+              id={square_id(grid, square)}
+              aria-current={if opened == square { "true" }}
+              on.click={on.open(square)}
+            />
+          } else {
+            <span class="score {tile.level.name}" data-tip={tile.tip}>{tile.text}</span>
+          }
+        }
+      } else {
+        <RowLabel grid={grid} line={line} weak={weak}/>
+      }
     }
   </data_table.Table>
   <p class="row legend">
@@ -92,41 +151,16 @@ pub view GridTable(
   </p>
 }
 
-view Cell(
-  grid: Grid,
-  line: Line,
-  field: Str,
-  weak: [Topic],
-  can_open: Bool,
-  opened: Square?,
-  on.open: Square,
-) {
-  row: read GridRow? = grid.rows.get(line.position else -1)
+view RowLabel(grid: Grid, line: Line, weak: [Topic]) {
+  is_weak = line.row_in(grid) is some(row) and weak.has(:trigger(row.trigger))
 
-  if field == "label" {
-    is_weak = row is some(found) and weak.has(:trigger(found.trigger))
-    <span class="of-trigger" class.topic={is_weak} class.totals={row is none}>{line.label}</span>
-  } else {
-    score = score_in(grid, row?.scores else grid.overall, field)
-    if score.level() is some(level) {
-      tip = "{line.label}, {field}: {score.right} right out of {score.asked}"
-      if can_open and field != "total" and row is some(found) {
-        square = Square { trigger: found.trigger, letter: Letter.from_name(field) }
-        <button
-          id={square_id(grid, square)}
-          class="plain score {level.name}"
-          data-tip={tip}
-          aria-label={tip}
-          aria-current={if opened == square { "true" }}
-          on.click={on.open(square)}
-        >
-          "{score.right}/{score.asked}"
-        </button>
-      } else {
-        <span class="score {level.name}" data-tip={tip}>"{score.right}/{score.asked}"</span>
-      }
-    } else {
-      <span class="score untried" aria-hidden="true">"·"</span>
-    }
-  }
+  <span class="of-trigger" class.topic={is_weak} class.totals={line.position is none}>
+    {line.label}
+  </span>
+}
+
+view TileButton(tile: Tile, ...button) {
+  <button class="plain score {tile.level.name}" data-tip={tile.tip} aria-label={tile.tip} ...>
+    {tile.text}
+  </button>
 }

@@ -19,7 +19,7 @@ pub view PersonalGrid(grid: Grid, weak: [Topic], volunteer_id: Text?, period: Pe
 
   fn close(square: Square) {
     @opened = none
-    Window.focus(square_id(grid, square))
+    if square_id(grid, square) is some(id) { Window.focus(id) }
   }
 
   <GridTable grid={grid} weak={weak} can_open={true} opened={@opened} on.open={open(value)}/>
