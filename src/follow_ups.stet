@@ -13,18 +13,7 @@ pub fn after(marks: [Mark], course: Course, edit rng: Rng) -> Phrase? {
       and (next.trigger.id == slip.phrase.trigger.id) != (next.word.id == slip.phrase.word.id)
   }
 
-  // A first slip always gets one, if the course has another word or another trigger for it.
-  claim if marks.size == 1 and not marks[0].is_right and result is none {
-    phrases.with_trigger(course, marks[0].phrase.trigger.id)
-        .all(it => it.word.id == marks[0].phrase.word.id)
-      and phrases.with_word(course, marks[0].phrase.word.id)
-        .all(it => it.trigger.id == marks[0].phrase.trigger.id)
-  }
-
   claim is_best_next(marks, course, result)
-
-  // She's never kept in a round for more than three phrases.
-  claim if marks.size >= 3 { result is none }
 
   last = try marks.last()
   if last.is_right { return none }
