@@ -2,8 +2,9 @@
 import json { Json }
 import ./phrases { Phrase }
 
-// `typed` is empty if she said that she didn't know. If its trigger had been removed and entered
-// again, `origins` has the id that it was first entered under (src/lineage.stet).
+// `typed` is empty if she said that she didn't know. `origins` is empty unless its trigger had been
+// removed and entered again. It then lists the ids that the trigger was first entered under, which
+// are several if it took over from several removed ones (src/lineage.stet).
 pub data Mark { phrase: Phrase, typed: Text, is_right: Bool, at: Moment, origins: List<Text> = [] }
 
 pub Mark is Json

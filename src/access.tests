@@ -92,7 +92,7 @@ fn set_a_password(outsiders: [TestClient]) {
   }
 }
 
-// List what a lower role may use after `except`, so that a route that's added later is refused too.
+// What an editor may use comes after `except`, so a route that's added later has to refuse her too.
 const only_for_admins = """
   /_calls/people/* except /_calls/people/list /_calls/people/invite /_calls/people/withdraw
   /_calls/people/set_disabled
@@ -105,8 +105,8 @@ fn play_with_course(scene: fn()) {
   })
 }
 
-// This is called for each of two users, on one server. If the test can't make an export work, it
-// prints a line to add here, and a release waits for that.
+// This is called for each of two users, on one server. It gives the test a working request for each
+// export that it can't make work by itself.
 fn set_up_users(name: Str) -> Customer {
   ((user, user_id), signed_out, admin) = (invited(name), joined("old-{name}"), signed_in("admin"))
   expect signed_out.post("/_calls/sign_out", "").status() == 204

@@ -4,7 +4,7 @@ import calls
 
 pub type Role = volunteer | editor | admin
 
-// The gap is for roles that you add later, since a saved rank can't change its meaning.
+// Accounts are saved with these numbers, so they mustn't change. Those in between aren't used.
 pub table Role.rank(self) -> Int {
   :volunteer => 0
   :editor    => 1

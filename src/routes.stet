@@ -14,10 +14,9 @@ import ./squares
 import ./starter_set
 import ./state { database }
 
-// To keep one user from filling the server, add `calls_per_tenant` (`stet doc OVERLOAD`).
 pub fn config() -> http.Config {
   http.Config {
-    logged_params: ["id"],  // The log shows each mutation's id, so it mustn't be a secret.
+    logged_params: ["id"],  // So that the log says what was changed. None of these is a secret.
   }
 }
 

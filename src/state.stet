@@ -30,7 +30,7 @@ pub fn RemovedTrigger.wording(self) -> TriggerWording {
 }
 
 pub type State {
-  // By user id. Show these to others, and not email addresses.
+  // By user id. Only the People screen shows an email address, and the rest show these.
   pub names: store.Table<Text, UserName> = store.Table(),
   pub triggers: store.Table<Text, Trigger> = store.Table(),                         // by id
   pub words: store.Table<Text, Word, store.InMemory, WordIndexes> = store.Table(),  // by id
@@ -51,8 +51,8 @@ pub const store_options: saved_state.Options = saved_state.Options {
   members: members.Options {
     token_transport: :cookie,
     names: :confirmed_emails,
-    // So that an admin who leaves can be removed by another. Any admin can then demote or disable
-    // the rest, so say that in your README.
+    // So that an admin who leaves can be removed by another, any admin can demote or disable
+    // the rest.
     top_role: Role.admin.rank(),
   },
 }
@@ -62,8 +62,7 @@ pub State is saved_state.Stored {
   keeps_jobs = true
   staff_role = Role.editor.rank()  // The lowest rank for an export that takes `Staff`.
 
-  // This runs after every change, whichever mutation, job or sign-up made it. If a rule is broken,
-  // nothing is saved.
+  // This runs after every change, whatever made it. If a rule is broken, nothing is saved.
   fn rules(before: State, after: State, edit tx: saved_state.Tx) {
     State { names, triggers, words, rounds, removed_triggers, origins } = after
 

@@ -14,7 +14,7 @@ import ./triggers_screen
 import ./vocabulary_screen
 import ./word_screens
 
-// The page's settings, which an ordinary app leaves as they are.
+// The page uses Stet's default settings.
 const config = site.Config {}
 
 // This takes a screen's place if there's no such address, or if a query that the screen awaits is

@@ -13,7 +13,7 @@ pub view Finding(shown: Review) {
   <div class="finding of-{cause.name}" class.of-mutation={shown.weak_type is not none}>
     <h2 id="headline">{headline(cause, shown)}</h2>
     if shown.weak_type is none {
-      <p>{evidence(cause, shown.marks.any(mark => mark.is_right))}</p>
+      <p>{grounds_for(cause, shown.marks.any(mark => mark.is_right))}</p>
     } else {
       <p>
         "That's all you missed here, and you've been missing it after different triggers and on different letters."
@@ -36,7 +36,8 @@ pub fn headline(cause: Cause, shown: Review) -> Text {
   }
 }
 
-table evidence(cause: Cause, ended_right: Bool) -> Str {
+// The sentence under the headline, which says what in the round pointed at its cause.
+table grounds_for(cause: Cause, ended_right: Bool) -> Str {
   :trigger   | true  => "You got the same word right after another trigger."
   :trigger   | false => "You slipped after it with two different letters."
   :letter    | true  => "You got the same trigger right with another first letter."
