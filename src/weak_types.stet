@@ -27,7 +27,9 @@ pub fn find(history: [Round], course: Course) -> List<WeakType> {
     }
   }
 
-  from_history(history, Mutation.all).listed(course)
+  tracker = from_history(history, Mutation.all)
+  prove every mutation: Mutation { tracker.trends[Int(mutation)].mutation == mutation }
+  tracker.listed(course)
 }
 
 // Unlike `find`, this doesn't ask whether the course can still test it.
@@ -74,6 +76,10 @@ pub fn Tracker.add(edit self, round: Round) {
 }
 
 pub fn Tracker.listed(self, course: Course) -> List<WeakType> {
+  claim every trend in @trends {
+    if trend.listed(course) is some(weak) { result.has(weak) }
+  }
+
   @trends.filter_map(trend => trend.listed(course))
 }
 
