@@ -65,5 +65,5 @@ Grids:
 - The Team screen lists every account, including editors and people who have been invited or disabled. Its lines and shared weak spots have the types, and omit what's inside them. Its grid tints a trigger or a letter that two people are weak at, inside a type or not.
 
 Layout:
-- Any trigger, word, English or answer wraps where it's shown, in the middle of a word if need be. It's never cut short, and never widens the page.
-- In a window 360 pixels wide or more, every grid has room for at least two columns of squares beside the triggers, and scrolls sideways for the rest.
+- Any trigger, word, English or answer wraps inside its card, in the middle of a word if need be, and never widens the page.
+- In a window 360 pixels wide or more, every grid has room for at least two columns of squares beside the triggers, and scrolls sideways for the rest. A long trigger wraps there, and is never cut short.
